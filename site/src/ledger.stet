@@ -1,0 +1,75 @@
+// The list of gains and losses that explains the pressure at one point.
+import ./line { Bore, Effect, Km, Line, length }
+
+// A descent is a climb of less than nothing, and a pump is known by the kilometer before it.
+pub type Cause = climb(meters: Int) | pipe(bore: Bore, km: Int) | pump(after: Int)
+
+pub data Entry { cause: Cause, kpa: Int }
+
+pub fn Cause.effect(self) -> Effect {
+  match self {
+    :climb(_) => :height
+    :pipe(_, _) => :friction
+    :pump(_) => :pumping
+  }
+}
+
+// Lists the height first, then each size of pipe that the liquid has passed, and then each pump.
+pub fn entries(line: Line, km: Km) -> List<Entry> {
+  claim line.inlet_pressure + result.sum(entry => entry.kpa) == line.pressure(km)
+  claim every entry in result {
+    if entry.cause.effect() == :friction and not line.is_flowing { entry.kpa == 0 }
+  }
+
+  meters = line.height(km) - line.inlet_height
+  var listed: List<Entry> = [Entry { cause: :climb(meters), kpa: -meters * line.liquid.weight }]
+  listed.append(pipe_entries(line, km))
+  listed.append(pump_entries(line, km))
+  listed
+}
+
+// One stretch of pipe that's all the same size.
+pub data Section { bore: Bore, from: Int, to: Int }
+
+fn Section.loss(self, line: Line) -> Int { (@to - @from) * line.loss(@bore) }
+
+// Splits the pipe up to this point wherever its size changes.
+pub fn sections(line: Line, km: Km) -> List<Section> {
+  claim result.sum(section => section.loss(line)) == -line.changes(km).friction
+
+  var found = List<Section>(), from = 0
+  for at, leg in line.legs[..km] {
+    invariant 0 <= from <= at and (at < km or from == km)
+    invariant found.sum(section => section.loss(line))
+        + (at - from) * line.loss(line.legs[min(at, length - 1)].bore)
+      == line.legs[..at].sum(it => line.loss(it.bore))
+
+    if at + 1 == km or line.legs[at + 1].bore != leg.bore {
+      found.push(Section { bore: leg.bore, from, to: at + 1 })
+      from = at + 1
+    }
+  }
+
+  found
+}
+
+fn pipe_entries(line: Line, km: Km) -> List<Entry> {
+  claim result.sum(entry => entry.kpa) == line.changes(km).friction
+  claim line.is_flowing or result.all(entry => entry.kpa == 0)
+
+  sections(line, km).map(section => {
+    Entry { cause: :pipe(section.bore, section.to - section.from), kpa: -section.loss(line) }
+  })
+}
+
+fn pump_entries(line: Line, km: Km) -> List<Entry> {
+  claim result.sum(entry => entry.kpa) == line.changes(km).pumping
+  claim result.all(entry => entry.cause is :pump(_))
+
+  var pumps = List<Entry>()
+  for at, leg in line.legs[..km] {
+    if leg.pump > 0 { pumps.push(Entry { cause: :pump(at), kpa: leg.pump }) }
+  }
+
+  pumps
+}
