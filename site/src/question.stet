@@ -1,0 +1,200 @@
+// What makes a question fair, what makes an effect decide it, and how a reply is marked.
+import json { Json }
+import ./line { Effect, Km, Kpa, Line, length }
+
+// Points to be ranked differ by at least this many kPa.
+pub const least_gap = 150
+
+// An estimate is right if it's within this many kPa.
+pub const tolerance = 100
+
+// Well above a vacuum, so the pipe runs full and the pressure line stays clear of the hills.
+pub const least_pressure = 300
+pub const most_pressure = 4000
+
+// The pressure line stays below this many meters, so that it fits in the picture.
+pub const ceiling = 460
+
+pub type Ask = rank(marks: List<Km>) | estimate(mark: Km)
+
+// An order runs from the highest pressure to the lowest.
+pub type Reply = order(List<Km>) | reading(Kpa)
+
+// A question is built to catch anyone who counts the effect at this percent of its size, or less.
+pub data Focus { effect: Effect, percent: Int } where 0 <= percent < 100
+
+pub type Question { pub readonly line: Line, pub readonly ask: Ask, pub readonly focus: Focus }
+  claim is_workable(@line)
+  claim is_clear(@line, @ask)
+  claim is_decisive(@line, @ask, @focus)
+
+pub Question is Json
+pub Reply is Json
+
+pub fn Question.of(line: Line, ask: Ask, focus: Focus) -> Question? {
+  claim (result is not none)
+    == (is_workable(line) and is_clear(line, ask) and is_decisive(line, ask, focus))
+  claim if result is some(it) { it.line == line and it.ask == ask and it.focus == focus }
+
+  if not (is_clear(line, ask) and is_decisive(line, ask, focus) and is_workable(line)) {
+    return none
+  }
+
+  Question { line, ask, focus }
+}
+
+// The learner can start and stop the flow after answering, so a line has to work both ways.
+fn is_workable(line: Line) -> Bool {
+  (flowing, stopped) = (line.with_flow(true), line.with_flow(false))
+  for km in 0..=length {
+    // Leaving out the pump just passed keeps its intake under pressure too.
+    boost = if km == 0 { 0 } else { line.legs[km - 1].pump }
+    if flowing.pressure(km) - boost < least_pressure { return false }
+    if stopped.pressure(km) > most_pressure { return false }
+    if stopped.grade(km) > ceiling * line.liquid.weight { return false }
+  }
+
+  true
+}
+
+fn is_clear(line: Line, ask: Ask) -> Bool {
+  :rank(marks) = ask else return true
+  if not (2 <= marks.size <= 4) { return false }
+  for later in 1..marks.size {
+    for earlier in 0..later {
+      gap = line.pressure(marks[earlier]) - line.pressure(marks[later])
+      if marks[earlier] >= marks[later] or gap.abs() < least_gap { return false }
+    }
+  }
+
+  true
+}
+
+// The pressure that someone expects if they count one effect at this percent and the others in
+// full. It's in hundredths of a kPa, so that nothing is rounded.
+pub fn expected_hundredths(line: Line, km: Km, effect: Effect, percent: Int) -> Int {
+  100 * line.pressure(km) - (100 - percent) * line.changes(km).of(effect)
+}
+
+// Whether the first point has the higher pressure, but seems to have the lower.
+pub fn is_swapped(line: Line, high: Km, low: Km, focus: Focus) -> Bool {
+  line.pressure(high) > line.pressure(low)
+    and expected_hundredths(line, high, focus.effect, focus.percent)
+      < expected_hundredths(line, low, focus.effect, focus.percent)
+}
+
+fn is_decisive(line: Line, ask: Ask, focus: Focus) -> Bool {
+  match ask {
+    :rank(marks) => marks.any(high => marks.any(low => is_swapped(line, high, low, focus)))
+    :estimate(mark) => {
+      expected = expected_hundredths(line, mark, focus.effect, focus.percent)
+      (expected - 100 * line.pressure(mark)).abs() > 100 * tolerance
+    }
+  }
+}
+
+// The marked points, from the inlet onward.
+pub fn Question.marks(self) -> List<Km> {
+  match @ask {
+    :rank(marks) => marks
+    :estimate(mark) => [mark]
+  }
+}
+
+// The marked points, from the highest pressure to the lowest.
+pub fn Question.true_order(self) -> List<Km> {
+  claim is_permutation(result, @marks())
+  claim every i in 1..result.size { @line.pressure(result[i - 1]) >= @line.pressure(result[i]) }
+
+  @marks().sorted_by(km => -@line.pressure(km))
+}
+
+// Whether the reply is of the kind that was asked for, and names each marked point once.
+pub fn Question.accepts(self, reply: Reply) -> Bool {
+  match (@ask, reply) {
+    (:rank(marks), :order(order)) => order.size == marks.size and marks.all(km => order.has(km))
+    (:estimate(_), :reading(_)) => true
+    else => false
+  }
+}
+
+pub fn Question.is_right(self, reply: Reply) -> Bool {
+  claim if @ask is :estimate(mark) and reply is :reading(kpa) {
+    result == (@line.pressure(mark) - 100 <= kpa <= @line.pressure(mark) + 100)
+  }
+
+  claim if reply is :order(order) {
+    result
+      == (@accepts(reply) and every later in 0..order.size {
+        every earlier in 0..later {
+          @line.pressure(order[earlier]) > @line.pressure(order[later])
+        }
+      })
+  }
+
+  if not @accepts(reply) { return false }
+  match reply {
+    :reading(kpa) => (kpa - @line.pressure(@marks()[0])).abs() <= tolerance
+    :order(order) => {
+      for later in 1..order.size {
+        if order[..later].any(km => @line.pressure(km) <= @line.pressure(order[later])) {
+          return false
+        }
+      }
+
+      true
+    }
+  }
+}
+
+pub proof fn ranked_points_can_be_told_apart(question: Question, a: Km, b: Km) {
+  require question.marks().has(a) and question.marks().has(b) and a != b
+  claim (question.line.pressure(a) - question.line.pressure(b)).abs() >= 150
+}
+
+// No question shows a pipe that couldn't run, or has an answer that's off the end of the gauge.
+pub proof fn pressure_stays_on_the_gauge(question: Question, km: Km, is_flowing: Bool) {
+  claim 300 <= question.line.with_flow(is_flowing).pressure(km) <= 4000
+}
+
+// Whether this is how someone ranks the points if they count the effect at this percent.
+spec fn is_ranked_as_expected(line: Line, order: [Km], effect: Effect, percent: Int) -> Bool {
+  every later in 0..order.size {
+    every earlier in 0..later {
+      expected_hundredths(line, order[earlier], effect, percent)
+        >= expected_hundredths(line, order[later], effect, percent)
+    }
+  }
+}
+
+// Someone who underrates the effect can't rank the points as they see them and be marked right.
+pub proof fn neglect_spoils_a_ranking(question: Question, percent: Int, order: List<Km>) {
+  require -100 <= percent <= question.focus.percent
+  require is_ranked_as_expected(question.line, order, question.focus.effect, percent)
+  claim not question.is_right(:order(order))
+
+  if question.is_right(:order(order)) {
+    prove every high in order {
+      every low in order { not is_swapped(question.line, high, low, question.focus) }
+    } by {
+      more_neglect_keeps_a_swap(question.line, high, low, question.focus, percent)
+    }
+
+    prove every km in question.marks() { order.has(km) }
+  }
+}
+
+proof fn more_neglect_keeps_a_swap(line: Line, high: Km, low: Km, focus: Focus, percent: Int) {
+  require -100 <= percent <= focus.percent
+  claim if is_swapped(line, high, low, focus) {
+    expected_hundredths(line, high, focus.effect, percent)
+      < expected_hundredths(line, low, focus.effect, percent)
+  }
+}
+
+// Nor can they give the reading that they expect.
+pub proof fn neglect_spoils_an_estimate(question: Question, percent: Int, mark: Km, kpa: Kpa) {
+  require -100 <= percent <= question.focus.percent and question.ask == :estimate(mark)
+  require 100 * kpa == expected_hundredths(question.line, mark, question.focus.effect, percent)
+  claim not question.is_right(:reading(kpa))
+}

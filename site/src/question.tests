@@ -1,0 +1,60 @@
+import ./samples { hand_worked_line }
+
+// The hand-worked line has 380 kPa at km 3, 2020 at km 6, 990 at km 10 and 1590 at km 12.
+fn asking(ask: Ask, effect: Effect, percent: Int = 50) -> Question? {
+  Question.of(hand_worked_line(), ask, Focus { effect, percent })
+}
+
+test "only the order from highest to lowest is right" {
+  question = asking(:rank([3, 6, 10, 12]), :height, percent: 0) else panic("it's refused")
+  expect question.true_order() == [6, 12, 10, 3]
+  expect question.is_right(:order([6, 12, 10, 3]))
+  expect not question.is_right(:order([3, 10, 12, 6]))
+  expect not question.is_right(:order([6, 10, 12, 3]))
+}
+
+test "a reply has to be of the right kind, and name each point once" {
+  question = asking(:rank([3, 6, 10, 12]), :height, percent: 0) else panic("it's refused")
+  expect question.accepts(:order([3, 6, 10, 12]))
+  reply: Reply = each(:order([]), :order([6, 12, 10]), :order([6, 6, 10, 3]), :reading(380))
+  expect not question.accepts(reply) and not question.is_right(reply)
+}
+
+test "an estimate is right up to 100 kPa either way" {
+  question = asking(:estimate(10), :height) else panic("it's refused")
+  marks = [889, 890, 1090, 1091].map(kpa => question.is_right(:reading(kpa)))
+  expect marks == [false, true, true, false]
+}
+
+test "points that are too close to call, repeated or out of order aren't asked" {
+  // Km 0 has 2000 kPa, which is only 20 less than km 6.
+  expect asking(:rank([0, 3, 10]), :height, percent: 0) is not none
+  expect asking(:rank([0, 3, 6, 10]), :height, percent: 0) is none
+  expect asking(:rank([0, 3, 3, 10]), :height, percent: 0) is none
+  expect asking(:rank([3, 0, 10]), :height, percent: 0) is none
+  expect asking(:rank([]), :height, percent: 0) is none
+}
+
+test "an effect that wouldn't change the answer isn't decisive" {
+  // Friction has taken 310 kPa by km 10, so counting 70% of it misses by only 93.
+  expect asking(:estimate(10), :friction, percent: 60) is not none
+  expect asking(:estimate(10), :friction, percent: 70) is none
+  expect asking(:rank([3, 6]), :pumping, percent: 0) is none
+}
+
+test "friction never decides a question while the flow is stopped" {
+  focus = Focus { effect: :friction, percent: 0 }
+  expect Question.of(hand_worked_line().with_flow(false), :estimate(12), focus) is none
+}
+
+test "a line that would run slack on a hilltop isn't used, even while it's stopped" {
+  weak = Line { ..hand_worked_line(), inlet_pressure: 1900, is_flowing: each(true, false) }
+  expect Question.of(weak, :estimate(10), Focus { effect: :height, percent: 0 }) is none
+}
+
+test "a saved question that isn't fair can't be read back" {
+  question = asking(:rank([0, 3, 10]), :height, percent: 0) else panic("it's refused")
+  saved = json.encode(question)
+  expect json.try_decode<Question>(saved) == question
+  expect json.try_decode<Question>(saved.replace("[0,3,10]", "[0,3,6,10]")) is none
+}
