@@ -8,6 +8,9 @@ pub const least_gap = 150
 // An estimate is right if it's within this many kPa.
 pub const tolerance = 100
 
+// A weight of this percent or less counts as underrating an effect.
+pub const underrated_percent = 80
+
 // Well above a vacuum, so the pipe runs full and the pressure line stays clear of the hills.
 pub const least_pressure = 300
 pub const most_pressure = 4000

@@ -1,0 +1,45 @@
+import ./ledger
+import ./line { Effect, length }
+
+fn plan_for(kind: Kind, effect: Effect, percent: Int, is_flowing: Bool = true) -> Plan {
+  Plan { kind, focus: Focus { effect, percent }, is_flowing }
+}
+
+test "every kind of plan gets fresh terrain, within a fraction of the tries allowed" {
+  (kind, effect) =
+    (each(Kind.rank, Kind.estimate), each(Effect.height, Effect.friction, Effect.pumping))
+  is_flowing = each(true, false) or effect == :friction
+  plan = plan_for(kind, effect, each(50, 80), is_flowing)
+  var hills = Set<List<Int>>()
+  for seed in 0..20 {
+    line = deal(plan, seed, tries: most_tries / 2).line
+    expect line.is_flowing == is_flowing
+    hills.add(line.legs.map(leg => Int(leg.height)))
+  }
+
+  expect hills.size == 20
+}
+
+test "a search that finds nothing still deals a question that the effect decides" {
+  (kind, effect) =
+    (each(Kind.rank, Kind.estimate), each(Effect.height, Effect.friction, Effect.pumping))
+  question = deal(plan_for(kind, effect, 80), 1, tries: 0)
+  expect question.focus == Focus { effect, percent: 80 }
+  expect (question.ask is :rank(_)) == (kind == :rank)
+}
+
+test "invented lines have round figures, and room for their labels" (seed: Int, effect: Effect) {
+  question = deal(plan_for(:rank, effect, 50), seed)
+  (line, marks) = (question.line, question.marks())
+  expect line.inlet_pressure % 100 == 0
+  expect line.legs.all(leg => leg.height % 10 == 0 and leg.pump % 100 == 0)
+  expect 1 <= line.legs.count(leg => leg.pump > 0) <= 2
+  sections = ledger.sections(line, length)
+  expect 2 <= sections.size <= 3 and sections.all(it => it.to - it.from >= 3)
+  expect marks.size == 4 and marks[0] >= 1 and marks[3] < length
+  for i in 1..4 { expect marks[i] - marks[i - 1] >= 2 }
+}
+
+test "the opening question's pressures are the ones worked out by hand" {
+  expect stock.opener.marks().map(km => stock.opener.line.pressure(km)) == [580, 2720, 1490, 2390]
+}
