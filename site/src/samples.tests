@@ -1,5 +1,7 @@
 // Values that several files of tests share.
-import ./line { Bore, Leg, Line }
+import random { Rng }
+import ./line { Bore, Km, Leg, Line }
+import ./question { Question, Reply }
 
 // A line of water whose pressures were worked out by hand. It has 4 km of pipe that loses 40 kPa
 // per km, then 5 km that loses 10 and 3 km that loses 100, and a pump of 600 kPa at km 6.5.
@@ -12,4 +14,26 @@ pub fn hand_worked_line() -> Line {
   }
 
   Line { liquid: :water, duty: :normal, inlet_pressure: 2000, inlet_height: 50, legs }
+}
+
+// A made-up learner, who counts each effect at a fixed percent.
+pub data Learner { height: Int = 100, friction: Int = 100, pumping: Int = 100 }
+
+pub fn Learner.expects(self, line: Line, km: Km) -> Int {
+  changes = line.changes(km)
+  hundredths = @height * changes.height + @friction * changes.friction + @pumping * changes.pumping
+  line.inlet_pressure + hundredths / 100
+}
+
+// Each pressure is misjudged by up to `error` kPa either way.
+pub fn Learner.reply(self, question: Question, edit rng: Rng, error: Int = 0) -> Reply {
+  var judged = List<(Km, Int)>()
+  for km in question.marks() {
+    judged.push((km, @expects(question.line, km) + rng.between(-error, error)))
+  }
+
+  match question.ask {
+    :rank(_) => :order(judged.sorted_by(it => -it.1).map(it => it.0))
+    :estimate(_) => :reading(judged[0].1.clamp(0, 4000))
+  }
 }

@@ -1,0 +1,73 @@
+import random
+import ./dealer { Plan, deal }
+import ./question { Focus }
+import ./samples { Learner }
+import ./stock
+
+// Asks about each effect in turn, in both ways.
+fn answers_of(learner: Learner, count: Int, seed: Int, error: Int = 0) -> List<Answer> {
+  var rng = random.new(seed), answers = List<Answer>()
+  for i in 0..count {
+    focus = Focus { effect: Effect.all[i % 3], percent: 80 }
+    plan = Plan { kind: if i % 2 == 0 { :rank } else { :estimate }, focus, is_flowing: true }
+    question = deal(plan, rng.below(1_000_000))
+    answers.push(Answer { question, reply: learner.reply(question, edit rng, error: error) })
+  }
+
+  answers
+}
+
+fn percents(weights: Weights) -> List<Int> {
+  Effect.all.map(effect => Int(weights.of(effect).percent))
+}
+
+test "with no answers, everything is counted in full but nothing is settled" {
+  expect percents(fit([])) == [100, 100, 100]
+  expect not fit([]).are_settled() and fit([]).most_underrated() is none
+}
+
+test "assuming that pressure just falls along the line is put down to height" {
+  weights = fit([Answer { question: stock.opener, reply: :order([3, 6, 9, 11]) }])
+  expect weights.most_underrated() == some(Effect.height)
+}
+
+test "a learner's weights are recovered to within 20 points, despite errors of up to 60 kPa" {
+  learner = each(
+    Learner {},
+    Learner { height: 0 },
+    Learner { height: 50 },
+    Learner { height: -100 },
+    Learner { friction: 0 },
+    Learner { friction: 40 },
+    Learner { pumping: 30 },
+    Learner { height: 60, friction: 20 },
+  )
+  fitted = percents(fit(answers_of(learner, 12, each(0..5), error: 60)))
+  for i, percent in [learner.height, learner.friction, learner.pumping] {
+    expect (fitted[i] - percent).abs() <= 20
+  }
+}
+
+test "one wild guess among right answers isn't taken for a blind spot" {
+  var answers = answers_of(Learner {}, 10, each(0..10))
+  answers[9].reply = :reading(each(0, 4000))
+  expect percents(fit(answers)) == [100, 100, 100]
+}
+
+test "a learner who mends their ways is soon given the credit" {
+  seed = each(0..5)
+  before = answers_of(Learner { height: 0 }, 12, seed)
+  expect fit(before).height.percent == 0
+  expect fit(before + answers_of(Learner {}, 8, seed + 100)).height.percent == 100
+}
+
+test "any replies at all give each weight a range that holds it" (
+  seed: Int,
+  learner: (i8, i8, i8),
+) {
+  wild = Learner { height: learner.0, friction: learner.1, pumping: learner.2 }
+  weights = fit(answers_of(wild, 4, seed, error: 3000))
+  for effect in Effect.all {
+    expect weights.of(effect).low <= weights.of(effect).percent <= weights.of(effect).high
+  }
+}

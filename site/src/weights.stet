@@ -1,0 +1,46 @@
+// How much of each effect a learner counts, and which one needs work.
+import json { Json }
+import ./line { Changes, Effect, Km, Line }
+import ./question { underrated_percent }
+
+// At 100 an effect is counted in full, at 0 it's ignored, and below that it's counted backward.
+pub type Percent = Int where -100 <= it <= 150
+
+// The best guess at a weight, and the range that it's likely to be in.
+pub data Weight { percent: Percent, low: Percent, high: Percent }
+
+pub data Weights { height: Weight, friction: Weight, pumping: Weight }
+
+pub Weights is Json
+
+pub fn Weight.doubt(self) -> Int { @high - @low }
+
+pub fn Weights.of(self, effect: Effect) -> Weight {
+  match effect {
+    :height => @height
+    :friction => @friction
+    :pumping => @pumping
+  }
+}
+
+// The effect that's counted least, if that's little enough to matter.
+pub fn Weights.most_underrated(self) -> Effect? {
+  claim (result is none) == every effect: Effect { @of(effect).percent > 80 }
+  claim if result is some(least) {
+    every effect: Effect { @of(least).percent <= @of(effect).percent }
+  }
+
+  least = try Effect.all.min_by(effect => @of(effect).percent)
+  if @of(least).percent <= underrated_percent { least } else { none }
+}
+
+// Whether every effect is very likely counted at close to its true size.
+pub fn Weights.are_settled(self) -> Bool {
+  Effect.all.all(effect => @of(effect).low >= 90 and @of(effect).high <= 110)
+}
+
+// The pressure that someone with these weights would expect, to within a kPa.
+pub fn Weights.expected(self, line: Line, km: Km) -> Int {
+  changes = line.changes(km)
+  line.inlet_pressure + Effect.all.sum(effect => changes.of(effect) * @of(effect).percent) / 100
+}
