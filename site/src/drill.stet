@@ -1,0 +1,101 @@
+// The drill as a whole: the open question, the answers so far, and what to ask next.
+import json { Json }
+import ./dealer { Kind, Plan, deal }
+import ./fit { Answer, fit }
+import ./line { Effect }
+import ./question { Focus, Question, Reply, underrated_percent }
+import ./stock
+import ./weights { Weights }
+
+// The logbook keeps this many answers, so that saving stays quick.
+pub const log_limit = 100
+
+// An answered question, with the weights as they were fitted just after it.
+pub data Attempt { key number: Int, question: Question, reply: Reply, weights: Weights }
+
+pub fn Attempt.is_right(self) -> Bool { @question.is_right(@reply) }
+
+pub type Drill {
+  pub readonly number: Int,
+  pub readonly question: Question,
+  pub readonly log: List<Attempt>,
+  pub readonly right_count: Int,
+}
+  claim @number >= 1 and @right_count >= 0
+  claim every attempt in @log {
+    attempt.number <= @number and attempt.question.accepts(attempt.reply)
+  }
+  // No question is counted twice.
+  claim every i in 1..@log.size { @log[i - 1].number < @log[i].number }
+
+pub Drill is Json
+
+pub fn Drill.new() -> Drill {
+  Drill { number: 1, question: stock.opener, log: [], right_count: 0 }
+}
+
+// The answer to the question that's showing, once there is one.
+pub fn Drill.answered(self) -> Attempt? {
+  last = try @log.last()
+  if last.number == @number { last } else { none }
+}
+
+pub fn Drill.answered_count(self) -> Int { @log.last()?.number else 0 }
+
+pub fn Drill.weights(self) -> Weights? { @log.last()?.weights }
+
+// Takes the question that the learner was looking at, since another tab may have moved on.
+pub fn Drill.answer(edit self, seen: Question, reply: Reply) {
+  spec is_open = old @answered() is none and seen == old @question and seen.accepts(reply)
+  claim if not is_open { identical(self, old self) }
+  claim if is_open {
+    @answered() is some(it) and it.question == seen and it.reply == reply
+  }
+
+  claim if is_open {
+    @right_count == old @right_count + if seen.is_right(reply) { 1 } else { 0 }
+  }
+
+  if @answered() is not none or seen != @question or not seen.accepts(reply) { return }
+  var answers = @log.map(it => Answer { question: it.question, reply: it.reply })
+  answers.push(Answer { question: seen, reply })
+  weights = fit(answers)
+  if seen.is_right(reply) { @right_count += 1 }
+  if @log.size >= log_limit { _ = @log.remove(0) }
+  @log.push(Attempt { number: @number, question: seen, reply, weights })
+}
+
+// Moves on to new terrain, unless the question that's showing hasn't been answered.
+pub fn Drill.advance(edit self, seed: Int) {
+  claim if old @answered() is none { identical(self, old self) } else { @answered() is none }
+  claim @log == old @log and @right_count == old @right_count
+  claim if old @answered() is some(last) and last.weights.most_underrated() is some(effect) {
+    @question.focus.effect == effect and @question.focus.percent >= last.weights.of(effect).percent
+  }
+
+  last = @answered() else return
+  @question = deal(last.next_plan(), seed)
+  @number += 1
+}
+
+// Rankings and estimates take turns, because a ranking only shows how the weights compare with each
+// other, and it takes an estimate to show their size.
+pub fn Attempt.next_plan(self) -> Plan {
+  kind: Kind = if @number % 2 == 0 { :rank } else { :estimate }
+  focus = match @weights.most_underrated() {
+    some(effect) if kind == :rank => Focus { effect, percent: max(@weights.of(effect).percent, 50) }
+    some(effect) => Focus { effect, percent: underrated_percent }
+    none => Focus {
+      effect: @least_known(),
+      percent: if kind == :rank { 60 } else { underrated_percent },
+    }
+  }
+
+  Plan { kind, focus, is_flowing: focus.effect == :friction or @number % 5 != 4 }
+}
+
+// The effect whose weight is most in doubt. Those that tie take turns.
+fn Attempt.least_known(self) -> Effect {
+  Effect.all.max_by(effect => (@weights.of(effect).doubt(), (Int(effect) + @number) % 3))
+    else panic("there are three effects")
+}

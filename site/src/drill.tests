@@ -1,0 +1,66 @@
+import random
+import ./samples { Learner }
+
+fn played(learner: Learner, rounds: Int, seed: Int, error: Int = 0) -> Drill {
+  var drill = Drill(), rng = random.new(seed)
+  for _ in 0..rounds {
+    drill.advance(rng.below(1_000_000))
+    question = copy drill.question
+    drill.answer(question, learner.reply(question, edit rng, error: error))
+  }
+
+  drill
+}
+
+test "someone who's always right is never accused, meets everything, and ends up settled" {
+  drill = played(Learner {}, 12, each(0..30), error: 40)
+  expect drill.right_count == 12 and drill.answered_count() == 12
+  expect drill.log.all(it => it.weights.most_underrated() is none)
+  expect Effect.all.all(effect => drill.log.any(it => it.question.focus.effect == effect))
+  expect drill.log[11].weights.are_settled()
+}
+
+test "a blind spot is found within six answers, and then every terrain turns on it" {
+  (learner, effect) = each(
+    (Learner { height: 0 }, Effect.height),
+    (Learner { height: 60 }, Effect.height),
+    (Learner { friction: 0 }, Effect.friction),
+    (Learner { friction: 50 }, Effect.friction),
+    (Learner { pumping: 0 }, Effect.pumping),
+    (Learner { pumping: 50 }, Effect.pumping),
+  )
+  drill = played(learner, 10, each(0..10))
+  for attempt in drill.log[6..] {
+    expect attempt.question.focus.effect == effect and not attempt.is_right()
+  }
+}
+
+test "every fifth line is stopped, unless friction has to decide it" {
+  stopped = played(Learner { height: 0 }, 10, 1).log.filter(it => not it.question.line.is_flowing)
+  expect stopped.map(it => it.number) == [5, 10]
+  expect played(Learner { friction: 0 }, 10, 1).log[9].question.line.is_flowing
+}
+
+test "only the first answer to the question that's showing counts" {
+  var drill = Drill()
+  drill.advance(1)
+  drill.answer(stock.rankings[0], :order([1, 4, 6, 9]))
+  drill.answer(stock.opener, :reading(500))
+  expect drill == Drill()
+
+  drill.answer(stock.opener, :order([3, 6, 9, 11]))
+  drill.answer(stock.opener, :order([6, 11, 9, 3]))
+  expect drill.log.size == 1 and drill.right_count == 0
+
+  drill.advance(1)
+  drill.advance(2)
+  expect drill.number == 2
+}
+
+test "the logbook keeps the newest hundred answers, and the score counts them all" {
+  set_time_limit(120s)
+  drill = played(Learner {}, 103, 1)
+  expect drill.log.size == 100 and drill.log[0].number == 4
+  expect drill.right_count == 103 and drill.answered_count() == 103
+  expect json.try_decode<Drill>(json.encode(drill)) == drill
+}
