@@ -1,0 +1,63 @@
+// Where things go in the picture. Positions are percents of its width and height, so the shapes
+// stretch to any screen while the labels on top of them keep their size.
+import ./line { Km, Line, length }
+
+const left = 7.0
+const percent_per_km = 7.4
+const sea_level = 86.0
+const percent_per_meter = 0.157
+
+pub fn x(km: F64) -> F64 { (left + km * percent_per_km).round_to(2) }
+
+pub fn y(meters: F64) -> F64 { (sea_level - meters * percent_per_meter).round_to(2) }
+
+pub fn ground_y(line: Line, km: Km) -> F64 { y(F64(line.height(km))) }
+
+// The ground's slope in meters per km. It's level at a peak or a valley, and otherwise gentle
+// enough that the curve between two kilometers never goes above or below both of them.
+fn slope(line: Line, km: Km) -> F64 {
+  if km == 0 or km == length { return 0.0 }
+  before = F64(line.height(km) - line.height(km - 1))
+  after = F64(line.height(km + 1) - line.height(km))
+  if before * after <= 0.0 { 0.0 } else { 2.0 * before * after / (before + after) }
+}
+
+// The ground halfway along the leg that begins here, which is where a pump stands.
+pub fn midleg_y(line: Line, km: Km) -> F64 {
+  y(
+    F64(line.height(km) + line.height(km + 1)) / 2.0 + (slope(line, km) - slope(line, km + 1)) / 8.0
+  )
+}
+
+// Path commands that follow the ground between two kilometers.
+fn curve(line: Line, from: Km, to: Km) -> Text {
+  var path = ""
+  for km in from..to {
+    (start, end) = (F64(line.height(km)), F64(line.height(km + 1)))
+    path.add(" C {x(F64(km) + 1.0 / 3.0)} {y(start + slope(line, km) / 3.0)}")
+    path.add(" {x(F64(km) + 2.0 / 3.0)} {y(end - slope(line, km + 1) / 3.0)}")
+    path.add(" {x(F64(km + 1))} {y(end)}")
+  }
+
+  path
+}
+
+pub fn pipe_path(line: Line, from: Km, to: Km) -> Text {
+  "M {x(F64(from))} {ground_y(line, from)}{curve(line, from, to)}"
+}
+
+pub fn ground_path(line: Line) -> Text {
+  "M -1 101 V {ground_y(line, 0)} H {x(0.0)}{curve(line, 0, length)} H 101 V 101 Z"
+}
+
+// A ridge in the distance, which is only scenery. It differs from one terrain to the next.
+pub fn ridge_path(line: Line, meters: F64) -> Text {
+  phase = F64(line.legs.sum(leg => leg.height)) + meters
+  var path = "M 0 101"
+  for across in 0..=100 {
+    turn = F64(across) / 9.0 + phase
+    path.add(" L {across} {y(meters + 26.0 * turn.sin() + 11.0 * (2.3 * turn).sin())}")
+  }
+
+  path + " V 101 Z"
+}

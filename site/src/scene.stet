@@ -1,0 +1,125 @@
+// The picture of a line and its hills, with every figure that's needed to work out a pressure.
+import icons { Icon }
+import ./ledger
+import ./line { Km, Line, length }
+import ./plot
+
+// The children are laid over the hills.
+pub view Scene(line: Line, children: view()) {
+  <figure class="scene" class.stopped={not line.is_flowing} aria-label="The line and its hills">
+    <Givens line={line}/>
+    <div class="picture">
+      <Sky/>
+      <Hills line={line}/>
+      <Fittings line={line}/>
+      children()
+    </div>
+    <Ruler/>
+    <Sections line={line}/>
+  </figure>
+}
+
+view Givens(line: Line) {
+  <dl class="givens">
+    <div><dt>"Inlet"</dt><dd>"{line.inlet_pressure.with_commas()} kPa"</dd></div>
+    <div><dt>{line.liquid.label}</dt><dd>"{line.liquid.weight} kPa per m"</dd></div>
+    <div class="flow-rate">
+      <dt>"Flow"</dt>
+      <dd>
+        if line.is_flowing { "{line.duty.cubic_meters_an_hour} m³/h" } else { "Stopped" }
+      </dd>
+    </div>
+  </dl>
+}
+
+view Sky() {
+  <div class="sky" aria-hidden="true">
+    <span class="sun"></span>
+    <span class="cloud near"></span>
+    <span class="cloud far"></span>
+    for meters in 100..=400 by 100 {
+      <span class="level" style.top="{plot.y(F64(meters))}%">"{meters} m"</span>
+    }
+  </div>
+}
+
+view Hills(line: Line) {
+  <svg class="hills" viewBox="0 0 100 100" preserveAspectRatio="none" aria-hidden="true">
+    <defs>
+      <linearGradient id="hillside" x1="0" y1="0" x2="0" y2="1">
+        <stop offset="0" class="hilltop"/>
+        <stop offset="1" class="foothill"/>
+      </linearGradient>
+    </defs>
+    <path class="ridge far" d={plot.ridge_path(line, 150.0)}/>
+    <path class="ridge near" d={plot.ridge_path(line, 80.0)}/>
+    <path class="ground" fill="url(#hillside)" d={plot.ground_path(line)}/>
+    for depth in 1..=4 {
+      <path class="contour" d={plot.ground_path(line)} transform="translate(0 {depth * 9})"/>
+    }
+    for section in ledger.sections(line, length) key section.from {
+      <path class="pipe {section.bore.name}" d={plot.pipe_path(line, section.from, section.to)}/>
+    }
+    <path class="current" d={plot.pipe_path(line, 0, length)}/>
+  </svg>
+}
+
+view Fittings(line: Line) {
+  <span class="fitting inlet" style.left="{plot.x(0.0)}%" style.top="{plot.ground_y(line, 0)}%">
+    <Icon name={icons.arrow_right}/>
+  </span>
+  <Height line={line} km={0} label="Inlet"/>
+  <span
+    class="fitting valve"
+    style.left="{plot.x(F64(length))}%"
+    style.top="{plot.ground_y(line, length)}%"
+  >
+    <Icon name={if line.is_flowing { icons.arrow_right } else { icons.x }}/>
+  </span>
+  for km, leg in line.legs key km {
+    if leg.pump == 0 { continue }
+    <div class="pump" style.left="{plot.x(F64(km) + 0.5)}%" style.top="{plot.midleg_y(line, km)}%">
+      <span class="fitting"><Icon name={icons.fan}/></span>
+      <span class="boost">
+        <span class="word">"Pump "</span>
+        "+{leg.pump.with_commas()} kPa"
+        <span class="sr-only">" at km {km}.5"</span>
+      </span>
+    </div>
+  }
+}
+
+// Says how high the ground is at a point, just below the pipe.
+pub view Height(line: Line, km: Km, label: Str) {
+  <span class="height" style.left="{plot.x(F64(km))}%" style.top="{plot.ground_y(line, km)}%">
+    <b>"{line.height(km)} m"</b>
+    <small>{label}</small>
+  </span>
+}
+
+view Ruler() {
+  <div class="ruler" aria-hidden="true">
+    for km in 0..=length {
+      <span style.left="{plot.x(F64(km))}%">
+        if km == 0 { "0 km" } else { "{km}" }
+      </span>
+    }
+  </div>
+}
+
+view Sections(line: Line) {
+  <ul class="sections" aria-label="Pipe sizes">
+    for section in ledger.sections(line, length) key section.from {
+      <li
+        class={section.bore.name}
+        style.left="{plot.x(F64(section.from))}%"
+        style.right="{100.0 - plot.x(F64(section.to))}%"
+      >
+        <span class="sr-only">"km {section.from} to {section.to}: "</span>
+        <span>"{section.bore.millimeters} mm pipe"</span>
+        <b>"−{line.flowing_loss(section.bore)} kPa/km"</b>
+        if not line.is_flowing { <small>"if flowing"</small> }
+      </li>
+    }
+  </ul>
+}
