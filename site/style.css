@@ -30,7 +30,43 @@ html, body { background: light-dark(#f5f1e8, #12161c); font-variant-numeric: tab
 }
 
 .sheet h2 { margin: 0; font-size: 1.3rem; }
-.prompt { padding: 0.9rem var(--inset) 0.4rem; }
+.sheet [tabindex="-1"]:focus { outline: none; }
+
+.prompt { display: flex; align-items: baseline; justify-content: space-between; gap: 1rem; padding: 0.9rem var(--inset) 0.4rem; }
+.prompt .muted { white-space: nowrap; }
+
+/* The strip under the picture, with a button at its end. */
+.bar {
+  display: grid;
+  grid-template-columns: minmax(0, 1fr) auto;
+  align-items: center;
+  gap: 0.5rem 1.5rem;
+  max-width: none;
+  padding: 0.75rem var(--inset) 1rem;
+  border-top: 1px solid var(--border);
+  background: light-dark(#faf7f0, #171c23);
+}
+
+.bar > .primary { min-width: 9rem; min-height: 2.75rem; font-size: 1rem; }
+
+/* A reading that floats on a standpipe. */
+.tag {
+  display: flex;
+  align-items: baseline;
+  gap: 0 0.4rem;
+  padding: 0.15rem 0.5rem;
+  border-radius: 0.5rem;
+  background: light-dark(white, #0e1a26);
+  box-shadow: 0 1px 5px #0004;
+  font-size: 0.9rem;
+  white-space: nowrap;
+}
+
+@media (max-width: 44rem) {
+  .sheet h2 { font-size: 1.1rem; }
+  .bar { grid-template-columns: minmax(0, 1fr); gap: 0.75rem; }
+  .tag { flex-direction: column; align-items: center; padding-inline: 0.25rem; font-size: 0.75rem; line-height: 1.15; }
+}
 
 @media (prefers-reduced-motion: reduce) {
   *, ::before, ::after { animation: none !important; transition: none !important; }

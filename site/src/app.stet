@@ -1,19 +1,48 @@
 import icons { Icon }
-import ./scene { Height, Scene }
-import ./stock
+import ./asking { Asking }
+import ./drill { Attempt }
+import ./scene { Scene }
+import ./session
+import ./words
 
 view Page() {
   <div class="page">
     <header class="masthead">
       <h1><Icon name={icons.mountain}/>"Pressure Over the Hills"</h1>
     </header>
-    <main class="sheet">
-      <header class="prompt"><h2>"Where is the pressure highest, and where lowest?"</h2></header>
-      <Scene line={stock.opener.line}>
-        for km in stock.opener.marks() {
-          <Height line={stock.opener.line} km={km} label="km {km}"/>
-        }
-      </Scene>
-    </main>
+    <main><Round key={session.drill.question}/></main>
+  </div>
+}
+
+view Round() {
+  live question = session.drill.question
+
+  <section class="sheet">
+    <header class="prompt">
+      <h2 id="prompt" tabindex="-1">{words.prompt(@question)}</h2>
+      <span class="muted">"Terrain {session.drill.number}"</span>
+    </header>
+    if session.drill.answered() is some(attempt) {
+      <Scene line={@question.line}></Scene>
+      <Verdict attempt={attempt}/>
+    } else {
+      <Asking question={@question} on.reply={session.answer(@question, value)}/>
+    }
+  </section>
+}
+
+view Verdict(attempt: Attempt) {
+  <div class="bar">
+    <p id="verdict" tabindex="-1">
+      <b>
+        if attempt.is_right() { "Right. " } else { "Not quite. " }
+      </b>
+      {words.verdict(attempt)}
+    </p>
+    // This takes the place of "Check", so the second half of a double click doesn't skip the
+    // answer.
+    <button class="primary" on.click={if event.click_count < 2 { session.advance() }}>
+      "Next terrain"
+    </button>
   </div>
 }

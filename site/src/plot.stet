@@ -13,6 +13,11 @@ pub fn y(meters: F64) -> F64 { (sea_level - meters * percent_per_meter).round_to
 
 pub fn ground_y(line: Line, km: Km) -> F64 { y(F64(line.height(km))) }
 
+// How high above sea level this pressure would push the liquid, in meters.
+pub fn head(line: Line, km: Km, kpa: Int) -> F64 {
+  F64(line.height(km)) + F64(kpa) / F64(line.liquid.weight)
+}
+
 // The ground's slope in meters per km. It's level at a peak or a valley, and otherwise gentle
 // enough that the curve between two kilometers never goes above or below both of them.
 fn slope(line: Line, km: Km) -> F64 {

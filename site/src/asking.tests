@@ -1,0 +1,90 @@
+import test_tabs { BrowserTab, css, open_tab }
+import ./player { at_second_question, pick, read_line, read_marks }
+
+with test_tabs
+
+fn lineup(tab: BrowserTab) -> Text { tab.texts(css(".lineup .letter")).join("") }
+
+fn verdict(tab: BrowserTab) -> Text { tab.texts(css("#verdict")).join("") }
+
+test "picking the flags in the right order is marked right" {
+  tab = open_tab("/")
+  pick(tab, "BDC")
+  expect lineup(tab) == "BDCA"
+  expect tab.texts(css(".place")) == ["1st", "3rd", "2nd"]
+  tab.click("Check")
+  expect verdict(tab) == "Right. From highest to lowest, it's B > D > C > A."
+  expect tab.is_focused(css("#verdict"))
+}
+
+test "a flag that's picked by mistake can be taken back" {
+  tab = open_tab("/")
+  pick(tab, "DAAB")
+  expect lineup(tab) == "DBAC"
+  tab.click("Check")
+  expect verdict(tab)
+    == "Not quite. From highest to lowest, it's B > D > C > A. You said D > B > A > C."
+}
+
+test "the letters can be dragged into order" {
+  tab = open_tab("/")
+  tab.drag(css(".lineup .letter", text: "A"), css(".lineup > span", text: "Lowest"))
+  expect lineup(tab) == "BCDA"
+  expect tab.texts(css(".place")) == ["4th", "1st", "2nd", "3rd"]
+}
+
+test "a double click neither skips the answer nor answers the next question" {
+  tab = at_second_question()
+  tab.type("Your estimate", "0")
+  tab.double_click("Check")
+  expect tab.is_visible("Terrain 2")
+  tab.double_click("Next terrain")
+  expect tab.is_visible("Terrain 3") and tab.is_visible("Check")
+}
+
+test "an estimate has to be a number on the gauge before it can be checked" {
+  tab = at_second_question()
+  expect tab.is_disabled("Check")
+  for text in ["lots", "-5", "4001", "12.5"] {
+    tab.type("Your estimate", text)
+    tab.press("enter")
+    expect tab.is_disabled("Check") and verdict(tab) == ""
+  }
+
+  tab.type("Slide your estimate", "1250")
+  expect tab.value("Your estimate") == "1250" and tab.is_enabled("Check")
+  tab.type("Your estimate", "1,300")
+  expect tab.value("Slide your estimate") == "1300"
+  expect tab.texts(css(".guess .tag")) == ["A 1,300?"]
+}
+
+test "an estimate is marked against the figures on the screen" {
+  tab = at_second_question()
+  truth = read_line(tab).pressure(read_marks(tab)[0])
+  (miss, opening, way) = each((100, "Right", "100 too high"), (-101, "Not quite", "101 too low"))
+  tab.type("Your estimate", "{truth + miss}")
+  tab.press("enter")
+  said = (truth + miss).with_commas()
+  expect verdict(tab)
+    == "{opening}. The gauge reads {truth.with_commas()} kPa. You said {said}, which is {way}."
+}
+
+test "a reload keeps the question, and doesn't give a second try at it" {
+  tab = at_second_question()
+  before = read_line(tab)
+  tab.reload()
+  expect read_line(tab) == before
+  tab.type("Your estimate", "0")
+  tab.click("Check")
+  tab.reload()
+  expect tab.is_visible("Next terrain") and not tab.is_visible("Check")
+}
+
+test "two tabs share one drill" {
+  (first, second) = (open_tab("/"), open_tab("/"))
+  pick(second, "DC")
+  first.click("Check")
+  expect verdict(second) == verdict(first) and verdict(first) != ""
+  second.click("Next terrain")
+  expect first.is_visible("Terrain 2") and read_line(first) == read_line(second)
+}

@@ -1,0 +1,29 @@
+.post { position: absolute; z-index: 2; translate: -50%; }
+
+.post::after {
+  content: "";
+  position: absolute;
+  bottom: 0;
+  left: 50%;
+  width: 0.8rem;
+  aspect-ratio: 1;
+  translate: -50% 50%;
+  border: 2px solid #2b3a48;
+  border-radius: 50%;
+  background: white;
+}
+
+.top { position: absolute; bottom: 100%; left: 50%; translate: -50%; }
+.flagpole { width: 2px; height: 2.25rem; background: light-dark(#2b3a48, #d5dee6); }
+
+.standpipe {
+  width: 0.7rem;
+  border-inline: 1.5px solid #ffffffd0;
+  background: linear-gradient(#55b8f5, #1668b8);
+  transition: height 0.6s ease-in-out;
+}
+
+.standpipe.guess {
+  background: repeating-linear-gradient(-45deg, #e0a21b 0 5px, #f7d37c 5px 10px);
+  transition-duration: 0.1s;
+}

@@ -1,0 +1,89 @@
+// Plays the page as a person would, knowing only what's on the screen. It shares no arithmetic with
+// the page.
+import test_tabs { BrowserTab, css, open_tab }
+
+pub data Pipe { from: Int, to: Int, loss: Int }
+pub data Pump { after_km: Int, boost: Int }
+pub data Mark { letter: Text, km: Int, height: Int }
+
+pub data Figures {
+  inlet_pressure: Int,
+  inlet_height: Int,
+  weight: Int,
+  is_flowing: Bool,
+  pipes: List<Pipe>,
+  pumps: List<Pump>,
+}
+
+// The whole numbers in a text, without their signs.
+pub fn numbers(text: Str) -> List<Int> {
+  var spaced = ""
+  for c in text.replace(",", "").chars {
+    spaced.push_char(if c.is_digit() { c } else { ' ' })
+  }
+
+  spaced.words().list().filter_map(word => word.to_int())
+}
+
+fn numbers_in(tab: BrowserTab, selector: Str) -> List<List<Int>> {
+  tab.texts(css(selector)).map(text => numbers(text))
+}
+
+pub fn read_line(tab: BrowserTab) -> Figures {
+  givens = numbers_in(tab, ".givens dd")
+  Figures {
+    inlet_pressure: givens[0][0],
+    inlet_height: numbers_in(tab, ".height")[0][0],
+    weight: givens[1][0],
+    is_flowing: not tab.is_visible("Stopped"),
+    pipes: numbers_in(tab, ".sections li").map(it => Pipe { from: it[0], to: it[1], loss: it[3] }),
+    pumps: numbers_in(tab, ".boost").map(it => Pump { after_km: it[1], boost: it[0] }),
+  }
+}
+
+pub fn read_marks(tab: BrowserTab) -> List<Mark> {
+  labels = numbers_in(tab, ".height")[1..]
+  List.filled_by(labels.size, i => Mark {
+    letter: "ABCD"[i..i + 1],
+    height: labels[i][0],
+    km: labels[i][1],
+  })
+}
+
+pub fn Figures.pressure(self, mark: Mark, height: Int = 100, friction: Int = 100) -> Int {
+  var pressure = @inlet_pressure - (mark.height - @inlet_height) * @weight * height / 100
+  for pipe in @pipes {
+    km = max(0, min(pipe.to, mark.km) - pipe.from)
+    if @is_flowing { pressure -= km * pipe.loss * friction / 100 }
+  }
+
+  pressure + @pumps.filter(pump => pump.after_km < mark.km).sum(pump => pump.boost)
+}
+
+pub fn pick(tab: BrowserTab, letters: Str) {
+  for letter in letters.chars { tab.click("Point {letter}") }
+}
+
+// Answers the open question, counting height and friction at these percents.
+pub fn answer(tab: BrowserTab, height: Int = 100, friction: Int = 100) {
+  (line, marks) = (read_line(tab), read_marks(tab))
+  if marks.size == 1 {
+    tab.type(
+      "Your estimate",
+      "{line.pressure(marks[0], height: height, friction: friction).clamp(0, 4000)}",
+    )
+  } else {
+    ranked = marks.sorted_by(mark => -line.pressure(mark, height: height, friction: friction))
+    pick(tab, ranked.map(mark => mark.letter).join(""))
+  }
+
+  tab.click("Check")
+}
+
+// The second question is always an estimate.
+pub fn at_second_question() -> BrowserTab {
+  tab = open_tab("/")
+  tab.click("Check")
+  tab.click("Next terrain")
+  tab
+}

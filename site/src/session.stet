@@ -1,0 +1,19 @@
+// The learner's drill, which is kept in the browser and shared by its tabs.
+import storage
+import ./drill { Drill }
+import ./question { Question, Reply }
+
+live saved = storage.slot("pressure-over-the-hills", Drill())
+
+pub live drill = @saved.value
+
+pub fn answer(seen: Question, reply: Reply) {
+  @saved.change(it => it.answer(seen, reply))
+  Window.focus("verdict")
+}
+
+pub fn advance() {
+  seed = Random.below(1 << 48)
+  @saved.change(it => it.advance(seed))
+  Window.focus("prompt")
+}
