@@ -11,6 +11,9 @@
   --friction: light-dark(#b5480f, #ffab73);
   --pumping: light-dark(#6d43c0, #c3a6ff);
   --pressure: light-dark(#1668b8, #6ec3ff);
+
+  /* Whatever the learner said or believes is amber. */
+  --mine: light-dark(#a87100, #f7d37c);
 }
 
 html, body { background: light-dark(#f5f1e8, #12161c); font-variant-numeric: tabular-nums; }
@@ -62,7 +65,10 @@ html, body { background: light-dark(#f5f1e8, #12161c); font-variant-numeric: tab
   white-space: nowrap;
 }
 
+.tag::after { content: "kPa"; color: var(--muted-foreground); font-size: 0.7rem; }
+
 @media (max-width: 44rem) {
+  .tag::after { content: none; }
   .sheet h2 { font-size: 1.1rem; }
   .bar { grid-template-columns: minmax(0, 1fr); gap: 0.75rem; }
   .tag { flex-direction: column; align-items: center; padding-inline: 0.25rem; font-size: 0.75rem; line-height: 1.15; }

@@ -1,7 +1,6 @@
 import icons { Icon }
 import ./asking { Asking }
-import ./drill { Attempt }
-import ./scene { Scene }
+import ./debrief { Debrief }
 import ./session
 import ./words
 
@@ -23,26 +22,14 @@ view Round() {
       <span class="muted">"Terrain {session.drill.number}"</span>
     </header>
     if session.drill.answered() is some(attempt) {
-      <Scene line={@question.line}></Scene>
-      <Verdict attempt={attempt}/>
+      <Debrief attempt={attempt} key={attempt.number}>
+        // This takes the place of "Check", so half of a double click mustn't skip the answer.
+        <button class="primary" on.click={if event.click_count < 2 { session.advance() }}>
+          "Next terrain"
+        </button>
+      </Debrief>
     } else {
       <Asking question={@question} on.reply={session.answer(@question, value)}/>
     }
   </section>
-}
-
-view Verdict(attempt: Attempt) {
-  <div class="bar">
-    <p id="verdict" tabindex="-1">
-      <b>
-        if attempt.is_right() { "Right. " } else { "Not quite. " }
-      </b>
-      {words.verdict(attempt)}
-    </p>
-    // This takes the place of "Check", so the second half of a double click doesn't skip the
-    // answer.
-    <button class="primary" on.click={if event.click_count < 2 { session.advance() }}>
-      "Next terrain"
-    </button>
-  </div>
 }

@@ -100,7 +100,7 @@ view Estimate(question: Question, mark: Km, on.reply: Reply) {
           autocomplete="off"
           value={edit @guess}
         />
-        "kPa"
+        <span>"kPa"</span>
       </span>
     </div>
     <button class="primary" disabled={@guess is none}>"Check"</button>

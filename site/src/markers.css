@@ -21,9 +21,18 @@
   border-inline: 1.5px solid #ffffffd0;
   background: linear-gradient(#55b8f5, #1668b8);
   transition: height 0.6s ease-in-out;
+  animation: fill 0.9s ease-out;
 }
 
 .standpipe.guess {
   background: repeating-linear-gradient(-45deg, #e0a21b 0 5px, #f7d37c 5px 10px);
   transition-duration: 0.1s;
+  animation: none;
 }
+
+.guess-mark { position: absolute; z-index: 1; display: flex; align-items: center; translate: -0.6rem -50%; }
+.guess-mark.to-left { flex-direction: row-reverse; translate: calc(0.6rem - 100%) -50%; }
+.guess-mark::before { content: ""; width: 3.4rem; border-top: 3px solid var(--mine); }
+.guess-mark span { padding: 0.1rem 0.45rem; border-radius: 0.5rem; background: #f7d37c; color: #2b2000; font-size: 0.8rem; font-weight: 600; white-space: nowrap; }
+
+@keyframes fill { from { height: 0; } }

@@ -1,5 +1,5 @@
 // What stands on a marked point: a flag while it's being asked about, and then a standpipe.
-import ./line { Km, Line }
+import ./line { Km, Line, length }
 import ./plot
 import ./scene { Height }
 
@@ -15,21 +15,34 @@ pub view Flagpole(line: Line, km: Km, children: view()) {
   </div>
 }
 
+// The height in the picture that this pressure would push the liquid to. It's limited, because a
+// wild guess would run off the top.
+fn surface(line: Line, km: Km, kpa: Int) -> F64 { max(plot.y(plot.head(line, km, kpa)), 10.0) }
+
 // An open tube, in which the liquid stands as high as this pressure would push it. The children
 // float on top.
 pub view Standpipe(line: Line, km: Km, kpa: Int, children: view(), ...div) {
   live ground = plot.ground_y(line, km)
 
-  // A wild guess would run off the top of the picture.
-  live surface = max(plot.y(plot.head(line, km, kpa)), 12.0)
-
   <div
     class="post standpipe"
     style.left="{plot.x(F64(km))}%"
     style.bottom="{100.0 - @ground}%"
-    style.height="{(@ground - @surface).round_to(2)}%"
+    style.height="{(@ground - surface(line, km, kpa)).round_to(2)}%"
     ...
   >
     <div class="top">children()</div>
+  </div>
+}
+
+// Shows where the learner's estimate falls on a standpipe, on whichever side has more room.
+pub view GuessMark(line: Line, km: Km, kpa: Int) {
+  <div
+    class="guess-mark"
+    class.to-left={km > length / 2}
+    style.left="{plot.x(F64(km))}%"
+    style.top="{surface(line, km, kpa)}%"
+  >
+    <span>"You: {kpa.with_commas()}"</span>
   </div>
 }

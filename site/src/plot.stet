@@ -1,11 +1,12 @@
 // Where things go in the picture. Positions are percents of its width and height, so the shapes
 // stretch to any screen while the labels on top of them keep their size.
 import ./line { Km, Line, length }
+import ./weights { Weights }
 
 const left = 7.0
 const percent_per_km = 7.4
 const sea_level = 86.0
-const percent_per_meter = 0.157
+const percent_per_meter = 0.15
 
 pub fn x(km: F64) -> F64 { (left + km * percent_per_km).round_to(2) }
 
@@ -53,6 +54,41 @@ pub fn pipe_path(line: Line, from: Km, to: Km) -> Text {
 
 pub fn ground_path(line: Line) -> Text {
   "M -1 101 V {ground_y(line, 0)} H {x(0.0)}{curve(line, 0, length)} H 101 V 101 Z"
+}
+
+// The corners of a pressure line, as "x y". It goes straight up at each pump, by this percent of
+// the pump's boost.
+fn corners(line: Line, pumping_percent: Int, pressure: fn(Km) -> Int) -> List<Text> {
+  var found: List<Text> = [corner(0.0, head(line, 0, pressure(0)))]
+  for km, leg in line.legs {
+    (start, end) = (head(line, km, pressure(km)), head(line, km + 1, pressure(km + 1)))
+    if leg.pump > 0 {
+      lift = F64(leg.pump * pumping_percent) / F64(100 * line.liquid.weight)
+      found.push(corner(F64(km) + 0.5, (start + end - lift) / 2.0))
+      found.push(corner(F64(km) + 0.5, (start + end + lift) / 2.0))
+    }
+
+    found.push(corner(F64(km + 1), end))
+  }
+
+  found
+}
+
+fn corner(km: F64, meters: F64) -> Text { "{x(km)} {y(meters)}" }
+
+fn true_corners(line: Line) -> List<Text> { corners(line, 100, km => line.pressure(km)) }
+
+// The sloping pressure line.
+pub fn pressure_path(line: Line) -> Text { "M " + true_corners(line).join(" L ") }
+
+// The pressure line as someone with these weights would draw it.
+pub fn expected_path(line: Line, weights: Weights) -> Text {
+  "M " + corners(line, weights.pumping.percent, km => weights.expected(line, km)).join(" L ")
+}
+
+// The space between the pipe and the pressure line.
+pub fn head_path(line: Line) -> Text {
+  pipe_path(line, 0, length) + " L " + true_corners(line).reversed().join(" L ") + " Z"
 }
 
 // A ridge in the distance, which is only scenery. It differs from one terrain to the next.

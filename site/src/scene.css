@@ -6,7 +6,11 @@
   margin: 0;
 }
 
-.givens { display: flex; flex-wrap: wrap; gap: 0.25rem 1.75rem; margin: 0; padding: 0 var(--inset) 0.75rem; }
+.heading { display: flex; flex-wrap: wrap; align-items: center; justify-content: space-between; gap: 0.4rem 1rem; min-height: 2.4rem; padding: 0 var(--inset) 0.6rem; }
+.switches { display: flex; gap: 1.25rem; }
+.switches:empty { display: none; }
+
+.givens { display: flex; flex-wrap: wrap; gap: 0.25rem 1.5rem; margin: 0; }
 .givens div { display: flex; gap: 0.45rem; align-items: baseline; }
 .givens dt { color: var(--muted-foreground); font-weight: 400; }
 .givens dd { margin: 0; font-weight: 650; }
@@ -14,7 +18,7 @@
 
 .picture {
   position: relative;
-  height: clamp(19rem, 100dvh - 26rem, 32rem);
+  height: clamp(19rem, 100dvh - 23rem, 34rem);
   box-sizing: content-box;
   border-bottom: 1.5rem solid var(--foothill);
   isolation: isolate;
@@ -48,7 +52,7 @@
   padding-left: 0.4rem;
   border-bottom: 1px solid light-dark(#1b3a5714, #ffffff14);
   translate: 0 -100%;
-  color: light-dark(#46637d, #9fb0c8);
+  color: light-dark(#27425a, #b4c3d8);
   font-size: 0.7rem;
 }
 
@@ -58,7 +62,7 @@
 .ridge.near { fill: light-dark(#8fb8a855, #34505f77); }
 .hilltop { stop-color: light-dark(#a9c873, #3f6b4c); }
 .foothill { stop-color: var(--foothill); }
-.contour { fill: light-dark(#1d4a2c0a, #00000012); stroke: light-dark(#ffffff26, #ffffff0f); }
+.contour { fill: none; stroke: light-dark(#ffffff26, #ffffff0f); }
 
 .wide { --bore: 15px; }
 .medium { --bore: 10px; }
@@ -162,7 +166,7 @@
 }
 
 @media (max-width: 44rem) {
-  .givens { justify-content: space-between; gap: 0.25rem 0.75rem; }
+  .givens { width: 100%; justify-content: space-between; gap: 0.25rem 0.75rem; }
   .givens div { flex-direction: column; gap: 0; font-size: 0.85rem; }
   .picture { height: 19rem; }
   .wide { --bore: 11px; }

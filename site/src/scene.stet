@@ -4,13 +4,17 @@ import ./ledger
 import ./line { Km, Line, length }
 import ./plot
 
-// The children are laid over the hills.
-pub view Scene(line: Line, children: view()) {
+// The children are laid over the hills, and the switches go above them.
+pub view Scene(line: Line, children: view(), switches: view() = view() {}) {
   <figure class="scene" class.stopped={not line.is_flowing} aria-label="The line and its hills">
-    <Givens line={line}/>
+    <div class="heading">
+      <Givens line={line}/>
+      <div class="switches">switches()</div>
+    </div>
     <div class="picture">
       <Sky/>
       <Hills line={line}/>
+      <Levels/>
       <Fittings line={line}/>
       children()
     </div>
@@ -37,10 +41,13 @@ view Sky() {
     <span class="sun"></span>
     <span class="cloud near"></span>
     <span class="cloud far"></span>
-    for meters in 100..=400 by 100 {
-      <span class="level" style.top="{plot.y(F64(meters))}%">"{meters} m"</span>
-    }
   </div>
+}
+
+view Levels() {
+  for meters in 100..=400 by 100 {
+    <span class="level" aria-hidden="true" style.top="{plot.y(F64(meters))}%">"{meters} m"</span>
+  }
 }
 
 view Hills(line: Line) {

@@ -1,7 +1,7 @@
 // How figures and findings are put into words.
 import ./drill { Attempt }
 import ./line { Km }
-import ./question { Question }
+import ./question { Focus, Question, is_swapped }
 
 const letters = ["A", "B", "C", "D"]
 pub const places = ["1st", "2nd", "3rd", "4th"]
@@ -39,4 +39,40 @@ pub fn verdict(attempt: Attempt) -> Text {
       "The gauge reads {kpa(truth)}. You said {given.with_commas()}, which is {(given - truth).abs().with_commas()} too {way}."
     }
   }
+}
+
+// Says how the effect that a question was built around decides it.
+pub fn lesson(attempt: Attempt) -> Text {
+  question = attempt.question
+  (line, effect) = (question.line, question.focus.effect)
+  opening = "{effect.label} decides this one."
+  :order(given) = attempt.reply
+    else return "{opening} From the inlet to A it {change(line.changes(question.marks()[0]).of(effect))}."
+
+  (from, to) = telling_pair(question, given)
+  own = line.changes(to).of(effect) - line.changes(from).of(effect)
+  rest = line.pressure(to) - line.pressure(from) - own
+  span = "From {point_name(question, from)} to {point_name(question, to)}"
+  "{opening} {span} it {change(own)}, while everything else {change(rest)}."
+}
+
+fn change(amount: Int) -> Text {
+  if amount < 0 { "takes away {kpa(-amount)}" } else { "adds {kpa(amount)}" }
+}
+
+// Finds two points that would change places without the effect, and gives the nearer one first. It
+// prefers a pair that the learner had the wrong way round, and then the widest gap in pressure.
+fn telling_pair(question: Question, given: [Km]) -> (Km, Km) {
+  (line, ignoring) = (question.line, Focus { ..question.focus, percent: 0 })
+  var pairs = List<(Bool, Int, Km, Km)>()
+  for high_place, high in given {
+    for low_place, low in given {
+      if not is_swapped(line, high, low, ignoring) { continue }
+      pairs.push((low_place < high_place, line.pressure(high) - line.pressure(low), high, low))
+    }
+  }
+
+  (_, _, high, low) =
+    pairs.max() else panic("every ranking has a pair that its effect turns around")
+  (min(high, low), max(high, low))
 }

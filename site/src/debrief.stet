@@ -1,0 +1,94 @@
+// An answered question: the pressure line, the true readings, and what decided it.
+import icons { Icon }
+import ./drill { Attempt }
+import ./line { Km, Line }
+import ./markers { GuessMark, Standpipe }
+import ./plot
+import ./question { Question }
+import ./scene { Height, Scene }
+import ./weights { Weights }
+import ./words
+
+// The children are the button that leads on from here.
+pub view Debrief(attempt: Attempt, children: view()) {
+  var is_stopped = not attempt.question.line.is_flowing
+  var shows_expected = false
+  live question = attempt.question
+  live line = @question.line.with_flow(not @is_stopped)
+  live is_as_asked = @line == @question.line
+
+  <Scene line={@line}>
+    view switches() {
+      <label>
+        <input type="checkbox" role="switch" checked={edit @is_stopped}/>"Stop the flow"
+      </label>
+      <label>
+        <input type="checkbox" role="switch" checked={edit @shows_expected}/>"As I see it"
+      </label>
+    }
+    <PressureLine
+      line={@line}
+      weights={if @shows_expected { some(attempt.weights) } else { none }}
+    />
+    for km in @question.marks() {
+      <Height line={@line} km={km} label="km {km}"/>
+      <Standpipe line={@line} km={km} kpa={@line.pressure(km)}>
+        if @is_as_asked and extreme(@question, km) is some(word) {
+          <span class="extreme">{word}</span>
+        }
+        <span class="tag">
+          <b>{words.point_name(@question, km)}</b>{@line.pressure(km).with_commas()}
+        </span>
+      </Standpipe>
+      if @is_as_asked and attempt.reply is :reading(kpa) {
+        <GuessMark line={@line} km={km} kpa={kpa}/>
+      }
+    }
+  </Scene>
+  <div class="bar">
+    <Verdict attempt={attempt} is_as_asked={@is_as_asked}/>
+    children()
+  </div>
+}
+
+fn extreme(question: Question, km: Km) -> Str? {
+  if question.ask is :estimate(_) { return none }
+  order = question.true_order()
+  if order.first() == km { "highest" } else if order.last() == km { "lowest" } else { none }
+}
+
+// With weights, this also draws the line that they lead someone to expect.
+view PressureLine(line: Line, weights: Weights?) {
+  <svg class="grade" viewBox="0 0 100 100" preserveAspectRatio="none" aria-hidden="true">
+    <path class="head" d={plot.head_path(line)}/>
+    <path class="true" d={plot.pressure_path(line)}/>
+    if weights is some(fitted) {
+      <path class="expected" d={plot.expected_path(line, fitted)}/>
+    }
+  </svg>
+  <ul class="key">
+    <li>"Pressure line: the further above the pipe, the higher the pressure"</li>
+    if weights is not none { <li class="expected">"Where your weights would put it"</li> }
+  </ul>
+}
+
+view Verdict(attempt: Attempt, is_as_asked: Bool) {
+  <div class="verdict" class.right={attempt.is_right()}>
+    <Icon name={if attempt.is_right() { icons.circle_check } else { icons.circle_x }}/>
+    <p id="verdict" tabindex="-1">
+      <b>
+        if attempt.is_right() { "Right. " } else { "Not quite. " }
+      </b>
+      {words.verdict(attempt)}
+    </p>
+    <p class="lesson" role="status">
+      if is_as_asked {
+        {words.lesson(attempt)}
+      } else if attempt.question.line.is_flowing {
+        "That was with the flow on. Now it's stopped, so friction takes nothing and the line lies level."
+      } else {
+        "That was with the flow stopped. Now it's on, so friction tips the line downstream."
+      }
+    </p>
+  </div>
+}
