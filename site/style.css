@@ -16,6 +16,10 @@
   --mine: light-dark(#a87100, #f7d37c);
 }
 
+.effect-height { --effect: var(--height); }
+.effect-friction { --effect: var(--friction); }
+.effect-pumping { --effect: var(--pumping); }
+
 html, body { background: light-dark(#f5f1e8, #12161c); font-variant-numeric: tabular-nums; }
 
 .page { max-width: 88rem; margin: auto; padding: 0 clamp(0.5rem, 2vw, 1.5rem) 3rem; }

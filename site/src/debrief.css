@@ -9,6 +9,10 @@ path.expected { fill: none; stroke: var(--mine); stroke-width: 3px; stroke-dasha
 .key li::before { content: ""; flex: none; width: 1.25rem; border-top: 3px solid var(--pressure); }
 .key .expected::before { border-top: 3px dashed var(--mine); }
 
+.readings { position: absolute; inset: 0; cursor: crosshair; }
+.readings .probed { z-index: 3; }
+.probed .tag { outline: 2px solid var(--pressure); }
+
 .extreme { position: absolute; bottom: 100%; left: 50%; translate: -50%; color: var(--pressure); font-size: 0.75rem; font-weight: 700; }
 
 .verdict { --tone: light-dark(#b3261e, #ff9a90); display: grid; grid-template-columns: auto 1fr; gap: 0.15rem 0.7rem; }

@@ -8,11 +8,13 @@ import ./question { Question }
 import ./scene { Height, Scene }
 import ./weights { Weights }
 import ./words
+import ./working { Working }
 
 // The children are the button that leads on from here.
 pub view Debrief(attempt: Attempt, children: view()) {
   var is_stopped = not attempt.question.line.is_flowing
   var shows_expected = false
+  var probe: Km = attempt.question.true_order().last() else 0
   live question = attempt.question
   live line = @question.line.with_flow(not @is_stopped)
   live is_as_asked = @line == @question.line
@@ -30,25 +32,37 @@ pub view Debrief(attempt: Attempt, children: view()) {
       line={@line}
       weights={if @shows_expected { some(attempt.weights) } else { none }}
     />
-    for km in @question.marks() {
-      <Height line={@line} km={km} label="km {km}"/>
-      <Standpipe line={@line} km={km} kpa={@line.pressure(km)}>
-        if @is_as_asked and extreme(@question, km) is some(word) {
-          <span class="extreme">{word}</span>
-        }
-        <span class="tag">
-          <b>{words.point_name(@question, km)}</b>{@line.pressure(km).with_commas()}
-        </span>
-      </Standpipe>
-      if @is_as_asked and attempt.reply is :reading(kpa) {
-        <GuessMark line={@line} km={km} kpa={kpa}/>
+    <div class="readings" on.pointerup={@probe = plot.nearest_km(100.0 * event.x / event.width)}>
+      for km in @question.marks() {
+        <Reading question={@question} line={@line} km={km} is_probed={km == @probe}/>
       }
-    }
+      if not @question.marks().has(@probe) {
+        <Reading question={@question} line={@line} km={@probe} is_probed={true}/>
+      }
+      if @is_as_asked and attempt.reply is :reading(kpa) {
+        <GuessMark line={@line} km={@question.marks()[0]} kpa={kpa}/>
+      }
+    </div>
   </Scene>
   <div class="bar">
     <Verdict attempt={attempt} is_as_asked={@is_as_asked}/>
     children()
   </div>
+  <Working question={@question} line={@line} probe={edit @probe}/>
+}
+
+// The probed point is the one whose sums are listed below the picture.
+view Reading(question: Question, line: Line, km: Km, is_probed: Bool) {
+  if km > 0 { <Height line={line} km={km} label="km {km}"/> }
+  <Standpipe line={line} km={km} kpa={line.pressure(km)} class.probed={is_probed}>
+    if line == question.line and extreme(question, km) is some(word) {
+      <span class="extreme">{word}</span>
+    }
+    <span class="tag">
+      if question.marks().has(km) { <b>{words.point_name(question, km)}</b> }
+      {line.pressure(km).with_commas()}
+    </span>
+  </Standpipe>
 }
 
 fn extreme(question: Question, km: Km) -> Str? {

@@ -12,6 +12,11 @@ pub fn x(km: F64) -> F64 { (left + km * percent_per_km).round_to(2) }
 
 pub fn y(meters: F64) -> F64 { (sea_level - meters * percent_per_meter).round_to(2) }
 
+// The whole kilometer that's nearest to this percent of the way across.
+pub fn nearest_km(across: F64) -> Km {
+  ((across - left) / percent_per_km).round().to_int_clamped(0, length)
+}
+
 pub fn ground_y(line: Line, km: Km) -> F64 { y(F64(line.height(km))) }
 
 // How high above sea level this pressure would push the liquid, in meters.

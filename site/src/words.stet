@@ -13,6 +13,11 @@ pub fn point_name(question: Question, km: Km) -> Text {
 
 pub fn kpa(amount: Int) -> Text { "{amount.with_commas()} kPa" }
 
+pub fn signed(amount: Int) -> Text {
+  sign = if amount > 0 { "+" } else if amount < 0 { "−" } else { "" }
+  "{sign}{amount.abs().with_commas()}"
+}
+
 pub fn order(question: Question, points: [Km]) -> Text {
   points.map(km => point_name(question, km)).join(" > ")
 }

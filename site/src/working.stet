@@ -1,0 +1,128 @@
+// The sums behind the readings.
+import fields
+import extra/data_table
+import ./ledger { Cause }
+import ./line { Changes, Km, Line, length }
+import ./question { Question }
+import ./words
+
+data Row { point: Text, inlet: Int, height: Int, friction: Int, pumping: Int, pressure: Int }
+
+Row is fields.Fields
+
+// The line is the question's, with the flow as the learner has since set it.
+pub view Working(question: Question, line: Line, edit probe: Km) {
+  <div class="working">
+    <section>
+      <header>
+        <h3>"How the pressure at {words.point_name(question, @probe)} adds up"</h3>
+        <label>
+          "Move along the line"
+          <input type="range" min="0" max={length} value={edit @probe}/>
+        </label>
+      </header>
+      <Ledger line={line} km={@probe}/>
+    </section>
+    if question.ask is :rank(_) {
+      <section>
+        <h3>"The points side by side, in kPa"</h3>
+        <Comparison question={question} line={line}/>
+      </section>
+    }
+  </div>
+}
+
+// Each entry's bar begins where the one above it ended.
+view Ledger(line: Line, km: Km) {
+  live entries = ledger.entries(line, km)
+  live totals =
+    List.filled_by(@entries.size + 1, n => line.inlet_pressure + @entries[..n].sum(it => it.kpa))
+
+  // A running total can dip below nothing before the pumps are added.
+  live scale = Scale { low: min(0, @totals.min() else 0), high: max(4000, @totals.max() else 0) }
+
+  <ol class="ledger">
+    <li class="total">
+      <span>"At the inlet"</span>
+      <Bar scale={@scale} from={0} to={line.inlet_pressure}/>
+      <b>{line.inlet_pressure.with_commas()}</b>
+    </li>
+    for i, entry in @entries key i {
+      <li class="effect-{entry.cause.effect().name}">
+        <span>{describe(line, entry.cause)}</span>
+        <Bar scale={@scale} from={@totals[i]} to={@totals[i + 1]}/>
+        <b>{words.signed(entry.kpa)}</b>
+      </li>
+    }
+    <li class="total">
+      <span>"At km {km}, in kPa"</span>
+      <Bar scale={@scale} from={0} to={line.pressure(km)}/>
+      <b>{line.pressure(km).with_commas()}</b>
+    </li>
+  </ol>
+}
+
+fn describe(line: Line, cause: Cause) -> Text {
+  match cause {
+    :climb(0) => "Level with the inlet"
+    :climb(meters) =>
+      "{meters.abs()} m {if meters > 0 { "higher" } else { "lower" }} × {line.liquid.weight}"
+    :pipe(bore, km) if line.is_flowing =>
+      "{km} km of {bore.millimeters} mm pipe × {line.loss(bore)}"
+    :pipe(bore, km) => "{km} km of {bore.millimeters} mm pipe, no flow"
+    :pump(after) => "Pump at km {after}.5"
+  }
+}
+
+data Scale { low: Int, high: Int }
+
+fn Scale.percent(self, kpa: Int) -> F64 { (100.0 * F64(kpa) / F64(@high - @low)).round_to(2) }
+
+view Bar(scale: Scale, from: Int, to: Int) {
+  <span class="track" aria-hidden="true">
+    <span
+      class="step"
+      class.loss={to < from}
+      style.left="{scale.percent(min(from, to) - scale.low)}%"
+      style.width="{scale.percent((to - from).abs())}%"
+    ></span>
+  </span>
+}
+
+view Comparison(question: Question, line: Line) {
+  live rows = question.marks().map(km => {
+    Changes { height, friction, pumping } = line.changes(km)
+    point = words.point_name(question, km)
+    Row {
+      point,
+      inlet: line.inlet_pressure,
+      height,
+      friction,
+      pumping,
+      pressure: line.pressure(km),
+    }
+  })
+
+  live columns = [
+    data_table.column("point", "Point"),
+    data_table.column("inlet", "Inlet", sortable: false, numeric: true),
+    data_table.column("height", "Height", numeric: true),
+    data_table.column("friction", "Friction", numeric: true),
+    data_table.column("pumping", "Pumping", numeric: true),
+    data_table.column("pressure", "Pressure", numeric: true),
+  ]
+  live table = data_table.table(@rows, row => row.point, @columns)
+
+  <data_table.Table class="comparison" table={@table} label="The points side by side" cards={false}>
+    view cell(row, field) {
+      match field {
+        "point" => <b>{row.point}</b>
+        "inlet" => "{row.inlet.with_commas()}"
+        "height" => <span class="change effect-height">{words.signed(row.height)}</span>
+        "friction" => <span class="change effect-friction">{words.signed(row.friction)}</span>
+        "pumping" => <span class="change effect-pumping">{words.signed(row.pumping)}</span>
+        else => <b>{row.pressure.with_commas()}</b>
+      }
+    }
+  </data_table.Table>
+}

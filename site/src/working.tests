@@ -1,0 +1,88 @@
+import test_tabs { BrowserTab, css, open_tab, wait }
+import ./player { answer, numbers }
+
+with test_tabs
+
+fn after_first_answer() -> BrowserTab {
+  tab = open_tab("/")
+  tab.click("Check")
+  tab
+}
+
+fn amounts(tab: BrowserTab) -> List<Int> {
+  tab.texts(css(".ledger b"))
+    .map(text => numbers(text)[0] * if text.starts_with("−") { -1 } else { 1 })
+}
+
+test "the sums begin with the lowest point, and follow the slider" {
+  tab = after_first_answer()
+  expect tab.is_visible("How the pressure at A adds up")
+    and amounts(tab) == [2600, -1900, -120, 580]
+  tab.type("Move along the line", "11")
+  expect tab.texts(css(".ledger li")) == [
+    "At the inlet 2,600",
+    "40 m higher × 10 −400",
+    "4 km of 300 mm pipe × 40 −160",
+    "5 km of 400 mm pipe × 10 −50",
+    "2 km of 250 mm pipe × 100 −200",
+    "Pump at km 7.5 +600",
+    "At km 11, in kPa 2,390",
+  ]
+}
+
+test "each bar of the sums starts where the last one ended" {
+  tab = after_first_answer()
+  wait(1s)
+  bars = tab.bounding_boxes(css(".step"))
+  kpa_per_pixel = 2600.0 / bars[0].width
+  for i, (low, high) in [(0.0, 2600.0), (700.0, 2600.0), (580.0, 700.0), (0.0, 580.0)] {
+    expect ((bars[i].x - bars[0].x) * kpa_per_pixel).is_near(low, 10.0)
+    expect (bars[i].width * kpa_per_pixel).is_near(high - low, 10.0)
+  }
+}
+
+test "pressing on the picture reads the pressure at the nearest kilometer" {
+  tab = after_first_answer()
+  tick = tab.bounding_box(css(".ruler span", text: "5"))
+  tab.point_at(css(".readings"), tick.x - tab.bounding_box(css(".readings")).x + 12.0, 80.0)
+  tab.pointer_down()
+  tab.pointer_up()
+  expect tab.is_visible("How the pressure at km 5 adds up")
+  expect tab.texts(css(".probed .tag")) == ["2,130"]
+}
+
+test "with the flow stopped, every pipe is listed as taking nothing" {
+  tab = after_first_answer()
+  tab.click("Stop the flow")
+  tab.type("Move along the line", "6")
+  expect amounts(tab) == [2600, 300, 0, 0, 2900]
+  expect tab.is_visible("30 m lower × 10") and tab.is_visible("4 km of 300 mm pipe, no flow")
+  expect tab.texts(css("td .effect-friction")) == ["0", "0", "0", "0"]
+}
+
+test "the table has each point's gains and losses, and sorts into the right answer" {
+  tab = after_first_answer()
+  expect tab.texts(css("tbody tr")) == [
+    "A 2,600 −1,900 −120 0 580",
+    "B 2,600 +300 −180 0 2,720",
+    "C 2,600 −1,500 −210 +600 1,490",
+    "D 2,600 −400 −410 +600 2,390",
+  ]
+  tab.click("Pressure")
+  expect tab.texts(css("tbody td:first-child")) == ["A", "C", "D", "B"]
+}
+
+test "on invented terrain, the listed figures add up to the reading at every kilometer" {
+  set_time_limit(120s)
+  tab = after_first_answer()
+  for _ in 0..4 {
+    tab.click("Next terrain")
+    answer(tab)
+    for km in 0..=12 {
+      tab.type("Move along the line", "{km}")
+      var listed = amounts(tab)
+      total = listed.pop() else panic("nothing is listed")
+      expect listed.sum() == total and numbers(tab.texts(css(".probed .tag"))[0]) == [total]
+    }
+  }
+}
