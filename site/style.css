@@ -28,6 +28,12 @@ html, body { background: light-dark(#f5f1e8, #12161c); font-variant-numeric: tab
 .masthead h1 { display: flex; align-items: center; gap: 0.5rem; margin: 0 auto 0 0; font-size: 1.35rem; }
 .masthead h1 svg { color: var(--height); }
 
+.drill { display: grid; grid-template-columns: minmax(0, 1fr); align-items: start; gap: 1rem; }
+
+@media (min-width: 66rem) {
+  .drill { grid-template-columns: minmax(0, 1fr) 20rem; }
+}
+
 .sheet {
   overflow: clip;
   border: 1px solid var(--border);

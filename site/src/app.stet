@@ -1,6 +1,7 @@
 import icons { Icon }
 import ./asking { Asking }
 import ./debrief { Debrief }
+import ./profile { Profile }
 import ./session
 import ./words
 
@@ -9,7 +10,10 @@ view Page() {
     <header class="masthead">
       <h1><Icon name={icons.mountain}/>"Pressure Over the Hills"</h1>
     </header>
-    <main><Round key={session.drill.question}/></main>
+    <main class="drill">
+      <Round key={session.drill.question}/>
+      <Profile drill={session.drill}/>
+    </main>
   </div>
 }
 

@@ -1,0 +1,16 @@
+const sure = Weight { percent: 100, low: 100, high: 100 }
+
+fn with_friction(low: Int, percent: Int, high: Int) -> Text {
+  diagnosis(Weights { height: sure, friction: Weight { percent, low, high }, pumping: sure })
+}
+
+test "the words go no further than the likely range does" {
+  expect with_friction(0, 0, 20) == "You're ignoring friction."
+  expect with_friction(0, 0, 100) == "You may be ignoring friction."
+  expect with_friction(-100, -100, -50) == "You're counting friction backward."
+  expect with_friction(70, 80, 80) == "You're underrating friction."
+  expect with_friction(70, 80, 90) == "You may be underrating friction."
+  expect with_friction(40, 90, 100) == "No blind spot has shown up so far."
+  expect with_friction(90, 100, 110) == "You're giving all three their full weight."
+  expect with_friction(130, 140, 150) == "You're making too much of friction."
+}

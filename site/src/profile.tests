@@ -1,0 +1,66 @@
+import test_tabs { BrowserTab, css, open_tab, wait }
+import ./player { answer }
+
+with test_tabs
+
+fn play(tab: BrowserTab, rounds: Int, height: Int = 100, friction: Int = 100) {
+  for _ in 0..rounds {
+    if tab.is_visible("Next terrain") { tab.click("Next terrain") }
+    answer(tab, height: height, friction: friction)
+  }
+}
+
+test "nothing is said about the learner before the first answer" {
+  tab = open_tab("/")
+  expect tab.count(css(".meter")) == 3
+  expect tab.count(css(".figure, .dot, .diagnosis, .trend, .next")) == 0
+}
+
+test "the figures on the screen are enough to get every question right" {
+  set_time_limit(120s)
+  tab = open_tab("/")
+  var stopped = 0
+  for _ in 0..15 {
+    play(tab, 1)
+    expect tab.has_text(css("#verdict"), "Right.")
+    if tab.is_visible("Stopped") { stopped += 1 }
+  }
+
+  expect stopped >= 1
+  expect tab.texts(css(".figure")) == ["100%", "100%", "100%"]
+  expect tab.is_visible("You're giving all three their full weight.")
+}
+
+test "ignoring friction is found out, and the promised terrain follows" {
+  set_time_limit(120s)
+  tab = open_tab("/")
+  play(tab, 7, friction: 0)
+  expect tab.texts(css(".figure")) == ["100%", "0%", "100%"]
+  expect tab.is_visible("You're ignoring friction.")
+  expect tab.texts(css(".next")) == ["On the next terrain, friction will decide the answer."]
+  play(tab, 1, friction: 0)
+  expect tab.has_text(css(".lesson"), "Friction decides this one.")
+  expect tab.has_text(css("#verdict"), "Not quite.")
+}
+
+test "counting half of the height puts its dot halfway, and ends its trend halfway" {
+  set_time_limit(120s)
+  tab = open_tab("/")
+  play(tab, 8, height: 50)
+  expect tab.texts(css(".figure")) == ["50%", "100%", "100%"]
+  wait(1s)
+  [ignored, full] = tab.bounding_boxes(css(".meter.effect-height .tick"))
+      .map(it => it.x + it.width / 2.0)
+    else panic("a scale has two ticks")
+  dot = tab.bounding_box(css(".effect-height .dot"))
+  expect (dot.x + dot.width / 2.0).is_near((ignored + full) / 2.0, 1.0)
+
+  // The trend's lines for 0% and 100% are at 90 and 30.
+  points = trend_of(tab, "height")
+  expect points.size == 8 and points[7] == "296,60" and trend_of(tab, "friction")[7] == "296,30"
+}
+
+fn trend_of(tab: BrowserTab, effect: Str) -> List<Text> {
+  points = tab.attribute(css("polyline.effect-{effect}"), "points") else panic("it has no points")
+  points.words().list().map(word => Text(word))
+}
