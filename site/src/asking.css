@@ -25,6 +25,13 @@ button.letter:hover { scale: 1.12; }
 .lineup :global(ul) { flex-wrap: nowrap; }
 .lineup .letter { width: 2rem; height: 2rem; font-size: 1rem; }
 
+@media (max-width: 44rem) {
+  .lineup { display: grid; grid-template-columns: 1fr 1fr; gap: 0.25rem; }
+  .lineup > span:last-child { grid-area: 1 / 2; text-align: right; }
+  .lineup :global(ul) { grid-column: 1 / -1; gap: 0.25rem; }
+  .lineup :global(li) { flex: 1; min-width: 0; gap: 0; padding-inline: 0.15rem; }
+}
+
 .estimate { display: flex; align-items: center; gap: 1rem; }
 .estimate [type="range"] { flex: 1; min-width: 0; accent-color: #c98a05; }
 .estimate .input { flex: none; width: 8rem; }

@@ -36,7 +36,7 @@ test "invented lines have round figures, and room for their labels" (seed: Int, 
   expect 1 <= line.legs.count(leg => leg.pump > 0) <= 2
   sections = ledger.sections(line, length)
   expect 2 <= sections.size <= 3 and sections.all(it => it.to - it.from >= 3)
-  expect marks.size == 4 and marks[0] >= 1 and marks[3] < length
+  expect marks.size == 4 and marks[0] >= 2 and marks[3] < length
   for i in 1..4 { expect marks[i] - marks[i - 1] >= 2 }
 }
 

@@ -29,5 +29,7 @@ path.expected { fill: none; stroke: var(--mine); stroke-width: 3px; stroke-dasha
 }
 
 @media (max-width: 44rem) {
+  #verdict b { display: block; }
+  #verdict { font-size: 0.95rem; }
   .key { left: 0.4rem; font-size: 0.68rem; line-height: 1.2; }
 }

@@ -81,7 +81,7 @@ view PressureLine(line: Line, weights: Weights?) {
     }
   </svg>
   <ul class="key">
-    <li>"Pressure line: the further above the pipe, the higher the pressure"</li>
+    <li>"Pressure line: its height above the pipe is the pressure"</li>
     if weights is not none { <li class="expected">"Where your weights would put it"</li> }
   </ul>
 }

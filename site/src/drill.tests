@@ -44,7 +44,7 @@ test "every fifth line is stopped, unless friction has to decide it" {
 test "only the first answer to the question that's showing counts" {
   var drill = Drill()
   drill.advance(1)
-  drill.answer(stock.rankings[0], :order([1, 4, 6, 9]))
+  drill.answer(stock.rankings[0], :order([4, 6, 9, 11]))
   drill.answer(stock.opener, :reading(500))
   expect drill == Drill()
 

@@ -16,6 +16,9 @@ const fading = 0.87
 // The share of answers that are a slip, and say nothing about the weights.
 const slip_chance = 0.06
 
+// Either end of the gauge is where people go when they give up, so it's far more often a slip.
+const slip_chance_at_an_end = 0.5
+
 const grid: List<Percent> = [-100, -50] + List.filled_by(16, i => Percent(10 * i))
 
 // How likely a weight is before any answers. The benefit of the doubt goes to counting in full, so
@@ -89,7 +92,9 @@ fn likelihood(mind: Mind, evidence: [Evidence]) -> F64 {
       :reading(changes, inlet, kpa) => reading_likelihood(mind, changes, inlet, kpa)
     }
 
-    total = total * fading + (slip_chance + (1.0 - slip_chance) * times_chance).ln()
+    is_at_an_end = piece is :reading(_, _, kpa) and (kpa == 0.0 or kpa >= F64(most_pressure))
+    slip = if is_at_an_end { slip_chance_at_an_end } else { slip_chance }
+    total = total * fading + (slip + (1.0 - slip) * times_chance).ln()
   }
 
   total.exp()

@@ -1,5 +1,6 @@
 // Where things go in the picture. Positions are percents of its width and height, so the shapes
 // stretch to any screen while the labels on top of them keep their size.
+import random
 import ./line { Km, Line, length }
 import ./weights { Weights }
 
@@ -106,4 +107,18 @@ pub fn ridge_path(line: Line, meters: F64) -> Text {
   }
 
   path + " V 101 Z"
+}
+
+// Where trees stand on the hillside. They're scenery too, and keep well below the pipe.
+pub fn trees(line: Line) -> List<(F64, F64)> {
+  var rng = random.new(line.legs.sum(leg => leg.height)), found = List<(F64, F64)>()
+  for km in 0..length {
+    top = max(ground_y(line, km), ground_y(line, km + 1)) + 11.0
+    if top > 96.0 { continue }
+    for _ in 0..rng.below(5) {
+      found.push((x(F64(km) + rng.float()), (top + rng.float() * (99.0 - top)).round_to(2)))
+    }
+  }
+
+  found
 }

@@ -64,6 +64,15 @@
 .foothill { stop-color: var(--foothill); }
 .contour { fill: none; stroke: light-dark(#ffffff26, #ffffff0f); }
 
+.tree {
+  position: absolute;
+  width: 0.9rem;
+  height: 1.4rem;
+  translate: -50% -100%;
+  background: light-dark(#24603a66, #081a1599);
+  clip-path: polygon(50% 0, 82% 45%, 68% 45%, 100% 85%, 58% 85%, 58% 100%, 42% 100%, 42% 85%, 0 85%, 32% 45%, 18% 45%);
+}
+
 .wide { --bore: 15px; }
 .medium { --bore: 10px; }
 .narrow { --bore: 6px; }
@@ -126,17 +135,18 @@
 .height b { color: var(--height); }
 .height small { font-size: 0.7rem; }
 
-.ruler, .sections { position: relative; }
-.ruler { height: 1.6rem; color: var(--muted-foreground); font-size: 0.75rem; }
+.ruler { position: relative; height: 1.6rem; color: var(--muted-foreground); font-size: 0.75rem; }
 .ruler span { position: absolute; translate: -50%; white-space: nowrap; }
 .ruler span::before { content: ""; display: block; width: 1px; height: 0.35rem; margin: auto; background: currentColor; }
 
-.sections { height: 2.7rem; margin: 0; padding: 0; list-style: none; font-size: 0.85rem; }
+.sections { display: flex; margin: 0; padding-bottom: 0.5rem; list-style: none; font-size: 0.85rem; }
 
 .sections li {
-  position: absolute;
-  top: 0;
+  position: relative;
   display: flex;
+  flex-basis: 0;
+  align-content: start;
+  min-width: 0;
   flex-wrap: wrap;
   justify-content: center;
   align-items: baseline;
@@ -157,6 +167,7 @@
 }
 
 .sections b { color: var(--friction); }
+.sections small { font-size: inherit; font-style: italic; }
 
 @keyframes run { to { stroke-dashoffset: -16; } }
 @keyframes spin { to { rotate: 1turn; } }
@@ -176,7 +187,8 @@
   .boost { padding-inline: 0.3rem; font-size: 0.7rem; }
   .boost .word { display: none; }
   .height { padding-inline: 0.2rem; font-size: 0.7rem; }
-  .sections { height: 3.4rem; font-size: 0.7rem; }
-  .stopped .sections { height: 4.2rem; }
-  .sections li { flex-direction: column; align-items: center; }
+  .sections { font-size: 0.7rem; }
+  .sections li { flex-flow: column; align-items: center; justify-content: start; }
+  .tree { scale: 0.65; }
+  .level { padding-left: 0.15rem; font-size: 0.6rem; }
 }

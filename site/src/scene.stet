@@ -14,6 +14,7 @@ pub view Scene(line: Line, children: view(), switches: view() = view() {}) {
     <div class="picture">
       <Sky/>
       <Hills line={line}/>
+      <Woods line={line}/>
       <Levels/>
       <Fittings line={line}/>
       children()
@@ -71,6 +72,12 @@ view Hills(line: Line) {
   </svg>
 }
 
+view Woods(line: Line) {
+  for i, (x, y) in plot.trees(line) key i {
+    <span class="tree" style.left="{x}%" style.top="{y}%"></span>
+  }
+}
+
 view Fittings(line: Line) {
   <span class="fitting inlet" style.left="{plot.x(0.0)}%" style.top="{plot.ground_y(line, 0)}%">
     <Icon name={icons.arrow_right}/>
@@ -115,13 +122,14 @@ view Ruler() {
 }
 
 view Sections(line: Line) {
-  <ul class="sections" aria-label="Pipe sizes">
+  <ul
+    class="sections"
+    aria-label="Pipe sizes"
+    style.padding-left="{plot.x(0.0)}%"
+    style.padding-right="{100.0 - plot.x(F64(length))}%"
+  >
     for section in ledger.sections(line, length) key section.from {
-      <li
-        class={section.bore.name}
-        style.left="{plot.x(F64(section.from))}%"
-        style.right="{100.0 - plot.x(F64(section.to))}%"
-      >
+      <li class={section.bore.name} style.flex-grow={section.to - section.from}>
         <span class="sr-only">"km {section.from} to {section.to}: "</span>
         <span>"{section.bore.millimeters} mm pipe"</span>
         <b>"−{line.flowing_loss(section.bore)} kPa/km"</b>

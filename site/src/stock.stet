@@ -8,9 +8,9 @@ pub const opener =
 
 // If a search comes up empty, it falls back on these. Each list has a question for each effect.
 pub const rankings: List<Question> = [
-  reserve(:rank([1, 4, 6, 9]), :height),
-  reserve(:rank([1, 7, 9, 11]), :friction),
-  reserve(:rank([2, 4, 6, 10]), :pumping),
+  reserve(:rank([4, 6, 9, 11]), :height),
+  reserve(:rank([2, 7, 9, 11]), :friction),
+  reserve(:rank([4, 6, 9, 11]), :pumping),
 ]
 
 pub const estimates: List<Question> = Effect.all.map(effect => reserve(:estimate(9), effect))
@@ -33,9 +33,9 @@ const reserve_line = Line {
   inlet_pressure: 2400,
   inlet_height: 120,
   legs: [
-    leg(170, :narrow), leg(170, :narrow), leg(140, :narrow), leg(70, :narrow),
-    leg(40, :narrow), leg(50, :narrow), leg(120, :wide, pump: 1000), leg(180, :wide),
-    leg(180, :wide), leg(160, :medium), leg(130, :medium), leg(100, :medium),
+    leg(130, :narrow), leg(150, :narrow), leg(150, :narrow), leg(50, :narrow),
+    leg(50, :narrow), leg(70, :narrow), leg(120, :wide, pump: 1000), leg(160, :wide),
+    leg(180, :wide), leg(170, :medium), leg(130, :medium), leg(120, :medium),
   ],
 }
 

@@ -89,9 +89,10 @@ fn pressure_needed(line: Line) -> Int {
   shortfall.ceil_div(100) * 100
 }
 
-// Proposes four points, clear of the ends and at least 2 km apart, so that their labels have room.
+// Proposes four points, at least 2 km from the inlet and from each other, so their labels have
+// room.
 pub fn propose_marks(edit rng: Rng) -> List<Km> {
-  slots = rng.sample([1, 2, 3, 4, 5, 6, 7, 8], 4).sorted()
+  slots = rng.sample([2, 3, 4, 5, 6, 7, 8], 4).sorted()
   List.filled_by(slots.size, i => Km(slots[i] + i))
 }
 

@@ -18,8 +18,9 @@ pub fn signed(amount: Int) -> Text {
   "{sign}{amount.abs().with_commas()}"
 }
 
+// The spaces don't break, so an order stays on one line.
 pub fn order(question: Question, points: [Km]) -> Text {
-  points.map(km => point_name(question, km)).join(" > ")
+  points.map(km => point_name(question, km)).join("\u{a0}>\u{a0}")
 }
 
 pub fn prompt(question: Question) -> Str {

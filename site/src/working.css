@@ -21,5 +21,10 @@ li:not(.total) .step { --tip: min(6px, 50%); clip-path: polygon(0 0, calc(100% -
 .change { color: var(--effect); }
 
 @media (max-width: 44rem) {
-  .ledger li { grid-template-columns: 11.5rem 1fr 3rem; gap: 0 0.4rem; font-size: 0.82rem; }
+  .ledger li { grid-template-columns: 1fr auto; }
+  .track { grid-area: 2 / 1 / auto / -1; height: 0.6rem; }
+  .comparison :global(:is(th, td, th button)) { padding-inline: 0.2rem; font-size: 0.75rem; }
+
+  /* The inlet's pressure is the same in every row, and the ledger above has it. */
+  .comparison :global(:is(th, td):nth-child(2)) { display: none; }
 }
