@@ -24,7 +24,7 @@ html, body { background: light-dark(#f5f1e8, #12161c); font-variant-numeric: tab
 
 .page { max-width: 88rem; margin: auto; padding: 0 clamp(0.5rem, 2vw, 1.5rem) 3rem; }
 
-.masthead { display: flex; flex-wrap: wrap; align-items: center; gap: 0.25rem 1.5rem; padding: 0.75rem 0.25rem; }
+.masthead { display: flex; flex-wrap: wrap; align-items: center; gap: 0 1.5rem; padding: 0.4rem 0.25rem 0.6rem; }
 .masthead h1 { display: flex; align-items: center; gap: 0.5rem; margin: 0 auto 0 0; font-size: 1.35rem; }
 .masthead h1 svg { color: var(--height); }
 
@@ -35,10 +35,11 @@ html, body { background: light-dark(#f5f1e8, #12161c); font-variant-numeric: tab
 }
 
 .sheet {
+  --background: light-dark(#fffefb, #1b2129);
   overflow: clip;
   border: 1px solid var(--border);
   border-radius: 0.9rem;
-  background: light-dark(#fffefb, #1b2129);
+  background: var(--background);
   box-shadow: 0 1px 3px #0000000d;
 }
 

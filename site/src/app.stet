@@ -1,19 +1,55 @@
 import icons { Icon }
+import widgets/dialog
+import widgets/tabs
 import ./asking { Asking }
 import ./debrief { Debrief }
+import ./logbook { Logbook }
 import ./profile { Profile }
 import ./session
 import ./words
+
+table Screen | label: Str {
+  drill      | "Drill"
+  logbook    | "Logbook"
+}
+
+var screen = Screen.drill
+
+action start_over() {
+  skip if running
+
+  detail = "This erases your answers and the weights that were fitted to them."
+  if await dialog.confirm("Start over?", detail: detail, accept: "Erase", is_destructive: true) {
+    @screen = :drill
+    session.start_over()
+  }
+}
 
 view Page() {
   <div class="page">
     <header class="masthead">
       <h1><Icon name={icons.mountain}/>"Pressure Over the Hills"</h1>
+      <tabs.Tabs
+        id="screens"
+        aria-label="Screens"
+        items={Screen.all}
+        selected={@screen}
+        on.select={@screen = value}
+      >
+        view label(screen) { {screen.label} }
+      </tabs.Tabs>
     </header>
-    <main class="drill">
-      <Round key={session.drill.question}/>
-      <Profile drill={session.drill}/>
+    <main>
+      <tabs.Panel id="screens" class="drill">
+        // The question is only hidden, so a look at the logbook doesn't lose half an answer.
+        <div hidden={@screen != :drill}><Round key={session.drill.question}/></div>
+        if @screen == :logbook {
+          <Logbook drill={session.drill} on.start_over={start_over()}/>
+        }
+        <Profile drill={session.drill}/>
+      </tabs.Panel>
     </main>
+    <dialog.ConfirmDialog/>
   </div>
 }
 
@@ -26,6 +62,7 @@ view Round() {
       <span class="muted">"Terrain {session.drill.number}"</span>
     </header>
     if session.drill.answered() is some(attempt) {
+      if @screen != :drill { return }
       <Debrief attempt={attempt} key={attempt.number}>
         // This takes the place of "Check", so half of a double click mustn't skip the answer.
         <button class="primary" on.click={if event.click_count < 2 { session.advance() }}>

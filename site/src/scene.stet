@@ -52,16 +52,19 @@ view Levels() {
 }
 
 view Hills(line: Line) {
+  // Each picture needs its own gradient, since the logbook draws one while another is hidden.
+  var gradient = Random.below(1_000_000_000)
+
   <svg class="hills" viewBox="0 0 100 100" preserveAspectRatio="none" aria-hidden="true">
     <defs>
-      <linearGradient id="hillside" x1="0" y1="0" x2="0" y2="1">
+      <linearGradient id="hillside-{@gradient}" x1="0" y1="0" x2="0" y2="1">
         <stop offset="0" class="hilltop"/>
         <stop offset="1" class="foothill"/>
       </linearGradient>
     </defs>
     <path class="ridge far" d={plot.ridge_path(line, 150.0)}/>
     <path class="ridge near" d={plot.ridge_path(line, 80.0)}/>
-    <path class="ground" fill="url(#hillside)" d={plot.ground_path(line)}/>
+    <path class="ground" fill="url(#hillside-{@gradient})" d={plot.ground_path(line)}/>
     for depth in 1..=4 {
       <path class="contour" d={plot.ground_path(line)} transform="translate(0 {depth * 9})"/>
     }

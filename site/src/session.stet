@@ -17,3 +17,8 @@ pub fn advance() {
   @saved.change(it => it.advance(seed))
   Window.focus("prompt")
 }
+
+pub fn start_over() {
+  @saved.set(Drill())
+  Window.focus("prompt")
+}

@@ -1,0 +1,66 @@
+import test_tabs { BrowserTab, css, open_tab, role }
+import ./player { answer, at_second_question }
+
+with test_tabs
+
+fn open_logbook(tab: BrowserTab) { tab.click(role(:tab, "Logbook")) }
+
+test "an empty logbook says what it's for" {
+  tab = open_tab("/")
+  open_logbook(tab)
+  expect tab.has_text(css(".empty"), "will be kept here") and not tab.is_visible("Start over")
+}
+
+test "the logbook lists the newest answer first, with the weights that were shown after it" {
+  tab = open_tab("/")
+  tab.click("Check")
+  first = tab.texts(css(".figure")).join(" ")
+  tab.click("Next terrain")
+  answer(tab)
+  second = tab.texts(css(".figure")).join(" ")
+  tab.click("Next terrain")
+  open_logbook(tab)
+  expect first != second
+  expect tab.texts(css(".logbook tbody tr"))
+    == ["Terrain 2 Estimate Height Right {second}", "Terrain 1 Ranking Height Missed {first}"]
+  expect tab.is_visible("1 right out of 2")
+}
+
+test "an old terrain opens with the answer that was given, and half an answer waits meanwhile" {
+  tab = at_second_question()
+  tab.type("Your estimate", "770")
+  open_logbook(tab)
+  tab.click("Terrain 1")
+  expect tab.texts(css("dialog #verdict"))
+    == ["Not quite. From highest to lowest, it's B > D > C > A. You said A > B > C > D."]
+  expect tab.attribute(css("dialog .ground"), "fill")
+    != tab.attribute(css("[hidden] .ground"), "fill")
+  expect tab.texts(css("dialog .tag")) == ["A 580", "B 2,720", "C 1,490", "D 2,390"]
+  tab.click("Close")
+  tab.click(role(:tab, "Drill"))
+  expect tab.value("Your estimate") == "770"
+}
+
+test "starting over asks first, and then erases everything" {
+  tab = at_second_question()
+  open_logbook(tab)
+  tab.click("Start over")
+  tab.click("Cancel")
+  expect tab.is_visible("0 right out of 1")
+  tab.click("Start over")
+  tab.click("Erase")
+  tab.reload()
+  expect tab.is_visible("Terrain 1") and tab.is_visible("Check") and tab.count(css(".figure")) == 0
+}
+
+test "a terrain that's open closes if another tab starts over, and doesn't come back" {
+  (first, second) = (at_second_question(), open_tab("/"))
+  open_logbook(first)
+  first.click("Terrain 1")
+  open_logbook(second)
+  second.click("Start over")
+  second.click("Erase")
+  expect first.count(role(:dialog)) == 0
+  second.click("Check")
+  expect first.is_visible("0 right out of 1") and first.count(role(:dialog)) == 0
+}
