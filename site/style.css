@@ -61,7 +61,7 @@ html, body { background: light-dark(#f5f1e8, #12161c); font-variant-numeric: tab
   background: light-dark(#faf7f0, #171c23);
 }
 
-.bar > .primary { min-width: 9rem; min-height: 2.75rem; font-size: 1rem; }
+.bar > .primary { justify-self: stretch; min-width: 9rem; min-height: 2.75rem; font-size: 1rem; }
 
 /* A reading that floats on a standpipe. */
 .tag {
@@ -80,6 +80,8 @@ html, body { background: light-dark(#f5f1e8, #12161c); font-variant-numeric: tab
 
 @media (max-width: 44rem) {
   .tag::after { content: none; }
+  .masthead { justify-content: space-between; }
+  .masthead h1 { width: 100%; margin-top: 0.25rem; }
   .sheet h2 { font-size: 1.1rem; }
   .bar { grid-template-columns: minmax(0, 1fr); gap: 0.75rem; }
   .tag { flex-direction: column; align-items: center; padding-inline: 0.25rem; font-size: 0.75rem; line-height: 1.15; }

@@ -3,6 +3,7 @@ import widgets/dialog
 import widgets/tabs
 import ./asking { Asking }
 import ./debrief { Debrief }
+import ./help { Help }
 import ./logbook { Logbook }
 import ./profile { Profile }
 import ./session
@@ -26,6 +27,8 @@ action start_over() {
 }
 
 view Page() {
+  var shows_help = false
+
   <div class="page">
     <header class="masthead">
       <h1><Icon name={icons.mountain}/>"Pressure Over the Hills"</h1>
@@ -38,6 +41,9 @@ view Page() {
       >
         view label(screen) { {screen.label} }
       </tabs.Tabs>
+      <button class="ghost" on.click={@shows_help = true}>
+        <Icon name={icons.book_open}/>"How it works"
+      </button>
     </header>
     <main>
       <tabs.Panel id="screens" class="drill">
@@ -49,6 +55,7 @@ view Page() {
         <Profile drill={session.drill}/>
       </tabs.Panel>
     </main>
+    if @shows_help { <Help on.close={@shows_help = false}/> }
     <dialog.ConfirmDialog/>
   </div>
 }

@@ -1,12 +1,12 @@
-import test_tabs { BoundingBox, BrowserTab, css, open_tab }
-import ./player { answer }
+import test_tabs { BoundingBox, BrowserTab, css, open_tab, role }
+import ./player { answer, at_second_question }
 
 with test_tabs
 
 test "the first screen shows every figure that the pressures depend on" {
   tab = open_tab("/")
   expect tab.texts(css(".givens dt")) == ["Inlet", "Water", "Flow"]
-  expect tab.texts(css(".givens dd")) == ["2,600 kPa", "10 kPa per m", "280 m³/h"]
+  expect tab.texts(css(".givens dd")) == ["2,600 kPa", "10 kPa per m of height", "280 m³/h"]
   expect tab.texts(css(".height b")) == ["60 m", "250 m", "30 m", "210 m", "100 m"]
   expect tab.texts(css(".height small")) == ["Inlet", "km 3", "km 6", "km 9", "km 11"]
   expect tab.texts(css(".boost")) == ["Pump +600 kPa at km 7.5"]
@@ -39,4 +39,49 @@ test "no figure covers another, on a phone or a laptop" {
 
     tab.click("Next terrain")
   }
+}
+
+test "the help opens over a half-made ranking, and leaves it as it was" {
+  tab = open_tab("/")
+  tab.click("Point C")
+  tab.click("How it works")
+  expect tab.has_text(role(:dialog), "at least 150 kPa apart")
+  tab.press("escape")
+  expect tab.count(role(:dialog)) == 0 and tab.texts(css(".lineup .letter")) == ["C", "A", "B", "D"]
+}
+
+test "a whole round can be played from the keyboard" {
+  tab = open_tab("/")
+  for letter in ["B", "D", "C"] { tab.press_in("Point {letter}", "enter") }
+  tab.press_in("Check", "enter")
+  expect tab.has_text(css("#verdict"), "Right.")
+  tab.press("tab")
+  tab.press("enter")
+  expect tab.is_visible("Terrain 2") and tab.is_focused(css("#prompt"))
+}
+
+test "a damaged save gives a fresh drill" {
+  tab = at_second_question()
+  saved = tab.stored(:local, "pressure-over-the-hills") else panic("nothing was saved")
+  damaged = each(Text("\{"), saved.replace(`"inlet_pressure":2600`, `"inlet_pressure":5`))
+  expect damaged != saved
+  tab.store(:local, "pressure-over-the-hills", damaged)
+  tab.reload()
+  expect tab.is_visible("Terrain 1")
+  tab.click("Check")
+  expect tab.is_visible("Next terrain")
+}
+
+test "the drill goes on when the browser can't save it" {
+  tab = open_tab("/")
+  tab.set_storage_full(true)
+  tab.click("Check")
+  tab.click("Next terrain")
+  expect tab.is_visible("Terrain 2")
+}
+
+test "no string of clicks, keys and reloads breaks the page" {
+  set_time_limit(120s)
+  tab = at_second_question()
+  tab.run_random_steps(120)
 }

@@ -27,7 +27,7 @@ pub view Scene(line: Line, children: view(), switches: view() = view() {}) {
 view Givens(line: Line) {
   <dl class="givens">
     <div><dt>"Inlet"</dt><dd>"{line.inlet_pressure.with_commas()} kPa"</dd></div>
-    <div><dt>{line.liquid.label}</dt><dd>"{line.liquid.weight} kPa per m"</dd></div>
+    <div><dt>{line.liquid.label}</dt><dd>"{line.liquid.weight} kPa per m of height"</dd></div>
     <div class="flow-rate">
       <dt>"Flow"</dt>
       <dd>

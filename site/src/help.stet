@@ -1,0 +1,41 @@
+// Explains the drill, and what it simplifies.
+import widgets/dialog
+import ./fit { remembered }
+import ./question { least_gap }
+
+pub view Help(on.close) {
+  <dialog.Dialog class="help" aria-labelledby="help" on.close={on.close()}>
+    <h2 id="help" tabindex="-1" autofocus>"How it works"</h2>
+    <p>
+      "Pressure doesn't just fall from the inlet to the far end. At any point, it's the inlet's pressure and three more things."
+    </p>
+    <dl>
+      <dt class="effect-height">"Height"</dt>
+      <dd>
+        "Take away the liquid's kPa per meter for each meter that the point is above the inlet, or add it for each meter below. The hills in between don't matter."
+      </dd>
+      <dt class="effect-friction">"Friction"</dt>
+      <dd>
+        "Take away each pipe's kPa/km for each kilometer of it before the point. With the flow stopped, take away nothing."
+      </dd>
+      <dt class="effect-pumping">"Pumping"</dt>
+      <dd>"Add the boost of each pump before the point."</dd>
+    </dl>
+    <p>
+      "Everything that you need is in the picture, and points to be ranked are at least {least_gap} kPa apart. Go by eye if you like, since that's how a blind spot shows."
+    </p>
+    <h3>"The pressure line"</h3>
+    <p>
+      "It shows how high the liquid would stand in an open tube, and engineers call it the hydraulic grade line. It slopes with friction and steps up at pumps, but takes no notice of hills."
+    </p>
+    <h3>"Your weights"</h3>
+    <p>
+      "The page looks for the share of each effect that best explains your last {remembered} answers, with the newest counting most. It assumes 100% until your answers say otherwise. Then it builds the next terrain so that the effect you count least decides the answer."
+    </p>
+    <h3>"What's left out"</h3>
+    <p>
+      "The figures are rounded, and there are no surges, fittings or pump curves. The flow is stopped by a valve at the far end, and each pump keeps its boost. It's a drill, so don't design a pipeline with it."
+    </p>
+    <footer><button class="primary" on.click={on.close()}>"Got it"</button></footer>
+  </dialog.Dialog>
+}
