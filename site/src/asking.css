@@ -1,4 +1,5 @@
-.hint { grid-column: 1 / -1; margin: 0; color: var(--muted-foreground); }
+.hint b { color: var(--foreground); }
+.hint { grid-column: 1 / -1; max-width: none; margin: 0; color: var(--muted-foreground); }
 
 .letter {
   display: grid;

@@ -1,6 +1,6 @@
 // An open question, with the controls for answering it.
 import extra/sortable { Sortable }
-import ./line { Km }
+import ./line { Km, Line }
 import ./markers { Flagpole, Standpipe }
 import ./question { Question, Reply, most_pressure, tolerance }
 import ./ranking { Ranking }
@@ -37,7 +37,9 @@ view Rank(question: Question, on.reply: Reply) {
     }
   </Scene>
   <div class="bar">
-    <p class="hint">"Pick the flags from highest pressure to lowest, or drag these into order."</p>
+    <Hint line={question.line}>
+      "Pick the flags from highest pressure to lowest, or drag these into order."
+    </Hint>
     <div class="lineup">
       <span>"Highest"</span>
       <Sortable
@@ -80,9 +82,9 @@ view Estimate(question: Question, mark: Km, on.reply: Reply) {
     }
   </Scene>
   <form class="bar" on.submit={if @guess is some(guess) { on.reply(:reading(guess)) }}>
-    <p class="hint">
-      "Slide or type an estimate. Anything within {tolerance} kPa counts as right."
-    </p>
+    <Hint line={question.line}>
+      "Slide, or type a whole number up to {most_pressure.with_commas()}. Within {tolerance} kPa counts as right."
+    </Hint>
     <div class="estimate">
       <input
         type="range"
@@ -105,4 +107,12 @@ view Estimate(question: Question, mark: Km, on.reply: Reply) {
     </div>
     <button class="primary" disabled={@guess is none}>"Check"</button>
   </form>
+}
+
+// The picture alone doesn't say what the pumps do while the flow is stopped.
+view Hint(line: Line, children: view()) {
+  <p class="hint">
+    if not line.is_flowing { <b>"The far valve is shut, and the pumps are still on. "</b> }
+    children()
+  </p>
 }

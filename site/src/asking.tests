@@ -1,5 +1,5 @@
 import test_tabs { BrowserTab, css, open_tab }
-import ./player { at_second_question, pick, read_line, read_marks }
+import ./player { answer, at_second_question, pick, read_line, read_marks }
 
 with test_tabs
 
@@ -87,4 +87,16 @@ test "two tabs share one drill" {
   expect verdict(second) == verdict(first) and verdict(first) != ""
   second.click("Next terrain")
   expect first.is_visible("Terrain 2") and read_line(first) == read_line(second)
+}
+
+test "a stopped line says that its pumps are still on" {
+  tab = open_tab("/")
+  for _ in 1..5 {
+    expect not tab.has_text(css(".hint"), "pumps are still on")
+    answer(tab, height: 0)
+    tab.click("Next terrain")
+  }
+
+  expect tab.is_visible("Stopped") and tab.has_text(css(".hint"), "pumps are still on")
+  expect tab.texts(css(".sections small")).has("if flowing")
 }
