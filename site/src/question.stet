@@ -76,6 +76,14 @@ fn is_clear(line: Line, ask: Ask) -> Bool {
 // The pressure that someone expects if they count one effect at this percent and the others in
 // full. It's in hundredths of a kPa, so that nothing is rounded.
 pub fn expected_hundredths(line: Line, km: Km, effect: Effect, percent: Int) -> Int {
+  spec changes = line.changes(km)
+  claim result
+    == 100 * line.inlet_pressure + match effect {
+      :height => percent * changes.height + 100 * (changes.friction + changes.pumping)
+      :friction => percent * changes.friction + 100 * (changes.height + changes.pumping)
+      :pumping => percent * changes.pumping + 100 * (changes.height + changes.friction)
+    }
+
   100 * line.pressure(km) - (100 - percent) * line.changes(km).of(effect)
 }
 
@@ -153,6 +161,40 @@ pub fn Question.is_right(self, reply: Reply) -> Bool {
 pub proof fn ranked_points_can_be_told_apart(question: Question, a: Km, b: Km) {
   require question.marks().has(a) and question.marks().has(b) and a != b
   claim (question.line.pressure(a) - question.line.pressure(b)).abs() >= 150
+}
+
+// Nobody is asked a ranking that can't be got right, or is shown an answer that would be marked
+// wrong.
+pub proof fn the_shown_order_is_right(question: Question) {
+  require question.ask is :rank(_)
+  claim question.is_right(:order(question.true_order()))
+
+  spec order = question.true_order()
+  spec marks = question.marks()
+  prove every later in 0..marks.size {
+    every earlier in 0..later { marks[earlier] < marks[later] }
+  }
+
+  prove every km in marks { order.has(km) }
+  prove every km in order { marks.has(km) }
+  prove question.accepts(:order(order))
+  prove every later in 0..order.size {
+    every earlier in 0..later { order[earlier] != order[later] }
+  }
+
+  prove every later in 0..order.size {
+    every earlier in 0..later {
+      question.line.pressure(order[earlier]) >= question.line.pressure(order[later])
+    }
+  }
+
+  prove every later in 0..order.size {
+    every earlier in 0..later {
+      question.line.pressure(order[earlier]) > question.line.pressure(order[later])
+    }
+  } by {
+    ranked_points_can_be_told_apart(question, order[earlier], order[later])
+  }
 }
 
 // No question shows a pipe that couldn't run, or has an answer that's off the end of the gauge.
