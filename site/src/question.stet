@@ -23,8 +23,11 @@ pub type Ask = rank(marks: List<Km>) | estimate(mark: Km)
 // An order runs from the highest pressure to the lowest.
 pub type Reply = order(List<Km>) | reading(Kpa)
 
+// The percent of an effect that someone counts, if they don't make too much of it.
+pub type Share = Int where -100 <= it <= 100
+
 // A question is built to catch anyone who counts the effect at this percent of its size, or less.
-pub data Focus { effect: Effect, percent: Int } where 0 <= percent < 100
+pub data Focus { effect: Effect, percent: Share } where 0 <= percent < 100
 
 pub type Question { pub readonly line: Line, pub readonly ask: Ask, pub readonly focus: Focus }
   claim is_workable(@line)
@@ -75,15 +78,7 @@ fn is_clear(line: Line, ask: Ask) -> Bool {
 
 // The pressure that someone expects if they count one effect at this percent and the others in
 // full. It's in hundredths of a kPa, so that nothing is rounded.
-pub fn expected_hundredths(line: Line, km: Km, effect: Effect, percent: Int) -> Int {
-  spec changes = line.changes(km)
-  claim result
-    == 100 * line.inlet_pressure + match effect {
-      :height => percent * changes.height + 100 * (changes.friction + changes.pumping)
-      :friction => percent * changes.friction + 100 * (changes.height + changes.pumping)
-      :pumping => percent * changes.pumping + 100 * (changes.height + changes.friction)
-    }
-
+pub fn expected_hundredths(line: Line, km: Km, effect: Effect, percent: Share) -> Int {
   100 * line.pressure(km) - (100 - percent) * line.changes(km).of(effect)
 }
 
@@ -202,8 +197,19 @@ pub proof fn pressure_stays_on_the_gauge(question: Question, km: Km, is_flowing:
   claim 300 <= question.line.with_flow(is_flowing).pressure(km) <= 4000
 }
 
+// The claims below rest on `expected_hundredths`, so this checks it against what neglect means.
+pub proof fn neglect_scales_one_effect(line: Line, km: Km, effect: Effect, percent: Share) {
+  spec changes = line.changes(km)
+  claim expected_hundredths(line, km, effect, percent)
+    == 100 * line.inlet_pressure + match effect {
+      :height => percent * changes.height + 100 * (changes.friction + changes.pumping)
+      :friction => percent * changes.friction + 100 * (changes.height + changes.pumping)
+      :pumping => percent * changes.pumping + 100 * (changes.height + changes.friction)
+    }
+}
+
 // Whether this is how someone ranks the points if they count the effect at this percent.
-spec fn is_ranked_as_expected(line: Line, order: [Km], effect: Effect, percent: Int) -> Bool {
+spec fn is_ranked_as_expected(line: Line, order: [Km], effect: Effect, percent: Share) -> Bool {
   every later in 0..order.size {
     every earlier in 0..later {
       expected_hundredths(line, order[earlier], effect, percent)
@@ -213,12 +219,21 @@ spec fn is_ranked_as_expected(line: Line, order: [Km], effect: Effect, percent: 
 }
 
 // Someone who underrates the effect can't rank the points as they see them and be marked right.
-pub proof fn neglect_spoils_a_ranking(question: Question, percent: Int, order: List<Km>) {
-  require -100 <= percent <= question.focus.percent
+pub proof fn neglect_spoils_a_ranking(question: Question, percent: Share, order: List<Km>) {
+  require percent <= question.focus.percent
   require is_ranked_as_expected(question.line, order, question.focus.effect, percent)
   claim not question.is_right(:order(order))
 
   if question.is_right(:order(order)) {
+    prove every high in order {
+      every low in order {
+        if question.line.pressure(high) > question.line.pressure(low) {
+          expected_hundredths(question.line, high, question.focus.effect, percent)
+            >= expected_hundredths(question.line, low, question.focus.effect, percent)
+        }
+      }
+    }
+
     prove every high in order {
       every low in order { not is_swapped(question.line, high, low, question.focus) }
     } by {
@@ -229,8 +244,8 @@ pub proof fn neglect_spoils_a_ranking(question: Question, percent: Int, order: L
   }
 }
 
-proof fn more_neglect_keeps_a_swap(line: Line, high: Km, low: Km, focus: Focus, percent: Int) {
-  require -100 <= percent <= focus.percent
+proof fn more_neglect_keeps_a_swap(line: Line, high: Km, low: Km, focus: Focus, percent: Share) {
+  require percent <= focus.percent
   claim if is_swapped(line, high, low, focus) {
     expected_hundredths(line, high, focus.effect, percent)
       < expected_hundredths(line, low, focus.effect, percent)
@@ -238,8 +253,8 @@ proof fn more_neglect_keeps_a_swap(line: Line, high: Km, low: Km, focus: Focus, 
 }
 
 // Nor can they give the reading that they expect.
-pub proof fn neglect_spoils_an_estimate(question: Question, percent: Int, mark: Km, kpa: Kpa) {
-  require -100 <= percent <= question.focus.percent and question.ask == :estimate(mark)
+pub proof fn neglect_spoils_an_estimate(question: Question, percent: Share, mark: Km, kpa: Kpa) {
+  require percent <= question.focus.percent and question.ask == :estimate(mark)
   require 100 * kpa == expected_hundredths(question.line, mark, question.focus.effect, percent)
   claim not question.is_right(:reading(kpa))
 }
