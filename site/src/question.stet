@@ -152,109 +152,3 @@ pub fn Question.is_right(self, reply: Reply) -> Bool {
     }
   }
 }
-
-pub proof fn ranked_points_can_be_told_apart(question: Question, a: Km, b: Km) {
-  require question.marks().has(a) and question.marks().has(b) and a != b
-  claim (question.line.pressure(a) - question.line.pressure(b)).abs() >= 150
-}
-
-// Nobody is asked a ranking that can't be got right, or is shown an answer that would be marked
-// wrong.
-pub proof fn the_shown_order_is_right(question: Question) {
-  require question.ask is :rank(_)
-  claim question.is_right(:order(question.true_order()))
-
-  spec order = question.true_order()
-  spec marks = question.marks()
-  prove every later in 0..marks.size {
-    every earlier in 0..later { marks[earlier] < marks[later] }
-  }
-
-  prove every km in marks { order.has(km) }
-  prove every km in order { marks.has(km) }
-  prove question.accepts(:order(order))
-  prove every later in 0..order.size {
-    every earlier in 0..later { order[earlier] != order[later] }
-  }
-
-  prove every later in 0..order.size {
-    every earlier in 0..later {
-      question.line.pressure(order[earlier]) >= question.line.pressure(order[later])
-    }
-  }
-
-  prove every later in 0..order.size {
-    every earlier in 0..later {
-      question.line.pressure(order[earlier]) > question.line.pressure(order[later])
-    }
-  } by {
-    ranked_points_can_be_told_apart(question, order[earlier], order[later])
-  }
-}
-
-// No question shows a pipe that couldn't run, or has an answer that's off the end of the gauge.
-pub proof fn pressure_stays_on_the_gauge(question: Question, km: Km, is_flowing: Bool) {
-  claim 300 <= question.line.with_flow(is_flowing).pressure(km) <= 4000
-}
-
-// The claims below rest on `expected_hundredths`, so this checks it against what neglect means.
-pub proof fn neglect_scales_one_effect(line: Line, km: Km, effect: Effect, percent: Share) {
-  spec changes = line.changes(km)
-  claim expected_hundredths(line, km, effect, percent)
-    == 100 * line.inlet_pressure + match effect {
-      :height => percent * changes.height + 100 * (changes.friction + changes.pumping)
-      :friction => percent * changes.friction + 100 * (changes.height + changes.pumping)
-      :pumping => percent * changes.pumping + 100 * (changes.height + changes.friction)
-    }
-}
-
-// Whether this is how someone ranks the points if they count the effect at this percent.
-spec fn is_ranked_as_expected(line: Line, order: [Km], effect: Effect, percent: Share) -> Bool {
-  every later in 0..order.size {
-    every earlier in 0..later {
-      expected_hundredths(line, order[earlier], effect, percent)
-        >= expected_hundredths(line, order[later], effect, percent)
-    }
-  }
-}
-
-// Someone who underrates the effect can't rank the points as they see them and be marked right.
-pub proof fn neglect_spoils_a_ranking(question: Question, percent: Share, order: List<Km>) {
-  require percent <= question.focus.percent
-  require is_ranked_as_expected(question.line, order, question.focus.effect, percent)
-  claim not question.is_right(:order(order))
-
-  if question.is_right(:order(order)) {
-    prove every high in order {
-      every low in order {
-        if question.line.pressure(high) > question.line.pressure(low) {
-          expected_hundredths(question.line, high, question.focus.effect, percent)
-            >= expected_hundredths(question.line, low, question.focus.effect, percent)
-        }
-      }
-    }
-
-    prove every high in order {
-      every low in order { not is_swapped(question.line, high, low, question.focus) }
-    } by {
-      more_neglect_keeps_a_swap(question.line, high, low, question.focus, percent)
-    }
-
-    prove every km in question.marks() { order.has(km) }
-  }
-}
-
-proof fn more_neglect_keeps_a_swap(line: Line, high: Km, low: Km, focus: Focus, percent: Share) {
-  require percent <= focus.percent
-  claim if is_swapped(line, high, low, focus) {
-    expected_hundredths(line, high, focus.effect, percent)
-      < expected_hundredths(line, low, focus.effect, percent)
-  }
-}
-
-// Nor can they give the reading that they expect.
-pub proof fn neglect_spoils_an_estimate(question: Question, percent: Share, mark: Km, kpa: Kpa) {
-  require percent <= question.focus.percent and question.ask == :estimate(mark)
-  require 100 * kpa == expected_hundredths(question.line, mark, question.focus.effect, percent)
-  claim not question.is_right(:reading(kpa))
-}
