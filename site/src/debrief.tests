@@ -1,5 +1,6 @@
 import test_tabs { BrowserTab, css, open_tab, wait }
-import ./player { at_second_question, pick, read_line, read_marks }
+import ./measure { drawn, meters_at }
+import ./player { answer, at_second_question, pick, read_line, read_marks }
 
 with test_tabs
 
@@ -7,27 +8,6 @@ fn after_naive_answer() -> BrowserTab {
   tab = open_tab("/")
   tab.click("Check")
   tab
-}
-
-// The corners of a path as "km:meters", measured against the ruler and the levels on the screen.
-fn drawn(tab: BrowserTab, selector: Str) -> List<Text> {
-  (km_0, km_12) =
-    (percent(tab, css(".ruler span", text: "0 km")), percent(tab, css(".ruler span", text: "12")))
-  (m_100, m_400) =
-    (percent(tab, css(".level", text: "100 m")), percent(tab, css(".level", text: "400 m")))
-  path = tab.attribute(css(selector), "d") else panic("it isn't a path")
-  numbers = path.words().list().filter_map(word => word.to_float())
-  List.filled_by(numbers.size / 2, i => {
-    km = 12.0 * (numbers[2 * i] - km_0) / (km_12 - km_0)
-    meters = 100.0 + 300.0 * (numbers[2 * i + 1] - m_100) / (m_400 - m_100)
-    "{km.round_to(1)}:{meters.to_fixed(1)}"
-  })
-}
-
-// The one percent in an element's style.
-fn percent(tab: BrowserTab, target: Str) -> F64 {
-  style = tab.attribute(target, "style") else panic("it has no style")
-  (style.cut(':').1 else "").cut('%').0.trim().to_float() else panic("it has no percent")
 }
 
 test "the readings and the pressure line appear only after an answer" {
@@ -51,13 +31,29 @@ test "the pressure line slopes by each pipe's friction, and steps up at the pump
 test "each standpipe reaches from the pipe to the pressure line" {
   tab = after_naive_answer()
   wait(2s)
-  levels = tab.bounding_boxes(css(".level")).map(box => box.y + box.height)
-  meters_per_pixel = 300.0 / (levels[0] - levels[3])
   ends = [(250.0, 308.0), (30.0, 302.0), (210.0, 359.0), (100.0, 339.0)]
+  expect tab.count(css(".standpipe")) == 4
   for i, box in tab.bounding_boxes(css(".standpipe")) {
-    expect (100.0 + (levels[0] - box.y - box.height) * meters_per_pixel).is_near(ends[i].0, 2.0)
-    expect (100.0 + (levels[0] - box.y) * meters_per_pixel).is_near(ends[i].1, 2.0)
+    expect meters_at(tab, box.y + box.height).is_near(ends[i].0, 2.0)
+    expect meters_at(tab, box.y).is_near(ends[i].1, 2.0)
   }
+}
+
+test "a column's height allows for the liquid's weight, for a guess as for the truth" {
+  tab = at_second_question()
+  while read_line(tab).weight == 10 or read_marks(tab).size > 1 {
+    answer(tab)
+    tab.click("Next terrain")
+  }
+
+  (line, mark) = (read_line(tab), read_marks(tab)[0])
+  tab.type("Your estimate", "{line.pressure(mark) - 250}")
+  tab.click("Check")
+  wait(2s)
+  truth = F64(mark.height) + F64(line.pressure(mark)) / F64(line.weight)
+  guess = tab.bounding_box(css(".guess-mark"))
+  expect meters_at(tab, tab.bounding_box(css(".standpipe")).y).is_near(truth, 2.0)
+  expect meters_at(tab, guess.y + guess.height / 2.0).is_near(truth - 250.0 / F64(line.weight), 2.0)
 }
 
 test "stopping the flow levels the line and gives back what friction took" {

@@ -8,7 +8,7 @@ p { margin: 0; }
 .meter { display: grid; grid-template-columns: auto 1fr auto; align-items: baseline; gap: 0 0.5rem; }
 .meter h3 { margin: 0; color: var(--effect); font-size: 1rem; }
 .range { color: var(--muted-foreground); font-size: 0.75rem; text-align: right; }
-.figure { color: var(--effect); font-size: 1.15rem; line-height: 1.2; }
+.figure { grid-column: 3; color: var(--effect); font-size: 1.15rem; line-height: 1.2; }
 .meter p { grid-column: 1 / -1; color: var(--muted-foreground); font-size: 0.82rem; line-height: 1.35; }
 
 .scale { position: relative; grid-column: 1 / -1; height: 0.5rem; margin: 0.5rem 0 1.5rem; border-radius: 1rem; background: light-dark(#ebe6da, #2c343f); }

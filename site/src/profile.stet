@@ -48,9 +48,9 @@ view Meter(effect: Effect, weight: Weight?) {
   <section class="meter effect-{effect.name}">
     <h3>{effect.label}</h3>
     if weight is some(it) {
-      <small class="range">
-        if it.doubt() > 0 { "likely {percent(it.low)} to {percent(it.high)}" }
-      </small>
+      if it.doubt() > 0 {
+        <small class="range">"likely {percent(it.low)} to {percent(it.high)}"</small>
+      }
       <b class="figure">{percent(it.percent)}</b>
     }
     <div class="scale" aria-hidden="true">

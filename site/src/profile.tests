@@ -1,5 +1,7 @@
+import json
 import test_tabs { BrowserTab, css, open_tab, wait }
 import ./player { answer }
+import ./weights { Weights }
 
 with test_tabs
 
@@ -49,15 +51,41 @@ test "counting half of the height puts its dot halfway, and ends its trend halfw
   play(tab, 8, height: 50)
   expect tab.texts(css(".figure")) == ["50%", "100%", "100%"]
   wait(1s)
-  [ignored, full] = tab.bounding_boxes(css(".meter.effect-height .tick"))
-      .map(it => it.x + it.width / 2.0)
-    else panic("a scale has two ticks")
   dot = tab.bounding_box(css(".effect-height .dot"))
-  expect (dot.x + dot.width / 2.0).is_near((ignored + full) / 2.0, 1.0)
+  expect on_scale(tab, dot.x + dot.width / 2.0) == 50.0
 
   // The trend's lines for 0% and 100% are at 90 and 30.
   points = trend_of(tab, "height")
   expect points.size == 8 and points[7] == "296,60" and trend_of(tab, "friction")[7] == "296,30"
+}
+
+test "a weight's likely range is written out, and drawn as a band" {
+  tab = open_tab("/")
+  tab.click("Check")
+  saved = tab.stored(:local, "pressure-over-the-hills") else panic("nothing was saved")
+  fitted = json.decode<Drill>(saved).weights() else panic("nothing was fitted")
+  known = Weights {
+    height: Weight { percent: 40, low: 20, high: 70 },
+    friction: Weight { percent: -50, low: -100, high: 0 },
+    pumping: Weight { percent: 100, low: 100, high: 100 },
+  }
+
+  tab.store(
+    :local,
+    "pressure-over-the-hills",
+    saved.replace(json.encode(fitted), json.encode(known)),
+  )
+  tab.reload()
+  expect tab.texts(css(".figure")) == ["40%", "−50%", "100%"]
+  expect tab.texts(css(".range")) == ["likely 20% to 70%", "likely −100% to 0%"]
+  band = tab.bounding_box(css(".effect-height .band"))
+  expect [band.x, band.x + band.width].map(x => on_scale(tab, x)) == [20.0, 70.0]
+}
+
+// The percent that a column of pixels stands for on a meter.
+fn on_scale(tab: BrowserTab, pixel: F64) -> F64 {
+  ticks = tab.bounding_boxes(css(".meter.effect-height .tick")).map(it => it.x + it.width / 2.0)
+  (100.0 * (pixel - ticks[0]) / (ticks[1] - ticks[0])).round()
 }
 
 fn trend_of(tab: BrowserTab, effect: Str) -> List<Text> {
