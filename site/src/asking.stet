@@ -2,7 +2,7 @@
 import extra/sortable { Sortable }
 import ./line { Km, Line }
 import ./markers { Flagpole, Standpipe }
-import ./question { Question, Reply, most_pressure, tolerance }
+import ./question { Question, Reply, most_pressure, slider_step, tolerance }
 import ./ranking { Ranking }
 import ./scene { Height, Scene }
 import ./words
@@ -91,7 +91,7 @@ view Estimate(question: Question, mark: Km, on.reply: Reply) {
         aria-label="Slide your estimate"
         min="0"
         max={most_pressure}
-        step="10"
+        step={slider_step}
         value={@guess else 0}
         on.input={@guess = Guess.of(value)}
       />

@@ -51,6 +51,7 @@ test "an estimate has to be a number on the gauge before it can be checked" {
     expect tab.is_disabled("Check") and verdict(tab) == ""
   }
 
+  expect tab.attribute("Slide your estimate", "step") == "10"
   tab.type("Slide your estimate", "1250")
   expect tab.value("Your estimate") == "1250" and tab.is_enabled("Check")
   tab.type("Your estimate", "1,300")

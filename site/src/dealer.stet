@@ -15,6 +15,7 @@ pub data Plan { kind: Kind, focus: Focus, is_flowing: Bool }
 pub fn deal(plan: Plan, seed: Int, tries: Int = most_tries) -> Question {
   claim result.focus.effect == plan.focus.effect and result.focus.percent >= plan.focus.percent
   claim (result.ask is :rank(_)) == (plan.kind == :rank)
+  claim result.survives_rounding()
 
   var rng = random.new(seed)
   for _ in 0..tries {
@@ -24,7 +25,9 @@ pub fn deal(plan: Plan, seed: Int, tries: Int = most_tries) -> Question {
       :estimate => :estimate(terrain.propose_mark(edit rng))
     }
 
-    if Question.of(line, ask, plan.focus) is some(question) { return question }
+    if Question.of(line, ask, plan.focus) is some(question) and question.survives_rounding() {
+      return question
+    }
   }
 
   match plan.kind {

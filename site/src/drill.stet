@@ -73,6 +73,8 @@ pub fn Drill.advance(edit self, seed: Int) {
     @question.focus.effect == effect and @question.focus.percent >= last.weights.of(effect).percent
   }
 
+  claim if old @answered() is not none { @question.survives_rounding() }
+
   last = @answered() else return
   @question = deal(last.next_plan(), seed)
   @number += 1

@@ -64,3 +64,14 @@ test "the logbook keeps the newest hundred answers, and the score counts them al
   expect drill.right_count == 103 and drill.answered_count() == 103
   expect json.try_decode<Drill>(json.encode(drill)) == drill
 }
+
+test "the slider's rounding doesn't rescue someone who underrates friction" {
+  // This seed once dealt a reading of 1,660 kPa, where 80% of the friction gives 1,764.
+  var drill = Drill()
+  drill.answer(stock.opener, :order([11, 6, 9, 3]))
+  drill.advance(21)
+  question = drill.question
+  expect question.focus == Focus { effect: :friction, percent: 80 }
+  expected = Learner { friction: 80 }.expects(question.line, question.marks()[0])
+  expect not question.is_right(:reading((expected + 5) / 10 * 10))
+}

@@ -3,6 +3,9 @@ import ./player { answer, at_second_question }
 
 with test_tabs
 
+// Its second question is an estimate that doesn't survive rounding, which is no longer dealt.
+const first_release: [u8] = embed "golden/first_release.json"
+
 fn open_logbook(tab: BrowserTab) { tab.click(role(:tab, "Logbook")) }
 
 test "an empty logbook says what it's for" {
@@ -63,4 +66,17 @@ test "a terrain that's open closes if another tab starts over, and doesn't come 
   expect first.count(role(:dialog)) == 0
   second.click("Check")
   expect first.is_visible("0 right out of 1") and first.count(role(:dialog)) == 0
+}
+
+test "a drill that the first release saved still opens, with its logbook" {
+  tab = open_tab("/")
+  tab.store(:local, "pressure-over-the-hills", first_release.utf8_lossy())
+  tab.reload()
+  expect tab.is_visible("Terrain 3")
+  open_logbook(tab)
+  expect tab.is_visible("1 right out of 2")
+  expect tab.texts(css(".logbook tbody tr")) == [
+    "Terrain 2 Estimate Friction Right 100% 90% 100%",
+    "Terrain 1 Ranking Height Missed 100% 50% 100%",
+  ]
 }

@@ -99,3 +99,20 @@ pub proof fn neglect_spoils_an_estimate(question: Question, percent: Share, mark
   require 100 * kpa == expected_hundredths(question.line, mark, question.focus.effect, percent)
   claim not question.is_right(:reading(kpa))
 }
+
+// Nor can they give a reading that's rounded from it, up or down, to the slider's 10 kPa or
+// anything finer. If they expect something off the gauge, they go by the end that's nearest to it.
+pub proof fn neglect_spoils_a_rounded_estimate(
+  question: Question,
+  percent: Share,
+  mark: Km,
+  kpa: Kpa,
+) {
+  spec expected = expected_hundredths(question.line, mark, question.focus.effect, percent)
+
+  require question.survives_rounding()
+  require percent <= question.focus.percent and question.ask == :estimate(mark)
+  require (100 * kpa - max(0, min(expected, 100 * 4000))).abs() < 100 * 10
+
+  claim not question.is_right(:reading(kpa))
+}

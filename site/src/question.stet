@@ -8,6 +8,9 @@ pub const least_gap = 150
 // An estimate is right if it's within this many kPa.
 pub const tolerance = 100
 
+// The slider gives an estimate in steps of this many kPa.
+pub const slider_step = 10
+
 // A weight of this percent or less counts as underrating an effect.
 pub const underrated_percent = 80
 
@@ -97,6 +100,16 @@ fn is_decisive(line: Line, ask: Ask, focus: Focus) -> Bool {
       (expected - 100 * line.pressure(mark)).abs() > 100 * tolerance
     }
   }
+}
+
+// Whether the effect still decides an estimate once what the learner expects has been rounded to
+// the slider's step, or cut off at the end of the gauge. The dealer asks this of each new question.
+// It isn't a claim of the type, because a logbook that holds an older one would become unreadable.
+pub fn Question.survives_rounding(self) -> Bool {
+  :estimate(mark) = @ask else return true
+  expected = expected_hundredths(@line, mark, @focus.effect, @focus.percent)
+  miss = expected.clamp(0, 100 * most_pressure) - 100 * @line.pressure(mark)
+  miss.abs() >= 100 * (tolerance + slider_step)
 }
 
 // The marked points, from the inlet onward.

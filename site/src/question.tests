@@ -1,3 +1,4 @@
+import ./line { Leg }
 import ./samples { hand_worked_line }
 
 // The hand-worked line has 380 kPa at km 3, 2020 at km 6, 990 at km 10 and 1590 at km 12.
@@ -57,4 +58,26 @@ test "a saved question that isn't fair can't be read back" {
   saved = json.encode(question)
   expect json.try_decode<Question>(saved) == question
   expect json.try_decode<Question>(saved.replace("[0,3,10]", "[0,3,6,10]")) is none
+}
+
+test "an estimate that could be rounded to a right answer doesn't survive rounding" {
+  // Counting 67% of the 310 kPa of friction gives 1,092 for 990, and the slider has 1,090.
+  close = asking(:estimate(10), :friction, percent: 67) else panic("it's refused")
+  expect close.is_right(:reading(1090)) and not close.survives_rounding()
+
+  // At 65% the miss is 108.5 kPa, and at 64% it's 111.6.
+  expect asking(:estimate(10), :friction, percent: 65)?.survives_rounding() == false
+  expect asking(:estimate(10), :friction, percent: 64)?.survives_rounding() == true
+}
+
+test "nor does one that the end of the gauge would get right" {
+  // Km 4 reads 380 kPa more than the inlet, and counting 80% of the climb adds 240 to that.
+  var legs = List.filled(length, Leg { height: 100, bore: :wide })
+  legs[3].pump = 1600
+  (inlet_pressure, survives) = each((3510, true), (3520, false))
+  line = Line { liquid: :brine, duty: :light, inlet_pressure, inlet_height: 0, legs }
+  question = Question.of(line, :estimate(4), Focus { effect: :height, percent: 80 })
+    else panic("it's refused")
+  expect question.survives_rounding() == survives
+  expect question.is_right(:reading(4000)) == not survives
 }
