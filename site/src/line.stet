@@ -94,7 +94,11 @@ pub fn Line.pressure(self, km: Km) -> Int {
 // this is the height of the sloping pressure line, which engineers call the hydraulic grade line.
 pub fn Line.grade(self, km: Km) -> Int { @pressure(km) + @height(km) * @liquid.weight }
 
-pub fn Line.with_flow(self, is_flowing: Bool) -> Line { Line { ..self, is_flowing } }
+pub fn Line.with_flow(self, is_flowing: Bool) -> Line {
+  claim result.is_flowing == is_flowing and Line { ..result, is_flowing: @is_flowing } == self
+
+  Line { ..self, is_flowing }
+}
 
 // These two laws settle the pressure everywhere, a kilometer at a time.
 pub proof fn pressure_follows_the_pipe(line: Line, km: Km) {

@@ -1,5 +1,5 @@
 // What every question promises the learner. These are proved, and none of it runs.
-import ./line { Effect, Km, Kpa, Line }
+import ./line { Effect, Km, Kpa, Line, length }
 import ./question { Focus, Question, Share, expected_hundredths, is_swapped }
 
 pub proof fn ranked_points_can_be_told_apart(question: Question, a: Km, b: Km) {
@@ -46,6 +46,26 @@ pub proof fn the_shown_order_is_right(question: Question) {
 // No question shows a pipe that couldn't run, or has an answer that's off the end of the gauge.
 pub proof fn pressure_stays_on_the_gauge(question: Question, km: Km, is_flowing: Bool) {
   claim 300 <= question.line.with_flow(is_flowing).pressure(km) <= 4000
+}
+
+// A pump can't draw on an empty pipe. Its intake is halfway along its leg, so this bounds the
+// pressure at both ends of that leg as it would be without the boost.
+pub proof fn pumps_have_pressure_to_draw_on(question: Question, km: Km, is_flowing: Bool) {
+  require km < length
+
+  spec line = question.line.with_flow(is_flowing)
+  claim line.pressure(km) >= 300 and line.pressure(km + 1) - line.legs[km].pump >= 300
+}
+
+// The liquid would stand no higher than 460 m above sea level, which scene.tests shows is in the
+// picture.
+pub proof fn the_pressure_line_stays_under_the_ceiling(
+  question: Question,
+  km: Km,
+  is_flowing: Bool,
+) {
+  spec line = question.line.with_flow(is_flowing)
+  claim line.pressure(km) <= (460 - line.height(km)) * line.liquid.weight
 }
 
 // The claims below rest on `expected_hundredths`, so this checks it against what neglect means.

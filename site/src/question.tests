@@ -1,4 +1,4 @@
-import ./line { Leg }
+import ./line { Leg, Meters }
 import ./samples { hand_worked_line }
 
 // The hand-worked line has 380 kPa at km 3, 2020 at km 6, 990 at km 10 and 1590 at km 12.
@@ -51,6 +51,35 @@ test "friction never decides a question while the flow is stopped" {
 test "a line that would run slack on a hilltop isn't used, even while it's stopped" {
   weak = Line { ..hand_worked_line(), inlet_pressure: 1900, is_flowing: each(true, false) }
   expect Question.of(weak, :estimate(10), Focus { effect: :height, percent: 0 }) is none
+}
+
+// Level ground, where the pipe loses 100 kPa per km while it flows, with a pump at km 8.5.
+fn is_used(height: Meters, inlet_pressure: Kpa, boost: Kpa) -> Bool {
+  var legs = List.filled(length, Leg { height, bore: :narrow })
+  legs[8].pump = boost
+  is_flowing = each(true, false)
+  line = Line {
+    liquid: :water,
+    duty: :normal,
+    is_flowing,
+    inlet_pressure,
+    inlet_height: height,
+    legs,
+  }
+
+  Question.of(line, :estimate(10), Focus { effect: :pumping, percent: 0 }) is not none
+}
+
+test "a pump's leg needs 300 kPa without its boost" {
+  expect is_used(0, 1200, 1000) and not is_used(0, 1199, 1000)
+}
+
+test "the stopped line may reach the end of the gauge, but not pass it" {
+  expect is_used(0, 3000, 1000) and not is_used(0, 3000, 1001)
+}
+
+test "the stopped pressure line may reach 460 m, but not pass it" {
+  expect is_used(200, 1600, 1000) and not is_used(200, 1600, 1001)
 }
 
 test "a saved question that isn't fair can't be read back" {

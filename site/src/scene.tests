@@ -1,5 +1,7 @@
-import test_tabs { BrowserTab, css, open_tab }
+import test_tabs { BrowserTab, css, open_tab, wait }
+import ./line { Leg }
 import ./measure { drawn, km_at, meters_at }
+import ./staging { open_at, question_about }
 
 with test_tabs
 
@@ -28,4 +30,23 @@ test "the sections, the pump and the flags line up with the ruler" {
   poles = tab.bounding_boxes(css(".flagpole"))
   expect poles.map(box => km_at(tab, box.x)) == [3.0, 6.0, 9.0, 11.0]
   expect poles.map(box => meters_at(tab, box.y + box.height).round()) == [250.0, 30.0, 210.0, 100.0]
+}
+
+test "a pressure line at the ceiling is in the picture, and so are its readings" {
+  // The inlet's 2,600 kPa would lift the water 260 m above its own 200 m.
+  legs = List.filled_by(length, km => Leg { height: 190 - 10 * km, bore: :wide })
+  line = Line { liquid: :water, duty: :light, inlet_pressure: 2600, inlet_height: 200, legs }
+  tab = open_at(question_about(line, :rank([2, 11])))
+  tab.resize(each(360, 1280), 740)
+  tab.click("Check")
+  tab.click("Stop the flow")
+  wait(2s)
+  expect drawn(tab, "path.true") == List.filled_by(13, km => "{km}:460.0")
+  for box in tab.bounding_boxes(css(".standpipe")) {
+    expect meters_at(tab, box.y).is_near(460.0, 2.0)
+  }
+
+  top = tab.bounding_box(css(".picture")).y
+  expect tab.count(css(".tag")) == 2
+  expect tab.bounding_boxes(css(".tag, .extreme")).all(box => box.y >= top)
 }

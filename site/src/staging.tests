@@ -1,0 +1,25 @@
+// Puts a chosen question on the page, by way of its storage.
+import json
+import test_tabs { BrowserTab, open_tab }
+import ./drill { Drill }
+import ./line { Effect, Line }
+import ./question { Ask, Focus, Question }
+import ./stock
+
+const slot = "pressure-over-the-hills"
+
+pub fn question_about(line: Line, ask: Ask, effect: Effect = :height) -> Question {
+  Question.of(line, ask, Focus { effect, percent: 0 }) else panic("the question isn't fair")
+}
+
+// Replaces the drill with a new one that begins with this question.
+pub fn stage(tab: BrowserTab, question: Question) {
+  saved = json.encode(Drill()).replace(json.encode(stock.opener), json.encode(question))
+  tab.store(:local, slot, saved)
+}
+
+pub fn open_at(question: Question) -> BrowserTab {
+  tab = open_tab("/")
+  stage(tab, question)
+  tab
+}
