@@ -14,6 +14,9 @@ table Screen | label: Str {
   logbook    | "Logbook"
 }
 
+// No handler erases the logbook unless the learner has just agreed to it.
+claim before session.start_over() { dialog.confirm returned true }
+
 var screen = Screen.drill
 
 action start_over() {

@@ -1,4 +1,7 @@
+import json
 import test_tabs { BrowserTab, css, open_tab }
+import ./drill { Drill }
+import ./stock
 import ./player { answer, at_second_question, pick, read_line, read_marks }
 
 with test_tabs
@@ -88,6 +91,19 @@ test "two tabs share one drill" {
   expect verdict(second) == verdict(first) and verdict(first) != ""
   second.click("Next terrain")
   expect first.is_visible("Terrain 2") and read_line(first) == read_line(second)
+}
+
+test "when two tabs answer at the same time, only the first answer counts" {
+  tab = open_tab("/")
+  pick(tab, "BDC")
+
+  // The other tab's answer is saved, but this one presses Check before it has heard.
+  var other = Drill()
+  other.answer(stock.opener, :order([3, 6, 9, 11]))
+  tab.store(:local, "pressure-over-the-hills", json.encode(other), is_heard: false)
+  tab.click("Check")
+  expect verdict(tab).ends_with("You said A > B > C > D.")
+  expect tab.stored(:local, "pressure-over-the-hills") == json.encode(other)
 }
 
 test "a stopped line says that its pumps are still on" {

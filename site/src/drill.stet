@@ -15,6 +15,12 @@ pub data Attempt { key number: Int, question: Question, reply: Reply, weights: W
 
 pub fn Attempt.is_right(self) -> Bool { @question.is_right(@reply) }
 
+fn Attempt.answer(self) -> Answer {
+  claim result.question == @question and result.reply == @reply
+
+  Answer { question: @question, reply: @reply }
+}
+
 pub type Drill {
   pub readonly number: Int,
   pub readonly question: Question,
@@ -36,6 +42,9 @@ pub fn Drill.new() -> Drill {
 
 // The answer to the question that's showing, once there is one.
 pub fn Drill.answered(self) -> Attempt? {
+  claim (result is none) == every attempt in @log { attempt.number != @number }
+  claim result is none or result == @log.last()
+
   last = try @log.last()
   if last.number == @number { last } else { none }
 }
@@ -56,18 +65,28 @@ pub fn Drill.answer(edit self, seen: Question, reply: Reply) {
     @right_count == old @right_count + if seen.is_right(reply) { 1 } else { 0 }
   }
 
+  claim @number == old @number and @question == old @question
+
+  // The earlier answers stay as they were, except that a full logbook drops its oldest.
+  spec dropped = if old @log.size >= 100 { 1 } else { 0 }
+  claim if is_open { @log[..@log.size - 1] == (old @log)[dropped..] }
+
+  // The weights that go with the answer are fitted to the logbook, with this answer as its newest.
+  claim if is_open { @weights() == fit(@log.map(it => it.answer())) }
+
   if @answered() is not none or seen != @question or not seen.accepts(reply) { return }
-  var answers = @log.map(it => Answer { question: it.question, reply: it.reply })
+  if @log.size >= log_limit { _ = @log.remove(0) }
+  var answers = @log.map(it => it.answer())
   answers.push(Answer { question: seen, reply })
   weights = fit(answers)
   if seen.is_right(reply) { @right_count += 1 }
-  if @log.size >= log_limit { _ = @log.remove(0) }
   @log.push(Attempt { number: @number, question: seen, reply, weights })
 }
 
 // Moves on to new terrain, unless the question that's showing hasn't been answered.
 pub fn Drill.advance(edit self, seed: Int) {
   claim if old @answered() is none { identical(self, old self) } else { @answered() is none }
+  claim if old @answered() is not none { @number == old @number + 1 }
   claim @log == old @log and @right_count == old @right_count
   claim if old @answered() is some(last) and last.weights.most_underrated() is some(effect) {
     @question.focus.effect == effect and @question.focus.percent >= last.weights.of(effect).percent
