@@ -92,7 +92,18 @@ pub fn Drill.advance(edit self, seed: Int) {
     @question.focus.effect == effect and @question.focus.percent >= last.weights.of(effect).percent
   }
 
-  claim if old @answered() is not none { @question.survives_rounding() }
+  // With no blind spot to work on, no effect is more in doubt than the one that's tried.
+  claim if old @answered() is some(last) and last.weights.most_underrated() is none {
+    every effect: Effect {
+      last.weights.of(effect).doubt() <= last.weights.of(@question.focus.effect).doubt()
+    }
+  }
+
+  // The page announces the plan's effect before the terrain is dealt.
+  claim if old @answered() is some(last) { @question.focus.effect == last.next_plan().focus.effect }
+  claim if old @answered() is not none {
+    @question.survives_rounding() and (@question.ask is :rank(_)) == (@number % 2 == 1)
+  }
 
   last = @answered() else return
   @question = deal(last.next_plan(), seed)
@@ -102,6 +113,10 @@ pub fn Drill.advance(edit self, seed: Int) {
 // Rankings and estimates take turns, because a ranking only shows how the weights compare with each
 // other, and it takes an estimate to show their size.
 pub fn Attempt.next_plan(self) -> Plan {
+  claim if @number >= 1 {
+    result.is_flowing == (result.focus.effect == :friction or (@number + 1) % 5 != 0)
+  }
+
   kind: Kind = if @number % 2 == 0 { :rank } else { :estimate }
   focus = match @weights.most_underrated() {
     some(effect) if kind == :rank => Focus { effect, percent: max(@weights.of(effect).percent, 50) }

@@ -1,5 +1,6 @@
 import random
 import ./samples { Learner }
+import ./weights { Weight }
 
 fn played(learner: Learner, rounds: Int, seed: Int, error: Int = 0) -> Drill {
   var drill = Drill(), rng = random.new(seed)
@@ -33,6 +34,34 @@ test "a blind spot is found within six answers, and then every terrain turns on 
   for attempt in drill.log[6..] {
     expect attempt.question.focus.effect == effect and not attempt.is_right()
   }
+}
+
+const sure = Weight { percent: 100, low: 100, high: 100 }
+
+fn tried_after(number: Int, weights: Weights) -> Effect {
+  reply: Reply = :order([6, 11, 9, 3])
+  Attempt { number, question: stock.opener, reply, weights }.next_plan().focus.effect
+}
+
+test "with no blind spot, the next terrain tries the effect that's most in doubt" {
+  // The widest range has neither the lowest end nor the highest.
+  weights = Weights {
+    height: Weight { percent: 90, low: 50, high: 100 },
+    friction: Weight { percent: 100, low: 60, high: 130 },
+    pumping: Weight { percent: 100, low: 100, high: 150 },
+  }
+
+  number = each(1..=6)
+  expect tried_after(number, weights) == :friction
+  expect tried_after(number, Weights { ..weights, friction: sure, pumping: sure }) == :height
+  expect tried_after(number, Weights { ..weights, height: sure, friction: sure }) == :pumping
+}
+
+test "effects that are equally in doubt take turns" {
+  weights = Weights { height: sure, friction: sure, pumping: sure }
+  first = each(1..=3)
+  tried = List.filled_by(3, i => tried_after(first + i, weights))
+  expect Effect.all.all(effect => tried.has(effect))
 }
 
 test "every fifth line is stopped, unless friction has to decide it" {

@@ -13,7 +13,12 @@ pub data Weights { height: Weight, friction: Weight, pumping: Weight }
 
 pub Weights is Json
 
-pub fn Weight.doubt(self) -> Int { @high - @low }
+// How wide the likely range is.
+pub fn Weight.doubt(self) -> Int {
+  claim @low + result == @high
+
+  @high - @low
+}
 
 pub fn Weights.of(self, effect: Effect) -> Weight {
   match effect {
