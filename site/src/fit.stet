@@ -82,6 +82,14 @@ pub fn fit(answers: [Answer]) -> Weights {
   }
 }
 
+// However long the logbook grows, an answer that's 17th from the end or older has no say.
+pub proof fn old_answers_are_left_out(answers: [Answer]) {
+  require answers.size > 16
+  claim if fit(answers) returns all and fit(answers[answers.size - 16..]) returns recent {
+    all == recent
+  }
+}
+
 fn fraction(percent: Percent) -> F64 { F64(percent) / 100.0 }
 
 fn likelihood(mind: Mind, evidence: [Evidence]) -> F64 {

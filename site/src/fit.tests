@@ -1,7 +1,7 @@
 import random
 import ./dealer { Plan, deal }
 import ./question { Focus }
-import ./samples { Learner }
+import ./samples { Learner, hand_worked_line }
 import ./stock
 
 // Asks about each effect in turn, in both ways.
@@ -59,6 +59,29 @@ test "a learner who mends their ways is soon given the credit" {
   before = answers_of(Learner { height: 0 }, 12, seed)
   expect fit(before).height.percent == 0
   expect fit(before + answers_of(Learner {}, 8, seed + 100)).height.percent == 100
+}
+
+// On this line, friction takes 1,260 kPa from the reading.
+fn counting_friction_at(percent: Int) -> Answer {
+  question = stock.estimates[Int(Effect.friction)]
+  Answer { question, reply: :reading(Learner { friction: percent }.expects(question.line, 9)) }
+}
+
+test "the 16th answer from the end still counts, and the 17th doesn't" {
+  // A right answer about a stopped line says nothing about friction.
+  stopped = hand_worked_line().with_flow(false)
+  question = Question.of(stopped, :estimate(10), Focus { effect: :height, percent: 0 })
+    else panic("it's refused")
+  silent = List.filled(16, Answer { question, reply: :reading(1300) })
+  answers = [counting_friction_at(150)] + silent
+  expect fit(silent).friction == fit([]).friction
+  expect fit(answers[..16]).friction.high > fit([]).friction.high
+  expect fit(answers) == fit(silent)
+}
+
+test "of two answers that disagree, the newer counts for more" {
+  (low, high) = (counting_friction_at(20), counting_friction_at(70))
+  expect fit([low, high]).friction.percent > fit([high, low]).friction.percent
 }
 
 test "any replies at all give each weight a range that holds it" (
