@@ -1,6 +1,8 @@
 import test_tabs { BrowserTab, css, open_tab, wait }
 import ./measure { drawn, meters_at }
 import ./player { answer, at_second_question, pick, read_line, read_marks }
+import ./staging { stage_weights }
+import ./weights { Weight }
 
 with test_tabs
 
@@ -74,6 +76,23 @@ test "someone who ignores height is shown a line that follows the hills" {
   tab.click("As I see it")
   corners = drawn(tab, "path.expected")
   expect [corners[0], corners[3], corners[6]] == ["0:320.0", "3:498.0", "6:272.0"]
+}
+
+test "the learner's own line counts each effect at its own weight, flowing or stopped" {
+  tab = after_naive_answer()
+  stage_weights(tab, Weights {
+    height: Weight { percent: 50, low: 0, high: 100 },
+    friction: Weight { percent: 40, low: 0, high: 100 },
+    pumping: Weight { percent: 70, low: 0, high: 100 },
+  })
+
+  tab.click("As I see it")
+  expect drawn(tab, "path.expected") == [
+    "0:320.0", "1:343.4", "2:386.8", "3:410.2", "4:383.6", "5:328.2", "6:297.8", "7:317.4",
+    "7.5:339.7", "7.5:381.7", "8:404.0", "9:428.6", "10:404.6", "11:365.6", "12:346.6",
+  ]
+  tab.click("Stop the flow")
+  expect drawn(tab, "path.expected").last() == "12:367.0"
 }
 
 test "an estimate is shown beside the true reading, with what height did to it" {

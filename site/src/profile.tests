@@ -1,6 +1,6 @@
-import json
 import test_tabs { BrowserTab, css, open_tab, wait }
 import ./player { answer }
+import ./staging { stage_weights }
 import ./weights { Weights }
 
 with test_tabs
@@ -62,19 +62,13 @@ test "counting half of the height puts its dot halfway, and ends its trend halfw
 test "a weight's likely range is written out, and drawn as a band" {
   tab = open_tab("/")
   tab.click("Check")
-  saved = tab.stored(:local, "pressure-over-the-hills") else panic("nothing was saved")
-  fitted = json.decode<Drill>(saved).weights() else panic("nothing was fitted")
   known = Weights {
     height: Weight { percent: 40, low: 20, high: 70 },
     friction: Weight { percent: -50, low: -100, high: 0 },
     pumping: Weight { percent: 100, low: 100, high: 100 },
   }
 
-  tab.store(
-    :local,
-    "pressure-over-the-hills",
-    saved.replace(json.encode(fitted), json.encode(known)),
-  )
+  stage_weights(tab, known)
   tab.reload()
   expect tab.texts(css(".figure")) == ["40%", "−50%", "100%"]
   expect tab.texts(css(".range")) == ["likely 20% to 70%", "likely −100% to 0%"]

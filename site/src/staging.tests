@@ -5,6 +5,7 @@ import ./drill { Drill }
 import ./line { Effect, Line }
 import ./question { Ask, Focus, Question }
 import ./stock
+import ./weights { Weights }
 
 const slot = "pressure-over-the-hills"
 
@@ -22,4 +23,11 @@ pub fn open_at(question: Question) -> BrowserTab {
   tab = open_tab("/")
   stage(tab, question)
   tab
+}
+
+// Replaces the weights that were fitted to the only answer so far.
+pub fn stage_weights(tab: BrowserTab, weights: Weights) {
+  saved = tab.stored(:local, slot) else panic("nothing was saved")
+  fitted = json.decode<Drill>(saved).weights() else panic("nothing was fitted")
+  tab.store(:local, slot, saved.replace(json.encode(fitted), json.encode(weights)))
 }

@@ -46,6 +46,13 @@ pub fn Weights.are_settled(self) -> Bool {
 
 // The pressure that someone with these weights would expect, to within a kPa.
 pub fn Weights.expected(self, line: Line, km: Km) -> Int {
+  spec truth = line.changes(km)
+  spec hundredths = 100 * line.inlet_pressure
+    + @height.percent * truth.height
+    + @friction.percent * truth.friction
+    + @pumping.percent * truth.pumping
+  claim (100 * result - hundredths).abs() < 100
+
   changes = line.changes(km)
   line.inlet_pressure + Effect.all.sum(effect => changes.of(effect) * @of(effect).percent) / 100
 }
