@@ -14,12 +14,26 @@ pub fn Cause.effect(self) -> Effect {
   }
 }
 
+// Whether the figure is the one that a learner would work out from the cause beside it.
+spec fn is_explained(entry: Entry, line: Line, km: Km) -> Bool {
+  match entry.cause {
+    :climb(meters) =>
+      line.inlet_height + meters == line.height(km) and entry.kpa == -meters * line.liquid.weight
+    :pipe(bore, distance) => entry.kpa
+      == if line.is_flowing { -distance * line.duty.drag * bore.drag } else { 0 }
+    :pump(after) => 0 <= after < km and entry.kpa == line.legs[after].pump
+  }
+}
+
 // Lists the height first, then each size of pipe that the liquid has passed, and then each pump.
 pub fn entries(line: Line, km: Km) -> List<Entry> {
   claim line.inlet_pressure + result.sum(entry => entry.kpa) == line.pressure(km)
   claim every entry in result {
     if entry.cause.effect() == :friction and not line.is_flowing { entry.kpa == 0 }
   }
+
+  // Two wrong figures can't cancel out.
+  claim every entry in result { is_explained(entry, line, km) }
 
   meters = line.height(km) - line.inlet_height
   var listed: List<Entry> = [Entry { cause: :climb(meters), kpa: -meters * line.liquid.weight }]
@@ -36,6 +50,14 @@ fn Section.loss(self, line: Line) -> Int { (@to - @from) * line.loss(@bore) }
 // Splits the pipe up to this point wherever its size changes.
 pub fn sections(line: Line, km: Km) -> List<Section> {
   claim result.sum(section => section.loss(line)) == -line.changes(km).friction
+
+  // The picture's pipe sizes come from here. They run end to end, and each is true of all its pipe.
+  claim (result.first()?.from else 0) == 0 and (result.last()?.to else 0) == km
+  claim every i in 1..result.size { result[i].from == result[i - 1].to }
+  claim every section in result {
+    0 <= section.from < section.to <= km
+      and every at in section.from..section.to { line.legs[at].bore == section.bore }
+  }
 
   var found = List<Section>(), from = 0
   for at, leg in line.legs[..km] {
@@ -56,6 +78,7 @@ pub fn sections(line: Line, km: Km) -> List<Section> {
 fn pipe_entries(line: Line, km: Km) -> List<Entry> {
   claim result.sum(entry => entry.kpa) == line.changes(km).friction
   claim line.is_flowing or result.all(entry => entry.kpa == 0)
+  claim every entry in result { is_explained(entry, line, km) }
 
   sections(line, km).map(section => {
     Entry { cause: :pipe(section.bore, section.to - section.from), kpa: -section.loss(line) }
@@ -65,6 +88,7 @@ fn pipe_entries(line: Line, km: Km) -> List<Entry> {
 fn pump_entries(line: Line, km: Km) -> List<Entry> {
   claim result.sum(entry => entry.kpa) == line.changes(km).pumping
   claim result.all(entry => entry.cause is :pump(_))
+  claim every entry in result { is_explained(entry, line, km) }
 
   var pumps = List<Entry>()
   for at, leg in line.legs[..km] {

@@ -1,5 +1,8 @@
 import test_tabs { BrowserTab, css, open_tab, wait }
+import ./line { Liquid }
 import ./player { answer, numbers }
+import ./staging { open_at, question_about }
+import ./stock
 
 with test_tabs
 
@@ -28,6 +31,28 @@ test "the sums begin with the lowest point, and follow the slider" {
     "Pump at km 7.5 +600",
     "At km 11, in kPa 2,390",
   ]
+}
+
+test "the height's words and its figure use the liquid's own weight" {
+  (liquid, given, climb, descent) = each(
+    (Liquid.diesel, ["Diesel", "8"], "190 m higher × 8 −1,520", "30 m lower × 8 +240"),
+    (Liquid.crude, ["Crude oil", "9"], "190 m higher × 9 −1,710", "30 m lower × 9 +270"),
+    (Liquid.brine, ["Brine", "12"], "190 m higher × 12 −2,280", "30 m lower × 12 +360"),
+  )
+  line = Line {
+    ..stock.opener.line,
+    liquid,
+    inlet_pressure: if liquid == :brine { 2700 } else { 2400 },
+  }
+
+  tab = open_at(question_about(line, :rank([3, 6])))
+  expect tab.texts(css(".givens div"))[1] == "{given[0]} {given[1]} kPa per m of height"
+  tab.click("Check")
+  expect tab.texts(css(".ledger .effect-height")) == [climb]
+  tab.type("Move along the line", "6")
+  expect tab.texts(css(".ledger .effect-height")) == [descent]
+  tab.type("Move along the line", "0")
+  expect tab.texts(css(".ledger .effect-height")) == ["Level with the inlet 0"]
 }
 
 test "each bar of the sums starts where the last one ended" {
@@ -83,6 +108,11 @@ test "on invented terrain, the listed figures add up to the reading at every kil
       var listed = amounts(tab)
       total = listed.pop() else panic("nothing is listed")
       expect listed.sum() == total and numbers(tab.texts(css(".probed .tag"))[0]) == [total]
+      for row in tab.texts(css(".ledger li")).filter(text => text.contains("×")) {
+        // Such a row begins with meters or kilometers, and ends with a rate and their product.
+        figures = numbers(row)
+        expect figures[0] * figures[figures.size - 2] == figures[figures.size - 1]
+      }
     }
   }
 }
