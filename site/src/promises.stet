@@ -43,6 +43,23 @@ pub proof fn the_shown_order_is_right(question: Question) {
   }
 }
 
+// The claims about marking rest on `accepts`, so this checks it against what a ranking has to be.
+pub proof fn a_ranking_names_each_point_once(question: Question, order: List<Km>) {
+  spec marks = question.marks()
+
+  require question.ask is :rank(_)
+
+  claim if is_permutation(order, marks) { question.accepts(:order(order)) }
+  claim if question.accepts(:order(order)) {
+    order.size == marks.size and every km in marks { order.has(km) }
+  }
+}
+
+pub proof fn a_reply_of_the_wrong_kind_is_refused(question: Question, order: List<Km>, kpa: Kpa) {
+  claim question.accepts(:reading(kpa)) == (question.ask is :estimate(_))
+  claim if question.ask is :estimate(_) { not question.accepts(:order(order)) }
+}
+
 // No question shows a pipe that couldn't run, or has an answer that's off the end of the gauge.
 pub proof fn pressure_stays_on_the_gauge(question: Question, km: Km, is_flowing: Bool) {
   claim 300 <= question.line.with_flow(is_flowing).pressure(km) <= 4000
@@ -135,4 +152,9 @@ pub proof fn neglect_spoils_a_rounded_estimate(
   require (100 * kpa - max(0, min(expected, 100 * 4000))).abs() < 100 * 10
 
   claim not question.is_right(:reading(kpa))
+}
+
+// A stopped line has no friction to underrate, so no such question says that friction decides it.
+pub proof fn friction_only_decides_a_flowing_line(question: Question) {
+  claim if question.focus.effect == :friction { question.line.is_flowing }
 }

@@ -114,6 +114,9 @@ pub fn Question.survives_rounding(self) -> Bool {
 
 // The marked points, from the inlet onward.
 pub fn Question.marks(self) -> List<Km> {
+  claim if @ask is :rank(marks) { result == marks and 2 <= result.size <= 4 }
+  claim if @ask is :estimate(mark) { result == [mark] }
+
   match @ask {
     :rank(marks) => marks
     :estimate(mark) => [mark]
@@ -138,6 +141,7 @@ pub fn Question.accepts(self, reply: Reply) -> Bool {
 }
 
 pub fn Question.is_right(self, reply: Reply) -> Bool {
+  claim if result { @accepts(reply) }
   claim if @ask is :estimate(mark) and reply is :reading(kpa) {
     result == (@line.pressure(mark) - 100 <= kpa <= @line.pressure(mark) + 100)
   }
