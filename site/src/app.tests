@@ -1,5 +1,7 @@
 import test_tabs { BoundingBox, BrowserTab, css, open_tab, role }
+import ./line { Leg, Line, Meters, length }
 import ./player { answer, at_second_question }
+import ./staging { question_about, stage }
 
 with test_tabs
 
@@ -20,7 +22,9 @@ fn overlap(a: BoundingBox, b: BoundingBox) -> Bool {
 
 fn expect_legible(tab: BrowserTab) {
   expect not tab.overflows_horizontally(css("html"))
-  labels = tab.bounding_boxes(css(".picture :is(.height, .boost, .letter, .tag), .sections b"))
+  labels = tab.bounding_boxes(
+    css(".picture :is(.height, .boost, .letter, .tag, .pump .fitting), .sections b")
+  )
   for i, label in labels { expect not labels[..i].any(other => overlap(label, other)) }
 }
 
@@ -38,6 +42,37 @@ test "no figure covers another, on a phone or a laptop" {
     }
 
     tab.click("Next terrain")
+  }
+}
+
+// The pump stands at km 5.5, on a leg from one of these heights to the other. The liquid is the
+// heaviest and its pressure the least that's allowed, so the readings stand close to the pipe.
+fn line_with_pump(from: Meters, to: Meters) -> Line {
+  legs = List.filled_by(length, km => Leg {
+    height: if km < 5 { from } else { to },
+    bore: if km < 4 { :narrow } else { :wide },
+    pump: if km == 5 { 400 } else { 0 },
+  })
+
+  inlet_pressure = 510 + 12 * max(0, to - from)
+  Line { liquid: :brine, duty: :light, inlet_pressure, inlet_height: from, legs }
+}
+
+test "a pump's icon shows beside a marked point, uphill or down" {
+  set_time_limit(120s)
+  tab = open_tab("/")
+  tab.set_reduced_motion(true)
+  tab.resize(each(360, 720, 1280), 640)
+  for (from, to) in [(10, 170), (10, 90), (10, 10), (90, 10), (170, 10)] {
+    line = line_with_pump(from, to)
+    for km in 5..=6 {
+      stage(tab, question_about(line, :estimate(km), :friction))
+      expect_legible(tab)
+      tab.type("Your estimate", "{line.pressure(km)}")
+      expect_legible(tab)
+      tab.click("Check")
+      expect_legible(tab)
+    }
   }
 }
 

@@ -1,4 +1,5 @@
-.post { position: absolute; z-index: 2; translate: -50%; }
+/* What stands on a post begins at least this far up, so that it clears a pump's icon. */
+.post { --clearance: calc(var(--pump-rise, -100) * 1cqh + 1.05rem); position: absolute; z-index: 2; translate: -50%; }
 
 .post::after {
   content: "";
@@ -13,8 +14,8 @@
   background: white;
 }
 
-.top { position: absolute; bottom: 100%; left: 50%; translate: -50%; }
-.flagpole { width: 2px; height: 2.25rem; background: light-dark(#2b3a48, #d5dee6); }
+.top { position: absolute; bottom: max(100%, var(--clearance)); left: 50%; translate: -50%; }
+.flagpole { width: 2px; height: max(2.25rem, var(--clearance)); background: light-dark(#2b3a48, #d5dee6); }
 
 .standpipe {
   width: 0.7rem;

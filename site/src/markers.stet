@@ -10,6 +10,7 @@ pub view Flagpole(line: Line, km: Km, children: view()) {
     class="post flagpole"
     style.left="{plot.x(F64(km))}%"
     style.bottom="{100.0 - plot.ground_y(line, km)}%"
+    style.--pump-rise={plot.rise_to_pump(line, km)}
   >
     <div class="top">children()</div>
   </div>
@@ -28,6 +29,7 @@ pub view Standpipe(line: Line, km: Km, kpa: Int, children: view(), ...div) {
     class="post standpipe"
     style.left="{plot.x(F64(km))}%"
     style.bottom="{100.0 - @ground}%"
+    style.--pump-rise={plot.rise_to_pump(line, km)}
     style.height="{(@ground - surface(line, km, kpa)).round_to(2)}%"
     ...
   >

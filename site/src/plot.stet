@@ -41,6 +41,26 @@ pub fn midleg_y(line: Line, km: Km) -> F64 {
   )
 }
 
+// The pumps that stand half a kilometer from this point, which its labels have to keep clear of.
+fn pump_ys_beside(line: Line, km: Km) -> List<F64> {
+  var found = List<F64>()
+  for leg in max(0, km - 1)..min(km + 1, length) {
+    if line.legs[leg].pump > 0 { found.push(midleg_y(line, leg)) }
+  }
+
+  found
+}
+
+// Where a label hangs from, which is the point itself unless a pump beside it is lower.
+pub fn hanging_y(line: Line, km: Km) -> F64 {
+  max(ground_y(line, km), pump_ys_beside(line, km).max() else 0.0)
+}
+
+// How far above this point the pump beside it is, if there is one.
+pub fn rise_to_pump(line: Line, km: Km) -> F64? {
+  pump_ys_beside(line, km).min().map(pump_y => (ground_y(line, km) - pump_y).round_to(2))
+}
+
 // Path commands that follow the ground between two kilometers.
 fn curve(line: Line, from: Km, to: Km) -> Text {
   var path = ""

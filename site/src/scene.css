@@ -21,6 +21,7 @@
   height: clamp(19rem, 100dvh - 23rem, 34rem);
   box-sizing: content-box;
   border-bottom: 1.5rem solid var(--foothill);
+  container-type: size;
   isolation: isolate;
   background: linear-gradient(var(--sky-top), var(--sky-low) 75%);
   user-select: none;
@@ -104,7 +105,7 @@
 .fitting :global(svg) { width: 80%; height: 80%; }
 .stopped .valve { background: #b3261e; }
 
-.pump { bottom: -1.25rem; border-left: 1.5px dotted #ffffffb0; }
+.pump { bottom: -1.35rem; border-left: 1.5px dotted #ffffffb0; }
 .pump .fitting { --size: 1.9rem; border-radius: 50%; background: #6d43c0; }
 .pump :global(svg) { animation: spin 2.4s linear infinite; }
 
@@ -117,6 +118,7 @@
   color: white;
   font-size: 0.8rem;
   font-weight: 600;
+  line-height: 1.25;
   white-space: nowrap;
 }
 
@@ -184,7 +186,7 @@
   .medium { --bore: 8px; }
   .narrow { --bore: 5px; }
   .fitting, .pump .fitting { --size: 1.25rem; }
-  .boost { padding-inline: 0.3rem; font-size: 0.7rem; }
+  .boost { padding-inline: 0.25rem; font-size: 0.7rem; }
   .boost .word { display: none; }
   .height { padding-inline: 0.2rem; font-size: 0.7rem; }
   .sections { font-size: 0.7rem; }

@@ -106,9 +106,9 @@ view Fittings(line: Line) {
   }
 }
 
-// Says how high the ground is at a point, just below the pipe.
+// Says how high the ground is at a point, just below the pipe and any pump beside it.
 pub view Height(line: Line, km: Km, label: Str) {
-  <span class="height" style.left="{plot.x(F64(km))}%" style.top="{plot.ground_y(line, km)}%">
+  <span class="height" style.left="{plot.x(F64(km))}%" style.top="{plot.hanging_y(line, km)}%">
     <b>"{line.height(km)} m"</b>
     <small>{label}</small>
   </span>
