@@ -1,5 +1,5 @@
 import ./ledger
-import ./line { Effect, length }
+import ./line { Bore, Duty, Effect, Liquid, length }
 
 fn plan_for(kind: Kind, effect: Effect, percent: Int, is_flowing: Bool = true) -> Plan {
   Plan { kind, focus: Focus { effect, percent }, is_flowing }
@@ -38,6 +38,13 @@ test "invented lines have round figures, and room for their labels" (seed: Int, 
   expect 2 <= sections.size <= 3 and sections.all(it => it.to - it.from >= 3)
   expect marks.size == 4 and marks[0] >= 2 and marks[3] < length
   for i in 1..4 { expect marks[i] - marks[i - 1] >= 2 }
+}
+
+test "every liquid, flow and pipe size gets its turn" {
+  lines = List.filled_by(40, seed => deal(plan_for(:rank, :height, 50), seed).line)
+  expect Liquid.all.all(liquid => lines.any(line => line.liquid == liquid))
+  expect Duty.all.all(duty => lines.any(line => line.duty == duty))
+  expect Bore.all.all(bore => lines.any(line => line.legs[0].bore == bore))
 }
 
 test "the opening question's pressures are the ones worked out by hand" {

@@ -11,6 +11,8 @@ test "the words go no further than the likely range does" {
   expect with_friction(70, 80, 80) == "You're underrating friction."
   expect with_friction(70, 80, 90) == "You may be underrating friction."
   expect with_friction(40, 90, 100) == "No blind spot has shown up so far."
+  expect with_friction(80, 100, 100) == "No blind spot has shown up so far."
+  expect with_friction(110, 140, 150) == "No blind spot has shown up so far."
   expect with_friction(90, 100, 110) == "You're giving all three their full weight."
   expect with_friction(130, 140, 150) == "You're making too much of friction."
 }

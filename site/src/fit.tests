@@ -1,5 +1,6 @@
 import random
 import ./dealer { Plan, deal }
+import ./line { Leg, Line, length }
 import ./question { Focus }
 import ./samples { Learner, hand_worked_line }
 import ./stock
@@ -52,6 +53,17 @@ test "one wild guess among right answers isn't taken for a blind spot" {
   var answers = answers_of(Learner {}, 10, each(0..10))
   answers[9].reply = :reading(each(0, 4000))
   expect percents(fit(answers)) == [100, 100, 100]
+}
+
+test "a reading of nothing may stand for any pressure below the gauge" {
+  // Km 11 has 1,000 kPa, so anyone who counts the pump at 58% or less expects nothing at all.
+  var legs = List.filled(length, Leg { height: 0, bore: :narrow })
+  legs[1].pump = 2400
+  line = Line { liquid: :water, duty: :heavy, inlet_pressure: 800, inlet_height: 0, legs }
+  question = Question.of(line, :estimate(11), Focus { effect: :pumping, percent: 80 })
+    else panic("it's refused")
+  pumping = fit(List.filled(4, Answer { question, reply: :reading(0) })).pumping
+  expect pumping.low <= 0 and pumping.percent <= 50
 }
 
 test "a learner who mends their ways is soon given the credit" {
