@@ -1,6 +1,7 @@
 import json
 import test_tabs { BrowserTab, css, open_tab }
 import ./drill { Drill }
+import ./staging { stage }
 import ./stock
 import ./player { answer, at_second_question, pick, read_line, read_marks }
 
@@ -82,6 +83,15 @@ test "a reload keeps the question, and doesn't give a second try at it" {
   tab.click("Check")
   tab.reload()
   expect tab.is_visible("Next terrain") and not tab.is_visible("Check")
+}
+
+test "the same answer doesn't lead to the same terrain every time" {
+  tab = at_second_question()
+  before = read_line(tab)
+  stage(tab, stock.opener)
+  tab.click("Check")
+  tab.click("Next terrain")
+  expect tab.is_visible("Terrain 2") and read_line(tab) != before
 }
 
 test "two tabs share one drill" {

@@ -1,7 +1,8 @@
 import test_tabs { BrowserTab, css, open_tab, wait }
 import ./measure { drawn, meters_at }
 import ./player { answer, at_second_question, pick, read_line, read_marks }
-import ./staging { stage_weights }
+import ./staging { open_at, question_about, stage_weights }
+import ./stock
 import ./weights { Weight }
 
 with test_tabs
@@ -49,10 +50,13 @@ test "a column's height allows for the liquid's weight, for a guess as for the t
   }
 
   (line, mark) = (read_line(tab), read_marks(tab)[0])
+  truth = F64(mark.height) + F64(line.pressure(mark)) / F64(line.weight)
   tab.type("Your estimate", "{line.pressure(mark) - 250}")
+  wait(1s)
+  column = tab.bounding_box(css(".standpipe.guess"))
+  expect meters_at(tab, column.y).is_near(truth - 250.0 / F64(line.weight), 2.0)
   tab.click("Check")
   wait(2s)
-  truth = F64(mark.height) + F64(line.pressure(mark)) / F64(line.weight)
   guess = tab.bounding_box(css(".guess-mark"))
   expect meters_at(tab, tab.bounding_box(css(".standpipe")).y).is_near(truth, 2.0)
   expect meters_at(tab, guess.y + guess.height / 2.0).is_near(truth - 250.0 / F64(line.weight), 2.0)
@@ -68,6 +72,21 @@ test "stopping the flow levels the line and gives back what friction took" {
 
   tab.click("Next terrain")
   expect not tab.is_visible("Stopped")
+}
+
+test "a stopped line can be started, and the estimate is then put away" {
+  // The pump's 600 kPa lifts diesel by 75 m.
+  line = Line { ..stock.opener.line, liquid: :diesel, inlet_pressure: 2400, is_flowing: false }
+  tab = open_at(question_about(line, :estimate(9)))
+  tab.type("Your estimate", "1234")
+  tab.click("Check")
+  expect tab.is_checked("Stop the flow") and tab.texts(css(".top")) == ["A 1,800"]
+  expect drawn(tab, "path.true")[7..11] == ["7:360.0", "7.5:360.0", "7.5:435.0", "8:435.0"]
+  expect tab.count(css(".guess-mark")) == 1
+
+  tab.click("Stop the flow")
+  expect tab.texts(css(".top")) == ["A 1,590"] and tab.count(css(".guess-mark")) == 0
+  expect tab.has_text(css(".lesson"), "That was with the flow stopped. Now it's on")
 }
 
 test "someone who ignores height is shown a line that follows the hills" {

@@ -1,5 +1,7 @@
 import test_tabs { BrowserTab, css, open_tab, role }
 import ./player { answer, at_second_question }
+import ./staging { open_at, question_about }
+import ./stock
 
 with test_tabs
 
@@ -27,6 +29,13 @@ test "the logbook lists the newest answer first, with the weights that were show
   expect tab.texts(css(".logbook tbody tr"))
     == ["Terrain 2 Estimate Height Right {second}", "Terrain 1 Ranking Height Missed {first}"]
   expect tab.is_visible("1 right out of 2")
+}
+
+test "the logbook says when the flow was stopped" {
+  tab = open_at(question_about(stock.opener.line.with_flow(false), :rank([5, 11]), :pumping))
+  tab.click("Check")
+  open_logbook(tab)
+  expect tab.is_visible("Ranking, flow stopped")
 }
 
 test "an old terrain opens with the answer that was given, and half an answer waits meanwhile" {

@@ -1,6 +1,8 @@
+import random
 import test_tabs { BrowserTab, css, open_tab, wait }
 import ./player { answer }
-import ./staging { stage_weights }
+import ./samples { Learner }
+import ./staging { open_with, stage_weights }
 import ./weights { Weights }
 
 with test_tabs
@@ -59,6 +61,21 @@ test "counting half of the height puts its dot halfway, and ends its trend halfw
   expect points.size == 8 and points[7] == "296,60" and trend_of(tab, "friction")[7] == "296,30"
 }
 
+test "the trend shows the newest 20 answers" {
+  var drill = Drill(), rng = random.new(1)
+  for round in 0..28 {
+    learner = Learner { height: if round < 20 { 100 } else { 0 } }
+    drill.advance(round)
+    question = copy drill.question
+    drill.answer(question, learner.reply(question, edit rng))
+  }
+
+  tab = open_with(drill)
+  points = trend_of(tab, "height")
+  expect tab.is_visible("Over your last 20 answers")
+  expect points.size == 20 and points[0] == "40,30" and points[19] == "296,90"
+}
+
 test "a weight's likely range is written out, and drawn as a band" {
   tab = open_tab("/")
   tab.click("Check")
@@ -74,6 +91,11 @@ test "a weight's likely range is written out, and drawn as a band" {
   expect tab.texts(css(".range")) == ["likely 20% to 70%", "likely −100% to 0%"]
   band = tab.bounding_box(css(".effect-height .band"))
   expect [band.x, band.x + band.width].map(x => on_scale(tab, x)) == [20.0, 70.0]
+
+  // Weights below nothing are squeezed into the first tenth of the scale, in their order.
+  scale = tab.bounding_box(css(".effect-friction .scale"))
+  backward = tab.bounding_box(css(".effect-friction .band"))
+  expect backward.x.is_near(scale.x, 1.0) and backward.width.is_near(scale.width / 10.0, 1.0)
 }
 
 // The percent that a column of pixels stands for on a meter.

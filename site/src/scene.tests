@@ -2,6 +2,7 @@ import test_tabs { BrowserTab, css, open_tab, wait }
 import ./line { Leg }
 import ./measure { drawn, km_at, meters_at }
 import ./staging { open_at, question_about }
+import ./stock
 
 with test_tabs
 
@@ -30,6 +31,17 @@ test "the sections, the pump and the flags line up with the ruler" {
   poles = tab.bounding_boxes(css(".flagpole"))
   expect poles.map(box => km_at(tab, box.x)) == [3.0, 6.0, 9.0, 11.0]
   expect poles.map(box => meters_at(tab, box.y + box.height).round()) == [250.0, 30.0, 210.0, 100.0]
+}
+
+test "a line shows its own flow and pipes, and what they'd lose if it's stopped" {
+  (is_flowing, flow, note) = each((true, "400 m³/h", ""), (false, "Stopped", " if flowing"))
+  tab = open_at(question_about(stock.estimates[0].line.with_flow(is_flowing), :estimate(9)))
+  expect tab.texts(css(".flow-rate dd")) == [flow]
+  expect tab.texts(css(".sections li")) == [
+    "km 0 to 6: 250 mm pipe −200 kPa/km{note}",
+    "km 6 to 9: 400 mm pipe −20 kPa/km{note}",
+    "km 9 to 12: 300 mm pipe −80 kPa/km{note}",
+  ]
 }
 
 test "a pressure line at the ceiling is in the picture, and so are its readings" {

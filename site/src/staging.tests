@@ -19,6 +19,12 @@ pub fn stage(tab: BrowserTab, question: Question) {
   tab.store(:local, slot, saved)
 }
 
+pub fn open_with(drill: Drill) -> BrowserTab {
+  tab = open_tab("/")
+  tab.store(:local, slot, json.encode(drill))
+  tab
+}
+
 pub fn open_at(question: Question) -> BrowserTab {
   tab = open_tab("/")
   stage(tab, question)

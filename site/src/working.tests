@@ -1,5 +1,5 @@
 import test_tabs { BrowserTab, css, open_tab, wait }
-import ./line { Liquid }
+import ./line { Leg, Liquid }
 import ./player { answer, numbers }
 import ./staging { open_at, question_about }
 import ./stock
@@ -66,6 +66,20 @@ test "each bar of the sums starts where the last one ended" {
   }
 }
 
+test "the bars stay on their tracks when the running total dips below nothing" {
+  // By km 11, friction has taken 2,200 kPa from the inlet's 800, and the pump is listed last.
+  var legs = List.filled(length, Leg { height: 0, bore: :narrow })
+  legs[1].pump = 2400
+  line = Line { liquid: :water, duty: :heavy, inlet_pressure: 800, inlet_height: 0, legs }
+  tab = open_at(question_about(line, :estimate(11), :pumping))
+  tab.type("Your estimate", "0")
+  tab.click("Check")
+  wait(1s)
+  expect amounts(tab) == [800, 0, -2200, 2400, 1000]
+  track = tab.bounding_box(css(".ledger .effect-friction .track"))
+  expect tab.bounding_box(css(".ledger .effect-friction .step")).x.is_near(track.x, 1.0)
+}
+
 test "pressing on the picture reads the pressure at the nearest kilometer" {
   tab = after_first_answer()
   tick = tab.bounding_box(css(".ruler span", text: "5"))
@@ -83,6 +97,7 @@ test "with the flow stopped, every pipe is listed as taking nothing" {
   expect amounts(tab) == [2600, 300, 0, 0, 2900]
   expect tab.is_visible("30 m lower × 10") and tab.is_visible("4 km of 300 mm pipe, no flow")
   expect tab.texts(css("td .effect-friction")) == ["0", "0", "0", "0"]
+  expect tab.texts(css("tbody td:last-child")) == ["700", "2,900", "1,700", "2,800"]
 }
 
 test "the table has each point's gains and losses, and sorts into the right answer" {
