@@ -37,6 +37,9 @@ pub type Drill {
 pub Drill is Json
 
 pub fn Drill.new() -> Drill {
+  claim result.number == 1 and result.question.ask is :rank(_)
+  claim result.log.is_empty() and result.right_count == 0
+
   Drill { number: 1, question: stock.opener, log: [], right_count: 0 }
 }
 
