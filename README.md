@@ -18,32 +18,45 @@ It's written in Stet, whose pages are experimental. It has only been tried in Ch
 - **What do pumps do when the flow is stopped?** Here a valve at the far end is shut and each pump keeps its boost, so stopping changes friction alone. The page says so on those questions.
 - **"Enough to tell"** is 150 kPa, and an estimate is right within 100 kPa.
 - **"Underrated"** is a fitted weight of 80% or less. If none is, the next terrain tries the effect that's most in doubt.
-- **"Decisive"** means that someone who counts the underrated effect at its fitted weight or less, and the other two in full, gets the question wrong.
-- Rankings and estimates take turns. Every fifth line is stopped, unless friction has to decide it.
+- **"Decisive"** means that someone who counts the underrated effect at its fitted weight or less, and the other two in full, gets the question wrong. For an estimate, that holds even if they round to the slider's 10 kPa, or expect something off the gauge and give its end.
+- Rankings and estimates take turns. Every fifth line is stopped, unless friction has to decide it or the search for terrain finds nothing.
 
 ## The rules, and what's proved
 
-These are proved for every line and question. A "point" is any whole kilometer.
+These are proved for every line, question and drill. A "point" is any whole kilometer.
 
 | Rule | Where |
 |-|-|
-| The pressure at every point equals the inlet's plus the listed whole-number gains and losses. | ledger.stet |
+| The pressure at every point equals the inlet's plus the listed whole-number gains and losses, and each of those is the figure that its climb, pipe or pump gives. | ledger.stet |
+| The sections of pipe that the picture is given run end to end, and each has the size of all the pipe in it. | ledger.stet |
 | From one kilometer to the next, the pressure changes by just the climb, that pipe's friction and any pump. | line.stet |
-| With the flow stopped, friction contributes nothing, and the pressure line is level except at pumps. With it on, the line falls along every kilometer, apart from a pump's boost. | line.stet, ledger.stet |
+| With the flow stopped, friction contributes nothing and never decides a question, and the pressure line is level except at pumps. With it on, the line falls along every kilometer, apart from a pump's boost. | line.stet, ledger.stet, promises.stet |
 | Any two points to be ranked differ by at least 150 kPa. | promises.stet |
-| The pressure at every point of a question is from 300 to 4,000 kPa, with the flow on or off. | promises.stet |
+| With the flow on or off, the pressure at every point of a question is from 300 to 4,000 kPa, and the pressure line is no higher than 460 m. Both ends of a pump's kilometer have at least 300 kPa without its boost. | promises.stet |
 | A ranking is marked right just when it has each point once, from highest to lowest, and the order that's given as the answer is marked right. An estimate is marked right just when it's within 100 kPa. | question.stet, promises.stet |
-| If the fitted weights underrate an effect, the next question is decided by the one that's counted least. | drill.stet, weights.stet, promises.stet |
-| A question takes one answer, and a second one changes nothing. | drill.stet |
+| If the fitted weights underrate an effect, the next question is decided by the one that's counted least. If they don't, it's built around the one that's most in doubt. | drill.stet, weights.stet, promises.stet |
+| Rankings and estimates take turns. | drill.stet |
+| A question takes one answer, and a second one changes nothing. An answer leaves the earlier ones as they were, except that a logbook of 100 drops its oldest. | drill.stet |
+| The weights that are kept with an answer are the fit of the logbook up to it, in which only the last 16 answers have a say. | drill.stet, fit.stet |
+| The pressure that "As I see it" is drawn from counts each effect at its own weight, to within a kPa. | weights.stet |
+| No handler calls "Start over" without a yes in a dialog. This rests on Stet's experimental model of a page. | app.stet |
 
-Terrain is proposed at random, and only becomes a question if it passes a check. So what's proved is that the check keeps these rules, and that nothing gets around it. If a search finds nothing, a question that was written by hand is dealt instead.
+### Where the proofs stop
+
+- **Terrain** is proposed at random, and only becomes a question if it passes a check at run time. So what's proved is that the check keeps these rules, and that nothing gets around it. If a search finds nothing, a question that was written by hand is dealt instead, and its flow is on.
+- **A saved drill** is checked as it's read, and one with an unfair question gives a fresh drill. Its weights and score aren't worked out again.
+- **The margin for rounding an estimate** is proved of each question as it's dealt. One that the first release saved may lack it, and is kept so that its logbook still opens. Such an estimate only catches someone who gives exactly the reading that they expect. A ranking has no margin, and catches those who order the points exactly as their weight implies.
+- **The fit** is proved to be given the right answers, but not to be a good one.
+- **No proof covers** what a view draws or says, the pipe between whole kilometers, or a call that panics.
 
 ## What's only tested
 
-- **The fit.** It's a Bayesian estimate on a grid, from the last 16 answers. Simulated learners get their weights back to within 20 points, have a blind spot found within six answers, and aren't accused when they're right. It hasn't been tried on real learners, so read the percents as a guide and not as a grade.
-- **That the figures on the screen are enough.** A test player reads only the screen, does its own arithmetic, and gets 15 questions in a row right. Another test checks that no label covers another, on ten terrains at a phone's width and a laptop's.
-- **Everything that's drawn or worded,** including the pressure line, the standpipes, the ledger's rows, the meters and the logbook. Tests read these back and compare them with answers worked out by hand.
-- **That the search finds fresh terrain,** and how the page copes with reloads, two tabs, double clicks, and damaged or full storage.
+- **The fit.** It's a Bayesian estimate on a grid. The 16th answer from the end still counts, and a newer one counts for more. Simulated learners get their weights back to within 20 points, have a blind spot found within six answers, and aren't accused when they're right. It hasn't been tried on real learners, so read the percents as a guide and not as a grade.
+- **That the figures on the screen are enough.** A test player reads only the screen, does its own arithmetic, and gets 15 questions in a row right.
+- **That no label covers another, or a pump's icon,** on ten terrains and on steep slopes, from 360 pixels wide to 1,280. That leaves out what the learner places: the mark for their estimate, and a reading at a kilometer of their choice, can cover a neighbor.
+- **Everything that's drawn or worded,** including the pressure line, the standpipes, the ledger's rows for each liquid, the meters and the logbook. Tests read these back and compare them with answers worked out by hand. One sees that a pressure line at 460 m is in the picture. The "As I see it" line has no such limit, and may leave it.
+- **That the search finds fresh terrain,** that every fifth line is stopped, and that a line which is just within the limits is used.
+- **How the page copes** with reloads, two tabs, double clicks, damaged or full storage, and a drill that the first release saved.
 
 The physics is rounded for mental arithmetic, and has no surges, fittings or pump curves.
 
@@ -60,6 +73,7 @@ It's all in site/src.
 | drill, ranking, session | The state of a drill, and saving it |
 | plot, words | Geometry and sentences |
 | app, scene, markers, asking, debrief, working, profile, logbook, help | The views |
+| samples, staging, player, measure, golden/ | What the tests share |
 
 The page uses Stet's look, icons, tabs, dialogs, extra/sortable and extra/data_table. It leaves three parts that might have fitted.
 - **extra/data_table, for one point's ledger.** That's a running sum with a bar for each step, whose order mustn't change, so it's an ordered list.
