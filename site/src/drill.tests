@@ -36,6 +36,13 @@ test "a blind spot is found within six answers, and then every terrain turns on 
   }
 }
 
+test "a second blind spot doesn't cancel the one that's being tried" {
+  // The second learner thinks that pressure simply falls along the line.
+  learner = each(Learner { friction: 0, pumping: 0 }, Learner { height: 0, pumping: 0 })
+  drill = played(learner, 14, each(0..5))
+  expect drill.log[10..].all(attempt => not attempt.is_right())
+}
+
 const sure = Weight { percent: 100, low: 100, high: 100 }
 
 fn tried_after(number: Int, weights: Weights) -> Effect {
