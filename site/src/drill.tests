@@ -1,6 +1,6 @@
 import random
 import ./samples { Learner }
-import ./weights { Weight }
+import ./weights { Percent, Weight }
 
 fn played(learner: Learner, rounds: Int, seed: Int, error: Int = 0) -> Drill {
   var drill = Drill(), rng = random.new(seed)
@@ -41,6 +41,41 @@ test "a second blind spot doesn't cancel the one that's being tried" {
   learner = each(Learner { friction: 0, pumping: 0 }, Learner { height: 0, pumping: 0 })
   drill = played(learner, 14, each(0..5))
   expect drill.log[10..].all(attempt => not attempt.is_right())
+}
+
+fn exactly(percent: Percent) -> Weight { Weight { percent, low: percent, high: percent } }
+
+// Whether the weights are far enough from scaling everything alike, which no ranking can show.
+fn show_in_a_ranking(learner: Learner, is_flowing: Bool) -> Bool {
+  friction = if is_flowing { learner.friction } else { learner.height }
+  least = min(friction, min(learner.height, learner.pumping))
+  least <= 70 and max(friction, max(learner.height, learner.pumping)) - least >= 40
+}
+
+test "whoever answers by weights that underrate something gets the next terrain wrong" (
+  height: Percent,
+  friction: Percent,
+  pumping: Percent,
+  number: u8,
+  seed: Int,
+) {
+  weights = Weights {
+    height: exactly(height),
+    friction: exactly(friction),
+    pumping: exactly(pumping),
+  }
+
+  learner = Learner { height, friction, pumping }
+  last = Attempt { number, question: stock.opener, reply: :order([3, 6, 9, 11]), weights }
+  plan = last.next_plan()
+  if min(height, min(friction, pumping)) > 80 { return }
+  if plan.kind == :rank and not show_in_a_ranking(learner, plan.is_flowing) { return }
+
+  question = deal(plan, seed)
+  var rng = random.new(seed)
+  for _ in 0..20 {
+    expect not question.is_right(learner.reply(question, edit rng, error: 9))
+  }
 }
 
 const sure = Weight { percent: 100, low: 100, high: 100 }
