@@ -19,6 +19,7 @@ It's written in Stet, whose pages are experimental. It has only been tried in Ch
 - **"Enough to tell"** is 150 kPa, and an estimate is right within 100 kPa.
 - **"Underrated"** is a fitted weight of 80% or less. If none is, the next terrain tries the effect that's most in doubt.
 - **"Decisive"** means that someone who counts the underrated effect at its fitted weight or less, and the other two in full, gets the question wrong. For an estimate, that holds even if they round to the slider's 10 kPa, or expect something off the gauge and give its end.
+- **A second blind spot** could cancel the first, so the dealer also looks for a question that someone with all three fitted weights gets wrong, even if they round each pressure to 10 kPa. If it finds none, it deals one that is only decisive. That happens with rankings when the weights are nearly alike, since scaling every effect together keeps every order.
 - Rankings and estimates take turns. Every fifth line is stopped, unless friction has to decide it or the search for terrain finds nothing.
 
 ## The rules, and what's proved
@@ -45,7 +46,8 @@ These are proved for every line, question and drill. A "point" is any whole kilo
 
 - **Terrain** is proposed at random, and only becomes a question if it passes a check at run time. So what's proved is that the check keeps these rules, and that nothing gets around it. If a search finds nothing, a question that was written by hand is dealt instead, and its flow is on.
 - **A saved drill** is checked as it's read, and one with an unfair question gives a fresh drill. Its weights and score aren't worked out again.
-- **The margin for rounding an estimate** is proved of each question as it's dealt. One that the first release saved may lack it, and is kept so that its logbook still opens. Such an estimate only catches someone who gives exactly the reading that they expect. A ranking has no margin, and catches those who order the points exactly as their weight implies.
+- **The margin for rounding an estimate** is proved of each question as it's dealt. One that the first release saved may lack it, and is kept so that its logbook still opens. Such an estimate only catches someone who gives exactly the reading that they expect.
+- **Catching all three weights together.** It's proved that such a question is missed by anyone who answers by those weights, give or take the rounding. Finding one is only tested. Someone whose sums are out by more than the rounding can still be right by luck.
 - **The fit** is proved to be given the right answers, but not to be a good one.
 - **No proof covers** what a view draws or says, the pipe between whole kilometers, or a call that panics.
 
@@ -55,6 +57,7 @@ These are proved for every line, question and drill. A "point" is any whole kilo
 - **That the figures on the screen are enough.** A test player reads only the screen, does its own arithmetic, and gets 15 questions in a row right.
 - **That no label covers another, or a pump's icon,** on ten terrains and on steep slopes, from 360 pixels wide to 1,280. That leaves out what the learner places: the mark for their estimate, and a reading at a kilometer of their choice, can cover a neighbor.
 - **Everything that's drawn or worded,** including the pressure line, the standpipes, the ledger's rows for each liquid, the meters and the logbook. Tests read these back and compare them with answers worked out by hand. One sees that a pressure line at 460 m is in the picture. The "As I see it" line has no such limit, and may leave it.
+- **That the search catches a learner who underrates something,** on every estimate, and on every ranking if one weight is 70% or less and 40 points below another. Friction's weight doesn't count on a stopped line.
 - **That the search finds fresh terrain,** that every fifth line is stopped, and that a line which is just within the limits is used.
 - **How the page copes** with reloads, two tabs, double clicks, damaged or full storage, and a drill that the first release saved.
 

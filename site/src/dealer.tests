@@ -1,5 +1,6 @@
 import ./ledger
 import ./line { Bore, Duty, Effect, Liquid, length }
+import ./weights { Weight }
 
 fn plan_for(kind: Kind, effect: Effect, percent: Int, is_flowing: Bool = true) -> Plan {
   Plan { kind, focus: Focus { effect, percent }, is_flowing }
@@ -26,6 +27,15 @@ test "a search that finds nothing still deals a question that the effect decides
   question = deal(plan_for(kind, effect, 80), 1, tries: 0)
   expect question.focus == Focus { effect, percent: 80 }
   expect (question.ask is :rank(_)) == (kind == :rank)
+}
+
+test "a learner whom no ranking can catch still gets fresh terrain, stopped if that's the plan" {
+  half = Weight { percent: 50, low: 50, high: 50 }
+  alike = Weights { height: half, friction: half, pumping: half }
+  plan = Plan { ..plan_for(:rank, :height, 50, is_flowing: false), to_catch: alike }
+  (first, second) = (deal(plan, 1), deal(plan, 2))
+  expect not alike.are_caught_by(first) and first.focus == plan.focus
+  expect first.line != second.line and not first.line.is_flowing
 }
 
 test "invented lines have round figures, and room for their labels" (seed: Int, effect: Effect) {

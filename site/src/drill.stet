@@ -130,7 +130,12 @@ pub fn Attempt.next_plan(self) -> Plan {
     }
   }
 
-  Plan { kind, focus, is_flowing: focus.effect == :friction or @number % 5 != 4 }
+  Plan {
+    kind,
+    focus,
+    is_flowing: focus.effect == :friction or @number % 5 != 4,
+    to_catch: if @weights.most_underrated() is none { none } else { @weights },
+  }
 }
 
 // The effect whose weight is most in doubt. Those that tie take turns.

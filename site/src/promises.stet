@@ -1,6 +1,7 @@
 // What every question promises the learner. These are proved, and none of it runs.
 import ./line { Effect, Km, Kpa, Line, length }
 import ./question { Focus, Question, Share, expected_hundredths, is_swapped }
+import ./weights { Weights }
 
 pub proof fn ranked_points_can_be_told_apart(question: Question, a: Km, b: Km) {
   require question.marks().has(a) and question.marks().has(b) and a != b
@@ -151,6 +152,35 @@ pub proof fn neglect_spoils_a_rounded_estimate(
   require percent <= question.focus.percent and question.ask == :estimate(mark)
   require (100 * kpa - max(0, min(expected, 100 * 4000))).abs() < 100 * 10
 
+  claim not question.is_right(:reading(kpa))
+}
+
+// The dealer looks for a question that catches the learner's three weights together. If it finds
+// one, they can't rank the points as they expect, even if they round each pressure by under 10 kPa.
+pub proof fn a_caught_learner_misses_a_ranking(
+  question: Question,
+  weights: Weights,
+  order: List<Km>,
+) {
+  require weights.are_caught_by(question)
+  require every later in 0..order.size {
+    every earlier in 0..later {
+      weights.expected(question.line, order[later])
+        < weights.expected(question.line, order[earlier]) + 20
+    }
+  }
+
+  claim not question.is_right(:order(order))
+}
+
+pub proof fn a_caught_learner_misses_an_estimate(
+  question: Question,
+  weights: Weights,
+  mark: Km,
+  kpa: Kpa,
+) {
+  require weights.are_caught_by(question) and question.ask == :estimate(mark)
+  require (kpa - max(0, min(weights.expected(question.line, mark), 4000))).abs() < 10
   claim not question.is_right(:reading(kpa))
 }
 

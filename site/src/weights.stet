@@ -1,7 +1,7 @@
 // How much of each effect a learner counts, and which one needs work.
 import json { Json }
 import ./line { Changes, Effect, Km, Line }
-import ./question { underrated_percent }
+import ./question { Question, most_pressure, slider_step, tolerance, underrated_percent }
 
 // At 100 an effect is counted in full, at 0 it's ignored, and below that it's counted backward.
 pub type Percent = Int where -100 <= it <= 150
@@ -55,4 +55,20 @@ pub fn Weights.expected(self, line: Line, km: Km) -> Int {
 
   changes = line.changes(km)
   line.inlet_pressure + Effect.all.sum(effect => changes.of(effect) * @of(effect).percent) / 100
+}
+
+// Whether someone with all three of these weights gets the question wrong, even if they round each
+// pressure that they expect to the slider's step.
+pub fn Weights.are_caught_by(self, question: Question) -> Bool {
+  line = question.line
+  match question.ask {
+    :rank(marks) => marks.any(high => marks.any(low => {
+      line.pressure(high) > line.pressure(low)
+        and @expected(line, low) - @expected(line, high) >= 2 * slider_step
+    }))
+    :estimate(mark) => {
+      miss = @expected(line, mark).clamp(0, most_pressure) - line.pressure(mark)
+      miss.abs() >= tolerance + slider_step
+    }
+  }
 }
