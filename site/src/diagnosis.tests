@@ -16,3 +16,9 @@ test "the words go no further than the likely range does" {
   expect with_friction(90, 100, 110) == "You're giving all three their full weight."
   expect with_friction(130, 140, 150) == "You're making too much of friction."
 }
+
+test "a wide range doesn't make a fact of ignoring an effect, or of counting it backward" {
+  expect with_friction(0, 0, 60) == "You're underrating friction, and may be ignoring it."
+  expect with_friction(-100, -50, 0)
+    == "You're underrating friction, and may be counting it backward."
+}
