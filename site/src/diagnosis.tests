@@ -1,3 +1,5 @@
+import ./weights { Percent }
+
 const sure = Weight { percent: 100, low: 100, high: 100 }
 
 fn with_friction(low: Int, percent: Int, high: Int) -> Text {
@@ -21,4 +23,31 @@ test "a wide range doesn't make a fact of ignoring an effect, or of counting it 
   expect with_friction(0, 0, 60) == "You're underrating friction, and may be ignoring it."
   expect with_friction(-100, -50, 0)
     == "You're underrating friction, and may be counting it backward."
+}
+
+fn weight_from(drawn: (Percent, Percent, Percent)) -> Weight {
+  percents = [drawn.0, drawn.1, drawn.2].sorted()
+  Weight { low: percents[0], percent: percents[1], high: percents[2] }
+}
+
+test "whatever is stated as a fact is true of the whole likely range" (
+  height: (Percent, Percent, Percent),
+  friction: (Percent, Percent, Percent),
+  pumping: (Percent, Percent, Percent),
+) {
+  weights = Weights {
+    height: weight_from(height),
+    friction: weight_from(friction),
+    pumping: weight_from(pumping),
+  }
+
+  said = diagnosis(weights)
+  for effect in Effect.all {
+    Weight { low, high, .. } = weights.of(effect)
+    if said.starts_with("You're counting {effect.name} backward") { expect high < 0 }
+    if said.starts_with("You're ignoring {effect.name}") { expect 0 <= low and high <= 20 }
+    if said.starts_with("You're underrating {effect.name}") { expect high <= 80 }
+    if said.starts_with("You're making too much of {effect.name}") { expect low > 110 }
+    if said.starts_with("You're giving all three") { expect 90 <= low and high <= 110 }
+  }
 }
