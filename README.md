@@ -20,6 +20,7 @@ It's written in Stet, whose pages are experimental. It has only been tried in Ch
 - **"Underrated"** is a fitted weight of 80% or less. If none is, the next terrain tries the effect that's most in doubt.
 - **"Decisive"** means that someone who counts the underrated effect at its fitted weight or less, and the other two in full, gets the question wrong. For an estimate, that holds even if they round to the slider's 10 kPa, or expect something off the gauge and give its end.
 - **A second blind spot** could cancel the first, so the dealer also looks for a question that someone with all three fitted weights gets wrong, even if they round each pressure to 10 kPa. If it finds none, it deals one that is only decisive. That happens with rankings when the weights are nearly alike, since scaling every effect together keeps every order.
+- **The diagnosis** says "may be" of anything that doesn't fit a weight's whole likely range. "You're ignoring" needs that range to be within 0% to 20%.
 - Rankings and estimates take turns. Every fifth line is stopped, unless friction has to decide it or the search for terrain finds nothing.
 
 ## The rules, and what's proved

@@ -19,13 +19,25 @@ pub fn diagnosis(weights: Weights) -> Text {
   "No blind spot has shown up so far."
 }
 
-// It's only stated as a fact once the whole likely range is too low.
+// Nothing is stated as a fact unless it fits the whole likely range.
 fn blind_spot(effect: Effect, weight: Weight) -> Text {
-  opening = if weight.high <= underrated_percent { "You're" } else { "You may be" }
+  name = effect.name
+  if weight.high > underrated_percent { return "You may be {likeliest_fault(weight, name)}." }
+  is_sure = match weight.percent {
+    -100..=-1 => weight.high < 0
+    0..=10 => 0 <= weight.low and weight.high <= 20
+    else => true
+  }
+
+  if is_sure { return "You're {likeliest_fault(weight, name)}." }
+  "You're underrating {name}, and may be {likeliest_fault(weight, "it")}."
+}
+
+fn likeliest_fault(weight: Weight, name: Str) -> Text {
   match weight.percent {
-    -100..=-1 => "{opening} counting {effect.name} backward."
-    0..=10 => "{opening} ignoring {effect.name}."
-    else => "{opening} underrating {effect.name}."
+    -100..=-1 => "counting {name} backward"
+    0..=10 => "ignoring {name}"
+    else => "underrating {name}"
   }
 }
 
