@@ -2,6 +2,7 @@ import test_tabs { BoundingBox, BrowserTab, css, open_tab, role }
 import ./line { Leg, Line, Meters, length }
 import ./player { answer, at_second_question }
 import ./staging { question_about, stage }
+import ./stock
 
 with test_tabs
 
@@ -74,6 +75,46 @@ test "a pump's icon shows beside a marked point, uphill or down" {
       expect_legible(tab)
     }
   }
+}
+
+fn expect_apart(tab: BrowserTab, these: Str, those: Str) {
+  others = tab.bounding_boxes(css(those))
+  for box in tab.bounding_boxes(css(these)) { expect not others.any(other => overlap(box, other)) }
+}
+
+fn open_phone() -> BrowserTab {
+  tab = open_tab("/")
+  tab.set_reduced_motion(true)
+  tab.resize(360, 740)
+  tab
+}
+
+test "a reading at the far end is whole, and doesn't cover the one beside it" {
+  tab = open_phone()
+  tab.click("Check")
+  tab.type("Move along the line", "12")
+  expect tab.texts(css(".probed .tag")) == ["2,590"]
+  expect_apart(tab, ".probed .tag", ".standpipe:not(.probed) .tag")
+  (tag, picture) = (tab.bounding_box(css(".probed .tag")), tab.bounding_box(css(".picture")))
+  expect tag.x + tag.width <= picture.x + picture.width
+}
+
+test "the figure for a low estimate doesn't cover a pump's icon" {
+  tab = open_phone()
+  stage(tab, question_about(line_with_pump(10, 10), :estimate(3), :friction))
+  tab.type("Your estimate", "0")
+  tab.click("Check")
+  expect tab.has_text(css("main"), "You: 0")
+  expect_apart(tab, ".guess-mark span", ".pump .fitting")
+}
+
+test "a high reading doesn't cover the key" {
+  tab = open_phone()
+  stage(tab, question_about(Line { ..stock.opener.line, inlet_pressure: 3400 }, :rank([6, 9])))
+  tab.click("Check")
+  tab.click("As I see it")
+  tab.type("Move along the line", "8")
+  expect_apart(tab, ".tag, .extreme", ".key li")
 }
 
 test "the help opens over a half-made ranking, and leaves it as it was" {
