@@ -1,6 +1,8 @@
 import test_tabs { BoundingBox, BrowserTab, css, open_tab, role }
-import ./line { Leg, Line, Meters, length }
-import ./player { answer, at_second_question }
+import ./dealer { Kind, Plan, deal }
+import ./line { Effect, Leg, Line, Meters, length }
+import ./player { answer, at_second_question, numbers, pick }
+import ./question { Focus }
 import ./staging { question_about, stage }
 import ./stock
 
@@ -21,12 +23,19 @@ fn overlap(a: BoundingBox, b: BoundingBox) -> Bool {
   a.x < b.x + b.width and b.x < a.x + a.width and a.y < b.y + b.height and b.y < a.y + a.height
 }
 
+const figures =
+  ".picture :is(.height, .boost, .letter, .place, .tag, .extreme, .pump .fitting, .guess-mark span)"
+
+// No figure is covered by another, or cut off by the picture's top or sides.
 fn expect_legible(tab: BrowserTab) {
   expect not tab.overflows_horizontally(css("html"))
-  labels = tab.bounding_boxes(
-    css(".picture :is(.height, .boost, .letter, .tag, .pump .fitting), .sections b")
-  )
-  for i, label in labels { expect not labels[..i].any(other => overlap(label, other)) }
+  picture = tab.bounding_box(css(".picture"))
+  labels = tab.bounding_boxes(css("{figures}, .key li, .sections b"))
+  for i, label in labels {
+    expect not labels[..i].any(other => overlap(label, other))
+    expect label.y >= picture.y and label.x >= picture.x
+    expect label.x + label.width <= picture.x + picture.width
+  }
 }
 
 test "no figure covers another, on a phone or a laptop" {
@@ -43,6 +52,40 @@ test "no figure covers another, on a phone or a laptop" {
     }
 
     tab.click("Next terrain")
+  }
+}
+
+test "nor does anything that the learner places, at any reading or kilometer" {
+  set_time_limit(240s)
+  tab = open_tab("/")
+  tab.set_reduced_motion(true)
+
+  // The labels are at their most crowded just where the layout changes, at 705 and 1,056 pixels.
+  width = each(360, 705, 1056)
+  tab.resize(width, 640)
+  for round in 0..6 {
+    kind: Kind = if round % 2 == 0 { :rank } else { :estimate }
+    focus = Focus { effect: Effect.all[round % 3], percent: 60 }
+    question = deal(Plan { kind, focus, is_flowing: true }, width + round)
+    stage(tab, question)
+    if kind == :rank {
+      pick(tab, "ABCD")
+    } else {
+      near = min(question.line.pressure(question.marks()[0]) + 150, 4000)
+      tab.type("Your estimate", "{[0, near, 4000][round / 2]}")
+    }
+
+    expect_legible(tab)
+    tab.click("Check")
+    tab.click("As I see it")
+    for km in 0..=length {
+      tab.type("Move along the line", "{km}")
+      expect_legible(tab)
+      expect numbers(tab.texts(css(".probed .tag"))[0]) == [question.line.pressure(km)]
+    }
+
+    tab.click("Stop the flow")
+    expect_legible(tab)
   }
 }
 
