@@ -23,8 +23,7 @@ fn overlap(a: BoundingBox, b: BoundingBox) -> Bool {
   a.x < b.x + b.width and b.x < a.x + a.width and a.y < b.y + b.height and b.y < a.y + a.height
 }
 
-const figures =
-  ".picture :is(.height, .boost, .letter, .place, .tag, .extreme, .pump .fitting, .guess-mark span)"
+const figures = ".picture :is(.height, .boost, .letter, .place, .tag, .extreme, .pump .fitting)"
 
 // No figure is covered by another, or cut off by the picture's top or sides.
 fn expect_legible(tab: BrowserTab) {
@@ -147,8 +146,8 @@ test "the figure for a low estimate doesn't cover a pump's icon" {
   stage(tab, question_about(line_with_pump(10, 10), :estimate(3), :friction))
   tab.type("Your estimate", "0")
   tab.click("Check")
-  expect tab.has_text(css("main"), "You: 0")
-  expect_apart(tab, ".guess-mark span", ".pump .fitting")
+  expect tab.texts(css(".key .guess")) == ["You: 0"]
+  expect_apart(tab, ".key .guess", ".pump .fitting")
 }
 
 test "a high reading doesn't cover the key" {

@@ -4,9 +4,11 @@
 .true { fill: none; stroke: var(--pressure); stroke-width: 3px; }
 path.expected { fill: none; stroke: var(--mine); stroke-width: 3px; stroke-dasharray: 7 5; }
 
-.key { position: absolute; top: 0.3rem; left: var(--inset); display: flex; flex-wrap: wrap; gap: 0 1.25rem; margin: 0; padding: 0; list-style: none; font-size: 0.78rem; }
+.key { display: flex; flex-wrap: wrap; gap: 0 1.25rem; margin: 0; padding: 0 var(--inset) 0.5rem; list-style: none; font-size: 0.78rem; }
 .key li { display: flex; align-items: center; gap: 0.4rem; margin: 0; }
 .key li::before { content: ""; flex: none; width: 1.25rem; border-top: 3px solid var(--pressure); }
+.key .guess { font-weight: 600; }
+.key .guess::before { border-color: var(--mine); }
 .key .expected::before { border-top: 3px dashed var(--mine); }
 
 .readings { position: absolute; inset: 0; cursor: crosshair; }
@@ -31,5 +33,5 @@ path.expected { fill: none; stroke: var(--mine); stroke-width: 3px; stroke-dasha
 @media (max-width: 44rem) {
   #verdict b { display: block; }
   #verdict { font-size: 0.95rem; }
-  .key { left: 0.4rem; font-size: 0.68rem; line-height: 1.2; }
+  .key { font-size: 0.68rem; }
 }

@@ -1,7 +1,7 @@
 // An answered question: the pressure line, the true readings, and what decided it.
 import icons { Icon }
 import ./drill { Attempt }
-import ./line { Km, Line }
+import ./line { Km, Line, length }
 import ./markers { GuessMark, Standpipe }
 import ./plot
 import ./question { Question }
@@ -18,6 +18,7 @@ pub view Debrief(attempt: Attempt, children: view()) {
   live question = attempt.question
   live line = @question.line.with_flow(not @is_stopped)
   live is_as_asked = @line == @question.line
+  live guess: Int? = if @is_as_asked and attempt.reply is :reading(kpa) { kpa } else { none }
 
   <Scene line={@line}>
     view switches() {
@@ -33,17 +34,22 @@ pub view Debrief(attempt: Attempt, children: view()) {
       weights={if @shows_expected { some(attempt.weights) } else { none }}
     />
     <div class="readings" on.pointerup={@probe = plot.nearest_km(100.0 * event.x / event.width)}>
+      if @guess is some(kpa) {
+        <GuessMark line={@line} km={@question.marks()[0]} kpa={kpa}/>
+      }
       for km in @question.marks() {
-        <Reading question={@question} line={@line} km={km} is_probed={km == @probe}/>
+        if is_crowded_out(km, @probe) {
+          <Standpipe line={@line} km={km} kpa={@line.pressure(km)}></Standpipe>
+        } else {
+          <Reading question={@question} line={@line} km={km} is_probed={km == @probe}/>
+        }
       }
       if not @question.marks().has(@probe) {
         <Reading question={@question} line={@line} km={@probe} is_probed={true}/>
       }
-      if @is_as_asked and attempt.reply is :reading(kpa) {
-        <GuessMark line={@line} km={@question.marks()[0]} kpa={kpa}/>
-      }
     </div>
   </Scene>
+  <Key guess={@guess} shows_expected={@shows_expected}/>
   <div class="bar">
     <Verdict attempt={attempt} is_as_asked={@is_as_asked}/>
     children()
@@ -51,9 +57,16 @@ pub view Debrief(attempt: Attempt, children: view()) {
   <Working question={@question} line={@line} probe={edit @probe}/>
 }
 
+// Labels need 2 km between them, so a marked point gives up its own to a reading that's any nearer.
+// Those of the far end are pushed in toward the kilometer before it.
+fn is_crowded_out(mark: Km, probe: Km) -> Bool {
+  mark != probe and (mark - min(probe, length - 1)).abs() < 2
+}
+
 // The probed point is the one whose sums are listed below the picture.
 view Reading(question: Question, line: Line, km: Km, is_probed: Bool) {
-  if km > 0 { <Height line={line} km={km} label="km {km}"/> }
+  // The inlet's own label takes up the room at km 0 and km 1.
+  if km >= 2 { <Height line={line} km={km} label="km {km}"/> }
   <Standpipe line={line} km={km} kpa={line.pressure(km)} class.probed={is_probed}>
     if line == question.line and extreme(question, km) is some(word) {
       <span class="extreme">{word}</span>
@@ -80,9 +93,14 @@ view PressureLine(line: Line, weights: Weights?) {
       <path class="expected" d={plot.expected_path(line, fitted)}/>
     }
   </svg>
+}
+
+// This goes below the picture, since a reading can stand anywhere in it.
+view Key(guess: Int?, shows_expected: Bool) {
   <ul class="key">
     <li>"Pressure line: its height above the pipe is the pressure"</li>
-    if weights is not none { <li class="expected">"Where your weights would put it"</li> }
+    if guess is some(kpa) { <li class="guess">"You: {kpa.with_commas()}"</li> }
+    if shows_expected { <li class="expected">"Where your weights would put it"</li> }
   </ul>
 }
 

@@ -85,7 +85,7 @@ test "a stopped line can be started, and the estimate is then put away" {
   expect tab.count(css(".guess-mark")) == 1
 
   tab.click("Stop the flow")
-  expect tab.texts(css(".top")) == ["A 1,590"] and tab.count(css(".guess-mark")) == 0
+  expect tab.texts(css(".top")) == ["A 1,590"] and tab.count(css(".guess-mark, .key .guess")) == 0
   expect tab.has_text(css(".lesson"), "That was with the flow stopped. Now it's on")
 }
 
@@ -119,7 +119,7 @@ test "an estimate is shown beside the true reading, with what height did to it" 
   (line, mark) = (read_line(tab), read_marks(tab)[0])
   tab.type("Your estimate", "1234")
   tab.click("Check")
-  expect tab.texts(css(".guess-mark")) == ["You: 1,234"]
+  expect tab.texts(css(".key .guess")) == ["You: 1,234"]
   expect tab.texts(css(".top")) == ["A {line.pressure(mark).with_commas()}"]
   way = if mark.height > line.inlet_height { "takes away" } else { "adds" }
   amount = ((mark.height - line.inlet_height) * line.weight).abs().with_commas()
@@ -134,4 +134,14 @@ test "the lesson is about two points that the learner had the wrong way round" {
   expect tab.texts(css(".lesson")) == [
     "Height decides this one. From B to D it takes away 700 kPa, while everything else adds 370 kPa.",
   ]
+}
+
+test "a marked point gives up its labels to a reading beside it, and then gets them back" {
+  tab = after_naive_answer()
+  tab.type("Move along the line", "5")
+  expect tab.texts(css(".tag")) == ["A 580", "C 1,490", "D 2,390", "2,130"]
+  expect tab.texts(css(".height small")) == ["Inlet", "km 3", "km 9", "km 11", "km 5"]
+  expect tab.count(css(".standpipe")) == 5
+  tab.type("Move along the line", "6")
+  expect tab.texts(css(".tag")) == ["A 580", "B 2,720", "C 1,490", "D 2,390"]
 }

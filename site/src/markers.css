@@ -14,7 +14,7 @@
   background: white;
 }
 
-.top { position: absolute; bottom: max(100%, var(--clearance)); left: 50%; translate: -50%; }
+.top { position: absolute; bottom: max(100%, var(--clearance)); left: 50%; translate: min(-50%, var(--room-right, 100) * 1cqw - 100% - 3px); }
 .flagpole { width: 2px; height: max(2.25rem, var(--clearance)); background: light-dark(#2b3a48, #d5dee6); }
 
 .standpipe {
@@ -31,9 +31,7 @@
   animation: none;
 }
 
-.guess-mark { position: absolute; z-index: 1; display: flex; align-items: center; translate: -0.6rem -50%; }
-.guess-mark.to-left { flex-direction: row-reverse; translate: calc(0.6rem - 100%) -50%; }
-.guess-mark::before { content: ""; width: 3.4rem; border-top: 3px solid var(--mine); }
-.guess-mark span { padding: 0.1rem 0.45rem; border-radius: 0.5rem; background: #f7d37c; color: #2b2000; font-size: 0.8rem; font-weight: 600; white-space: nowrap; }
+/* It's wider than a reading, so that its ends show from behind one. */
+.guess-mark { position: absolute; width: clamp(4.25rem, 18cqw, 8rem); translate: -50% -50%; border-top: 3px solid var(--mine); }
 
 @keyframes fill { from { height: 0; } }

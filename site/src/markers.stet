@@ -1,5 +1,5 @@
 // What stands on a marked point: a flag while it's being asked about, and then a standpipe.
-import ./line { Km, Line, length }
+import ./line { Km, Line }
 import ./plot
 import ./scene { Height }
 
@@ -18,7 +18,7 @@ pub view Flagpole(line: Line, km: Km, children: view()) {
 
 // The height in the picture that this pressure would push the liquid to. It's limited, because a
 // wild guess would run off the top.
-fn surface(line: Line, km: Km, kpa: Int) -> F64 { max(plot.y(plot.head(line, km, kpa)), 10.0) }
+fn surface(line: Line, km: Km, kpa: Int) -> F64 { max(plot.y(plot.head(line, km, kpa)), 11.0) }
 
 // An open tube, in which the liquid stands as high as this pressure would push it. The children
 // float on top.
@@ -30,6 +30,7 @@ pub view Standpipe(line: Line, km: Km, kpa: Int, children: view(), ...div) {
     style.left="{plot.x(F64(km))}%"
     style.bottom="{100.0 - @ground}%"
     style.--pump-rise={plot.rise_to_pump(line, km)}
+    style.--room-right={plot.room_right(km)}
     style.height="{(@ground - surface(line, km, kpa)).round_to(2)}%"
     ...
   >
@@ -37,14 +38,11 @@ pub view Standpipe(line: Line, km: Km, kpa: Int, children: view(), ...div) {
   </div>
 }
 
-// Shows where the learner's estimate falls on a standpipe, on whichever side has more room.
+// A bar across a standpipe, where the learner's estimate falls.
 pub view GuessMark(line: Line, km: Km, kpa: Int) {
   <div
     class="guess-mark"
-    class.to-left={km > length / 2}
     style.left="{plot.x(F64(km))}%"
     style.top="{surface(line, km, kpa)}%"
-  >
-    <span>"You: {kpa.with_commas()}"</span>
-  </div>
+  ></div>
 }

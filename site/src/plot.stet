@@ -13,6 +13,9 @@ pub fn x(km: F64) -> F64 { (left + km * percent_per_km).round_to(2) }
 
 pub fn y(meters: F64) -> F64 { (sea_level - meters * percent_per_meter).round_to(2) }
 
+// How much of the picture lies to the right of this point. A label that needs more is moved left.
+pub fn room_right(km: Km) -> F64 { (100.0 - x(F64(km))).round_to(2) }
+
 // The whole kilometer that's nearest to this percent of the way across.
 pub fn nearest_km(across: F64) -> Km {
   ((across - left) / percent_per_km).round().to_int_clamped(0, length)

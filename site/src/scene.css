@@ -125,7 +125,7 @@
 .height {
   display: grid;
   justify-items: center;
-  translate: -50% 1.05rem;
+  translate: min(-50%, var(--room-right) * 1cqw - 100% - 3px) 1.05rem;
   padding: 0.15rem 0.4rem;
   border-radius: 0.4rem;
   background: light-dark(#fffdf5e6, #0e1a1fd9);

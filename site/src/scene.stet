@@ -108,7 +108,12 @@ view Fittings(line: Line) {
 
 // Says how high the ground is at a point, just below the pipe and any pump beside it.
 pub view Height(line: Line, km: Km, label: Str) {
-  <span class="height" style.left="{plot.x(F64(km))}%" style.top="{plot.hanging_y(line, km)}%">
+  <span
+    class="height"
+    style.left="{plot.x(F64(km))}%"
+    style.top="{plot.hanging_y(line, km)}%"
+    style.--room-right={plot.room_right(km)}
+  >
     <b>"{line.height(km)} m"</b>
     <small>{label}</small>
   </span>
