@@ -179,16 +179,16 @@ test "a whole round can be played from the keyboard" {
   expect tab.is_visible("Terrain 2") and tab.is_focused(css("#prompt"))
 }
 
-test "a damaged save gives a fresh drill" {
+test "a damaged save gives a fresh drill, and says so" {
   tab = at_second_question()
   saved = tab.stored(:local, "pressure-over-the-hills") else panic("nothing was saved")
   damaged = each(Text("\{"), saved.replace(`"inlet_pressure":2600`, `"inlet_pressure":5`))
   expect damaged != saved
   tab.store(:local, "pressure-over-the-hills", damaged)
   tab.reload()
-  expect tab.is_visible("Terrain 1")
+  expect tab.is_visible("Terrain 1") and tab.has_text(role(:alert), "couldn't be read")
   tab.click("Check")
-  expect tab.is_visible("Next terrain")
+  expect tab.is_visible("Next terrain") and tab.count(role(:alert)) == 0
 }
 
 test "the drill goes on when the browser can't save it" {
