@@ -191,6 +191,22 @@ test "a damaged save gives a fresh drill, and says so" {
   expect tab.is_visible("Next terrain") and tab.count(role(:alert)) == 0
 }
 
+test "wherever a save is damaged, it opens with its logbook, or is reported and kept" {
+  tab = at_second_question()
+  saved = tab.stored(:local, "pressure-over-the-hills") else panic("nothing was saved")
+  at = saved.size * each(0..40) / 40
+  damaged = "{saved[..at]}{saved[at + 1..]}"
+  tab.store(:local, "pressure-over-the-hills", damaged)
+  tab.reload()
+  if tab.count(css(".figure")) == 3 {
+    expect tab.count(role(:alert)) == 0
+  } else {
+    expect tab.has_text(role(:alert), "couldn't be read")
+    tab.click("Check")
+    expect tab.stored(:local, "pressure-over-the-hills.unread") == damaged
+  }
+}
+
 test "the drill goes on when the browser can't save it" {
   tab = open_tab("/")
   tab.set_storage_full(true)
