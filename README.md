@@ -46,7 +46,7 @@ These are proved for every line, question and drill. A "point" is any whole kilo
 ### Where the proofs stop
 
 - **Terrain** is proposed at random, and only becomes a question if it passes a check at run time. So what's proved is that the check keeps these rules, and that nothing gets around it. If a search finds nothing, a question that was written by hand is dealt instead, and its flow is on.
-- **A saved drill** is checked as it's read, and one with an unfair question gives a fresh drill. Its weights and score aren't worked out again.
+- **A saved drill** is checked as it's read, and one that's damaged or has an unfair question gives a fresh drill and a notice. The old text stays in the browser's storage, but the page can't restore it. A readable drill's weights and score aren't worked out again.
 - **The margin for rounding an estimate** is proved of each question as it's dealt. One that the first release saved may lack it, and is kept so that its logbook still opens. Such an estimate only catches someone who gives exactly the reading that they expect.
 - **Catching all three weights together.** It's proved that such a question is missed by anyone who answers by those weights, give or take the rounding. Finding one is only tested. Someone whose sums are out by more than the rounding can still be right by luck.
 - **The fit** is proved to be given the right answers, but not to be a good one.

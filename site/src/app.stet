@@ -49,6 +49,11 @@ view Page() {
       </button>
     </header>
     <main>
+      if session.is_unreadable {
+        <p class="alert warning" role="alert">
+          "The drill that was saved in this browser couldn't be read, so this is a new one."
+        </p>
+      }
       <tabs.Panel id="screens" class="drill">
         // The question is only hidden, so a look at the logbook doesn't lose half an answer.
         <div hidden={@screen != :drill}><Round key={session.drill.question}/></div>

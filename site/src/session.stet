@@ -7,6 +7,9 @@ live saved = storage.slot("pressure-over-the-hills", Drill())
 
 pub live drill = @saved.value
 
+// If so, `drill` is a new one. The next save keeps a copy of the old text under another key.
+pub live is_unreadable = @saved.is_unreadable
+
 pub fn answer(seen: Question, reply: Reply) {
   @saved.change(it => it.answer(seen, reply))
   Window.focus("verdict")
