@@ -29,7 +29,7 @@ These are proved for every line, question and drill. A "point" is any whole kilo
 
 | Rule | Where |
 |-|-|
-| The pressure at every point equals the inlet's plus the listed whole-number gains and losses, and each of those is the figure that its climb, pipe or pump gives. | ledger.stet |
+| The pressure at every point equals the inlet's plus the listed whole-number gains and losses, and each of those is the figure that its climb, pipe or pump gives. A pipe's row has the size and length of a real section. | ledger.stet |
 | The sections of pipe that the picture is given run end to end, and each has the size of all the pipe in it. | ledger.stet |
 | From one kilometer to the next, the pressure changes by just the climb, that pipe's friction and any pump. | line.stet |
 | With the flow stopped, friction contributes nothing and never decides a question, and the pressure line is level except at pumps. With it on, the line falls along every kilometer, apart from a pump's boost. | line.stet, ledger.stet, promises.stet |

@@ -35,6 +35,13 @@ pub fn entries(line: Line, km: Km) -> List<Entry> {
   // Two wrong figures can't cancel out.
   claim every entry in result { is_explained(entry, line, km) }
 
+  // Nor can a row name a size or a length of pipe that isn't there, but would lose the same.
+  claim every entry in result {
+    if entry.cause is :pipe(bore, distance) {
+      sections(line, km).any(it => it.bore == bore and it.to - it.from == distance)
+    }
+  }
+
   meters = line.height(km) - line.inlet_height
   var listed: List<Entry> = [Entry { cause: :climb(meters), kpa: -meters * line.liquid.weight }]
   listed.append(pipe_entries(line, km))
