@@ -14,7 +14,7 @@ import ./working { Working }
 pub view Debrief(attempt: Attempt, children: view()) {
   var is_stopped = not attempt.question.line.is_flowing
   var shows_expected = false
-  var probe: Km = attempt.question.true_order().last() else 0
+  var probe: Km = attempt.question.true_order().last() else panic("a question has a marked point")
   live question = attempt.question
   live line = @question.line.with_flow(not @is_stopped)
   live is_as_asked = @line == @question.line

@@ -112,7 +112,8 @@ fn likelihood(mind: Mind, evidence: [Evidence]) -> F64 {
 // points that are left, again and again, and is least sure between those that feel alike.
 fn order_likelihood(mind: Mind, points: [Changes]) -> F64 {
   felt = points.map(changes => mind.feels(changes))
-  (lowest, highest) = (felt.min() else 0.0, felt.max() else 0.0)
+  lowest = felt.min() else panic("a ranking has points")
+  highest = felt.max() else panic("a ranking has points")
   blur = 15.0 + 0.05 * (highest - lowest)
   var result = 1.0, left = 0.0
   for place, kpa in reverse felt {
