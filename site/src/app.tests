@@ -165,6 +165,7 @@ test "the help opens over a half-made ranking, and leaves it as it was" {
   tab.click("How it works")
   expect tab.has_text(role(:dialog), "at least 150 kPa apart")
   expect tab.has_text(role(:dialog), "your last 16 answers")
+  expect tab.has_text(role(:dialog), "If any share is 80% or less")
   tab.press("escape")
   expect tab.count(role(:dialog)) == 0 and tab.texts(css(".lineup .letter")) == ["C", "A", "B", "D"]
 }

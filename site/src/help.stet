@@ -1,7 +1,7 @@
 // Explains the drill, and what it simplifies.
 import widgets/dialog
 import ./fit { remembered }
-import ./question { least_gap }
+import ./question { least_gap, underrated_percent }
 
 pub view Help(on.close) {
   <dialog.Dialog class="help" aria-labelledby="help" on.close={on.close()}>
@@ -30,7 +30,7 @@ pub view Help(on.close) {
     </p>
     <h3>"Your weights"</h3>
     <p>
-      "The page looks for the share of each effect that best explains your last {remembered} answers, with the newest counting most. It assumes 100% until your answers say otherwise. Then it builds the next terrain so that the effect you count least decides the answer."
+      "The page looks for the share of each effect that best explains your last {remembered} answers, with the newest counting most. It assumes 100% until your answers say otherwise. If any share is {underrated_percent}% or less, it builds the next terrain so that the effect you count least decides the answer. Otherwise it tries the one that's most in doubt."
     </p>
     <h3>"What's left out"</h3>
     <p>
