@@ -13,6 +13,14 @@ It's written in Stet, whose pages are experimental. It has only been tried in Ch
     stet test           # runs the tests, most of the page's in Chromium
     stet release        # writes the site to site/dist
 
+## Questions for the owner
+
+- **Should counting friction on a stopped line be a blind spot of its own?** The three weights can't express it. A simulated learner with only that fault missed half of the stopped lines, and was never told of a blind spot. It would take a fourth weight.
+- **Should two effects that are equally neglected take turns?** Today height goes first, and then friction, until it's mended. So someone who ignores both height and friction is only drilled on height.
+- **Should "Check" wait until a ranking has been touched?** Today an untouched one is sent as A > B > C > D, and counts as the belief that pressure simply falls.
+- **Should the picture shrink to fit the "As I see it" line?** Today the line is cut off at the edge. That happens on about 5% of terrains for someone who ignores height, and on half for someone who counts it backward.
+- **Is a browser's ordinary storage enough?** A reload loses an answer that hasn't been checked, a browser that's killed can lose the last minute's answers, and there's no export.
+
 ## Where the brief was silent
 
 - **What do pumps do when the flow is stopped?** Here a valve at the far end is shut and each pump keeps its boost, so stopping changes friction alone. The page says so on those questions.
@@ -37,6 +45,7 @@ These are proved for every line, question and drill. A "point" is any whole kilo
 | With the flow on or off, the pressure at every point of a question is from 300 to 4,000 kPa, and the pressure line is no higher than 460 m. Both ends of a pump's kilometer have at least 300 kPa without its boost. | promises.stet |
 | A ranking is marked right just when it has each point once, from highest to lowest, and the order that's given as the answer is marked right. An estimate is marked right just when it's within 100 kPa. | question.stet, promises.stet |
 | If the fitted weights underrate an effect, the next question is decided by the one that's counted least. If they don't, it's built around the one that's most in doubt. | drill.stet, weights.stet, promises.stet |
+| If a question passes the dealer's check against three weights, anyone who answers by those weights misses it, even if they round each pressure by under 10 kPa. | weights.stet, promises.stet |
 | Rankings and estimates take turns. | drill.stet |
 | A question takes one answer, and a second one changes nothing. An answer leaves the earlier ones as they were, except that a logbook of 100 drops its oldest. | drill.stet |
 | The weights that are kept with an answer are the fit of the logbook up to it, in which only the last 16 answers have a say. | drill.stet, fit.stet |
@@ -48,7 +57,7 @@ These are proved for every line, question and drill. A "point" is any whole kilo
 - **Terrain** is proposed at random, and only becomes a question if it passes a check at run time. So what's proved is that the check keeps these rules, and that nothing gets around it. If a search finds nothing, a question that was written by hand is dealt instead, and its flow is on.
 - **A saved drill** is checked as it's read, and one that's damaged or has an unfair question gives a fresh drill and a notice. The old text stays in the browser's storage, but the page can't restore it. A readable drill's weights and score aren't worked out again.
 - **The margin for rounding an estimate** is proved of each question as it's dealt. One that the first release saved may lack it, and is kept so that its logbook still opens. Such an estimate only catches someone who gives exactly the reading that they expect.
-- **Catching all three weights together.** It's proved that such a question is missed by anyone who answers by those weights, give or take the rounding. Finding one is only tested. Someone whose sums are out by more than the rounding can still be right by luck.
+- **Catching all three weights together.** Finding such a question for the learner's fitted weights is only tested. Someone whose sums are out by more than the rounding can still be right by luck.
 - **The fit** is proved to be given the right answers, but not to be a good one.
 - **No proof covers** what a view draws or says, the pipe between whole kilometers, or a call that panics.
 
