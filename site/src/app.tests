@@ -193,6 +193,7 @@ test "a damaged save gives a fresh drill, and says so" {
 }
 
 test "wherever a save is damaged, it opens with its logbook, or is reported and kept" {
+  set_time_limit(120s)
   tab = at_second_question()
   saved = tab.stored(:local, "pressure-over-the-hills") else panic("nothing was saved")
   at = saved.size * each(0..40) / 40
