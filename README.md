@@ -63,7 +63,7 @@ These are proved for every line, question and drill. A "point" is any whole kilo
 
 ## What's only tested
 
-- **The fit.** It's a Bayesian estimate on a grid. The 16th answer from the end still counts, and a newer one counts for more. Simulated learners get their weights back to within 20 points, have a blind spot found within six answers, and aren't accused when they're right. It hasn't been tried on real learners, so read the percents as a guide and not as a grade.
+- **The fit.** It's a Bayesian estimate on a grid. The 16th answer from the end still counts, and a newer one counts for more. Simulated learners get their weights back to within 20 points, have a single weight of 0% or 50% found within six answers, and aren't accused when they're right. A milder blind spot takes longer. It hasn't been tried on real learners, so read the percents as a guide and not as a grade.
 - **That the figures on the screen are enough.** A test player reads only the screen, does its own arithmetic, and gets 15 questions in a row right.
 - **That no label covers another or a pump's icon, or is cut off,** on some two dozen terrains and on steep slopes, from 360 pixels wide to 1,280. That includes the learner's estimate, and a reading at any kilometer. A marked point hides its own labels while such a reading is beside it.
 - **Everything that's drawn or worded,** including the pressure line, the standpipes, the ledger's rows for each liquid, the meters and the logbook. Tests read these back and compare them with answers worked out by hand. One sees that a pressure line at 460 m is in the picture. The "As I see it" line has no such limit, and may leave it.
