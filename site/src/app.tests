@@ -1,7 +1,7 @@
 import test_tabs { BoundingBox, BrowserTab, css, open_tab, role }
 import ./dealer { Kind, Plan, deal }
 import ./line { Effect, Leg, Line, Meters, length }
-import ./player { answer, at_second_question, numbers, pick }
+import ./player { answer, at_second_question, numbers, pick, rank }
 import ./question { Focus }
 import ./staging { question_about, stage }
 import ./stock
@@ -133,7 +133,7 @@ fn open_phone() -> BrowserTab {
 
 test "a reading at the far end is whole, and doesn't cover the one beside it" {
   tab = open_phone()
-  tab.click("Check")
+  rank(tab, "ABC")
   tab.type("Move along the line", "12")
   expect tab.texts(css(".probed .tag")) == ["2,590"]
   expect_apart(tab, ".probed .tag", ".standpipe:not(.probed) .tag")
@@ -153,7 +153,7 @@ test "the figure for a low estimate doesn't cover a pump's icon" {
 test "a high reading doesn't cover the key" {
   tab = open_phone()
   stage(tab, question_about(Line { ..stock.opener.line, inlet_pressure: 3400 }, :rank([6, 9])))
-  tab.click("Check")
+  rank(tab, "A")
   tab.click("As I see it")
   tab.type("Move along the line", "8")
   expect_apart(tab, ".tag, .extreme", ".key li")
@@ -188,7 +188,7 @@ test "a damaged save gives a fresh drill, and says so" {
   tab.store(:local, "pressure-over-the-hills", damaged)
   tab.reload()
   expect tab.is_visible("Terrain 1") and tab.has_text(role(:alert), "couldn't be read")
-  tab.click("Check")
+  rank(tab, "ABC")
   expect tab.is_visible("Next terrain") and tab.count(role(:alert)) == 0
 }
 
@@ -204,7 +204,7 @@ test "wherever a save is damaged, it opens with its logbook, or is reported and 
     expect tab.count(role(:alert)) == 0
   } else {
     expect tab.has_text(role(:alert), "couldn't be read")
-    tab.click("Check")
+    rank(tab, "ABC")
     expect tab.stored(:local, "pressure-over-the-hills.unread") == damaged
   }
 }
@@ -212,7 +212,7 @@ test "wherever a save is damaged, it opens with its logbook, or is reported and 
 test "the drill goes on when the browser can't save it" {
   tab = open_tab("/")
   tab.set_storage_full(true)
-  tab.click("Check")
+  rank(tab, "ABC")
   tab.click("Next terrain")
   expect tab.is_visible("Terrain 2")
 }

@@ -3,7 +3,7 @@ import test_tabs { BrowserTab, css, open_tab }
 import ./drill { Drill }
 import ./staging { stage }
 import ./stock
-import ./player { answer, at_second_question, pick, read_line, read_marks }
+import ./player { answer, at_second_question, pick, rank, read_line, read_marks }
 
 with test_tabs
 
@@ -25,6 +25,7 @@ test "a flag that's picked by mistake can be taken back" {
   tab = open_tab("/")
   pick(tab, "DAAB")
   expect lineup(tab) == "DBAC"
+  pick(tab, "A")
   tab.click("Check")
   expect verdict(tab)
     == "Not quite. From highest to lowest, it's B > D > C > A. You said D > B > A > C."
@@ -89,7 +90,7 @@ test "the same answer doesn't lead to the same terrain every time" {
   tab = at_second_question()
   before = read_line(tab)
   stage(tab, stock.opener)
-  tab.click("Check")
+  rank(tab, "ABC")
   tab.click("Next terrain")
   expect tab.is_visible("Terrain 2") and read_line(tab) != before
 }
@@ -97,7 +98,7 @@ test "the same answer doesn't lead to the same terrain every time" {
 test "two tabs share one drill" {
   (first, second) = (open_tab("/"), open_tab("/"))
   pick(second, "DC")
-  first.click("Check")
+  rank(first, "ABC")
   expect verdict(second) == verdict(first) and verdict(first) != ""
   second.click("Next terrain")
   expect first.is_visible("Terrain 2") and read_line(first) == read_line(second)

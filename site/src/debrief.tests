@@ -1,6 +1,6 @@
 import test_tabs { BrowserTab, css, open_tab, wait }
 import ./measure { drawn, meters_at }
-import ./player { answer, at_second_question, pick, read_line, read_marks }
+import ./player { answer, at_second_question, pick, rank, read_line, read_marks }
 import ./staging { open_at, question_about, stage_weights }
 import ./stock
 import ./weights { Weight }
@@ -9,14 +9,14 @@ with test_tabs
 
 fn after_naive_answer() -> BrowserTab {
   tab = open_tab("/")
-  tab.click("Check")
+  rank(tab, "ABC")
   tab
 }
 
 test "the readings and the pressure line appear only after an answer" {
   tab = open_tab("/")
   expect tab.count(css(".tag")) == 0 and tab.count(css(".grade")) == 0
-  tab.click("Check")
+  rank(tab, "ABC")
   expect tab.count(css(".grade")) == 1
   expect tab.texts(css(".top")) == ["lowest A 580", "highest B 2,720", "C 1,490", "D 2,390"]
   expect tab.texts(css(".lesson")) == [

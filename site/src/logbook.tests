@@ -1,5 +1,5 @@
 import test_tabs { BrowserTab, css, open_tab, role }
-import ./player { answer, at_second_question }
+import ./player { answer, at_second_question, rank }
 import ./staging { open_at, question_about }
 import ./stock
 
@@ -18,7 +18,7 @@ test "an empty logbook says what it's for" {
 
 test "the logbook lists the newest answer first, with the weights that were shown after it" {
   tab = open_tab("/")
-  tab.click("Check")
+  rank(tab, "ABC")
   first = tab.texts(css(".figure")).join(" ")
   tab.click("Next terrain")
   answer(tab)
@@ -33,7 +33,7 @@ test "the logbook lists the newest answer first, with the weights that were show
 
 test "the logbook says when the flow was stopped" {
   tab = open_at(question_about(stock.opener.line.with_flow(false), :rank([5, 11]), :pumping))
-  tab.click("Check")
+  rank(tab, "A")
   open_logbook(tab)
   expect tab.is_visible("Ranking, flow stopped")
 }
@@ -73,7 +73,7 @@ test "a terrain that's open closes if another tab starts over, and doesn't come 
   second.click("Start over")
   second.click("Erase")
   expect first.count(role(:dialog)) == 0
-  second.click("Check")
+  rank(second, "ABC")
   expect first.is_visible("0 right out of 1") and first.count(role(:dialog)) == 0
 }
 

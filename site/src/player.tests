@@ -64,6 +64,12 @@ pub fn pick(tab: BrowserTab, letters: Str) {
   for letter in letters.chars { tab.click("Point {letter}") }
 }
 
+// Picks these flags in turn, and gives that as the answer.
+pub fn rank(tab: BrowserTab, letters: Str) {
+  pick(tab, letters)
+  tab.click("Check")
+}
+
 // Answers the open question, counting height and friction at these percents.
 pub fn answer(tab: BrowserTab, height: Int = 100, friction: Int = 100) {
   (line, marks) = (read_line(tab), read_marks(tab))
@@ -83,7 +89,7 @@ pub fn answer(tab: BrowserTab, height: Int = 100, friction: Int = 100) {
 // The second question is always an estimate.
 pub fn at_second_question() -> BrowserTab {
   tab = open_tab("/")
-  tab.click("Check")
+  rank(tab, "ABC")
   tab.click("Next terrain")
   tab
 }

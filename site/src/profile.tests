@@ -1,6 +1,6 @@
 import random
 import test_tabs { BrowserTab, css, open_tab, wait }
-import ./player { answer }
+import ./player { answer, rank }
 import ./samples { Learner }
 import ./staging { open_with, stage_weights }
 import ./weights { Weights }
@@ -78,7 +78,7 @@ test "the trend shows the newest 20 answers" {
 
 test "a weight's likely range is written out, and drawn as a band" {
   tab = open_tab("/")
-  tab.click("Check")
+  rank(tab, "ABC")
   known = Weights {
     height: Weight { percent: 40, low: 20, high: 70 },
     friction: Weight { percent: -50, low: -100, high: 0 },

@@ -1,6 +1,7 @@
 import test_tabs { BrowserTab, css, open_tab, wait }
 import ./line { Leg }
 import ./measure { drawn, km_at, meters_at }
+import ./player { rank }
 import ./staging { open_at, question_about }
 import ./stock
 
@@ -50,7 +51,7 @@ test "a pressure line at the ceiling is in the picture, and so are its readings"
   line = Line { liquid: :water, duty: :light, inlet_pressure: 2600, inlet_height: 200, legs }
   tab = open_at(question_about(line, :rank([2, 11])))
   tab.resize(each(360, 1280), 740)
-  tab.click("Check")
+  rank(tab, "A")
   tab.click("Stop the flow")
   wait(2s)
   expect drawn(tab, "path.true") == List.filled_by(13, km => "{km}:460.0")

@@ -1,6 +1,6 @@
 import test_tabs { BrowserTab, css, open_tab, wait }
 import ./line { Leg, Liquid }
-import ./player { answer, numbers }
+import ./player { answer, numbers, rank }
 import ./staging { open_at, question_about }
 import ./stock
 
@@ -8,7 +8,7 @@ with test_tabs
 
 fn after_first_answer() -> BrowserTab {
   tab = open_tab("/")
-  tab.click("Check")
+  rank(tab, "ABC")
   tab
 }
 
@@ -47,7 +47,7 @@ test "the height's words and its figure use the liquid's own weight" {
 
   tab = open_at(question_about(line, :rank([3, 6])))
   expect tab.texts(css(".givens div"))[1] == "{given[0]} {given[1]} kPa per m of height"
-  tab.click("Check")
+  rank(tab, "A")
   expect tab.texts(css(".ledger .effect-height")) == [climb]
   tab.type("Move along the line", "6")
   expect tab.texts(css(".ledger .effect-height")) == [descent]
