@@ -1,5 +1,5 @@
 import json
-import test_tabs { BrowserTab, css, open_tab }
+import test_tabs { BrowserTab, css, open_tab, role }
 import ./drill { Drill }
 import ./staging { stage }
 import ./stock
@@ -36,6 +36,34 @@ test "the letters can be dragged into order" {
   tab.drag(css(".lineup .letter", text: "A"), css(".lineup > span", text: "Lowest"))
   expect lineup(tab) == "BCDA"
   expect tab.texts(css(".place")) == ["4th", "1st", "2nd", "3rd"]
+}
+
+test "a ranking can't be checked until at most one point lacks a place" {
+  tab = open_tab("/")
+  expect tab.is_disabled("Check")
+  pick(tab, "BD")
+  expect tab.is_disabled("Check")
+  pick(tab, "C")
+  expect tab.is_enabled("Check")
+  pick(tab, "D")
+  expect tab.texts(css(".place")) == ["1st"] and tab.is_disabled("Check")
+  rank(tab, "DC")
+  expect verdict(tab) == "Right. From highest to lowest, it's B > D > C > A."
+  tab.click(role(:tab, "Logbook"))
+  expect tab.count(css(".logbook tbody tr")) == 1
+}
+
+test "moving one letter makes a whole ranking, by pointer or by keyboard" {
+  tab = open_tab("/")
+  expect tab.is_disabled("Check")
+  if each(true, false) {
+    tab.drag(css(".lineup .letter", text: "B"), css(".lineup > span", text: "Highest"))
+  } else {
+    for key in ["space", "left", "space"] { tab.press_in("Move B", key) }
+  }
+
+  tab.click("Check")
+  expect verdict(tab).ends_with("You said B > A > C > D.")
 }
 
 test "a double click neither skips the answer nor answers the next question" {
