@@ -3,6 +3,7 @@ import test_tabs { BrowserTab, css, open_tab, role }
 import ./drill { Drill }
 import ./staging { stage }
 import ./stock
+import ./words { point_name }
 import ./player { answer, at_second_question, pick, rank, read_line, read_marks }
 
 with test_tabs
@@ -64,6 +65,69 @@ test "moving one letter makes a whole ranking, by pointer or by keyboard" {
 
   tab.click("Check")
   expect verdict(tab).ends_with("You said B > A > C > D.")
+}
+
+type Point = a | b | c | d
+type Step = pick(Point) | move_up(Point) | put_back(Point) | click_check | enter_on_check | reload
+type Steps = List<Step> where it.size <= 12
+
+fn Point.letter(self) -> Text { @name.upper_ascii() }
+
+// The saved answers, each as its letters.
+fn recorded(tab: BrowserTab) -> List<Text> {
+  saved = tab.stored(:local, "pressure-over-the-hills") else return []
+  json.decode<Drill>(saved).log.map(attempt => {
+    :order(order) = attempt.reply else panic("the first question is a ranking")
+    order.map(km => point_name(attempt.question, km)).join("")
+  })
+}
+
+test "whatever is pressed, only a ranking that the learner put together is recorded" (
+  steps: Steps,
+) {
+  set_time_limit(120s)
+  tab = open_tab("/")
+
+  // The letters that the learner has given a place, from the highest.
+  var placed = ""
+  for step in steps + [:click_check] {
+    match step {
+      :pick(point) => {
+        pick(tab, point.letter())
+        (before, after) = placed.cut_text(point.letter())
+        placed = if after is none { placed + point.letter() } else { Text(before) }
+      }
+      :move_up(point) => {
+        before = lineup(tab)
+        for key in ["space", "left", "space"] { tab.press_in("Move {point.letter()}", key) }
+        if lineup(tab) != before { placed = lineup(tab) }
+      }
+      :put_back(point) => for _ in 0..2 { tab.press_in("Move {point.letter()}", "space") }
+      :click_check => {
+        tab.point_at("Check", 5.0, 5.0)
+        tab.pointer_down()
+        tab.pointer_up()
+      }
+      :enter_on_check => {
+        tab.focus("Move {lineup(tab)[3..]}")
+        tab.press("tab")
+        if tab.is_focused("Check") { tab.press("enter") }
+      }
+      :reload => {
+        tab.reload()
+        placed = ""
+      }
+    }
+
+    if step is :click_check | :enter_on_check and placed.size >= 3 {
+      rest = Point.all.map(it => it.letter()).filter(letter => not placed.contains(letter))
+      expect recorded(tab) == [placed + rest.join("")]
+      return
+    }
+
+    expect recorded(tab).is_empty()
+    expect tab.is_enabled("Check") == (placed.size >= 3)
+  }
 }
 
 test "a double click neither skips the answer nor answers the next question" {
