@@ -2,7 +2,7 @@
 
 A pipeline drill. It draws a liquid line over invented hills, with pumps and changes of pipe size, and asks you to rank marked points by pressure or to estimate a gauge. From your answers it works out how much of height, friction and pumping you really count, and builds the next terrain so that the one you underrate decides the answer.
 
-- **Answer** by picking the flags from highest pressure to lowest, by dragging the letters, or by sliding or typing a reading.
+- **Answer** by picking the flags from highest pressure to lowest, by dragging the letters, or by sliding or typing a reading. "Check" waits until at most one point lacks a place, and moving any letter places them all.
 - **Then the pressure line appears.** Press anywhere on the picture to see the sums for that kilometer. "Stop the flow" takes friction away, and "As I see it" draws the line that your weights predict.
 - **The logbook** opens any of your last 100 terrains again. It's all kept in your browser, and nothing is sent anywhere.
 
@@ -17,7 +17,6 @@ It's written in Stet, whose pages are experimental. It has only been tried in Ch
 
 - **Should counting friction on a stopped line be a blind spot of its own?** The three weights can't express it. A simulated learner with only that fault missed half of the stopped lines, and was never told of a blind spot. It would take a fourth weight.
 - **Should two effects that are equally neglected take turns?** Today height goes first, and then friction, until it's mended. So someone who ignores both height and friction is only drilled on height.
-- **Should "Check" wait until a ranking has been touched?** Today an untouched one is sent as A > B > C > D, and counts as the belief that pressure simply falls.
 - **Should the picture shrink to fit the "As I see it" line?** Today the line is cut off at the edge. That happens on about 5% of terrains for someone who ignores height, and on half for someone who counts it backward.
 - **Is a browser's ordinary storage enough?** A reload loses an answer that hasn't been checked, a browser that's killed can lose the last minute's answers, and there's no export.
 
@@ -47,6 +46,7 @@ These are proved for every line, question and drill. A "point" is any whole kilo
 | If the fitted weights underrate an effect, the next question is decided by the one that's counted least. If they don't, it's built around the one that's most in doubt. | drill.stet, weights.stet, promises.stet |
 | If a question passes the dealer's check against three weights, anyone who answers by those weights misses it, even if they round each pressure by under 10 kPa. | weights.stet, promises.stet |
 | Rankings and estimates take turns. | drill.stet |
+| A ranking gives an answer just when at most one point lacks a place. None has a place to begin with, and picking a flag places only that one. | ranking.stet |
 | A question takes one answer, and a second one changes nothing. An answer leaves the earlier ones as they were, except that a logbook of 100 drops its oldest. | drill.stet |
 | The weights that are kept with an answer are the fit of the logbook up to it, in which only the last 16 answers have a say. | drill.stet, fit.stet |
 | The pressure that "As I see it" is drawn from counts each effect at its own weight, to within a kPa. | weights.stet |
@@ -55,7 +55,7 @@ These are proved for every line, question and drill. A "point" is any whole kilo
 ### Where the proofs stop
 
 - **Terrain** is proposed at random, and only becomes a question if it passes a check at run time. So what's proved is that the check keeps these rules, and that nothing gets around it. If a search finds nothing, a question that was written by hand is dealt instead, and its flow is on.
-- **A saved drill** is checked as it's read, and one that's damaged or has an unfair question gives a fresh drill and a notice. The old text stays in the browser's storage, but the page can't restore it. A readable drill's weights and score aren't worked out again.
+- **A saved drill** is checked as it's read, and one that's damaged or has an unfair question gives a fresh drill and a notice. The old text stays in the browser's storage, but the page can't restore it. A readable drill's weights and score aren't worked out again. An untouched ranking that an earlier release saved stays, and is fitted like any other, since it can't be told from a real A > B > C > D.
 - **The margin for rounding an estimate** is proved of each question as it's dealt. One that the first release saved may lack it, and is kept so that its logbook still opens. Such an estimate only catches someone who gives exactly the reading that they expect.
 - **Catching all three weights together.** Finding such a question for the learner's fitted weights is only tested. Someone whose sums are out by more than the rounding can still be right by luck.
 - **The fit** is proved to be given the right answers, but not to be a good one.
@@ -64,6 +64,7 @@ These are proved for every line, question and drill. A "point" is any whole kilo
 ## What's only tested
 
 - **The fit.** It's a Bayesian estimate on a grid. The 16th answer from the end still counts, and a newer one counts for more. Simulated learners get their weights back to within 20 points, have a single weight of 0% or 50% found within six answers, and aren't accused when they're right. A milder blind spot takes longer. It hasn't been tried on real learners, so read the percents as a guide and not as a grade.
+- **That only a ranking which the learner put together is recorded.** A test presses flags, letters and "Check" in drawn orders, and reads back what's saved.
 - **That the figures on the screen are enough.** A test player reads only the screen, does its own arithmetic, and gets 15 questions in a row right.
 - **That no label covers another or a pump's icon, or is cut off,** on some two dozen terrains and on steep slopes, from 360 pixels wide to 1,280. That includes the learner's estimate, and a reading at any kilometer. A marked point hides its own labels while such a reading is beside it.
 - **Everything that's drawn or worded,** including the pressure line, the standpipes, the ledger's rows for each liquid, the meters and the logbook. Tests read these back and compare them with answers worked out by hand. One sees that a pressure line at 460 m is in the picture. The "As I see it" line has no such limit, and may leave it.

@@ -18,6 +18,7 @@ pub view Asking(question: Question, on.reply: Reply) {
 
 view Rank(question: Question, on.reply: Reply) {
   var ranking = Ranking(question.marks())
+  live reply = @ranking.reply()
 
   <Scene line={question.line}>
     for km in question.marks() {
@@ -38,7 +39,12 @@ view Rank(question: Question, on.reply: Reply) {
   </Scene>
   <div class="bar">
     <Hint line={question.line}>
-      "Pick the flags from highest pressure to lowest, or drag these into order."
+      "Pick the flags from highest pressure to lowest, or drag these into order. "
+      <b role="status">
+        if @reply is none {
+          "{@ranking.picks_needed().with_noun("flag", "flags")} left to pick."
+        }
+      </b>
     </Hint>
     <div class="lineup">
       <span>"Highest"</span>
@@ -58,10 +64,10 @@ view Rank(question: Question, on.reply: Reply) {
       </Sortable>
       <span>"Lowest"</span>
     </div>
-    // This takes the place of "Next terrain", so the second half of a double click isn't an answer.
     <button
       class="primary"
-      on.click={if event.click_count < 2 { on.reply(:order(@ranking.order)) }}
+      disabled={@reply is none}
+      on.click={if @reply is some(reply) { on.reply(reply) }}
     >
       "Check"
     </button>

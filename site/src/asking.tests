@@ -67,6 +67,32 @@ test "moving one letter makes a whole ranking, by pointer or by keyboard" {
   expect verdict(tab).ends_with("You said B > A > C > D.")
 }
 
+test "the hint counts the flags that are left to pick" {
+  tab = open_tab("/")
+  how = "Pick the flags from highest pressure to lowest, or drag these into order."
+  for (letters, left) in [("", "3 flags"), ("B", "2 flags"), ("D", "1 flag"), ("CB", "3 flags")] {
+    pick(tab, letters)
+    expect tab.texts(css(".hint")) == ["{how} {left} left to pick."]
+  }
+
+  pick(tab, "ABC")
+  expect tab.texts(css(".hint")) == [how]
+}
+
+test "a press on Check does nothing while it's disabled" {
+  tab = open_tab("/")
+  for (letters, is_answer) in [("", false), ("BD", false), ("C", true)] {
+    pick(tab, letters)
+
+    // A test can't aim at a disabled control, so this aims at its place in the bar.
+    (bar, check) = (tab.bounding_box(css(".bar")), tab.bounding_box("Check"))
+    tab.point_at(css(".bar"), check.x - bar.x + 20.0, check.y - bar.y + 20.0)
+    tab.pointer_down()
+    tab.pointer_up()
+    expect (verdict(tab) != "") == is_answer
+  }
+}
+
 type Point = a | b | c | d
 type Step = pick(Point) | move_up(Point) | put_back(Point) | click_check | enter_on_check | reload
 type Steps = List<Step> where it.size <= 12
@@ -103,11 +129,7 @@ test "whatever is pressed, only a ranking that the learner put together is recor
         if lineup(tab) != before { placed = lineup(tab) }
       }
       :put_back(point) => for _ in 0..2 { tab.press_in("Move {point.letter()}", "space") }
-      :click_check => {
-        tab.point_at("Check", 5.0, 5.0)
-        tab.pointer_down()
-        tab.pointer_up()
-      }
+      :click_check => if tab.is_enabled("Check") { tab.click("Check") }
       :enter_on_check => {
         tab.focus("Move {lineup(tab)[3..]}")
         tab.press("tab")

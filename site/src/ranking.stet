@@ -1,11 +1,27 @@
 // A ranking that the learner is still putting together.
 import ./line { Km }
+import ./question { Reply }
 
 // The first `picked` points have been put in place, and the rest wait in the order they had.
 pub type Ranking { pub readonly order: List<Km>, pub readonly picked: Int }
   claim 0 <= @picked <= @order.size
 
-pub fn Ranking.new(marks: [Km]) -> Ranking { Ranking { order: marks, picked: 0 } }
+pub fn Ranking.new(marks: [Km]) -> Ranking {
+  claim result.order == marks and result.picked == 0
+
+  Ranking { order: marks, picked: 0 }
+}
+
+// The last point needn't be picked, since there's only one place left for it.
+pub fn Ranking.picks_needed(self) -> Int { max(0, @order.size - 1 - @picked) }
+
+// The learner's answer, once they've put one together.
+pub fn Ranking.reply(self) -> Reply? {
+  claim (result is none) == (@order.size - @picked > 1)
+  claim if result is some(reply) { reply == :order(@order) }
+
+  if @picks_needed() > 0 { none } else { :order(@order) }
+}
 
 // A point's place, counting from 0, once it has been picked.
 pub fn Ranking.place_of(self, km: Km) -> Int? { @order[..@picked].find(km) }
@@ -13,6 +29,14 @@ pub fn Ranking.place_of(self, km: Km) -> Int? { @order[..@picked].find(km) }
 // Gives the point the next place. If it has one already, takes back that pick and the later ones.
 pub fn Ranking.pick(edit self, km: Km) {
   claim is_permutation(@order, old @order)
+
+  // No other point gets a place by it.
+  spec placed = (old @order)[..old @picked]
+  claim match (old @order).find(km) {
+    some(at) if at < placed.size => @order[..@picked] == placed[..at]
+    some(_) => @order[..@picked] == placed + [km]
+    none => identical(self, old self)
+  }
 
   at = @order.find(km) else return
   if at < @picked {
