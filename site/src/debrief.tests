@@ -1,4 +1,4 @@
-import test_tabs { BrowserTab, css, open_tab, wait }
+import test_tabs { BrowserTab, css, open_tab, role, wait }
 import ./measure { drawn, meters_at }
 import ./player { answer, at_second_question, pick, rank, read_line, read_marks }
 import ./staging { open_at, question_about, stage_weights }
@@ -134,6 +134,61 @@ test "the lesson is about two points that the learner had the wrong way round" {
   expect tab.texts(css(".lesson")) == [
     "Height decides this one. From B to D it takes away 700 kPa, while everything else adds 370 kPa.",
   ]
+}
+
+const flow_sentence =
+  "That would be right with the flow on. It's stopped, so friction takes nothing."
+
+fn lesson(tab: BrowserTab) -> Text { tab.texts(css(".lesson")).join("") }
+
+test "an estimate that counts friction on a stopped line is told so" {
+  // The gauge reads 2,800, and would read 2,390 with the flow on.
+  (is_flowing, kpa, mark, is_told) = each(
+    (false, 2290, "Not quite.", true),
+    (false, 2390, "Not quite.", true),
+    (false, 2490, "Not quite.", true),
+    (false, 2289, "Not quite.", false),
+    (false, 2491, "Not quite.", false),
+    (false, 2700, "Right.", false),
+    (true, 2800, "Not quite.", false),
+  )
+  tab = open_at(question_about(stock.opener.line.with_flow(is_flowing), :estimate(11)))
+  tab.type("Your estimate", "{kpa}")
+  tab.click("Check")
+  usual = "Height decides this one. From the inlet to A it takes away 400 kPa."
+  expect tab.texts(css("#verdict b")) == [mark]
+  expect lesson(tab) == if is_told { "{flow_sentence} {usual}" } else { usual }
+}
+
+// The flags read 700, 2,900, 1,700 and 3,100, and would read 580, 2,720, 1,490 and 2,590.
+fn after_stopped_ranking(letters: Str) -> BrowserTab {
+  tab = open_at(question_about(stock.opener.line.with_flow(false), :rank([3, 6, 9, 12])))
+  rank(tab, letters)
+  tab
+}
+
+test "so is a ranking, and the logbook says the same" {
+  (letters, mark, opening) = each(
+    ("BDCA", "Not quite.", "{flow_sentence} "),
+    ("DBCA", "Right.", ""),
+    ("ABCD", "Not quite.", ""),
+  )
+  tab = after_stopped_ranking(letters)
+  said = lesson(tab)
+  expect tab.texts(css("#verdict b")) == [mark]
+  expect said.starts_with("{opening}Height decides this one. From ")
+  tab.click(role(:tab, "Logbook"))
+  tab.click("Terrain 1")
+  expect tab.texts(css("dialog .lesson")) == [said]
+}
+
+test "that goes with the rest of the lesson while the flow is switched on" {
+  tab = after_stopped_ranking("BDCA")
+  tab.click("Stop the flow")
+  expect lesson(tab)
+    == "That was with the flow stopped. Now it's on, so friction tips the line downstream."
+  tab.click("Stop the flow")
+  expect lesson(tab).starts_with(flow_sentence)
 }
 
 test "a marked point gives up its labels to a reading beside it, and then gets them back" {
