@@ -155,12 +155,38 @@ pub fn Question.is_right(self, reply: Reply) -> Bool {
       })
   }
 
+  @is_right_on(@line, reply)
+}
+
+// Whether the reply is wrong on a stopped line, but would be right if that line were flowing.
+pub fn Question.is_right_only_with_flow(self, reply: Reply) -> Bool {
+  spec flowing = @line.with_flow(true)
+  spec is_missed = not @line.is_flowing and @accepts(reply) and not @is_right(reply)
+  claim if result { is_missed }
+  claim if is_missed and @ask is :estimate(mark) and reply is :reading(kpa) {
+    result == (flowing.pressure(mark) - 100 <= kpa <= flowing.pressure(mark) + 100)
+  }
+
+  claim if is_missed and reply is :order(order) {
+    result == every later in 0..order.size {
+      every earlier in 0..later {
+        flowing.pressure(order[earlier]) > flowing.pressure(order[later])
+      }
+    }
+  }
+
+  not @is_right(reply) and @is_right_on(@line.with_flow(true), reply)
+}
+
+// This takes a line and not a second question, since one that's fair while it's stopped needn't be
+// with the flow on.
+fn Question.is_right_on(self, line: Line, reply: Reply) -> Bool {
   if not @accepts(reply) { return false }
   match reply {
-    :reading(kpa) => (kpa - @line.pressure(@marks()[0])).abs() <= tolerance
+    :reading(kpa) => (kpa - line.pressure(@marks()[0])).abs() <= tolerance
     :order(order) => {
       for later in 1..order.size {
-        if order[..later].any(km => @line.pressure(km) <= @line.pressure(order[later])) {
+        if order[..later].any(km => line.pressure(km) <= line.pressure(order[later])) {
           return false
         }
       }

@@ -47,8 +47,15 @@ pub fn verdict(attempt: Attempt) -> Text {
   }
 }
 
-// Says how the effect that a question was built around decides it.
+// No weight stands for counting friction on a stopped line, so only this can tell the learner.
 pub fn lesson(attempt: Attempt) -> Text {
+  decider = what_decides(attempt)
+  if not attempt.question.is_right_only_with_flow(attempt.reply) { return decider }
+  "That would be right with the flow on. It's stopped, so friction takes nothing. {decider}"
+}
+
+// Says how the effect that a question was built around decides it.
+fn what_decides(attempt: Attempt) -> Text {
   question = attempt.question
   (line, effect) = (question.line, question.focus.effect)
   opening = "{effect.label} decides this one."
