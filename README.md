@@ -26,7 +26,7 @@ It's written in Stet, whose pages are experimental. It has only been tried in Ch
 - **"Underrated"** is a fitted weight of 80% or less. If none is, the next terrain tries the effect that's most in doubt.
 - **"Decisive"** means that someone who counts the underrated effect at its fitted weight or less, and the other two in full, gets the question wrong. For an estimate, that holds even if they round to the slider's 10 kPa, or expect something off the gauge and give its end.
 - **A second blind spot** could cancel the first, so the dealer also looks for a question that someone with all three fitted weights gets wrong, even if they round each pressure to 10 kPa. If it finds none, it deals one that is only decisive. That happens with rankings when the weights are nearly alike, since scaling every effect together keeps every order.
-- **The diagnosis** says "may be" of anything that doesn't fit a weight's whole likely range. "You're ignoring" needs that range to be within 0% to 20%.
+- **The diagnosis** has a sentence for each underrated effect, the least counted first, with ties in the order height, friction, pumping. It says "may be" of anything that doesn't fit a weight's whole likely range. "You're ignoring" needs that range to be within 0% to 20%.
 - **Counting friction on a stopped line** has no weight of its own. If a wrong answer there would be right on the same line flowing, the lesson begins by saying so. A ranking isn't right there if two of its points would tie. The fit takes such an answer like any other, so it may put it down to height or pumping.
 - Rankings and estimates take turns. Every fifth line is stopped, unless friction has to decide it or the search for terrain finds nothing.
 
@@ -44,6 +44,7 @@ These are proved for every line, question and drill. A "point" is any whole kilo
 | With the flow on or off, the pressure at every point of a question is from 300 to 4,000 kPa, and the pressure line is no higher than 460 m. Both ends of a pump's kilometer have at least 300 kPa without its boost. | promises.stet |
 | A ranking is marked right just when it has each point once, from highest to lowest, and the order that's given as the answer is marked right. An estimate is marked right just when it's within 100 kPa. | question.stet, promises.stet |
 | An answer is found to be right only with the flow on just when it's wrong on a stopped line, and the same marking would pass it on the flowing one. That the lesson then says so is only tested. | question.stet |
+| The diagnosis is written from a list that has just the effects at 80% or less, once each, the least counted first and ties in their order. Its sentences are only tested. | weights.stet |
 | If the fitted weights underrate an effect, the next question is decided by the one that's counted least. If they don't, it's built around the one that's most in doubt. | drill.stet, weights.stet, promises.stet |
 | If a question passes the dealer's check against three weights, anyone who answers by those weights misses it, even if they round each pressure by under 10 kPa. | weights.stet, promises.stet |
 | Rankings and estimates take turns. | drill.stet |

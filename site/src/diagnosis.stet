@@ -10,7 +10,8 @@ pub table advice(effect: Effect) -> Str {
 }
 
 pub fn diagnosis(weights: Weights) -> Text {
-  if weights.most_underrated() is some(effect) { return blind_spot(effect, weights.of(effect)) }
+  blind_spots = weights.underrated().map(effect => blind_spot(effect, weights.of(effect)))
+  if not blind_spots.is_empty() { return blind_spots.join(" ") }
   if weights.are_settled() { return "You're giving all three their full weight." }
   if Effect.all.first_where(it => weights.of(it).low > 110) is some(effect) {
     return "You're making too much of {effect.name}."

@@ -44,10 +44,41 @@ test "whatever is stated as a fact is true of the whole likely range" (
   said = diagnosis(weights)
   for effect in Effect.all {
     Weight { low, high, .. } = weights.of(effect)
-    if said.starts_with("You're counting {effect.name} backward") { expect high < 0 }
-    if said.starts_with("You're ignoring {effect.name}") { expect 0 <= low and high <= 20 }
-    if said.starts_with("You're underrating {effect.name}") { expect high <= 80 }
-    if said.starts_with("You're making too much of {effect.name}") { expect low > 110 }
-    if said.starts_with("You're giving all three") { expect 90 <= low and high <= 110 }
+    if said.contains("You're counting {effect.name} backward") { expect high < 0 }
+    if said.contains("You're ignoring {effect.name}") { expect 0 <= low and high <= 20 }
+    if said.contains("You're underrating {effect.name}") { expect high <= 80 }
+    if said.contains("You're making too much of {effect.name}") { expect low > 110 }
+    if said.contains("You're giving all three") { expect 90 <= low and high <= 110 }
   }
+}
+
+test "every underrated effect is named, the least counted first, each by its own range" {
+  weights = Weights {
+    height: Weight { percent: 50, low: 40, high: 60 },
+    friction: Weight { percent: 0, low: 0, high: 20 },
+    pumping: Weight { percent: 80, low: 60, high: 100 },
+  }
+
+  expect diagnosis(weights)
+    == "You're ignoring friction. You're underrating height. You may be underrating pumping."
+}
+
+test "any mix of weights gets a sentence for each at 80% or less, and ties keep their order" {
+  percents: List<Percent> = List.filled_by(3, _ => each(-50, 0, 80, 81, 150))
+  [height, friction, pumping] = percents.map(percent => Weight { percent, low: -100, high: 150 })
+    else panic("there are three effects")
+  var sentences = List<Text>()
+  for (percent, fault) in [(-50, "counting _ backward"), (0, "ignoring _"), (80, "underrating _")] {
+    for i, name in ["height", "friction", "pumping"] {
+      if percents[i] == percent { sentences.push("You may be {fault.replace("_", name)}.") }
+    }
+  }
+
+  expected = if sentences.is_empty() {
+    "No blind spot has shown up so far."
+  } else {
+    sentences.join(" ")
+  }
+
+  expect diagnosis(Weights { height, friction, pumping }) == expected
 }

@@ -47,6 +47,14 @@ test "ignoring friction is found out, and the promised terrain follows" {
   expect tab.has_text(css("#verdict"), "Not quite.")
 }
 
+test "thinking that pressure simply falls is put down to both height and pumping" {
+  tab = open_tab("/")
+  rank(tab, "ABC")
+  expect tab.texts(css(".figure")) == ["0%", "100%", "0%"]
+  expect tab.texts(css(".diagnosis"))
+    == ["You may be ignoring height. You may be ignoring pumping."]
+}
+
 test "counting half of the height puts its dot halfway, and ends its trend halfway" {
   set_time_limit(120s)
   tab = open_tab("/")

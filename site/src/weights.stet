@@ -28,6 +28,19 @@ pub fn Weights.of(self, effect: Effect) -> Weight {
   }
 }
 
+// The effects that are counted too little, with the least counted first. Those that tie keep the
+// order height, friction, pumping.
+pub fn Weights.underrated(self) -> List<Effect> {
+  claim every effect: Effect { result.has(effect) == (@of(effect).percent <= 80) }
+  claim every i in 1..result.size {
+    (@of(result[i - 1]).percent, Int(result[i - 1])) < (@of(result[i]).percent, Int(result[i]))
+  }
+
+  Effect.all
+    .filter(effect => @of(effect).percent <= underrated_percent)
+    .sorted_by(effect => @of(effect).percent)
+}
+
 // The effect that's counted least, if that's little enough to matter.
 pub fn Weights.most_underrated(self) -> Effect? {
   claim (result is none) == every effect: Effect { @of(effect).percent > 80 }
