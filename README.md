@@ -15,7 +15,6 @@ It's written in Stet, whose pages are experimental. It has only been tried in Ch
 
 ## Questions for the owner
 
-- **Should two effects that are equally neglected take turns?** Today height goes first, and then friction, until it's mended. So someone who ignores both height and friction is only drilled on height.
 - **Should the picture shrink to fit the "As I see it" line?** Today the line is cut off at the edge. That happens on about 5% of terrains for someone who ignores height, and on half for someone who counts it backward.
 - **Is a browser's ordinary storage enough?** A reload loses an answer that hasn't been checked, a browser that's killed can lose the last minute's answers, and there's no export.
 
@@ -24,6 +23,7 @@ It's written in Stet, whose pages are experimental. It has only been tried in Ch
 - **What do pumps do when the flow is stopped?** Here a valve at the far end is shut and each pump keeps its boost, so stopping changes friction alone. The page says so on those questions.
 - **"Enough to tell"** is 150 kPa, and an estimate is right within 100 kPa.
 - **"Underrated"** is a fitted weight of 80% or less. If none is, the next terrain tries the effect that's most in doubt.
+- **Effects that tie for least counted** take turns of two terrains, a ranking and an estimate. Only equal percents tie. The fit often puts ignored friction at 10% to 30%, so a simulated learner who ignores it and height gets friction on about a quarter of later terrains, and not half.
 - **"Decisive"** means that someone who counts the underrated effect at its fitted weight or less, and the other two in full, gets the question wrong. For an estimate, that holds even if they round to the slider's 10 kPa, or expect something off the gauge and give its end.
 - **A second blind spot** could cancel the first, so the dealer also looks for a question that someone with all three fitted weights gets wrong, even if they round each pressure to 10 kPa. If it finds none, it deals one that is only decisive. That happens with rankings when the weights are nearly alike, since scaling every effect together keeps every order.
 - **The diagnosis** has a sentence for each underrated effect, the least counted first, with ties in the order height, friction, pumping. It says "may be" of anything that doesn't fit a weight's whole likely range. "You're ignoring" needs that range to be within 0% to 20%.
@@ -45,7 +45,8 @@ These are proved for every line, question and drill. A "point" is any whole kilo
 | A ranking is marked right just when it has each point once, from highest to lowest, and the order that's given as the answer is marked right. An estimate is marked right just when it's within 100 kPa. | question.stet, promises.stet |
 | An answer is found to be right only with the flow on just when it's wrong on a stopped line, and the same marking would pass it on the flowing one. That the lesson then says so is only tested. | question.stet |
 | The diagnosis is written from a list that has just the effects at 80% or less, once each, the least counted first and ties in their order. Its sentences are only tested. | weights.stet |
-| If the fitted weights underrate an effect, the next question is decided by the one that's counted least. If they don't, it's built around the one that's most in doubt. | drill.stet, weights.stet, promises.stet |
+| If the fitted weights underrate an effect, the next question is decided by one that's counted least. If they don't, it's built around the one that's most in doubt. Either way it's the effect in the plan, which the page announces. | drill.stet, weights.stet, promises.stet |
+| While the same underrated effects tie for least counted, any six terrains running have a ranking and an estimate for each. | drill.stet |
 | If a question passes the dealer's check against three weights, anyone who answers by those weights misses it, even if they round each pressure by under 10 kPa. | weights.stet, promises.stet |
 | Rankings and estimates take turns. | drill.stet |
 | A ranking gives an answer just when at most one point lacks a place. None has a place to begin with, and picking a flag places only that one. | ranking.stet |

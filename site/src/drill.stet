@@ -91,12 +91,13 @@ pub fn Drill.advance(edit self, seed: Int) {
   claim if old @answered() is none { identical(self, old self) } else { @answered() is none }
   claim if old @answered() is not none { @number == old @number + 1 }
   claim @log == old @log and @right_count == old @right_count
-  claim if old @answered() is some(last) and last.weights.most_underrated() is some(effect) {
-    @question.focus.effect == effect and @question.focus.percent >= last.weights.of(effect).percent
+  claim if old @answered() is some(last) and not last.weights.underrated().is_empty() {
+    last.weights.least_counted().has(@question.focus.effect)
+      and @question.focus.percent >= last.weights.of(@question.focus.effect).percent
   }
 
   // With no blind spot to work on, no effect is more in doubt than the one that's tried.
-  claim if old @answered() is some(last) and last.weights.most_underrated() is none {
+  claim if old @answered() is some(last) and last.weights.underrated().is_empty() {
     every effect: Effect {
       last.weights.of(effect).doubt() <= last.weights.of(@question.focus.effect).doubt()
     }
@@ -121,7 +122,8 @@ pub fn Attempt.next_plan(self) -> Plan {
   }
 
   kind: Kind = if @number % 2 == 0 { :rank } else { :estimate }
-  focus = match @weights.most_underrated() {
+  blind_spot = @blind_spot()
+  focus = match blind_spot {
     some(effect) if kind == :rank => Focus { effect, percent: max(@weights.of(effect).percent, 50) }
     some(effect) => Focus { effect, percent: underrated_percent }
     none => Focus {
@@ -134,7 +136,28 @@ pub fn Attempt.next_plan(self) -> Plan {
     kind,
     focus,
     is_flowing: focus.effect == :friction or @number % 5 != 4,
-    to_catch: if @weights.most_underrated() is none { none } else { @weights },
+    to_catch: if blind_spot is none { none } else { @weights },
+  }
+}
+
+// The underrated effect to work on next, if there is one. Those that tie take turns of two
+// terrains, so that each gets a ranking and an estimate.
+fn Attempt.blind_spot(self) -> Effect? {
+  tied = @weights.least_counted()
+  if tied.is_empty() { none } else { tied[@number.floor_div(2).floor_mod(tied.size)] }
+}
+
+// While the same effects tie for least counted, none goes six terrains without a question of each
+// kind, whatever else the answers and the weights do.
+pub proof fn tied_effects_take_turns(run: [Attempt], effect: Effect, kind: Kind) {
+  require run.size == 6 and run[0].number >= 1 and run[0].weights.least_counted().has(effect)
+  require every i in 1..6 {
+    run[i].number == run[0].number + i
+      and run[i].weights.least_counted() == run[0].weights.least_counted()
+  }
+
+  claim any attempt in run {
+    attempt.next_plan().focus.effect == effect and attempt.next_plan().kind == kind
   }
 }
 

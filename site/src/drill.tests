@@ -16,7 +16,7 @@ fn played(learner: Learner, rounds: Int, seed: Int, error: Int = 0) -> Drill {
 test "someone who's always right is never accused, meets everything, and ends up settled" {
   drill = played(Learner {}, 12, each(0..30), error: 40)
   expect drill.right_count == 12 and drill.answered_count() == 12
-  expect drill.log.all(it => it.weights.most_underrated() is none)
+  expect drill.log.all(it => it.weights.underrated().is_empty())
   expect Effect.all.all(effect => drill.log.any(it => it.question.focus.effect == effect))
   expect drill.log[11].weights.are_settled()
 }
@@ -104,6 +104,51 @@ test "effects that are equally in doubt take turns" {
   first = each(1..=3)
   tried = List.filled_by(3, i => tried_after(first + i, weights))
   expect Effect.all.all(effect => tried.has(effect))
+}
+
+// The effect and the kind of question that each of six terrains in a row is built around.
+fn six_terrains(first: Int, weights: Weights) -> Set<(Effect, Bool)> {
+  Set.of(List.filled_by(6, i => {
+    last = Attempt {
+      number: first + i,
+      question: stock.opener,
+      reply: :order([3, 6, 9, 11]),
+      weights,
+    }
+
+    var drill = Drill { number: last.number, question: last.question, log: [last], right_count: 0 }
+    drill.advance(first)
+    expect drill.question.focus.effect == last.next_plan().focus.effect
+    (drill.question.focus.effect, drill.question.ask is :rank(_))
+  }))
+}
+
+test "in any six terrains, each least counted effect decides a ranking and an estimate" {
+  set_time_limit(120s)
+  (percents, least): (List<Percent>, List<Effect>) = each(
+    ([0, 0, 100], [:height, :friction]),
+    ([0, 0, 0], [:height, :friction, :pumping]),
+    ([80, 100, 80], [:height, :pumping]),
+    ([10, -50, -50], [:friction, :pumping]),
+    ([50, 0, 80], [:friction]),
+    ([50, 50, 40], [:pumping]),
+  )
+  weights = Weights {
+    height: exactly(percents[0]),
+    friction: exactly(percents[1]),
+    pumping: exactly(percents[2]),
+  }
+
+  asked = six_terrains(each(1..=6), weights)
+  expect asked == Set.of(least.flat_map(effect => [(effect, true), (effect, false)]))
+}
+
+test "someone who ignores height and friction is drilled on both, once their fitted weights tie" {
+  set_time_limit(120s)
+  later = played(Learner { height: 0, friction: 0 }, 30, each(0..5)).log[10..]
+  for effect in [Effect.height, Effect.friction] {
+    expect later.any(it => it.question.focus.effect == effect and not it.is_right())
+  }
 }
 
 test "every fifth line is stopped, unless friction has to decide it" {

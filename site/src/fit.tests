@@ -24,12 +24,12 @@ fn percents(weights: Weights) -> List<Int> {
 
 test "with no answers, everything is counted in full but nothing is settled" {
   expect percents(fit([])) == [100, 100, 100]
-  expect not fit([]).are_settled() and fit([]).most_underrated() is none
+  expect not fit([]).are_settled() and fit([]).underrated().is_empty()
 }
 
-test "assuming that pressure just falls along the line is put down to height" {
+test "assuming that pressure just falls along the line is put down to height and pumping" {
   weights = fit([Answer { question: stock.opener, reply: :order([3, 6, 9, 11]) }])
-  expect weights.most_underrated() == some(Effect.height)
+  expect weights.least_counted() == [Effect.height, Effect.pumping]
 }
 
 test "a learner's weights are recovered to within 20 points, despite errors of up to 60 kPa" {

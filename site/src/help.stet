@@ -30,7 +30,7 @@ pub view Help(on.close) {
     </p>
     <h3>"Your weights"</h3>
     <p>
-      "The page looks for the share of each effect that best explains your last {remembered} answers, with the newest counting most. It assumes 100% until your answers say otherwise. If any share is {underrated_percent}% or less, it builds the next terrain so that the effect you count least decides the answer. Otherwise it tries the one that's most in doubt."
+      "The page looks for the share of each effect that best explains your last {remembered} answers, with the newest counting most. It assumes 100% until your answers say otherwise. If any share is {underrated_percent}% or less, it builds the next terrain so that the effect you count least decides the answer, and effects that tie take turns. Otherwise it tries the one that's most in doubt."
     </p>
     <h3>"What's left out"</h3>
     <p>

@@ -55,6 +55,21 @@ test "thinking that pressure simply falls is put down to both height and pumping
     == ["You may be ignoring height. You may be ignoring pumping."]
 }
 
+test "two blind spots that stay tied take turns, and each terrain is the one that was announced" {
+  set_time_limit(120s)
+  ignored = Weight { percent: 0, low: 0, high: 0 }
+  in_full = Weight { percent: 100, low: 100, high: 100 }
+  tab = open_tab("/")
+  play(tab, 1)
+  for effect in ["Height", "Friction", "Friction", "Height", "Height", "Friction"] {
+    stage_weights(tab, Weights { height: ignored, friction: ignored, pumping: in_full })
+    expect tab.texts(css(".diagnosis")) == ["You're ignoring height. You're ignoring friction."]
+    expect tab.texts(css(".next b")) == [effect.lower_ascii()]
+    play(tab, 1)
+    expect tab.has_text(css(".lesson"), "{effect} decides this one.")
+  }
+}
+
 test "counting half of the height puts its dot halfway, and ends its trend halfway" {
   set_time_limit(120s)
   tab = open_tab("/")

@@ -31,7 +31,7 @@ pub fn open_at(question: Question) -> BrowserTab {
   tab
 }
 
-// Replaces the weights that were fitted to the only answer so far.
+// Replaces the weights that were fitted to the newest answer, and any earlier ones that equal them.
 pub fn stage_weights(tab: BrowserTab, weights: Weights) {
   saved = tab.stored(:local, slot) else panic("nothing was saved")
   fitted = json.decode<Drill>(saved).weights() else panic("nothing was fitted")

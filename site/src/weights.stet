@@ -1,4 +1,4 @@
-// How much of each effect a learner counts, and which one needs work.
+// How much of each effect a learner counts, and which ones need work.
 import json { Json }
 import ./line { Changes, Effect, Km, Line }
 import ./question { Question, most_pressure, slider_step, tolerance, underrated_percent }
@@ -41,15 +41,17 @@ pub fn Weights.underrated(self) -> List<Effect> {
     .sorted_by(effect => @of(effect).percent)
 }
 
-// The effect that's counted least, if that's little enough to matter.
-pub fn Weights.most_underrated(self) -> Effect? {
-  claim (result is none) == every effect: Effect { @of(effect).percent > 80 }
-  claim if result is some(least) {
-    every effect: Effect { @of(least).percent <= @of(effect).percent }
+// The underrated effects that are counted least. There's more than one if they tie.
+pub fn Weights.least_counted(self) -> List<Effect> {
+  claim every effect: Effect {
+    result.has(effect)
+      == (@of(effect).percent <= 80 and every other: Effect {
+        @of(effect).percent <= @of(other).percent
+      })
   }
 
-  least = try Effect.all.min_by(effect => @of(effect).percent)
-  if @of(least).percent <= underrated_percent { least } else { none }
+  underrated = @underrated()
+  underrated.filter(effect => @of(effect).percent == @of(underrated[0]).percent)
 }
 
 // Whether every effect is very likely counted at close to its true size.
