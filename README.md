@@ -3,7 +3,7 @@
 A pipeline drill. It draws a liquid line over invented hills, with pumps and changes of pipe size, and asks you to rank marked points by pressure or to estimate a gauge. From your answers it works out how much of height, friction and pumping you really count, and builds the next terrain so that the one you underrate decides the answer.
 
 - **Answer** by picking the flags from highest pressure to lowest, by dragging the letters, or by sliding or typing a reading. "Check" waits until at most one point lacks a place, and moving any letter places them all.
-- **Then the pressure line appears.** Press anywhere on the picture to see the sums for that kilometer. "Stop the flow" takes friction away, and "As I see it" draws the line that your weights predict.
+- **Then the pressure line appears.** Press anywhere on the picture to see the sums for that kilometer. "Stop the flow" takes friction away, and "As I see it" draws the line that your weights predict. That line may leave the picture, so the key gives its pressure at the chosen kilometer, even below 0 or above 4,000 kPa.
 - **The logbook** opens any of your last 100 terrains again. It's all kept in your browser, and nothing is sent anywhere.
 
 It's written in Stet, whose pages are experimental. It has only been tried in Chromium.
@@ -15,7 +15,6 @@ It's written in Stet, whose pages are experimental. It has only been tried in Ch
 
 ## Questions for the owner
 
-- **Should the picture shrink to fit the "As I see it" line?** Today the line is cut off at the edge. That happens on about 5% of terrains for someone who ignores height, and on half for someone who counts it backward.
 - **Is a browser's ordinary storage enough?** A reload loses an answer that hasn't been checked, a browser that's killed can lose the last minute's answers, and there's no export.
 
 ## Where the brief was silent
@@ -52,7 +51,7 @@ These are proved for every line, question and drill. A "point" is any whole kilo
 | A ranking gives an answer just when at most one point lacks a place. None has a place to begin with, and picking a flag places only that one. | ranking.stet |
 | A question takes one answer, and a second one changes nothing. An answer leaves the earlier ones as they were, except that a logbook of 100 drops its oldest. | drill.stet |
 | The weights that are kept with an answer are the fit of the logbook up to it, in which only the last 16 answers have a say. | drill.stet, fit.stet |
-| The pressure that "As I see it" is drawn from counts each effect at its own weight, to within a kPa. | weights.stet |
+| The pressure that "As I see it" is drawn from, and that the key gives, counts each effect at its own weight, to within a kPa. | weights.stet |
 | No handler calls "Start over" without a yes in a dialog. This rests on Stet's experimental model of a page. | app.stet |
 
 ### Where the proofs stop
@@ -70,7 +69,7 @@ These are proved for every line, question and drill. A "point" is any whole kilo
 - **That only a ranking which the learner put together is recorded.** A test presses flags, letters and "Check" in drawn orders, and reads back what's saved.
 - **That the figures on the screen are enough.** A test player reads only the screen, does its own arithmetic, and gets 15 questions in a row right.
 - **That no label covers another or a pump's icon, or is cut off,** on some two dozen terrains and on steep slopes, from 360 pixels wide to 1,280. That includes the learner's estimate, and a reading at any kilometer. A marked point hides its own labels while such a reading is beside it.
-- **Everything that's drawn or worded,** including the pressure line, the standpipes, the ledger's rows for each liquid, the meters and the logbook. Tests read these back and compare them with answers worked out by hand. One sees that a pressure line at 460 m is in the picture. The "As I see it" line has no such limit, and may leave it.
+- **Everything that's drawn or worded,** including the pressure line, the standpipes, the ledger's rows for each liquid, the meters and the logbook. Tests read these back and compare them with answers worked out by hand. One sees that a pressure line at 460 m is in the picture. The "As I see it" line has no such limit. It leaves the picture on about 5% of terrains for someone who ignores height, and on half for someone who counts it backward.
 - **That the search catches a learner who underrates something,** on every estimate, and on every ranking if one weight is 70% or less and 40 points below another. Friction's weight doesn't count on a stopped line.
 - **That the search finds fresh terrain,** that every fifth line is stopped, and that a line which is just within the limits is used.
 - **How the page copes** with reloads, two tabs, double clicks, damaged or full storage, and a drill that the first release saved.

@@ -18,6 +18,7 @@ pub view Debrief(attempt: Attempt, children: view()) {
   live question = attempt.question
   live line = @question.line.with_flow(not @is_stopped)
   live is_as_asked = @line == @question.line
+  live weights: Weights? = if @shows_expected { attempt.weights } else { none }
   live guess: Int? = if @is_as_asked and attempt.reply is :reading(kpa) { kpa } else { none }
 
   <Scene line={@line}>
@@ -29,10 +30,7 @@ pub view Debrief(attempt: Attempt, children: view()) {
         <input type="checkbox" role="switch" checked={edit @shows_expected}/>"As I see it"
       </label>
     }
-    <PressureLine
-      line={@line}
-      weights={if @shows_expected { some(attempt.weights) } else { none }}
-    />
+    <PressureLine line={@line} weights={@weights}/>
     <div class="readings" on.pointerup={@probe = plot.nearest_km(100.0 * event.x / event.width)}>
       if @guess is some(kpa) {
         <GuessMark line={@line} km={@question.marks()[0]} kpa={kpa}/>
@@ -49,7 +47,7 @@ pub view Debrief(attempt: Attempt, children: view()) {
       }
     </div>
   </Scene>
-  <Key guess={@guess} shows_expected={@shows_expected}/>
+  <Key line={@line} probe={@probe} guess={@guess} weights={@weights}/>
   <div class="bar">
     <Verdict attempt={attempt} is_as_asked={@is_as_asked}/>
     children()
@@ -96,11 +94,15 @@ view PressureLine(line: Line, weights: Weights?) {
 }
 
 // This goes below the picture, since a reading can stand anywhere in it.
-view Key(guess: Int?, shows_expected: Bool) {
+view Key(line: Line, probe: Km, guess: Int?, weights: Weights?) {
   <ul class="key">
     <li>"Pressure line: its height above the pipe is the pressure"</li>
     if guess is some(kpa) { <li class="guess">"You: {kpa.with_commas()}"</li> }
-    if shows_expected { <li class="expected">"Where your weights would put it"</li> }
+    if weights is some(fitted) {
+      <li class="expected">
+        "Where your weights would put it: {words.kpa(fitted.expected(line, probe))} at km {probe}"
+      </li>
+    }
   </ul>
 }
 

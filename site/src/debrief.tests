@@ -3,7 +3,7 @@ import ./measure { drawn, meters_at }
 import ./player { answer, at_second_question, pick, rank, read_line, read_marks }
 import ./staging { open_at, question_about, stage_weights }
 import ./stock
-import ./weights { Weight }
+import ./weights { Percent, Weight }
 
 with test_tabs
 
@@ -112,6 +112,41 @@ test "the learner's own line counts each effect at its own weight, flowing or st
   ]
   tab.click("Stop the flow")
   expect drawn(tab, "path.expected").last() == "12:367.0"
+}
+
+fn expect_in_key(tab: BrowserTab, figure: Str) {
+  expect tab.texts(css(".key .expected")) == ["Where your weights would put it: {figure}"]
+}
+
+test "the key gives the pressure on the learner's own line, at the chosen kilometer" {
+  tab = after_naive_answer()
+  expect tab.count(css(".key .expected")) == 0
+  tab.click("As I see it")
+  expect_in_key(tab, "2,480 kPa at km 3")
+  tab.type("Move along the line", "11")
+  expect_in_key(tab, "2,190 kPa at km 11")
+  tab.click("Stop the flow")
+  expect_in_key(tab, "2,600 kPa at km 11")
+  tab.type("Move along the line", "3")
+  expect_in_key(tab, "2,600 kPa at km 3")
+  tab.click("As I see it")
+  expect tab.count(css(".key .expected")) == 0
+}
+
+fn exactly(percent: Percent) -> Weight { Weight { percent, low: percent, high: percent } }
+
+test "it gives the real figure when that's off the gauge, and fits on a phone" {
+  // At km 3, the climb takes 1,900 kPa and friction 120.
+  (height, figure) = each((-100, "4,380 kPa at km 3"), (150, "−370 kPa at km 3"))
+  tab = after_naive_answer()
+  tab.resize(360, 740)
+  in_full = exactly(100)
+  stage_weights(tab, Weights { height: exactly(height), friction: in_full, pumping: in_full })
+  tab.click("As I see it")
+  expect_in_key(tab, figure)
+  (entry, picture) = (tab.bounding_box(css(".key .expected")), tab.bounding_box(css(".picture")))
+  expect entry.x >= picture.x and entry.x + entry.width <= picture.x + picture.width
+  expect not tab.overflows_horizontally(css(".key"))
 }
 
 test "an estimate is shown beside the true reading, with what height did to it" {

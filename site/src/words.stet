@@ -11,7 +11,9 @@ pub fn point_name(question: Question, km: Km) -> Text {
   if question.marks().find(km) is some(at) { letters[at] } else { "km {km}" }
 }
 
-pub fn kpa(amount: Int) -> Text { "{amount.with_commas()} kPa" }
+pub fn kpa(amount: Int) -> Text {
+  "{if amount < 0 { signed(amount) } else { amount.with_commas() }} kPa"
+}
 
 pub fn signed(amount: Int) -> Text {
   sign = if amount > 0 { "+" } else if amount < 0 { "−" } else { "" }
