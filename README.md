@@ -13,9 +13,10 @@ It's written in Stet, whose pages are experimental. It has only been tried in Ch
     stet test           # runs the tests, most of the page's in Chromium
     stet release        # writes the site to site/dist
 
-## Questions for the owner
+## Limits
 
-- **Is a browser's ordinary storage enough?** A reload loses an answer that hasn't been checked, a browser that's killed can lose the last minute's answers, and there's no export.
+- **The weights are those of a learner who has been warned.** It's practice, so the drill announces which effect will decide the next terrain.
+- **It uses the browser's ordinary storage.** A reload loses an answer that hasn't been checked, a browser that's killed can lose the last minute's answers, and there's no export.
 
 ## Where the brief was silent
 
@@ -48,7 +49,7 @@ These are proved for every line, question and drill. A "point" is any whole kilo
 | While the same underrated effects tie for least counted, any six terrains running have a ranking and an estimate for each. | drill.stet |
 | If a question passes the dealer's check against three weights, anyone who answers by those weights misses it, even if they round each pressure by under 10 kPa. | weights.stet, promises.stet |
 | Rankings and estimates take turns. | drill.stet |
-| A ranking gives an answer just when at most one point lacks a place. None has a place to begin with, and picking a flag places only that one. | ranking.stet |
+| A ranking gives an answer just when at most one point lacks a place. None has a place to begin with, and picking a flag places only that one. That moving a letter places them all is only tested. | ranking.stet |
 | A question takes one answer, and a second one changes nothing. An answer leaves the earlier ones as they were, except that a logbook of 100 drops its oldest. | drill.stet |
 | The weights that are kept with an answer are the fit of the logbook up to it, in which only the last 16 answers have a say. | drill.stet, fit.stet |
 | The pressure that "As I see it" is drawn from, and that the key gives, counts each effect at its own weight, to within a kPa. | weights.stet |
