@@ -45,9 +45,8 @@ pub fn Weights.underrated(self) -> List<Effect> {
 pub fn Weights.least_counted(self) -> List<Effect> {
   claim every effect: Effect {
     result.has(effect)
-      == (@of(effect).percent <= 80 and every other: Effect {
-        @of(effect).percent <= @of(other).percent
-      })
+      == (@of(effect).percent <= 80
+        and every other: Effect { @of(effect).percent <= @of(other).percent })
   }
 
   underrated = @underrated()
