@@ -1,9 +1,9 @@
 # Pressure Over the Hills
 
-A pipeline drill. It draws a liquid line over invented hills, with pumps and changes of pipe size, and asks you to rank marked points by pressure or to estimate a gauge. From your answers it works out how much of height, friction and pumping you really count, and builds the next terrain so that the one you underrate decides the answer.
+A pipeline drill. It draws a liquid line over invented hills, with pumps and changes of pipe size, and asks you to rank marked points by pressure, to estimate a gauge, or to find the safe range of inlet pressure. From your answers it works out how much of height, friction and pumping you really count, and builds the next terrain so that the one you underrate decides the answer.
 
-- **Answer** by picking the flags from highest pressure to lowest, by dragging the letters, or by sliding or typing a reading. "Check" waits until at most one point lacks a place, and moving any letter places them all.
-- **Then the pressure line appears.** Press anywhere on the picture to see the sums for that kilometer. "Stop the flow" takes friction away, and "As I see it" draws the line that your weights predict. That line may leave the picture, so the key gives its pressure at the chosen kilometer, even below 0 or above 4,000 kPa.
+- **Answer** by picking the flags from highest pressure to lowest, by dragging the letters, or by sliding or typing a reading or the two ends of a range. "Check" waits until at most one point lacks a place, and moving any letter places them all. For a range it waits for both ends.
+- **Then the pressure line appears,** with the whole line's lowest and highest pressure. Where kilometers tie, it names the one nearest the inlet. Press anywhere on the picture to see the sums for that kilometer. "Stop the flow" takes friction away, and "As I see it" draws the line that your weights predict. That line may leave the picture, so the key gives its pressure at the chosen kilometer, even below 0 or above 4,000 kPa.
 - **The logbook** opens any of your last 100 terrains again. It's all kept in your browser, and nothing is sent anywhere.
 
 It's written in Stet, whose pages are experimental. It has only been tried in Chromium.
@@ -12,6 +12,14 @@ It's written in Stet, whose pages are experimental. It has only been tried in Ch
     stet prove          # proves the claims
     stet test           # runs the tests, most of the page's in Chromium
     stet release        # writes the site to site/dist
+
+## Ranges
+
+- **An inlet pressure is safe** when every kilometer from 0 to 12 has at least the minimum of 300 kPa and at most the pipe's rating, both flowing and stopped. The rating is a multiple of 100 up to 4,000. The question shows both limits and every kilometer's height, and hides the inlet's pressure.
+- **An answer is right** just when each figure is at its true end or up to 200 kPa inside it. A least above the greatest is taken, and is wrong.
+- **The verdict** gives the true range and the kilometer that sets each end. For an unsafe figure it gives the worst kilometer, and for one that's too cautious, how much is given away. The picture draws both limits along the pipe, and a switch goes between the true least and greatest.
+- **A range is only dealt** if it's at least 400 kPa wide, the limits on pressure and on the pressure line hold throughout it, and both ends of a pump's kilometer keep the minimum without its boost and the rating with it. Anyone who counts the announced effect at 80% or less, and the others in full, has a figure more than 100 kPa from any right one.
+- **Both figures count in the fit,** as one answer, and a margin of up to 200 kPa isn't held against you.
 
 ## Limits
 
@@ -23,12 +31,12 @@ It's written in Stet, whose pages are experimental. It has only been tried in Ch
 - **What do pumps do when the flow is stopped?** Here a valve at the far end is shut and each pump keeps its boost, so stopping changes friction alone. The page says so on those questions.
 - **"Enough to tell"** is 150 kPa, and an estimate is right within 100 kPa.
 - **"Underrated"** is a fitted weight of 80% or less. If none is, the next terrain tries the effect that's most in doubt.
-- **Effects that tie for least counted** take turns of two terrains, a ranking and an estimate. Only equal percents tie. The fit often puts ignored friction at 10% to 30%, so a simulated learner who ignores it and height gets friction on about a quarter of later terrains, and not half.
+- **Effects that tie for least counted** take turns of three terrains, a ranking, an estimate and a range. Only equal percents tie. The fit often puts ignored friction at 10% to 30%, so a simulated learner who ignores it and height gets friction on about a quarter of later terrains, and not half.
 - **"Decisive"** means that someone who counts the underrated effect at its fitted weight or less, and the other two in full, gets the question wrong. For an estimate, that holds even if they round to the slider's 10 kPa, or expect something off the gauge and give its end.
 - **A second blind spot** could cancel the first, so the dealer also looks for a question that someone with all three fitted weights gets wrong, even if they round each pressure to 10 kPa. If it finds none, it deals one that is only decisive. That happens with rankings when the weights are nearly alike, since scaling every effect together keeps every order.
 - **The diagnosis** has a sentence for each underrated effect, the least counted first, with ties in the order height, friction, pumping. It says "may be" of anything that doesn't fit a weight's whole likely range. "You're ignoring" needs that range to be within 0% to 20%.
 - **Counting friction on a stopped line** has no weight of its own. If a wrong answer there would be right on the same line flowing, the lesson begins by saying so. A ranking isn't right there if two of its points would tie. The fit takes such an answer like any other, so it may put it down to height or pumping.
-- Rankings and estimates take turns. Every fifth line is stopped, unless friction has to decide it or the search for terrain finds nothing.
+- Terrains go ranking, estimate, range, by their number. Every fifth line is stopped, unless it's a range, friction has to decide it or the search for terrain finds nothing.
 
 ## The rules, and what's proved
 
