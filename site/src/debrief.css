@@ -11,6 +11,8 @@ path.expected { fill: none; stroke: var(--mine); stroke-width: 3px; stroke-dasha
 .key .guess::before { border-color: var(--mine); }
 .key .expected::before { border-top: 3px dashed var(--mine); }
 
+.whole-line { max-width: none; margin: 0; padding: 0 var(--inset) 0.6rem; font-size: 0.9rem; font-weight: 600; }
+
 .readings { position: absolute; inset: 0; cursor: crosshair; }
 .readings .probed { z-index: 3; }
 .probed .tag { outline: 2px solid var(--pressure); }
@@ -34,4 +36,5 @@ path.expected { fill: none; stroke: var(--mine); stroke-width: 3px; stroke-dasha
   #verdict b { display: block; }
   #verdict { font-size: 0.95rem; }
   .key { font-size: 0.68rem; }
+  .whole-line { font-size: 0.78rem; }
 }

@@ -48,6 +48,7 @@ pub view Debrief(attempt: Attempt, children: view()) {
     </div>
   </Scene>
   <Key line={@line} probe={@probe} guess={@guess} weights={@weights}/>
+  <p class="whole-line">{words.whole_line(@line)}</p>
   <div class="bar">
     <Verdict attempt={attempt} is_as_asked={@is_as_asked}/>
     children()

@@ -235,3 +235,24 @@ test "a marked point gives up its labels to a reading beside it, and then gets t
   tab.type("Move along the line", "6")
   expect tab.texts(css(".tag")) == ["A 580", "B 2,720", "C 1,490", "D 2,390"]
 }
+
+fn expect_whole_line(tab: BrowserTab, lowest: Str, highest: Str) {
+  expect tab.texts(css(".whole-line")) == ["Whole line: lowest {lowest}, highest {highest}"]
+}
+
+test "the whole line's lowest and highest are given after a ranking, flagged or not" {
+  tab = open_tab("/")
+  expect not tab.screen().contains("Whole line")
+  rank(tab, "ABC")
+  expect_whole_line(tab, "580 kPa at km 3", "2,720 kPa at km 6")
+  tab.click("Stop the flow")
+  expect_whole_line(tab, "700 kPa at km 3", "3,100 kPa at km 12")
+}
+
+test "and after an estimate" {
+  tab = open_at(question_about(stock.opener.line.with_flow(false), :estimate(9)))
+  tab.type("Your estimate", "1234")
+  expect not tab.screen().contains("Whole line")
+  tab.click("Check")
+  expect_whole_line(tab, "700 kPa at km 3", "3,100 kPa at km 12")
+}

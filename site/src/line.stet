@@ -94,6 +94,31 @@ pub fn Line.pressure(self, km: Km) -> Int {
 // this is the height of the sloping pressure line, which engineers call the hydraulic grade line.
 pub fn Line.grade(self, km: Km) -> Int { @pressure(km) + @height(km) * @liquid.weight }
 
+// The kilometer with the lowest pressure. Of those that tie, it's the nearest to the inlet.
+pub fn Line.lowest_km(self) -> Km {
+  claim every km in 0..=length { @pressure(result) <= @pressure(km) }
+  claim every km in 0..result { @pressure(result) < @pressure(km) }
+
+  var lowest: Km = 0
+  for km in 1..=length {
+    if @pressure(km) < @pressure(lowest) { lowest = km }
+  }
+
+  lowest
+}
+
+pub fn Line.highest_km(self) -> Km {
+  claim every km in 0..=length { @pressure(result) >= @pressure(km) }
+  claim every km in 0..result { @pressure(result) > @pressure(km) }
+
+  var highest: Km = 0
+  for km in 1..=length {
+    if @pressure(km) > @pressure(highest) { highest = km }
+  }
+
+  highest
+}
+
 pub fn Line.with_flow(self, is_flowing: Bool) -> Line {
   claim result.is_flowing == is_flowing and Line { ..result, is_flowing: @is_flowing } == self
 

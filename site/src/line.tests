@@ -16,3 +16,12 @@ test "a lighter liquid loses less on a climb, and a heavier flow loses more to f
   line = Line { ..hand_worked_line(), liquid: :diesel, duty: :heavy }
   expect line.changes(3) == Changes { height: -1200, friction: -240, pumping: 0 }
 }
+
+test "of kilometers that tie for lowest or highest, the nearest to the inlet is named" {
+  var line = hand_worked_line().with_flow(false)
+  expect (line.lowest_km(), line.highest_km()) == (3, 7)
+  line.legs[1].height = 200
+  line.legs[11].height = 20
+  expect line.pressure(2) == line.pressure(3) and line.pressure(7) == line.pressure(12)
+  expect (line.lowest_km(), line.highest_km()) == (2, 7)
+}

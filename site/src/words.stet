@@ -1,6 +1,6 @@
 // How figures and findings are put into words.
 import ./drill { Attempt }
-import ./line { Km }
+import ./line { Km, Line }
 import ./question { Focus, Question, is_swapped }
 
 const letters = ["A", "B", "C", "D"]
@@ -30,6 +30,11 @@ pub fn prompt(question: Question) -> Str {
     :rank(_) => "Where is the pressure highest, and where lowest?"
     :estimate(_) => "What does the gauge at A read?"
   }
+}
+
+pub fn whole_line(line: Line) -> Text {
+  (low, high) = (line.lowest_km(), line.highest_km())
+  "Whole line: lowest {kpa(line.pressure(low))} at km {low}, highest {kpa(line.pressure(high))} at km {high}"
 }
 
 // Gives the right answer, and the learner's if it differs.
