@@ -125,6 +125,13 @@ pub fn Line.with_flow(self, is_flowing: Bool) -> Line {
   Line { ..self, is_flowing }
 }
 
+pub fn Line.with_inlet(self, inlet_pressure: Kpa) -> Line {
+  claim result.inlet_pressure == inlet_pressure
+  claim Line { ..result, inlet_pressure: @inlet_pressure } == self
+
+  Line { ..self, inlet_pressure }
+}
+
 // These two laws settle the pressure everywhere, a kilometer at a time.
 pub proof fn pressure_follows_the_pipe(line: Line, km: Km) {
   require km < length

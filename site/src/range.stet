@@ -1,0 +1,92 @@
+// The inlet pressures that are safe on a line, and how near to them two figures are. Nothing here
+// depends on the pressure that the line's inlet happens to have.
+import ./line { Changes, Km, Kpa, Line, length }
+import ./question { least_pressure, most_pressure, tolerance }
+
+// A figure is right at its true end, or up to this many kPa inside it.
+pub const margin = 200
+
+// The most pressure that the pipe may hold.
+pub type Rating = Int where 0 < it <= most_pressure and it % 100 == 0
+
+// Friction only takes pressure away, so the flowing line sets one end and the stopped line the
+// other.
+pub table End | is_flowing: Bool {
+  least       | true
+  greatest    | false
+}
+
+pub data Range { least: Int, greatest: Int }
+
+pub fn Range.of(self, end: End) -> Int {
+  match end {
+    :least => @least
+    :greatest => @greatest
+  }
+}
+
+// The kilometer that's the first to pass its limit, as the inlet's pressure goes past this end.
+pub fn setting_km(line: Line, end: End) -> Km {
+  match end {
+    :least => line.with_flow(true).lowest_km()
+    :greatest => line.with_flow(false).highest_km()
+  }
+}
+
+// The pressure at that kilometer, flowing or stopped as is worse, if the inlet had this much.
+pub fn worst_pressure(line: Line, end: End, inlet: Kpa) -> Int {
+  line.with_inlet(inlet).with_flow(end.is_flowing).pressure(setting_km(line, end))
+}
+
+// If no inlet pressure is safe, the least is above the greatest.
+pub fn safe_range(line: Line, rating: Rating) -> Range {
+  claim result.least >= 300 and result.greatest <= rating
+
+  Range {
+    least: least_pressure - worst_pressure(line, :least, 0),
+    greatest: rating - worst_pressure(line, :greatest, 0),
+  }
+}
+
+// How far inside this end a figure is. It's negative if the figure is outside.
+pub fn Range.inset(self, end: End, kpa: Int) -> Int {
+  match end {
+    :least => kpa - @least
+    :greatest => @greatest - kpa
+  }
+}
+
+pub fn Range.is_right_at(self, end: End, kpa: Int) -> Bool { 0 <= @inset(end, kpa) <= margin }
+
+// The percent of each effect that someone counts.
+pub data Percents { height: Int = 100, friction: Int = 100, pumping: Int = 100 }
+
+// The changes up to every kilometer, flowing and then stopped. Someone who miscounts an effect may
+// take any of these for the worst.
+pub fn all_changes(line: Line) -> List<Changes> {
+  (flowing, stopped) = (line.with_flow(true), line.with_flow(false))
+  List.filled_by(length + 1, km => flowing.changes(km))
+    + List.filled_by(length + 1, km => stopped.changes(km))
+}
+
+// The range that seems safe to someone who counts these percents. It's in hundredths of a kPa, so
+// that nothing is rounded.
+pub fn expected_range(changes: [Changes], rating: Rating, percents: Percents) -> Range {
+  Percents { height, friction, pumping } = percents
+  gains = changes.map(it => height * it.height + friction * it.friction + pumping * it.pumping)
+  Range {
+    least: 100 * least_pressure - (gains.min() else panic("a line has points")),
+    greatest: 100 * rating - (gains.max() else panic("a line has points")),
+  }
+}
+
+// Whether the figure that's expected at this end, in hundredths of a kPa, is more than the
+// tolerance from any right one.
+pub fn Range.is_far_at(self, end: End, expected: Range) -> Bool {
+  exact = Range { least: 100 * @least, greatest: 100 * @greatest }
+  not (-100 * tolerance <= exact.inset(end, expected.of(end)) <= 100 * (margin + tolerance))
+}
+
+pub fn Range.is_far_from(self, expected: Range) -> Bool {
+  @is_far_at(:least, expected) or @is_far_at(:greatest, expected)
+}
