@@ -38,3 +38,11 @@ button.letter:hover { scale: 1.12; }
 .estimate .input { flex: none; width: 8rem; }
 .estimate .input input { min-width: 0; font-weight: 650; text-align: right; }
 .estimate .input:has(:invalid) { border-color: var(--destructive); }
+
+.ends { display: grid; grid-template-columns: auto minmax(0, 1fr); align-items: center; gap: 0.5rem 0.75rem; }
+.ends > span { font-size: 0.85rem; font-weight: 600; }
+
+@media (max-width: 44rem) {
+  .ends .estimate { gap: 0.5rem; }
+  .ends .input { width: 6.5rem; }
+}

@@ -3,6 +3,7 @@ import extra/sortable { Sortable }
 import ./line { Km, Line }
 import ./markers { Flagpole, Standpipe }
 import ./question { Question, Reply, most_pressure, slider_step, tolerance }
+import ./range { Rating, margin }
 import ./ranking { Ranking }
 import ./scene { Height, Scene }
 import ./words
@@ -13,6 +14,7 @@ pub view Asking(question: Question, on.reply: Reply) {
   match question.ask {
     :rank(_) => <Rank question={question} on.reply={on.reply(value)}/>
     :estimate(mark) => <Estimate question={question} mark={mark} on.reply={on.reply(value)}/>
+    :range(rating) => <SafeRange line={question.line} rating={rating} on.reply={on.reply(value)}/>
   }
 }
 
@@ -91,28 +93,55 @@ view Estimate(question: Question, mark: Km, on.reply: Reply) {
     <Hint line={question.line}>
       "Slide, or type a whole number up to {most_pressure.with_commas()}. Within {tolerance} kPa counts as right."
     </Hint>
-    <div class="estimate">
-      <input
-        type="range"
-        aria-label="Slide your estimate"
-        min="0"
-        max={most_pressure}
-        step={slider_step}
-        value={@guess else 0}
-        on.input={@guess = Guess.of(value)}
-      />
-      <span class="input">
-        <input
-          aria-label="Your estimate"
-          inputmode="numeric"
-          autocomplete="off"
-          value={edit @guess}
-        />
-        <span>"kPa"</span>
-      </span>
-    </div>
+    <Entry name="estimate" guess={edit @guess}/>
     <button class="primary" disabled={@guess is none}>"Check"</button>
   </form>
+}
+
+view SafeRange(line: Line, rating: Rating, on.reply: Reply) {
+  var least: Guess? = none
+  var greatest: Guess? = none
+  live reply: Reply? = if @least is some(low) and @greatest is some(high) {
+    :range(low, high)
+  } else {
+    none
+  }
+
+  <Scene line={line} rating={rating} hides_inlet={true}></Scene>
+  <form class="bar" on.submit={if @reply is some(reply) { on.reply(reply) }}>
+    <Hint line={line}>
+      <b>
+        "Every kilometer needs at least the minimum and at most the rating, flowing and stopped. "
+      </b>
+      "When it's stopped, the far valve is shut and the pumps stay on. Slide, or type whole numbers up to {most_pressure.with_commas()}. Each is right at its true end, or up to {margin} kPa inside it."
+    </Hint>
+    <div class="ends">
+      <span>"Least"</span>
+      <Entry name="least safe pressure" guess={edit @least}/>
+      <span>"Greatest"</span>
+      <Entry name="greatest safe pressure" guess={edit @greatest}/>
+    </div>
+    <button class="primary" disabled={@reply is none}>"Check"</button>
+  </form>
+}
+
+// A slider and a field, either of which sets the same pressure.
+view Entry(name: Str, edit guess: Guess?) {
+  <div class="estimate">
+    <input
+      type="range"
+      aria-label="Slide your {name}"
+      min="0"
+      max={most_pressure}
+      step={slider_step}
+      value={@guess else 0}
+      on.input={@guess = Guess.of(value)}
+    />
+    <span class="input">
+      <input aria-label="Your {name}" inputmode="numeric" autocomplete="off" value={edit @guess}/>
+      <span>"kPa"</span>
+    </span>
+  </div>
 }
 
 // The picture alone doesn't say what the pumps do while the flow is stopped.

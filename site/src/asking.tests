@@ -1,10 +1,11 @@
 import json
 import test_tabs { BrowserTab, css, open_tab, role }
 import ./drill { Drill }
-import ./staging { stage }
+import ./samples { first_range }
+import ./staging { open_at, question_about, stage }
 import ./stock
 import ./words { point_name }
-import ./player { answer, at_second_question, pick, rank, read_line, read_marks }
+import ./player { answer, at_second_question, give_range, pick, rank, read_line, read_marks }
 
 with test_tabs
 
@@ -241,4 +242,80 @@ test "a stopped line says that its pumps are still on" {
 
   expect tab.is_visible("Stopped") and tab.has_text(css(".hint"), "pumps are still on")
   expect tab.texts(css(".sections small")).has("if flowing")
+}
+
+test "a range shows every height and both limits, and no flag or inlet pressure" {
+  tab = open_at(first_range)
+  expect tab.is_visible("What inlet pressures are safe?")
+  expect tab.texts(css(".givens div")) == [
+    "Inlet ? kPa",
+    "Water 10 kPa per m of height",
+    "Flow 280 m³/h",
+    "Minimum 300 kPa",
+    "Pipe's rating 3,400 kPa",
+  ]
+  expect tab.texts(css(".heights b")).join(" ") == "60 110 200 250 200 90 30 70 160 210 170 100 70"
+  expect tab.texts(css(".boost")) == ["Pump +600 kPa at km 7.5"]
+  expect tab.texts(css(".sections b")) == ["−40 kPa/km", "−10 kPa/km", "−100 kPa/km"]
+  expect tab.has_text(css(".hint"), "the pumps stay on")
+  expect tab.count(css(".post, .grade, .key, .whole-line, .ledger")) == 0
+}
+
+test "until Check, the page is the same whatever the hidden pressure, and right figures or wrong" {
+  tab = open_at(first_range)
+  untouched = tab.screen()
+  expect ["2,320", "2320", "2,900", "2900", "2,600"].all(it => not untouched.contains(it))
+  stage(tab, question_about(first_range.line.with_inlet(2320), :range(3400)))
+  expect tab.screen() == untouched
+
+  var screens = Set<Text>()
+  for (least, greatest) in [("2320", "2900"), ("1110", "3990")] {
+    tab.type("Your least safe pressure", least)
+    tab.type("Your greatest safe pressure", greatest)
+    screens.add(tab.screen().replace(least, "least").replace(greatest, "greatest"))
+  }
+
+  expect screens.size == 1
+}
+
+test "a range can't be checked until both of its figures are on the gauge" {
+  tab = open_at(first_range)
+  (first, second) = each(("least", "greatest"), ("greatest", "least"))
+  expect tab.is_disabled("Check")
+  tab.type("Slide your {first} safe pressure", "2500")
+  expect tab.value("Your {first} safe pressure") == "2500"
+  for text in ["", "4001", "-5", "12.5", "lots"] {
+    tab.type("Your {second} safe pressure", text)
+    for target in ["Your {first}", "Your {second}", "Slide your {second}"] {
+      tab.press_in("{target} safe pressure", "enter")
+    }
+
+    expect tab.is_disabled("Check") and verdict(tab) == ""
+  }
+
+  tab.type("Your {second} safe pressure", "4,000")
+  expect tab.value("Slide your {second} safe pressure") == "4000"
+  tab.press("enter")
+  expect verdict(tab).starts_with("Not quite.")
+}
+
+test "a figure that was good and is then spoiled doesn't get checked" {
+  tab = open_at(first_range)
+  tab.type("Your least safe pressure", "2320")
+  tab.type("Your greatest safe pressure", "2900")
+  expect tab.is_enabled("Check")
+  tab.type("Your greatest safe pressure", each("4001", ""))
+  tab.press("enter")
+  expect tab.is_disabled("Check") and verdict(tab) == ""
+}
+
+test "a range is marked, scored and logged" {
+  (least, greatest, opening, result, score) =
+    each((2520, 2700, "Right.", "Right", 1), (2900, 2320, "Not quite.", "Missed", 0))
+  tab = open_at(first_range)
+  give_range(tab, least, greatest)
+  expect verdict(tab).starts_with("{opening} The safe range is 2,320 to 2,900 kPa.")
+  tab.click(role(:tab, "Logbook"))
+  expect tab.texts(css(".logbook tbody tr"))[0].starts_with("Terrain 1 Range Height {result} ")
+  expect tab.is_visible("{score} right out of 1")
 }

@@ -5,6 +5,7 @@ import ./line { Km, Line, length }
 import ./markers { GuessMark, Standpipe }
 import ./plot
 import ./question { Question }
+import ./range { setting_km }
 import ./scene { Height, Scene }
 import ./weights { Weights }
 import ./words
@@ -14,7 +15,7 @@ import ./working { Working }
 pub view Debrief(attempt: Attempt, children: view()) {
   var is_stopped = not attempt.question.line.is_flowing
   var shows_expected = false
-  var probe: Km = attempt.question.true_order().last() else panic("a question has a marked point")
+  var probe: Km = first_probe(attempt.question)
   live question = attempt.question
   live line = @question.line.with_flow(not @is_stopped)
   live is_as_asked = @line == @question.line
@@ -54,6 +55,12 @@ pub view Debrief(attempt: Attempt, children: view()) {
     children()
   </div>
   <Working question={@question} line={@line} probe={edit @probe}/>
+}
+
+// The sums begin with the lowest point that was asked about.
+fn first_probe(question: Question) -> Km {
+  if question.ask is :range(_) { return setting_km(question.line, :least) }
+  question.true_order().last() else panic("a question has a marked point")
 }
 
 // Labels need 2 km between them, so a marked point gives up its own to a reading that's any nearer.

@@ -3,8 +3,9 @@
 // The learner is taken to expect the inlet's pressure plus each effect times its weight, give or
 // take some error, and now and then to slip altogether. Every combination of weights on a grid is
 // scored by how likely it makes the answers, which by Bayes' rule says how likely it is itself.
-import ./line { Changes, Effect }
-import ./question { Question, Reply, most_pressure }
+import ./line { Changes, Effect, Kpa, Line }
+import ./question { Question, Reply, least_pressure, most_pressure }
+import ./range { End, all_changes, margin, setting_km }
 import ./weights { Percent, Weight, Weights }
 
 pub data Answer { question: Question, reply: Reply }
@@ -41,7 +42,13 @@ fn Mind.feels(self, changes: Changes) -> F64 {
 }
 
 // An answer boiled down to what the scoring needs, since that's done thousands of times.
-type Evidence = order(List<Changes>) | reading(changes: Changes, inlet: F64, kpa: F64)
+type Evidence =
+  | order(List<Changes>)
+  | reading(changes: Changes, inlet: F64, kpa: F64)
+  | range(changes: List<Changes>, rating: F64, least: Figure, greatest: Figure)
+
+// One end of a range as the learner gave it, and how far out their sums are likely to be there.
+data Figure { kpa: F64, blur: F64 }
 
 fn Answer.evidence(self) -> Evidence {
   line = @question.line
@@ -49,8 +56,29 @@ fn Answer.evidence(self) -> Evidence {
     :order(order) => :order(order.map(km => line.changes(km)))
     :reading(kpa) =>
       :reading(line.changes(@question.marks()[0]), F64(line.inlet_pressure), F64(kpa))
+    :range(least, greatest) => :range(
+      all_changes(line),
+      F64(@question.rating() else panic("only a range accepts two figures")),
+      figure(line, :least, least),
+      figure(line, :greatest, greatest),
+    )
   }
 }
+
+fn figure(line: Line, end: End, kpa: Kpa) -> Figure {
+  changes = line.with_flow(end.is_flowing).changes(setting_km(line, end))
+  Figure { kpa: F64(kpa), blur: blur_of(changes) }
+}
+
+fn Evidence.is_at_an_end(self) -> Bool {
+  match self {
+    :order(_) => false
+    :reading(_, _, kpa) => ends_the_gauge(kpa)
+    :range(_, _, least, greatest) => ends_the_gauge(least.kpa) or ends_the_gauge(greatest.kpa)
+  }
+}
+
+fn ends_the_gauge(kpa: F64) -> Bool { kpa == 0.0 or kpa >= F64(most_pressure) }
 
 // The answers run from the oldest to the newest.
 pub fn fit(answers: [Answer]) -> Weights {
@@ -98,10 +126,11 @@ fn likelihood(mind: Mind, evidence: [Evidence]) -> F64 {
     times_chance = match piece {
       :order(points) => order_likelihood(mind, points)
       :reading(changes, inlet, kpa) => reading_likelihood(mind, changes, inlet, kpa)
+      :range(changes, rating, least, greatest) =>
+        range_likelihood(mind, changes, rating, least, greatest)
     }
 
-    is_at_an_end = piece is :reading(_, _, kpa) and (kpa == 0.0 or kpa >= F64(most_pressure))
-    slip = if is_at_an_end { slip_chance_at_an_end } else { slip_chance }
+    slip = if piece.is_at_an_end() { slip_chance_at_an_end } else { slip_chance }
     total = total * fading + (slip + (1.0 - slip) * times_chance).ln()
   }
 
@@ -125,13 +154,48 @@ fn order_likelihood(mind: Mind, points: [Changes]) -> F64 {
   result
 }
 
-// How many times likelier this reading is than a blind guess. Bigger sums bring bigger errors.
+// Bigger sums bring bigger errors.
+fn blur_of(changes: Changes) -> F64 {
+  50.0 + 0.025 * F64(Effect.all.sum(effect => changes.of(effect).abs()))
+}
+
+// How many times likelier this reading is than a blind guess.
 fn reading_likelihood(mind: Mind, changes: Changes, inlet: F64, kpa: F64) -> F64 {
   gauge = F64(most_pressure)
   expected = (inlet + mind.feels(changes)).clamp(0.0, gauge)
-  blur = 50.0 + 0.025 * F64(Effect.all.sum(effect => changes.of(effect).abs()))
+  blur = blur_of(changes)
   miss = (kpa - expected) / blur
   gauge * (-0.5 * miss * miss).exp() / (blur * root_of_two_pi)
+}
+
+// How many times likelier these two figures are than two blind guesses. The learner goes by the
+// kilometers that feel the worst to them, which needn't be those that are.
+fn range_likelihood(
+  mind: Mind,
+  changes: [Changes],
+  rating: F64,
+  least: Figure,
+  greatest: Figure,
+) -> F64 {
+  // Nothing has changed at the inlet itself.
+  var lowest = 0.0, highest = 0.0
+  for point in changes {
+    felt = mind.feels(point)
+    lowest = min(lowest, felt)
+    highest = max(highest, felt)
+  }
+
+  least.likelihood(F64(least_pressure) - lowest)
+    * greatest.likelihood(rating - highest - F64(margin))
+}
+
+// Leaving a margin says nothing about the weights, so every figure from this one to a margin above
+// it is as likely as any other.
+fn Figure.likelihood(self, from: F64) -> F64 {
+  gauge = F64(most_pressure)
+  nearest = @kpa.clamp(from, from + F64(margin)).clamp(0.0, gauge)
+  miss = (@kpa - nearest) / @blur
+  gauge * (-0.5 * miss * miss).exp() / (F64(margin) + @blur * root_of_two_pi)
 }
 
 const root_of_two_pi = 2.5066282746310002

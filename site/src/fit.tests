@@ -2,7 +2,7 @@ import random
 import ./dealer { Plan, deal }
 import ./line { Leg, Line, length }
 import ./question { Focus }
-import ./samples { Learner, hand_worked_line }
+import ./samples { Learner, first_range, hand_worked_line }
 import ./stock
 
 // Asks about each effect in turn, in both ways.
@@ -105,4 +105,32 @@ test "any replies at all give each weight a range that holds it" (
   for effect in Effect.all {
     expect weights.of(effect).low <= weights.of(effect).percent <= weights.of(effect).high
   }
+}
+
+fn ranged(least: Kpa, greatest: Kpa) -> Answer {
+  Answer { question: first_range, reply: :range(least, greatest) }
+}
+
+test "one range that ignores height leaves it the least counted" {
+  var rng = random.new(0)
+  expect Learner { height: 0 }.reply(first_range, edit rng) == :range(490, 2800)
+  expect not first_range.is_right(:range(490, 2800))
+  expect fit([ranged(490, 2800)]).least_counted() == [Effect.height]
+}
+
+test "each figure of a range counts" {
+  // Half of the height gives a least of 1,370, and ignoring the pump a greatest of 3,100.
+  expect fit([ranged(1370, 2850)]).underrated() == [Effect.height]
+  expect fit(List.filled(3, ranged(2320, 3100))).underrated() == [Effect.pumping]
+}
+
+test "a range is one answer of the 16" {
+  answers = [counting_friction_at(100)] + List.filled(16, ranged(2420, 2800))
+  expect fit(answers[..16]) != fit(answers[1..16])
+  expect fit(answers) == fit(answers[1..])
+}
+
+test "no right range is taken for a blind spot, however often it's given" {
+  answer = ranged(each(2320, 2420, 2520), each(2700, 2800, 2900))
+  expect fit(List.filled(each(1, 16), answer)).underrated().is_empty()
 }

@@ -20,7 +20,12 @@ data Row {
 Row is fields.Fields
 
 fn row_for(attempt: Attempt) -> Row {
-  kind = if attempt.question.ask is :rank(_) { "Ranking" } else { "Estimate" }
+  kind = match attempt.question.ask {
+    :rank(_) => "Ranking"
+    :estimate(_) => "Estimate"
+    :range(_) => "Range"
+  }
+
   Row {
     number: attempt.number,
     asked: if attempt.question.line.is_flowing { kind } else { "{kind}, flow stopped" },

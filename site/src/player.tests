@@ -70,6 +70,12 @@ pub fn rank(tab: BrowserTab, letters: Str) {
   tab.click("Check")
 }
 
+pub fn give_range(tab: BrowserTab, least: Int, greatest: Int) {
+  tab.type("Your least safe pressure", "{least}")
+  tab.type("Your greatest safe pressure", "{greatest}")
+  tab.click("Check")
+}
+
 // Answers the open question, counting height and friction at these percents.
 pub fn answer(tab: BrowserTab, height: Int = 100, friction: Int = 100) {
   (line, marks) = (read_line(tab), read_marks(tab))

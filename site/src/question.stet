@@ -1,9 +1,13 @@
 // What makes a question fair, what makes an effect decide it, and how a reply is marked.
 import json { Json }
 import ./line { Effect, Km, Kpa, Line, length }
+import ./range { Percents, Range, Rating, all_changes, expected_range, safe_range }
 
 // Points to be ranked differ by at least this many kPa.
 pub const least_gap = 150
+
+// A safe range is at least this many kPa wide, so that the margins at its ends don't cross.
+pub const least_width = 400
 
 // An estimate is right if it's within this many kPa.
 pub const tolerance = 100
@@ -21,10 +25,11 @@ pub const most_pressure = 4000
 // The pressure line stays below this many meters, so that it fits in the picture.
 pub const ceiling = 460
 
-pub type Ask = rank(marks: List<Km>) | estimate(mark: Km)
+// A range asks for the inlet's pressure, so the one that its line has is never shown or used.
+pub type Ask = rank(marks: List<Km>) | estimate(mark: Km) | range(rating: Rating)
 
 // An order runs from the highest pressure to the lowest.
-pub type Reply = order(List<Km>) | reading(Kpa)
+pub type Reply = order(List<Km>) | reading(Kpa) | range(least: Kpa, greatest: Kpa)
 
 // The percent of an effect that someone counts, if they don't make too much of it.
 pub type Share = Int where -100 <= it <= 100
@@ -36,15 +41,20 @@ pub type Question { pub readonly line: Line, pub readonly ask: Ask, pub readonly
   claim is_workable(@line)
   claim is_clear(@line, @ask)
   claim is_decisive(@line, @ask, @focus)
+  claim is_usable(@line, @ask)
 
 pub Question is Json
 pub Reply is Json
 
 pub fn Question.of(line: Line, ask: Ask, focus: Focus) -> Question? {
   claim (result is not none)
-    == (is_workable(line) and is_clear(line, ask) and is_decisive(line, ask, focus))
+    == (is_workable(line)
+      and is_clear(line, ask)
+      and is_decisive(line, ask, focus)
+      and is_usable(line, ask))
   claim if result is some(it) { it.line == line and it.ask == ask and it.focus == focus }
 
+  if not is_usable(line, ask) { return none }
   if not (is_clear(line, ask) and is_decisive(line, ask, focus) and is_workable(line)) {
     return none
   }
@@ -64,6 +74,22 @@ fn is_workable(line: Line) -> Bool {
   }
 
   true
+}
+
+// Whether a range is wide enough, and the line works at every inlet pressure in it. All pressures
+// rise with the inlet's, so it's enough to try the two ends.
+fn is_usable(line: Line, ask: Ask) -> Bool {
+  :range(rating) = ask else return true
+  Range { least, greatest } = safe_range(line, rating)
+  if not line.is_flowing or greatest - least < least_width { return false }
+  (lowest, highest) = (line.with_inlet(least), line.with_inlet(greatest).with_flow(false))
+
+  // A pump's outlet is halfway along its leg, so the kilometer before it has to take the boost too.
+  for km, leg in line.legs {
+    if highest.pressure(km) + leg.pump > rating { return false }
+  }
+
+  is_workable(lowest) and is_workable(highest)
 }
 
 fn is_clear(line: Line, ask: Ask) -> Bool {
@@ -99,7 +125,20 @@ fn is_decisive(line: Line, ask: Ask, focus: Focus) -> Bool {
       expected = expected_hundredths(line, mark, focus.effect, focus.percent)
       (expected - 100 * line.pressure(mark)).abs() > 100 * tolerance
     }
+    :range(rating) => decides_range(line, rating, focus)
   }
+}
+
+// Counting still less of an effect can make another kilometer seem the worst, and bring a figure
+// back toward the right one. So this tries every percent.
+fn decides_range(line: Line, rating: Rating, focus: Focus) -> Bool {
+  (safe, changes) = (safe_range(line, rating), all_changes(line))
+  for percent in -100..=focus.percent {
+    expected = expected_range(changes, rating, Percents.counting(focus.effect, percent))
+    if not safe.is_far_from(expected) { return false }
+  }
+
+  true
 }
 
 // Whether the effect still decides an estimate once what the learner expects has been rounded to
@@ -112,14 +151,21 @@ pub fn Question.survives_rounding(self) -> Bool {
   miss.abs() >= 100 * (tolerance + slider_step)
 }
 
+// The pipe's rating, which only a range has.
+pub fn Question.rating(self) -> Rating? {
+  if @ask is :range(rating) { rating } else { none }
+}
+
 // The marked points, from the inlet onward.
 pub fn Question.marks(self) -> List<Km> {
   claim if @ask is :rank(marks) { result == marks and 2 <= result.size <= 4 }
   claim if @ask is :estimate(mark) { result == [mark] }
+  claim if @ask is :range(_) { result.is_empty() }
 
   match @ask {
     :rank(marks) => marks
     :estimate(mark) => [mark]
+    :range(_) => []
   }
 }
 
@@ -136,6 +182,7 @@ pub fn Question.accepts(self, reply: Reply) -> Bool {
   match (@ask, reply) {
     (:rank(marks), :order(order)) => order.size == marks.size and marks.all(km => order.has(km))
     (:estimate(_), :reading(_)) => true
+    (:range(_), :range(_, _)) => true
     else => false
   }
 }
@@ -153,6 +200,13 @@ pub fn Question.is_right(self, reply: Reply) -> Bool {
           @line.pressure(order[earlier]) > @line.pressure(order[later])
         }
       })
+  }
+
+  claim if @ask is :range(rating) and reply is :range(least, greatest) {
+    safe = safe_range(@line, rating)
+    result
+      == (safe.least <= least <= safe.least + 200
+        and safe.greatest - 200 <= greatest <= safe.greatest)
   }
 
   @is_right_on(@line, reply)
@@ -192,6 +246,10 @@ fn Question.is_right_on(self, line: Line, reply: Reply) -> Bool {
       }
 
       true
+    }
+    :range(least, greatest) => {
+      safe = safe_range(line, @rating() else panic("only a range accepts two figures"))
+      safe.is_right_at(:least, least) and safe.is_right_at(:greatest, greatest)
     }
   }
 }

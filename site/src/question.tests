@@ -1,5 +1,5 @@
 import ./line { Leg, Meters }
-import ./samples { hand_worked_line }
+import ./samples { first_range, hand_worked_line }
 
 // The hand-worked line has 380 kPa at km 3, 2020 at km 6, 990 at km 10 and 1590 at km 12.
 fn asking(ask: Ask, effect: Effect, percent: Int = 50) -> Question? {
@@ -109,4 +109,77 @@ test "nor does one that the end of the gauge would get right" {
     else panic("it's refused")
   expect question.survives_rounding() == survives
   expect question.is_right(:reading(4000)) == not survives
+}
+
+test "each figure of a range is right at its end or up to 200 kPa inside it" {
+  (least, greatest, is_right) = each(
+    (2320, 2900, true),
+    (2520, 2700, true),
+    (2319, 2900, false),
+    (2521, 2900, false),
+    (2320, 2901, false),
+    (2320, 2699, false),
+    (2900, 2320, false),
+  )
+  expect first_range.accepts(:range(least, greatest))
+  expect first_range.is_right(:range(least, greatest)) == is_right
+}
+
+fn is_asked(line: Line, rating: Rating, effect: Effect = :height, percent: Int = 80) -> Bool {
+  Question.of(line, :range(rating), Focus { effect, percent }) is not none
+}
+
+test "a range has to be 400 kPa wide, and its line flowing" {
+  var line = first_range.line
+  expect is_asked(line, 3400) and not is_asked(line, 3200)
+  expect not is_asked(line.with_flow(false), 3400)
+  line.legs[2].height = 248
+  expect safe_range(line, 3200) == Range { least: 2300, greatest: 2700 } and is_asked(line, 3200)
+  line.legs[2].height = 249
+  expect not is_asked(line, 3200)
+}
+
+test "the kilometer before a pump has to keep the rating with its boost" {
+  var line = first_range.line
+  line.legs[6].height = each(60, 69)
+  expect safe_range(line, 3400) == Range { least: 2320, greatest: 2900 }
+  expect not is_asked(line, 3400)
+}
+
+test "the kilometer after a pump has to keep the minimum without it, at the least" {
+  // Km 3 has lost 2,020 kPa. At 242 m, so has km 8 without the pump.
+  (height, is_fair) = each((242, true), (243, false))
+  var line = first_range.line
+  line.legs[7].height = height
+  expect safe_range(line, 3400).least == 2320 and is_asked(line, 3400) == is_fair
+}
+
+test "the stopped pressure line has to stay under 460 m, at the greatest" {
+  // The inlet's 60 m and the pump's 60 m leave 3,400 kPa, which a rating of 3,900 just allows.
+  expect is_asked(first_range.line, 3900) and not is_asked(first_range.line, 4000)
+}
+
+test "an effect decides a range if neglecting it misses by more than 100 kPa" {
+  // Friction has taken 120 kPa by km 3.
+  line = first_range.line
+  expect not is_asked(line, 3400, effect: :friction, percent: 80)
+  expect not is_asked(line, 3400, effect: :friction, percent: 17)
+  expect is_asked(line, 3400, effect: :friction, percent: 16)
+}
+
+test "but not if neglecting it still more comes back to the right figures" {
+  // Counted backward, the hill is taken for the valley and the valley for the hill.
+  var legs = List.filled(length, Leg { height: 100, bore: :wide })
+  legs[2].height = 200
+  legs[5].height = 0
+  line = Line { liquid: :water, duty: :light, inlet_pressure: 1500, inlet_height: 100, legs }
+  safe = safe_range(line, 3000)
+  expect safe.is_far_from(expected_range(all_changes(line), 3000, Percents { height: 80 }))
+  expect not is_asked(line, 3000)
+}
+
+test "a saved range that isn't fair can't be read back" {
+  saved = json.encode(first_range)
+  expect json.try_decode<Question>(saved) == first_range
+  expect json.try_decode<Question>(saved.replace("3400", each("3200", "3450", "4100"))) is none
 }

@@ -1,6 +1,6 @@
 // The inlet pressures that are safe on a line, and how near to them two figures are. Nothing here
 // depends on the pressure that the line's inlet happens to have.
-import ./line { Changes, Km, Kpa, Line, length }
+import ./line { Changes, Effect, Km, Kpa, Line, length }
 import ./question { least_pressure, most_pressure, tolerance }
 
 // A figure is right at its true end, or up to this many kPa inside it.
@@ -60,6 +60,15 @@ pub fn Range.is_right_at(self, end: End, kpa: Int) -> Bool { 0 <= @inset(end, kp
 
 // The percent of each effect that someone counts.
 pub data Percents { height: Int = 100, friction: Int = 100, pumping: Int = 100 }
+
+// One effect at this percent, and the others in full.
+pub fn Percents.counting(effect: Effect, percent: Int) -> Percents {
+  match effect {
+    :height => Percents { height: percent }
+    :friction => Percents { friction: percent }
+    :pumping => Percents { pumping: percent }
+  }
+}
 
 // The changes up to every kilometer, flowing and then stopped. Someone who miscounts an effect may
 // take any of these for the worst.

@@ -1,7 +1,8 @@
 // Values that several files of tests share.
 import random { Rng }
-import ./line { Bore, Km, Leg, Line }
-import ./question { Question, Reply }
+import ./line { Bore, Km, Leg, Line, length }
+import ./question { Focus, Question, Reply }
+import ./stock
 
 // A line of water whose pressures were worked out by hand. It has 4 km of pipe that loses 40 kPa
 // per km, then 5 km that loses 10 and 3 km that loses 100, and a pump of 600 kPa at km 6.5.
@@ -16,8 +17,15 @@ pub fn hand_worked_line() -> Line {
   Line { liquid: :water, duty: :normal, inlet_pressure: 2000, inlet_height: 50, legs }
 }
 
-// A made-up learner, who counts each effect at a fixed percent.
-pub data Learner { height: Int = 100, friction: Int = 100, pumping: Int = 100 }
+// Terrain 1's line, whose safe range is 2,320 to 2,900 kPa with this rating.
+pub const first_range = Question.of(stock.opener.line, :range(3400), Focus {
+  effect: :height,
+  percent: 80,
+}) else panic("it's refused")
+
+// A made-up learner, who counts each effect at a fixed percent, and keeps this many kPa inside what
+// they take for the ends of a range.
+pub data Learner { height: Int = 100, friction: Int = 100, pumping: Int = 100, margin: Int = 0 }
 
 pub fn Learner.expects(self, line: Line, km: Km) -> Int {
   changes = line.changes(km)
@@ -35,5 +43,20 @@ pub fn Learner.reply(self, question: Question, edit rng: Rng, error: Int = 0) ->
   match question.ask {
     :rank(_) => :order(judged.sorted_by(it => -it.1).map(it => it.0))
     :estimate(_) => :reading(judged[0].1.clamp(0, 4000))
+    :range(rating) => {
+      var least = 0, greatest = 4000
+      for is_flowing in [true, false] {
+        line = Line { ..question.line, inlet_pressure: 0, is_flowing }
+        for km in 0..=length {
+          least = max(least, 300 - @expects(line, km))
+          greatest = min(greatest, rating - @expects(line, km))
+        }
+      }
+
+      :range(
+        (least + @margin + rng.between(-error, error)).clamp(0, 4000),
+        (greatest - @margin + rng.between(-error, error)).clamp(0, 4000),
+      )
+    }
   }
 }

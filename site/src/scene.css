@@ -141,6 +141,11 @@
 .ruler span { position: absolute; translate: -50%; white-space: nowrap; }
 .ruler span::before { content: ""; display: block; width: 1px; height: 0.35rem; margin: auto; background: currentColor; }
 
+.heights { padding-bottom: 0.4rem; color: var(--height); font-size: 0.85rem; line-height: 1.25; text-align: center; }
+.heights ol { position: relative; height: 1.25em; margin: 0; padding: 0; list-style: none; }
+.heights li { position: absolute; margin: 0; translate: -50%; }
+.heights small { color: inherit; font-size: 0.75rem; }
+
 .sections { display: flex; margin: 0; padding-bottom: 0.5rem; list-style: none; font-size: 0.85rem; }
 
 .sections li {
@@ -189,7 +194,7 @@
   .boost { padding-inline: 0.25rem; font-size: 0.7rem; }
   .boost .word { display: none; }
   .height { padding-inline: 0.2rem; font-size: 0.7rem; }
-  .sections { font-size: 0.7rem; }
+  .sections, .heights, .heights small { font-size: 0.7rem; }
   .sections li { flex-flow: column; align-items: center; justify-content: start; }
   .tree { scale: 0.65; }
   .level { padding-left: 0.15rem; font-size: 0.6rem; }

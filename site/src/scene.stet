@@ -3,12 +3,21 @@ import icons { Icon }
 import ./ledger
 import ./line { Km, Line, length }
 import ./plot
+import ./question { least_pressure }
+import ./range { Rating }
 
-// The children are laid over the hills, and the switches go above them.
-pub view Scene(line: Line, children: view(), switches: view() = view() {}) {
+// The children are laid over the hills, and the switches go above them. With a rating, the scene
+// is a range's, and also gives both limits and every kilometer's height.
+pub view Scene(
+  line: Line,
+  children: view(),
+  switches: view() = view() {},
+  rating: Rating? = none,
+  hides_inlet: Bool = false,
+) {
   <figure class="scene" class.stopped={not line.is_flowing} aria-label="The line and its hills">
     <div class="heading">
-      <Givens line={line}/>
+      <Givens line={line} rating={rating} hides_inlet={hides_inlet}/>
       <div class="switches">switches()</div>
     </div>
     <div class="picture">
@@ -20,13 +29,19 @@ pub view Scene(line: Line, children: view(), switches: view() = view() {}) {
       children()
     </div>
     <Ruler/>
+    if rating is not none { <Heights line={line}/> }
     <Sections line={line}/>
   </figure>
 }
 
-view Givens(line: Line) {
+view Givens(line: Line, rating: Rating?, hides_inlet: Bool) {
   <dl class="givens">
-    <div><dt>"Inlet"</dt><dd>"{line.inlet_pressure.with_commas()} kPa"</dd></div>
+    <div>
+      <dt>"Inlet"</dt>
+      <dd>
+        if hides_inlet { "? kPa" } else { "{line.inlet_pressure.with_commas()} kPa" }
+      </dd>
+    </div>
     <div><dt>{line.liquid.label}</dt><dd>"{line.liquid.weight} kPa per m of height"</dd></div>
     <div class="flow-rate">
       <dt>"Flow"</dt>
@@ -34,6 +49,10 @@ view Givens(line: Line) {
         if line.is_flowing { "{line.duty.cubic_meters_an_hour} m³/h" } else { "Stopped" }
       </dd>
     </div>
+    if rating is some(kpa) {
+      <div><dt>"Minimum"</dt><dd>"{least_pressure} kPa"</dd></div>
+      <div><dt>"Pipe's rating"</dt><dd>"{kpa.with_commas()} kPa"</dd></div>
+    }
   </dl>
 }
 
@@ -126,6 +145,21 @@ view Ruler() {
         if km == 0 { "0 km" } else { "{km}" }
       </span>
     }
+  </div>
+}
+
+// Thirteen labels wouldn't fit on a phone's hills, so these go in a row under the ruler.
+view Heights(line: Line) {
+  <div class="heights">
+    <ol aria-label="Heights in meters">
+      for km in 0..=length {
+        <li style.left="{plot.x(F64(km))}%">
+          <span class="sr-only">"km {km}: "</span>
+          <b>"{line.height(km)}"</b>
+        </li>
+      }
+    </ol>
+    <small aria-hidden="true">"Height at each kilometer, in m"</small>
   </div>
 }
 

@@ -2,6 +2,7 @@
 import json { Json }
 import ./line { Changes, Effect, Km, Line }
 import ./question { Question, most_pressure, slider_step, tolerance, underrated_percent }
+import ./range { Percents, all_changes, expected_range, safe_range }
 
 // At 100 an effect is counted in full, at 0 it's ignored, and below that it's counted backward.
 pub type Percent = Int where -100 <= it <= 150
@@ -83,6 +84,15 @@ pub fn Weights.are_caught_by(self, question: Question) -> Bool {
     :estimate(mark) => {
       miss = @expected(line, mark).clamp(0, most_pressure) - line.pressure(mark)
       miss.abs() >= tolerance + slider_step
+    }
+    :range(rating) => {
+      percents = Percents {
+        height: @height.percent,
+        friction: @friction.percent,
+        pumping: @pumping.percent,
+      }
+
+      safe_range(line, rating).is_far_from(expected_range(all_changes(line), rating, percents))
     }
   }
 }

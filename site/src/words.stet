@@ -2,6 +2,7 @@
 import ./drill { Attempt }
 import ./line { Km, Line }
 import ./question { Focus, Question, is_swapped }
+import ./range { safe_range, setting_km }
 
 const letters = ["A", "B", "C", "D"]
 pub const places = ["1st", "2nd", "3rd", "4th"]
@@ -29,6 +30,7 @@ pub fn prompt(question: Question) -> Str {
   match question.ask {
     :rank(_) => "Where is the pressure highest, and where lowest?"
     :estimate(_) => "What does the gauge at A read?"
+    :range(_) => "What inlet pressures are safe?"
   }
 }
 
@@ -51,6 +53,11 @@ pub fn verdict(attempt: Attempt) -> Text {
       way = if given > truth { "high" } else { "low" }
       "The gauge reads {kpa(truth)}. You said {given.with_commas()}, which is {(given - truth).abs().with_commas()} too {way}."
     }
+    :range(_, _) => {
+      line = question.line
+      safe = safe_range(line, question.rating() else panic("only a range accepts two figures"))
+      "The safe range is {safe.least.with_commas()} to {kpa(safe.greatest)}. Km {setting_km(line, :least)} sets the least, flowing, and km {setting_km(line, :greatest)} sets the greatest, stopped."
+    }
   }
 }
 
@@ -66,6 +73,7 @@ fn what_decides(attempt: Attempt) -> Text {
   question = attempt.question
   (line, effect) = (question.line, question.focus.effect)
   opening = "{effect.label} decides this one."
+  if question.ask is :range(_) { return opening }
   :order(given) = attempt.reply
     else return "{opening} From the inlet to A it {change(line.changes(question.marks()[0]).of(effect))}."
 

@@ -47,6 +47,7 @@ fn would_be_right(question: Question, reply: Reply, is_flowing: Bool) -> Bool {
       pressures = order.map(km => walked_pressure(question.line, km, is_flowing))
       pressures == pressures.sorted().reversed() and Set.of(pressures).size == order.size
     }
+    :range(_, _) => panic("a range is about both flows")
   }
 }
 
