@@ -18,7 +18,9 @@ pub view Debrief(attempt: Attempt, children: view()) {
   var probe: Km = first_probe(attempt.question)
   live question = attempt.question
   live line = @question.line.with_flow(not @is_stopped)
-  live is_as_asked = @line == @question.line
+
+  // A range is asked about both flows.
+  live is_as_asked = @question.ask is :range(_) or @line == @question.line
   live weights: Weights? = if @shows_expected { attempt.weights } else { none }
   live guess: Int? = if @is_as_asked and attempt.reply is :reading(kpa) { kpa } else { none }
 

@@ -1,5 +1,6 @@
 import test_tabs { BrowserTab, css, open_tab, role }
-import ./player { answer, at_second_question, rank }
+import ./player { answer, at_second_question, give_range, rank }
+import ./samples { first_range }
 import ./staging { open_at, question_about }
 import ./stock
 
@@ -88,4 +89,23 @@ test "a drill that the first release saved still opens, with its logbook" {
     "Terrain 2 Estimate Friction Right 100% 90% 100%",
     "Terrain 1 Ranking Height Missed 100% 50% 100%",
   ]
+}
+
+test "a range's verdict and lesson read the same from the logbook after a reload" {
+  (least, greatest, fault) = each(
+    (
+      2000,
+      3100,
+      "At 3,100 kPa, stopped, km 12 would have 3,600 kPa, which is 200 over the rating.",
+    ),
+    (2600, 2900, "2,600 is safe, but gives away 280 kPa."),
+  )
+  tab = open_at(first_range)
+  give_range(tab, least, greatest)
+  said = tab.texts(css(".verdict p"))
+  expect said[0].ends_with(fault) and said[1].starts_with("Height decides this one. From the inlet")
+  tab.reload()
+  open_logbook(tab)
+  tab.click("Terrain 1")
+  expect tab.texts(css("dialog .verdict p")) == said
 }

@@ -1,7 +1,8 @@
 import ./dealer { Kind, Plan, deal }
 import ./fit { fit }
-import ./line { Effect, Line }
+import ./line { Effect, Leg }
 import ./question { Reply }
+import ./samples { first_range }
 import ./staging { question_about }
 import ./stock
 
@@ -98,4 +99,73 @@ test "an order needn't be clear with the flow on to be right there, but a tie is
 test "an exact estimate isn't called too high or too low" {
   expect verdict(attempt(stock.estimates[0], :reading(1540)))
     == "The gauge reads 1,540 kPa, exactly as you said."
+}
+
+const first_truth = "The safe range is 2,320 to 2,900 kPa. Km 3 sets the least, flowing, and km 12 sets the greatest, stopped."
+
+// What the verdict on the first range says after the truth and the learner's own figures.
+fn faults(least: Kpa, greatest: Kpa) -> Text {
+  opening = "{first_truth} You said {least.with_commas()} to {greatest.with_commas()} kPa."
+  said = verdict(attempt(first_range, :range(least, greatest)))
+  (said.strip_prefix(opening) else panic("it begins otherwise: {said}")).trim()
+}
+
+test "a right range is given the truth, and nothing is held against it" {
+  expect verdict(attempt(first_range, :range(2320, 2900))) == first_truth
+  expect faults(2520, 2700) == ""
+}
+
+test "each unsafe figure is given its worst kilometer" {
+  expect faults(2000, 3100)
+    == "At 2,000 kPa, flowing, km 3 would have −20 kPa, which is 320 under the minimum. At 3,100 kPa, stopped, km 12 would have 3,600 kPa, which is 200 over the rating."
+  expect faults(2319, 2900)
+    == "At 2,319 kPa, flowing, km 3 would have 299 kPa, which is 1 under the minimum."
+}
+
+test "a figure that's too cautious is told what it gives away" {
+  expect faults(2600, 2900) == "2,600 is safe, but gives away 280 kPa."
+  expect faults(2400, 2699) == "2,699 is safe, but gives away 201 kPa."
+  expect faults(2900, 2320)
+    == "Your least is above your greatest. 2,900 is safe, but gives away 580 kPa. 2,320 is safe, but gives away 580 kPa."
+}
+
+test "a figure that's past the other end is unsafe, and not cautious" {
+  expect faults(3000, 2000)
+    == "Your least is above your greatest. At 3,000 kPa, stopped, km 12 would have 3,500 kPa, which is 100 over the rating. At 2,000 kPa, flowing, km 3 would have −20 kPa, which is 320 under the minimum."
+  expect faults(0, 0)
+    == "At 0 kPa, flowing, km 3 would have −2,020 kPa, which is 2,320 under the minimum."
+}
+
+test "a range's lesson is about the end that its effect sets" {
+  line = first_range.line
+  lessons =
+    Effect.all.map(it => lesson(attempt(question_about(line, :range(3400), it), :range(0, 0))))
+  expect lessons == [
+    "Height decides this one. From the inlet to km 3, flowing, it takes away 1,900 kPa, while everything else takes away 120 kPa. So the inlet needs at least 2,320 kPa to leave the minimum there.",
+    "Friction decides this one. From the inlet to km 3, flowing, it takes away 120 kPa, while everything else takes away 1,900 kPa. So the inlet needs at least 2,320 kPa to leave the minimum there.",
+    "Pumping decides this one. From the inlet to km 12, stopped, it adds 600 kPa, while everything else takes away 100 kPa. So the inlet can have at most 2,900 kPa before the rating is passed there.",
+  ]
+}
+
+test "it prefers an end that the learner missed, even where the effect only helps" {
+  // Level ground loses 100 kPa per km. Km 4 sets the least, before the pump at km 4.5 and its fall.
+  var legs =
+    List.filled_by(length, km => Leg { height: if km < 4 { 10 } else { 0 }, bore: :narrow })
+  legs[4].pump = 1000
+  line = Line { liquid: :water, duty: :normal, inlet_pressure: 1000, inlet_height: 10, legs }
+  question = question_about(line, :range(3000), :pumping)
+  expect safe_range(line, 3000) == Range { least: 700, greatest: 1900 }
+  expect lesson(attempt(question, :range(700, 2900)))
+    == "Pumping decides this one. From the inlet to km 5, stopped, it adds 1,000 kPa, while everything else adds 100 kPa. So the inlet can have at most 1,900 kPa before the rating is passed there."
+  expect lesson(attempt(question, :range(1400, 1900)))
+    == "Pumping decides this one. From the inlet to km 12, flowing, it adds 1,000 kPa, while everything else takes away 1,100 kPa. That keeps the minimum there with as little as 700 kPa at the inlet."
+}
+
+test "high ground after a pump is what lets the greatest be so high" {
+  var legs = List.filled_by(length, km => Leg { height: if km < 3 { 0 } else { 100 }, bore: :wide })
+  legs[3].height = 110
+  legs[6].pump = 800
+  line = Line { liquid: :water, duty: :light, inlet_pressure: 1500, inlet_height: 0, legs }
+  expect lesson(attempt(question_about(line, :range(3000)), :range(1420, 2200)))
+    == "Height decides this one. From the inlet to km 7, stopped, it takes away 1,000 kPa, while everything else adds 800 kPa. That keeps within the rating there with as much as 3,000 kPa at the inlet."
 }
