@@ -4,11 +4,18 @@
 .true { fill: none; stroke: var(--pressure); stroke-width: 3px; }
 path.expected { fill: none; stroke: var(--mine); stroke-width: 3px; stroke-dasharray: 7 5; }
 
+.minimum { --limit: light-dark(#a3208f, #f5a3e8); }
+.rating { --limit: light-dark(#b3261e, #ff9a90); }
+path.minimum, path.rating { fill: none; stroke: var(--limit); stroke-width: 2px; }
+path.minimum { stroke-dasharray: 2 3; }
+
 .key { display: flex; flex-wrap: wrap; gap: 0 1.25rem; margin: 0; padding: 0 var(--inset) 0.5rem; list-style: none; font-size: 0.78rem; }
 .key li { display: flex; align-items: center; gap: 0.4rem; margin: 0; }
 .key li::before { content: ""; flex: none; width: 1.25rem; border-top: 3px solid var(--pressure); }
 .key .guess { font-weight: 600; }
 .key .guess::before { border-color: var(--mine); }
+.key .minimum::before { border-top: 2px dotted var(--limit); }
+.key .rating::before { border-top: 2px solid var(--limit); }
 .key .expected::before { border-top: 3px dashed var(--mine); }
 
 .whole-line { max-width: none; margin: 0; padding: 0 var(--inset) 0.6rem; font-size: 0.9rem; font-weight: 600; }

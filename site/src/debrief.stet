@@ -4,8 +4,8 @@ import ./drill { Attempt }
 import ./line { Km, Line, length }
 import ./markers { GuessMark, Standpipe }
 import ./plot
-import ./question { Question }
-import ./range { setting_km }
+import ./question { Question, least_pressure }
+import ./range { End, Rating, safe_range, setting_km }
 import ./scene { Height, Scene }
 import ./weights { Weights }
 import ./words
@@ -14,49 +14,72 @@ import ./working { Working }
 // The children are the button that leads on from here.
 pub view Debrief(attempt: Attempt, children: view()) {
   var is_stopped = not attempt.question.line.is_flowing
+  var is_at_greatest = false
   var shows_expected = false
   var probe: Km = first_probe(attempt.question)
   live question = attempt.question
-  live line = @question.line.with_flow(not @is_stopped)
+  live rating = @question.rating()
+  live gauged = gauged_kms(@question)
+  live line =
+    fed_line(@question, if @is_at_greatest { :greatest } else { :least }).with_flow(not @is_stopped)
 
   // A range is asked about both flows.
   live is_as_asked = @question.ask is :range(_) or @line == @question.line
   live weights: Weights? = if @shows_expected { attempt.weights } else { none }
   live guess: Int? = if @is_as_asked and attempt.reply is :reading(kpa) { kpa } else { none }
 
-  <Scene line={@line}>
+  <Scene line={@line} rating={@rating}>
     view switches() {
       <label>
         <input type="checkbox" role="switch" checked={edit @is_stopped}/>"Stop the flow"
       </label>
+      if @rating is not none {
+        <label>
+          <input type="checkbox" role="switch" checked={edit @is_at_greatest}/>"Greatest safe inlet"
+        </label>
+      }
       <label>
         <input type="checkbox" role="switch" checked={edit @shows_expected}/>"As I see it"
       </label>
     }
-    <PressureLine line={@line} weights={@weights}/>
+    <PressureLine line={@line} rating={@rating} weights={@weights}/>
     <div class="readings" on.pointerup={@probe = plot.nearest_km(100.0 * event.x / event.width)}>
       if @guess is some(kpa) {
         <GuessMark line={@line} km={@question.marks()[0]} kpa={kpa}/>
       }
-      for km in @question.marks() {
+      for km in @gauged {
         if is_crowded_out(km, @probe) {
           <Standpipe line={@line} km={km} kpa={@line.pressure(km)}></Standpipe>
         } else {
           <Reading question={@question} line={@line} km={km} is_probed={km == @probe}/>
         }
       }
-      if not @question.marks().has(@probe) {
+      if not @gauged.has(@probe) {
         <Reading question={@question} line={@line} km={@probe} is_probed={true}/>
       }
     </div>
   </Scene>
-  <Key line={@line} probe={@probe} guess={@guess} weights={@weights}/>
+  <Key line={@line} probe={@probe} guess={@guess} rating={@rating} weights={@weights}/>
   <p class="whole-line">{words.whole_line(@line)}</p>
   <div class="bar">
     <Verdict attempt={attempt} is_as_asked={@is_as_asked}/>
     children()
   </div>
   <Working question={@question} line={@line} probe={edit @probe}/>
+}
+
+// The question's line, except that a range's has this end of it at the inlet.
+fn fed_line(question: Question, end: End) -> Line {
+  rating = question.rating() else return question.line
+  question.line.with_inlet(safe_range(question.line, rating).of(end))
+}
+
+// The points that always have a reading. A range has no flags, so it has those that set its ends,
+// if there's room for both.
+fn gauged_kms(question: Question) -> List<Km> {
+  if question.ask is not :range(_) { return question.marks() }
+  (low, high) = (setting_km(question.line, :least), setting_km(question.line, :greatest))
+  if low == high or is_crowded_out(high, low) { [low] } else { [low, high] }
 }
 
 // The sums begin with the lowest point that was asked about.
@@ -68,7 +91,7 @@ fn first_probe(question: Question) -> Km {
 // Labels need 2 km between them, so a marked point gives up its own to a reading that's any nearer.
 // Those of the far end are pushed in toward the kilometer before it.
 fn is_crowded_out(mark: Km, probe: Km) -> Bool {
-  mark != probe and (mark - min(probe, length - 1)).abs() < 2
+  mark != probe and (min(mark, length - 1) - min(probe, length - 1)).abs() < 2
 }
 
 // The probed point is the one whose sums are listed below the picture.
@@ -87,15 +110,20 @@ view Reading(question: Question, line: Line, km: Km, is_probed: Bool) {
 }
 
 fn extreme(question: Question, km: Km) -> Str? {
-  if question.ask is :estimate(_) { return none }
+  if question.ask is not :rank(_) { return none }
   order = question.true_order()
   if order.first() == km { "highest" } else if order.last() == km { "lowest" } else { none }
 }
 
-// With weights, this also draws the line that they lead someone to expect.
-view PressureLine(line: Line, weights: Weights?) {
+// With weights, this also draws the line that they lead someone to expect, and with a rating, the
+// limits that the line has to keep between.
+view PressureLine(line: Line, rating: Rating?, weights: Weights?) {
   <svg class="grade" viewBox="0 0 100 100" preserveAspectRatio="none" aria-hidden="true">
     <path class="head" d={plot.head_path(line)}/>
+    if rating is some(kpa) {
+      <path class="minimum" d={plot.limit_path(line, least_pressure)}/>
+      <path class="rating" d={plot.limit_path(line, kpa)}/>
+    }
     <path class="true" d={plot.pressure_path(line)}/>
     if weights is some(fitted) {
       <path class="expected" d={plot.expected_path(line, fitted)}/>
@@ -104,9 +132,13 @@ view PressureLine(line: Line, weights: Weights?) {
 }
 
 // This goes below the picture, since a reading can stand anywhere in it.
-view Key(line: Line, probe: Km, guess: Int?, weights: Weights?) {
+view Key(line: Line, probe: Km, guess: Int?, rating: Rating?, weights: Weights?) {
   <ul class="key">
     <li>"Pressure line: its height above the pipe is the pressure"</li>
+    if rating is some(kpa) {
+      <li class="minimum">"Minimum: {words.kpa(least_pressure)}"</li>
+      <li class="rating">"Rating: {words.kpa(kpa)}"</li>
+    }
     if guess is some(kpa) { <li class="guess">"You: {kpa.with_commas()}"</li> }
     if weights is some(fitted) {
       <li class="expected">

@@ -1,7 +1,8 @@
 import test_tabs { BrowserTab, css, open_tab, role, wait }
-import ./measure { drawn, meters_at }
-import ./player { answer, at_second_question, pick, rank, read_line, read_marks }
-import ./staging { open_at, question_about, stage_weights }
+import ./measure { drawn, meters_at, passes_through }
+import ./player { answer, at_second_question, give_range, pick, rank, read_line, read_marks }
+import ./samples { first_range }
+import ./staging { open_at, question_about, stage, stage_weights }
 import ./stock
 import ./weights { Percent, Weight }
 
@@ -255,4 +256,69 @@ test "and after an estimate" {
   expect not tab.screen().contains("Whole line")
   tab.click("Check")
   expect_whole_line(tab, "700 kPa at km 3", "3,100 kPa at km 12")
+}
+
+fn after_first_range() -> BrowserTab {
+  tab = open_at(first_range)
+  give_range(tab, 2000, 3100)
+  tab
+}
+
+test "a range opens flowing at its least, where the pressure line touches the minimum's" {
+  tab = after_first_range()
+  expect tab.texts(css(".givens dd"))[0] == "2,320 kPa" and not tab.is_visible("Stopped")
+  expect_whole_line(tab, "300 kPa at km 3", "2,440 kPa at km 6")
+  expect tab.texts(css(".top")) == ["300", "2,310"]
+  expect tab.texts(css(".key li"))[1..] == ["Minimum: 300 kPa", "Rating: 3,400 kPa"]
+  expect passes_through(tab, "path.minimum").starts_with("0:90.0 1:140.0 2:230.0 3:280.0 4:230.0")
+  expect drawn(tab, "path.true")[..5] == ["0:292.0", "1:288.0", "2:284.0", "3:280.0", "4:276.0"]
+}
+
+test "stopped at its greatest, the pressure line touches the rating's" {
+  tab = after_first_range()
+  said = tab.texts(css(".verdict p"))
+  tab.click("Stop the flow")
+  expect_whole_line(tab, "420 kPa at km 3", "2,820 kPa at km 12")
+  tab.click("Greatest safe inlet")
+  expect_whole_line(tab, "1,000 kPa at km 3", "3,400 kPa at km 12")
+  expect tab.texts(css(".givens dd"))[0] == "2,900 kPa"
+  expect tab.texts(css(".top")) == ["1,000", "3,400"]
+  expect passes_through(tab, "path.rating").ends_with("10:510.0 11:440.0 12:410.0")
+  expect drawn(tab, "path.true").last() == "12:410.0"
+  tab.type("Move along the line", "12")
+  expect tab.texts(css(".ledger b")) == ["2,900", "−100", "0", "0", "0", "+600", "3,400"]
+  expect tab.texts(css(".verdict p")) == said
+
+  tab.click("Stop the flow")
+  expect_whole_line(tab, "880 kPa at km 3", "3,020 kPa at km 6")
+}
+
+test "a limit's line allows for the liquid's weight" {
+  tab = open_at(
+    question_about(Line { ..first_range.line, liquid: :diesel, inlet_pressure: 2000 }, :range(3000))
+  )
+  give_range(tab, 0, 0)
+  expect drawn(tab, "path.minimum")[0] == "0:97.5" and drawn(tab, "path.rating")[0] == "0:435.0"
+}
+
+test "the learner's own line follows both of a range's switches" {
+  tab = after_first_range()
+  stage_weights(tab, Weights { height: exactly(0), friction: exactly(100), pumping: exactly(100) })
+  tab.click("As I see it")
+  expect_in_key(tab, "2,200 kPa at km 3")
+  expect drawn(tab, "path.expected")[3] == "3:470.0"
+  tab.click("Greatest safe inlet")
+  expect_in_key(tab, "2,780 kPa at km 3")
+  tab.click("Stop the flow")
+  expect_in_key(tab, "2,900 kPa at km 3")
+  expect drawn(tab, "path.expected")[3] == "3:540.0"
+}
+
+test "only a range has limits, heights and the switch between its ends" {
+  parts = css(".minimum, .rating, .heights")
+  tab = after_first_range()
+  expect tab.count(parts) == 5 and tab.count(role(:switch)) == 3
+  stage(tab, stock.opener)
+  rank(tab, "ABC")
+  expect tab.count(parts) == 0 and tab.count(role(:switch)) == 2
 }

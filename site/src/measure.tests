@@ -16,6 +16,12 @@ pub fn drawn(tab: BrowserTab, selector: Str) -> List<Text> {
   })
 }
 
+// A curve has two control points between each pair of points that it passes through.
+pub fn passes_through(tab: BrowserTab, selector: Str) -> Text {
+  points = drawn(tab, selector)
+  List.filled_by(points.size / 3 + 1, i => points[3 * i]).join(" ")
+}
+
 // The one percent in an element's style.
 fn percent(tab: BrowserTab, target: Str) -> F64 {
   style = tab.attribute(target, "style") else panic("it has no style")

@@ -64,11 +64,11 @@ pub fn rise_to_pump(line: Line, km: Km) -> F64? {
   pump_ys_beside(line, km).min().map(pump_y => (ground_y(line, km) - pump_y).round_to(2))
 }
 
-// Path commands that follow the ground between two kilometers.
-fn curve(line: Line, from: Km, to: Km) -> Text {
+// Path commands that follow the ground between two kilometers, this many meters above it.
+fn curve(line: Line, from: Km, to: Km, lift: F64 = 0.0) -> Text {
   var path = ""
   for km in from..to {
-    (start, end) = (F64(line.height(km)), F64(line.height(km + 1)))
+    (start, end) = (F64(line.height(km)) + lift, F64(line.height(km + 1)) + lift)
     path.add(" C {x(F64(km) + 1.0 / 3.0)} {y(start + slope(line, km) / 3.0)}")
     path.add(" {x(F64(km) + 2.0 / 3.0)} {y(end - slope(line, km + 1) / 3.0)}")
     path.add(" {x(F64(km + 1))} {y(end)}")
@@ -79,6 +79,12 @@ fn curve(line: Line, from: Km, to: Km) -> Text {
 
 pub fn pipe_path(line: Line, from: Km, to: Km) -> Text {
   "M {x(F64(from))} {ground_y(line, from)}{curve(line, from, to)}"
+}
+
+// Where the pressure line would be if every point had this pressure.
+pub fn limit_path(line: Line, kpa: Int) -> Text {
+  lift = F64(kpa) / F64(line.liquid.weight)
+  "M {corner(0.0, head(line, 0, kpa))}{curve(line, 0, length, lift: lift)}"
 }
 
 pub fn ground_path(line: Line) -> Text {

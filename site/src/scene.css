@@ -3,11 +3,15 @@
   --sky-low: light-dark(#fdf3dc, #3a3a5c);
   --foothill: light-dark(#4d8a58, #16302b);
   --steel: light-dark(#2b3a48, #d5dee6);
+  --around: 23rem;
   margin: 0;
 }
 
+/* A range has more above and below its picture, which should still fit in the window. */
+.scene:has(.heights) { --around: 28rem; }
+
 .heading { display: flex; flex-wrap: wrap; align-items: center; justify-content: space-between; gap: 0.4rem 1rem; min-height: 2.4rem; padding: 0 var(--inset) 0.6rem; }
-.switches { display: flex; gap: 1.25rem; }
+.switches { display: flex; flex-wrap: wrap; gap: 0.4rem 1.25rem; }
 .switches:empty { display: none; }
 
 .givens { display: flex; flex-wrap: wrap; gap: 0.25rem 1.5rem; margin: 0; }
@@ -18,7 +22,7 @@
 
 .picture {
   position: relative;
-  height: clamp(19rem, 100dvh - 23rem, 34rem);
+  height: clamp(19rem, 100dvh - var(--around), 34rem);
   box-sizing: content-box;
   border-bottom: 1.5rem solid var(--foothill);
   container-type: size;

@@ -1,17 +1,11 @@
 import test_tabs { BrowserTab, css, open_tab, wait }
 import ./line { Leg }
-import ./measure { drawn, km_at, meters_at }
+import ./measure { drawn, km_at, meters_at, passes_through }
 import ./player { rank }
 import ./staging { open_at, question_about }
 import ./stock
 
 with test_tabs
-
-// A curve has two control points between each pair of points that it passes through.
-fn passes_through(tab: BrowserTab, selector: Str) -> Text {
-  points = drawn(tab, selector)
-  List.filled_by(points.size / 3 + 1, i => points[3 * i]).join(" ")
-}
 
 test "each size of pipe is drawn over its own stretch of the hills" {
   tab = open_tab("/")
