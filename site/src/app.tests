@@ -1,7 +1,7 @@
 import test_tabs { BoundingBox, BrowserTab, css, open_tab, role }
 import ./dealer { Kind, Plan, deal }
 import ./line { Effect, Leg, Line, Meters, length }
-import ./player { answer, at_second_question, numbers, pick, rank }
+import ./player { answer, at_second_question, give_range, numbers, pick, rank }
 import ./question { Focus }
 import ./staging { question_about, stage }
 import ./stock
@@ -29,7 +29,7 @@ const figures = ".picture :is(.height, .boost, .letter, .place, .tag, .extreme, 
 fn expect_legible(tab: BrowserTab) {
   expect not tab.overflows_horizontally(css("html"))
   picture = tab.bounding_box(css(".picture"))
-  labels = tab.bounding_boxes(css("{figures}, .key li, .sections b"))
+  labels = tab.bounding_boxes(css("{figures}, .key li, .sections b, .heights b"))
   for i, label in labels {
     expect not labels[..i].any(other => overlap(label, other))
     expect label.y >= picture.y and label.x >= picture.x
@@ -85,6 +85,27 @@ test "nor does anything that the learner places, at any reading or kilometer" {
 
     tab.click("Stop the flow")
     expect_legible(tab)
+  }
+}
+
+test "nor on a range, at either end, flowing or stopped" {
+  set_time_limit(240s)
+  tab = open_tab("/")
+  tab.set_reduced_motion(true)
+  width = each(360, 705, 1056)
+  tab.resize(width, 640)
+  for effect in Effect.all {
+    plan = Plan { kind: :range, focus: Focus { effect, percent: 80 }, is_flowing: true }
+    stage(tab, deal(plan, width))
+    expect_legible(tab)
+    give_range(tab, 4000, 0)
+    tab.click("As I see it")
+    for km in 0..=length {
+      tab.type("Move along the line", "{km}")
+      expect_legible(tab)
+      tab.click(if km % 2 == 0 { "Greatest safe inlet" } else { "Stop the flow" })
+      expect_legible(tab)
+    }
   }
 }
 

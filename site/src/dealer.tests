@@ -1,5 +1,6 @@
 import ./ledger
 import ./line { Bore, Duty, Effect, Liquid, length }
+import ./range { safe_range }
 import ./weights { Weight }
 
 fn plan_for(kind: Kind, effect: Effect, percent: Int, is_flowing: Bool = true) -> Plan {
@@ -7,9 +8,11 @@ fn plan_for(kind: Kind, effect: Effect, percent: Int, is_flowing: Bool = true) -
 }
 
 test "every kind of plan gets fresh terrain, within a fraction of the tries allowed" {
-  (kind, effect) =
-    (each(Kind.rank, Kind.estimate), each(Effect.height, Effect.friction, Effect.pumping))
-  is_flowing = each(true, false) or effect == :friction
+  (kind, effect) = (
+    each(Kind.rank, Kind.estimate, Kind.range),
+    each(Effect.height, Effect.friction, Effect.pumping),
+  )
+  is_flowing = each(true, false) or effect == :friction or kind == :range
   plan = plan_for(kind, effect, each(50, 80), is_flowing)
   var hills = Set<List<Int>>()
   for seed in 0..20 {
@@ -22,11 +25,14 @@ test "every kind of plan gets fresh terrain, within a fraction of the tries allo
 }
 
 test "a search that finds nothing still deals a question that the effect decides" {
-  (kind, effect) =
-    (each(Kind.rank, Kind.estimate), each(Effect.height, Effect.friction, Effect.pumping))
+  (kind, effect) = (
+    each(Kind.rank, Kind.estimate, Kind.range),
+    each(Effect.height, Effect.friction, Effect.pumping),
+  )
   question = deal(plan_for(kind, effect, 80), 1, tries: 0)
   expect question.focus == Focus { effect, percent: 80 }
   expect (question.ask is :rank(_)) == (kind == :rank)
+  expect (question.ask is :range(_)) == (kind == :range)
 }
 
 test "a learner whom no ranking can catch still gets fresh terrain, stopped if that's the plan" {
@@ -59,4 +65,19 @@ test "every liquid, flow and pipe size gets its turn" {
 
 test "the opening question's pressures are the ones worked out by hand" {
   expect stock.opener.marks().map(km => stock.opener.line.pressure(km)) == [580, 2720, 1490, 2390]
+}
+
+test "ranges differ in their liquid, their rating and their width" {
+  effect = each(Effect.height, Effect.friction, Effect.pumping)
+  var liquids = Set<Liquid>(), ratings = Set<Int>(), widths = Set<Int>()
+  for seed in 0..40 {
+    question = deal(plan_for(:range, effect, 80), seed)
+    rating = question.rating() else panic("it isn't a range")
+    safe = safe_range(question.line, rating)
+    liquids.add(question.line.liquid)
+    ratings.add(rating)
+    widths.add((safe.greatest - safe.least) / 100)
+  }
+
+  expect liquids.size == 4 and ratings.size >= 6 and widths.size >= 6
 }

@@ -45,7 +45,7 @@ test "each standpipe reaches from the pipe to the pressure line" {
 
 test "a column's height allows for the liquid's weight, for a guess as for the truth" {
   tab = at_second_question()
-  while read_line(tab).weight == 10 or read_marks(tab).size > 1 {
+  while read_line(tab).weight == 10 or read_marks(tab).size != 1 {
     answer(tab)
     tab.click("Next terrain")
   }

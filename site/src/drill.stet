@@ -106,7 +106,9 @@ pub fn Drill.advance(edit self, seed: Int) {
   // The page announces the plan's effect before the terrain is dealt.
   claim if old @answered() is some(last) { @question.focus.effect == last.next_plan().focus.effect }
   claim if old @answered() is not none {
-    @question.survives_rounding() and (@question.ask is :rank(_)) == (@number % 2 == 1)
+    @question.survives_rounding()
+      and (@question.ask is :rank(_)) == (@number % 3 == 1)
+      and (@question.ask is :range(_)) == (@number % 3 == 0)
   }
 
   last = @answered() else return
@@ -114,14 +116,20 @@ pub fn Drill.advance(edit self, seed: Int) {
   @number += 1
 }
 
-// Rankings and estimates take turns, because a ranking only shows how the weights compare with each
-// other, and it takes an estimate to show their size.
+// The kinds take turns. A ranking only shows how the weights compare with each other, it takes an
+// estimate to show their size, and a range leaves the learner to find the points that matter.
 pub fn Attempt.next_plan(self) -> Plan {
   claim if @number >= 1 {
-    result.is_flowing == (result.focus.effect == :friction or (@number + 1) % 5 != 0)
+    result.is_flowing
+      == (result.focus.effect == :friction or result.kind == :range or (@number + 1) % 5 != 0)
   }
 
-  kind: Kind = if @number % 2 == 0 { :rank } else { :estimate }
+  kind: Kind = match @number % 3 {
+    0 => :rank
+    1 => :estimate
+    else => :range
+  }
+
   blind_spot = @blind_spot()
   focus = match blind_spot {
     some(effect) if kind == :rank => Focus { effect, percent: max(@weights.of(effect).percent, 50) }
@@ -135,23 +143,23 @@ pub fn Attempt.next_plan(self) -> Plan {
   Plan {
     kind,
     focus,
-    is_flowing: focus.effect == :friction or @number % 5 != 4,
+    is_flowing: focus.effect == :friction or kind == :range or @number % 5 != 4,
     to_catch: if blind_spot is none { none } else { @weights },
   }
 }
 
-// The underrated effect to work on next, if there is one. Those that tie take turns of two
-// terrains, so that each gets a ranking and an estimate.
+// The underrated effect to work on next, if there is one. Those that tie take turns of three
+// terrains, so that each gets a question of every kind.
 fn Attempt.blind_spot(self) -> Effect? {
   tied = @weights.least_counted()
-  if tied.is_empty() { none } else { tied[@number.floor_div(2).floor_mod(tied.size)] }
+  if tied.is_empty() { none } else { tied[@number.floor_div(3).floor_mod(tied.size)] }
 }
 
-// While the same effects tie for least counted, none goes six terrains without a question of each
+// While the same effects tie for least counted, none goes nine terrains without a question of each
 // kind, whatever else the answers and the weights do.
 pub proof fn tied_effects_take_turns(run: [Attempt], effect: Effect, kind: Kind) {
-  require run.size == 6 and run[0].number >= 1 and run[0].weights.least_counted().has(effect)
-  require every i in 1..6 {
+  require run.size == 9 and run[0].number >= 1 and run[0].weights.least_counted().has(effect)
+  require every i in 1..9 {
     run[i].number == run[0].number + i
       and run[i].weights.least_counted() == run[0].weights.least_counted()
   }
@@ -161,8 +169,10 @@ pub proof fn tied_effects_take_turns(run: [Attempt], effect: Effect, kind: Kind)
   }
 }
 
-// The effect whose weight is most in doubt. Those that tie take turns.
+// The effect whose weight is most in doubt. Those that tie take turns, which shift every three
+// terrains, or each would always meet the same kind of question.
 fn Attempt.least_known(self) -> Effect {
-  Effect.all.max_by(effect => (@weights.of(effect).doubt(), (Int(effect) + @number) % 3))
+  turn = @number + @number / 3
+  Effect.all.max_by(effect => (@weights.of(effect).doubt(), (Int(effect) + turn) % 3))
     else panic("there are three effects")
 }

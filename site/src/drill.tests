@@ -14,7 +14,8 @@ fn played(learner: Learner, rounds: Int, seed: Int, error: Int = 0) -> Drill {
 }
 
 test "someone who's always right is never accused, meets everything, and ends up settled" {
-  drill = played(Learner {}, 12, each(0..30), error: 40)
+  // Without a margin, an error of 40 kPa could put the end of a range outside it.
+  drill = played(Learner { margin: 100 }, 12, each(0..30), error: 40)
   expect drill.right_count == 12 and drill.answered_count() == 12
   expect drill.log.all(it => it.weights.underrated().is_empty())
   expect Effect.all.all(effect => drill.log.any(it => it.question.focus.effect == effect))
@@ -34,6 +35,22 @@ test "a blind spot is found within six answers, and then every terrain turns on 
   for attempt in drill.log[6..] {
     expect attempt.question.focus.effect == effect and not attempt.is_right()
   }
+}
+
+test "a single weight of 0% or 50% is the least counted after six answers" {
+  (percent, margin) = (each(0, 50), each(0, 100, 200))
+  (learner, effect) = each(
+    (Learner { height: percent, margin }, Effect.height),
+    (Learner { friction: percent, margin }, Effect.friction),
+    (Learner { pumping: percent, margin }, Effect.pumping),
+  )
+  expect played(learner, 6, each(0..8)).log[5].weights.least_counted() == [effect]
+}
+
+test "someone who's always right isn't accused for leaving a margin" {
+  set_time_limit(120s)
+  drill = played(Learner { margin: each(0, 100, 200) }, 20, each(0..8))
+  expect drill.right_count == 20 and drill.log.all(it => it.weights.underrated().is_empty())
 }
 
 test "a second blind spot doesn't cancel the one that's being tried" {
@@ -99,16 +116,29 @@ test "with no blind spot, the next terrain tries the effect that's most in doubt
   expect tried_after(number, Weights { ..weights, height: sure, friction: sure }) == :pumping
 }
 
-test "effects that are equally in doubt take turns" {
-  weights = Weights { height: sure, friction: sure, pumping: sure }
-  first = each(1..=3)
-  tried = List.filled_by(3, i => tried_after(first + i, weights))
-  expect Effect.all.all(effect => tried.has(effect))
+fn kind_of(question: Question) -> Kind {
+  match question.ask {
+    :rank(_) => :rank
+    :estimate(_) => :estimate
+    :range(_) => :range
+  }
 }
 
-// The effect and the kind of question that each of six terrains in a row is built around.
-fn six_terrains(first: Int, weights: Weights) -> Set<(Effect, Bool)> {
-  Set.of(List.filled_by(6, i => {
+fn of_every_kind(effects: [Effect]) -> Set<(Effect, Kind)> {
+  Set.of(effects.flat_map(effect => Kind.all.map(kind => (effect, kind))))
+}
+
+test "effects that are equally in doubt take turns, and each gets every kind in nine terrains" {
+  unsure = Weight { percent: 100, low: 90, high: 110 }
+  (friction, tied): (Weight, List<Effect>) =
+    each((unsure, [:height, :friction, :pumping]), (sure, [:height, :pumping]))
+  weights = Weights { height: unsure, friction, pumping: unsure }
+  expect nine_terrains(each(1..=9), weights) == of_every_kind(tied)
+}
+
+// The effect and the kind of question that each of nine terrains in a row is built around.
+fn nine_terrains(first: Int, weights: Weights) -> Set<(Effect, Kind)> {
+  Set.of(List.filled_by(9, i => {
     last = Attempt {
       number: first + i,
       question: stock.opener,
@@ -119,11 +149,11 @@ fn six_terrains(first: Int, weights: Weights) -> Set<(Effect, Bool)> {
     var drill = Drill { number: last.number, question: last.question, log: [last], right_count: 0 }
     drill.advance(first)
     expect drill.question.focus.effect == last.next_plan().focus.effect
-    (drill.question.focus.effect, drill.question.ask is :rank(_))
+    (drill.question.focus.effect, kind_of(drill.question))
   }))
 }
 
-test "in any six terrains, each least counted effect decides a ranking and an estimate" {
+test "in any nine terrains, each least counted effect decides a question of every kind" {
   set_time_limit(120s)
   (percents, least): (List<Percent>, List<Effect>) = each(
     ([0, 0, 100], [:height, :friction]),
@@ -139,8 +169,7 @@ test "in any six terrains, each least counted effect decides a ranking and an es
     pumping: exactly(percents[2]),
   }
 
-  asked = six_terrains(each(1..=6), weights)
-  expect asked == Set.of(least.flat_map(effect => [(effect, true), (effect, false)]))
+  expect nine_terrains(each(1..=9), weights) == of_every_kind(least)
 }
 
 test "someone who ignores height and friction is drilled on both, once their fitted weights tie" {
@@ -151,9 +180,15 @@ test "someone who ignores height and friction is drilled on both, once their fit
   }
 }
 
-test "every fifth line is stopped, unless friction has to decide it" {
-  stopped = played(Learner { height: 0 }, 10, 1).log.filter(it => not it.question.line.is_flowing)
-  expect stopped.map(it => it.number) == [5, 10]
+test "terrains go ranking, estimate, range" {
+  expect played(Learner {}, 6, each(0..3)).log.map(it => kind_of(it.question))
+    == [Kind.rank, Kind.estimate, Kind.range, Kind.rank, Kind.estimate, Kind.range]
+}
+
+test "every fifth line is stopped, unless it's a range or friction has to decide it" {
+  log = played(Learner { height: 0 }, 20, 1).log
+  expect log.filter(it => not it.question.line.is_flowing).map(it => it.number) == [5, 10, 20]
+  expect kind_of(log[14].question) == :range and not stock.ranges.has(log[14].question)
   expect played(Learner { friction: 0 }, 10, 1).log[9].question.line.is_flowing
 }
 

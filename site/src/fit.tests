@@ -1,16 +1,22 @@
 import random
-import ./dealer { Plan, deal }
+import ./dealer { Kind, Plan, deal }
 import ./line { Leg, Line, length }
 import ./question { Focus }
 import ./samples { Learner, first_range, hand_worked_line }
 import ./stock
 
-// Asks about each effect in turn, in both ways.
-fn answers_of(learner: Learner, count: Int, seed: Int, error: Int = 0) -> List<Answer> {
+// Asks about each effect in turn, and in each of these ways.
+fn answers_of(
+  learner: Learner,
+  count: Int,
+  seed: Int,
+  error: Int = 0,
+  kinds: [Kind] = [:rank, :estimate],
+) -> List<Answer> {
   var rng = random.new(seed), answers = List<Answer>()
   for i in 0..count {
     focus = Focus { effect: Effect.all[i % 3], percent: 80 }
-    plan = Plan { kind: if i % 2 == 0 { :rank } else { :estimate }, focus, is_flowing: true }
+    plan = Plan { kind: kinds[i % kinds.size], focus, is_flowing: true }
     question = deal(plan, rng.below(1_000_000))
     answers.push(Answer { question, reply: learner.reply(question, edit rng, error: error) })
   }
@@ -43,7 +49,8 @@ test "a learner's weights are recovered to within 20 points, despite errors of u
     Learner { pumping: 30 },
     Learner { height: 60, friction: 20 },
   )
-  fitted = percents(fit(answers_of(learner, 12, each(0..5), error: 60)))
+  kinds: List<Kind> = each([:rank, :estimate], [:rank, :range, :estimate, :range])
+  fitted = percents(fit(answers_of(learner, 12, each(0..5), error: 60, kinds: kinds)))
   for i, percent in [learner.height, learner.friction, learner.pumping] {
     expect (fitted[i] - percent).abs() <= 20
   }
@@ -101,7 +108,7 @@ test "any replies at all give each weight a range that holds it" (
   learner: (i8, i8, i8),
 ) {
   wild = Learner { height: learner.0, friction: learner.1, pumping: learner.2 }
-  weights = fit(answers_of(wild, 4, seed, error: 3000))
+  weights = fit(answers_of(wild, 4, seed, error: 3000, kinds: Kind.all))
   for effect in Effect.all {
     expect weights.of(effect).low <= weights.of(effect).percent <= weights.of(effect).high
   }
@@ -133,4 +140,10 @@ test "a range is one answer of the 16" {
 test "no right range is taken for a blind spot, however often it's given" {
   answer = ranged(each(2320, 2420, 2520), each(2700, 2800, 2900))
   expect fit(List.filled(each(1, 16), answer)).underrated().is_empty()
+}
+
+test "nor is one wild range among right answers" {
+  var answers = answers_of(Learner {}, 10, each(0..10), kinds: [:rank, :range, :estimate, :range])
+  answers[9].reply = each(:range(0, 4000), :range(4000, 0), :range(0, 0), :range(1500, 1500))
+  expect percents(fit(answers)) == [100, 100, 100]
 }

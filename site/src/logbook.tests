@@ -9,6 +9,9 @@ with test_tabs
 // Its second question is an estimate that doesn't survive rounding, which is no longer dealt.
 const first_release: [u8] = embed "golden/first_release.json"
 
+// The last release without ranges saved this, with a ranking open as Terrain 3.
+const before_ranges: [u8] = embed "golden/before_ranges.json"
+
 fn open_logbook(tab: BrowserTab) { tab.click(role(:tab, "Logbook")) }
 
 test "an empty logbook says what it's for" {
@@ -108,4 +111,23 @@ test "a range's verdict and lesson read the same from the logbook after a reload
   open_logbook(tab)
   tab.click("Terrain 1")
   expect tab.texts(css("dialog .verdict p")) == said
+}
+
+test "a drill from before ranges keeps its ranking and its weights, and has a range sixth" {
+  tab = open_tab("/")
+  tab.store(:local, "pressure-over-the-hills", before_ranges.utf8_lossy())
+  tab.reload()
+  expect tab.is_visible("Terrain 3") and tab.texts(css(".figure")) == ["0%", "100%", "0%"]
+  expect tab.texts(css(".height small")) == ["Inlet", "km 3", "km 7", "km 9", "km 11"]
+  for _ in 3..=6 {
+    answer(tab)
+    tab.click("Next terrain")
+  }
+
+  open_logbook(tab)
+  expect tab.texts(css(".logbook tbody td:nth-child(2)")).map(it => Text(it.cut(',').0))
+    == ["Range", "Estimate", "Ranking", "Ranking", "Estimate", "Ranking"]
+  expect tab.texts(css(".logbook tbody tr"))[4..]
+    == ["Terrain 2 Estimate Height Missed 0% 100% 0%", "Terrain 1 Ranking Height Missed 0% 100% 0%"]
+  expect tab.is_visible("4 right out of 6")
 }

@@ -7,7 +7,7 @@ pub data Pump { after_km: Int, boost: Int }
 pub data Mark { letter: Text, km: Int, height: Int }
 
 pub data Figures {
-  inlet_pressure: Int,
+  inlet_pressure: Int?,
   inlet_height: Int,
   weight: Int,
   is_flowing: Bool,
@@ -32,7 +32,7 @@ fn numbers_in(tab: BrowserTab, selector: Str) -> List<List<Int>> {
 pub fn read_line(tab: BrowserTab) -> Figures {
   givens = numbers_in(tab, ".givens dd")
   Figures {
-    inlet_pressure: givens[0][0],
+    inlet_pressure: givens[0].first(),
     inlet_height: numbers_in(tab, ".height")[0][0],
     weight: givens[1][0],
     is_flowing: not tab.is_visible("Stopped"),
@@ -51,13 +51,17 @@ pub fn read_marks(tab: BrowserTab) -> List<Mark> {
 }
 
 pub fn Figures.pressure(self, mark: Mark, height: Int = 100, friction: Int = 100) -> Int {
-  var pressure = @inlet_pressure - (mark.height - @inlet_height) * @weight * height / 100
+  (@inlet_pressure else panic("the inlet's pressure is hidden")) + @gain(mark, height, friction)
+}
+
+fn Figures.gain(self, mark: Mark, height: Int, friction: Int) -> Int {
+  var gain = -(mark.height - @inlet_height) * @weight * height / 100
   for pipe in @pipes {
     km = max(0, min(pipe.to, mark.km) - pipe.from)
-    if @is_flowing { pressure -= km * pipe.loss * friction / 100 }
+    if @is_flowing { gain -= km * pipe.loss * friction / 100 }
   }
 
-  pressure + @pumps.filter(pump => pump.after_km < mark.km).sum(pump => pump.boost)
+  gain + @pumps.filter(pump => pump.after_km < mark.km).sum(pump => pump.boost)
 }
 
 pub fn pick(tab: BrowserTab, letters: Str) {
@@ -76,8 +80,20 @@ pub fn give_range(tab: BrowserTab, least: Int, greatest: Int) {
   tab.click("Check")
 }
 
+fn answer_range(tab: BrowserTab, height: Int, friction: Int) {
+  points = numbers_in(tab, ".heights li").map(it => Mark { letter: "", km: it[0], height: it[1] })
+  gains = [true, false].flat_map(is_flowing => {
+    line = Figures { ..read_line(tab), is_flowing }
+    points.map(point => line.gain(point, height, friction))
+  }).sorted()
+  givens = numbers_in(tab, ".givens dd")
+  (minimum, rating) = (givens[3][0], givens[4][0])
+  give_range(tab, minimum - gains[0], rating - gains[gains.size - 1])
+}
+
 // Answers the open question, counting height and friction at these percents.
 pub fn answer(tab: BrowserTab, height: Int = 100, friction: Int = 100) {
+  if tab.is_visible("What inlet pressures are safe?") { return answer_range(tab, height, friction) }
   (line, marks) = (read_line(tab), read_marks(tab))
   if marks.size == 1 {
     tab.type(

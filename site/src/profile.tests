@@ -27,6 +27,7 @@ test "the figures on the screen are enough to get every question right" {
   for _ in 0..15 {
     play(tab, 1)
     expect tab.has_text(css("#verdict"), "Right.")
+    expect not tab.has_text(css("#verdict"), "You said")
     if tab.is_visible("Stopped") { stopped += 1 }
   }
 
@@ -61,7 +62,7 @@ test "two blind spots that stay tied take turns, and each terrain is the one tha
   in_full = Weight { percent: 100, low: 100, high: 100 }
   tab = open_tab("/")
   play(tab, 1)
-  for effect in ["Height", "Friction", "Friction", "Height", "Height", "Friction"] {
+  for effect in ["Height", "Height", "Friction", "Friction", "Friction", "Height"] {
     stage_weights(tab, Weights { height: ignored, friction: ignored, pumping: in_full })
     expect tab.texts(css(".diagnosis")) == ["You're ignoring height. You're ignoring friction."]
     expect tab.texts(css(".next b")) == [effect.lower_ascii()]

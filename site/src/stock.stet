@@ -15,6 +15,8 @@ pub const rankings: List<Question> = [
 
 pub const estimates: List<Question> = Effect.all.map(effect => reserve(:estimate(9), effect))
 
+pub const ranges: List<Question> = Effect.all.map(effect => reserve(:range(3700), effect, line: range_line))
+
 const opening_line = Line {
   liquid: :water,
   duty: :normal,
@@ -39,10 +41,22 @@ const reserve_line = Line {
   ],
 }
 
+const range_line = Line {
+  liquid: :water,
+  duty: :heavy,
+  inlet_pressure: 2600,
+  inlet_height: 60,
+  legs: [
+    leg(90, :narrow), leg(130, :narrow), leg(170, :narrow), leg(190, :narrow),
+    leg(150, :wide), leg(110, :wide), leg(70, :wide, pump: 600), leg(40, :wide),
+    leg(60, :wide), leg(90, :medium), leg(110, :medium), leg(100, :medium),
+  ],
+}
+
 fn leg(height: Meters, bore: Bore, pump: Kpa = 0) -> Leg { Leg { height, bore, pump } }
 
-fn reserve(ask: Ask, effect: Effect) -> Question {
-  checked(reserve_line, ask, Focus { effect, percent: underrated_percent })
+fn reserve(ask: Ask, effect: Effect, line: Line = reserve_line) -> Question {
+  checked(line, ask, Focus { effect, percent: underrated_percent })
 }
 
 fn checked(line: Line, ask: Ask, focus: Focus) -> Question {

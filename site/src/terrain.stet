@@ -2,7 +2,8 @@
 // each proposal. It only has to be varied, and to pass often enough.
 import random { Rng }
 import ./line { Bore, Duty, Effect, Km, Kpa, Leg, Line, Liquid, Meters, length }
-import ./question { least_pressure }
+import ./question { least_pressure, least_width, most_pressure }
+import ./range { Rating, safe_range }
 
 const full_turn = 6.283185307179586
 
@@ -98,3 +99,11 @@ pub fn propose_marks(edit rng: Rng) -> List<Km> {
 
 // Proposes a point that's far enough along for every effect to have had a chance.
 pub fn propose_mark(edit rng: Rng) -> Km { rng.between(4, length - 1) }
+
+// Proposes a rating that leaves a wide enough range. The width varies, so that one end doesn't tell
+// the other.
+pub fn propose_rating(edit rng: Rng, line: Line) -> Rating? {
+  widest = safe_range(line, most_pressure)
+  needed = most_pressure - (widest.greatest - widest.least) + least_width
+  Rating.of(100 * (needed.ceil_div(100) + rng.below(10)))
+}

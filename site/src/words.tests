@@ -1,4 +1,4 @@
-import ./dealer { Kind, Plan, deal }
+import ./dealer { Plan, deal }
 import ./fit { fit }
 import ./line { Effect, Leg }
 import ./question { Reply }
@@ -64,13 +64,13 @@ fn all_replies(question: Question) -> List<Reply> {
 }
 
 test "the flow is blamed for just those wrong answers on a stopped line that it would make right" (
-  kind: Kind,
+  is_ranking: Bool,
   effect: Effect,
   is_stopped: Bool,
   seed: Int,
 ) {
   plan = Plan {
-    kind,
+    kind: if is_ranking { :rank } else { :estimate },
     focus: Focus { effect, percent: 50 },
     is_flowing: effect == :friction or not is_stopped,
   }
@@ -168,4 +168,40 @@ test "high ground after a pump is what lets the greatest be so high" {
   line = Line { liquid: :water, duty: :light, inlet_pressure: 1500, inlet_height: 0, legs }
   expect lesson(attempt(question_about(line, :range(3000)), :range(1420, 2200)))
     == "Height decides this one. From the inlet to km 7, stopped, it takes away 1,000 kPa, while everything else adds 800 kPa. That keeps within the rating there with as much as 3,000 kPa at the inlet."
+}
+
+test "any two figures on any range get a true verdict, and a lesson in which the effect counts" (
+  effect: Effect,
+  seed: Int,
+) {
+  plan = Plan { kind: :range, focus: Focus { effect, percent: 80 }, is_flowing: true }
+  (question, weights) = (deal(plan, seed), fit([]))
+  rating = rating_of(question)
+  safe = safe_range(question.line, rating)
+  figures = [
+    0,
+    safe.least - 1,
+    safe.least,
+    safe.least + 201,
+    safe.greatest,
+    min(safe.greatest + 1, 4000),
+  ]
+  for least in figures {
+    for greatest in figures {
+      answered = Attempt { number: 1, question, reply: :range(least, greatest), weights }
+      for figure in [least, greatest] {
+        line = question.line.with_inlet(figure)
+        walked = [true, false].flat_map(
+          is_flowing => List.filled_by(13, km => walked_pressure(line, km, is_flowing))
+        )
+        is_unsafe = walked.any(it => it < 300 or it > rating)
+        expect verdict(answered).contains("At {figure.with_commas()} kPa, ") == is_unsafe
+        if is_unsafe { expect not answered.is_right() }
+      }
+
+      said = lesson(answered)
+      expect said.starts_with("{effect.label} decides this one. From the inlet to km ")
+      expect not said.contains("it adds 0 kPa")
+    }
+  }
 }
