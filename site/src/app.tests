@@ -185,6 +185,8 @@ test "the help opens over a half-made ranking, and leaves it as it was" {
   tab.click("Point C")
   tab.click("How it works")
   expect tab.has_text(role(:dialog), "at least 150 kPa apart")
+  expect tab.has_text(role(:dialog), "at least 300 kPa and at most the pipe's rating")
+  expect tab.has_text(role(:dialog), "up to 200 kPa inside it")
   expect tab.has_text(role(:dialog), "your last 16 answers")
   expect tab.has_text(role(:dialog), "If any share is 80% or less")
   tab.press("escape")

@@ -1,7 +1,8 @@
 // Explains the drill, and what it simplifies.
 import widgets/dialog
 import ./fit { remembered }
-import ./question { least_gap, underrated_percent }
+import ./question { least_gap, least_pressure, underrated_percent }
+import ./range { margin }
 
 pub view Help(on.close) {
   <dialog.Dialog class="help" aria-labelledby="help" on.close={on.close()}>
@@ -27,6 +28,13 @@ pub view Help(on.close) {
     <h3>"The pressure line"</h3>
     <p>
       "It shows how high the liquid would stand in an open tube, and engineers call it the hydraulic grade line. It slopes with friction and steps up at pumps, but takes no notice of hills."
+    </p>
+    <h3>"The safe range"</h3>
+    <p>
+      "Every third terrain hides the inlet's pressure, and asks for the least and the greatest that are safe. Every kilometer needs at least {least_pressure} kPa and at most the pipe's rating, both flowing and stopped."
+    </p>
+    <p>
+      "For the least, find the kilometer that has lost the most with the flow on, and add that loss to {least_pressure}. For the greatest, find the one that has gained the most with the flow stopped, and take that gain from the rating. The inlet counts too, with no loss or gain. Each figure is right at its true end or up to {margin} kPa inside it, and that margin isn't held against your weights. One kPa outside is wrong."
     </p>
     <h3>"Your weights"</h3>
     <p>
