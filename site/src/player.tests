@@ -82,10 +82,12 @@ pub fn give_range(tab: BrowserTab, least: Int, greatest: Int) {
 
 fn answer_range(tab: BrowserTab, height: Int, friction: Int) {
   points = numbers_in(tab, ".heights li").map(it => Mark { letter: "", km: it[0], height: it[1] })
-  gains = [true, false].flat_map(is_flowing => {
-    line = Figures { ..read_line(tab), is_flowing }
-    points.map(point => line.gain(point, height, friction))
-  }).sorted()
+  gains = [true, false]
+    .flat_map(is_flowing => {
+      line = Figures { ..read_line(tab), is_flowing }
+      points.map(point => line.gain(point, height, friction))
+    })
+    .sorted()
   givens = numbers_in(tab, ".givens dd")
   (minimum, rating) = (givens[3][0], givens[4][0])
   give_range(tab, minimum - gains[0], rating - gains[gains.size - 1])

@@ -1,6 +1,7 @@
 // What every question promises the learner. These are proved, and none of it runs.
 import ./line { Effect, Km, Kpa, Line, length }
 import ./question { Focus, Question, Share, expected_hundredths, is_swapped }
+import ./range { Percents, Rating, all_changes, expected_range, safe_range, setting_km }
 import ./weights { Weights }
 
 pub proof fn ranked_points_can_be_told_apart(question: Question, a: Km, b: Km) {
@@ -59,6 +60,10 @@ pub proof fn a_ranking_names_each_point_once(question: Question, order: List<Km>
 pub proof fn a_reply_of_the_wrong_kind_is_refused(question: Question, order: List<Km>, kpa: Kpa) {
   claim question.accepts(:reading(kpa)) == (question.ask is :estimate(_))
   claim if question.ask is :estimate(_) { not question.accepts(:order(order)) }
+  claim if question.ask is :range(_) { not question.accepts(:order(order)) }
+  claim every greatest: Kpa {
+    question.accepts(:range(kpa, greatest)) == (question.ask is :range(_))
+  }
 }
 
 // No question shows a pipe that couldn't run, or has an answer that's off the end of the gauge.
@@ -187,4 +192,205 @@ pub proof fn a_caught_learner_misses_an_estimate(
 // A stopped line has no friction to underrate, so no such question says that friction decides it.
 pub proof fn friction_only_decides_a_flowing_line(question: Question) {
   claim if question.focus.effect == :friction { question.line.is_flowing }
+}
+
+// What it means for an inlet pressure to be safe.
+spec fn is_safe(line: Line, rating: Int, inlet: Kpa) -> Bool {
+  every km in 0..=length {
+    300 <= line.with_inlet(inlet).with_flow(true).pressure(km) <= rating
+      and 300 <= line.with_inlet(inlet).with_flow(false).pressure(km) <= rating
+  }
+}
+
+pub proof fn the_range_has_just_the_safe_pressures(line: Line, rating: Rating, inlet: Kpa) {
+  spec safe = safe_range(line, rating)
+  claim is_safe(line, rating, inlet) == (safe.least <= inlet <= safe.greatest)
+}
+
+// Nobody is told that they're right about a pressure that would empty the pipe or burst it.
+pub proof fn a_right_range_is_safe(question: Question, rating: Rating, least: Kpa, greatest: Kpa) {
+  require question.ask == :range(rating) and question.is_right(:range(least, greatest))
+  claim least <= greatest
+  claim every inlet in least..=greatest { is_safe(question.line, rating, inlet) }
+}
+
+pub proof fn the_true_range_is_right(question: Question, rating: Rating) {
+  spec safe = safe_range(question.line, rating)
+
+  require question.ask == :range(rating)
+
+  claim 300 <= safe.least and safe.least + 400 <= safe.greatest and safe.greatest <= 4000
+  claim question.is_right(:range(safe.least, safe.greatest))
+  claim question.line.is_flowing
+}
+
+// The answer doesn't depend on the one figure that's hidden.
+pub proof fn a_range_ignores_the_inlet(line: Line, rating: Rating, inlet: Kpa) {
+  claim safe_range(line.with_inlet(inlet), rating) == safe_range(line, rating)
+}
+
+// The kilometers that a verdict names are the worst at any inlet pressure, and the nearest to the
+// inlet of those that tie.
+pub proof fn the_named_kilometers_are_the_worst(line: Line, inlet: Kpa, km: Km, is_flowing: Bool) {
+  spec fed = line.with_inlet(inlet)
+  spec (low, high) = (setting_km(line, :least), setting_km(line, :greatest))
+  spec (lowest, highest) = (fed.with_flow(true).pressure(low), fed.with_flow(false).pressure(high))
+  spec here = fed.with_flow(is_flowing).pressure(km)
+  claim lowest <= here <= highest
+  claim if km < low { lowest < here }
+  claim if km < high { here < highest }
+}
+
+// Whichever safe pressure the inlet has, the line keeps the limits of any other question, and its
+// pumps are safe at both ends of their kilometers.
+pub proof fn a_range_works_throughout(
+  question: Question,
+  rating: Rating,
+  inlet: Kpa,
+  km: Km,
+  is_flowing: Bool,
+) {
+  spec line = question.line.with_inlet(inlet).with_flow(is_flowing)
+
+  require question.ask == :range(rating) and is_safe(question.line, rating, inlet)
+
+  claim 300 <= line.pressure(km) <= 4000
+  claim line.pressure(km) <= (460 - line.height(km)) * line.liquid.weight
+  claim if km < length {
+    line.pressure(km + 1) - line.legs[km].pump >= 300
+      and line.pressure(km) + line.legs[km].pump <= rating
+  }
+
+  // Every pressure lies between the flowing one at the least and the stopped one at the greatest.
+  spec safe = safe_range(question.line, rating)
+  the_range_has_just_the_safe_pressures(question.line, rating, inlet)
+  the_true_range_is_right(question, rating)
+  pressure_lies_between(question.line, safe.least, inlet, safe.greatest, km, is_flowing)
+  if km < length {
+    pressure_lies_between(question.line, safe.least, inlet, safe.greatest, km + 1, is_flowing)
+  }
+}
+
+proof fn pressure_lies_between(
+  line: Line,
+  low: Kpa,
+  inlet: Kpa,
+  high: Kpa,
+  km: Km,
+  is_flowing: Bool,
+) {
+  require low <= inlet <= high
+  claim line.with_inlet(low).with_flow(true).pressure(km)
+    <= line.with_inlet(inlet).with_flow(is_flowing).pressure(km)
+    <= line.with_inlet(high).with_flow(false).pressure(km)
+}
+
+// What someone with these percents thinks has been gained by this kilometer, in hundredths of a
+// kPa.
+spec fn felt_gain(line: Line, km: Km, is_flowing: Bool, percents: Percents) -> Int {
+  changes = line.with_flow(is_flowing).changes(km)
+  percents.height * changes.height
+    + percents.friction * changes.friction
+    + percents.pumping * changes.pumping
+}
+
+spec fn seems_to_gain(line: Line, km: Km, percents: Percents, hundredths: Int) -> Bool {
+  felt_gain(line, km, true, percents) == hundredths
+    or felt_gain(line, km, false, percents) == hundredths
+}
+
+// The claims below rest on `expected_range`, so this checks it against what seeming safe means. At
+// each end, no kilometer seems to pass that end's limit, and one seems just to reach it.
+pub proof fn an_expected_range_is_what_seems_safe(line: Line, rating: Rating, percents: Percents) {
+  spec expected = expected_range(all_changes(line), rating, percents)
+  claim every km in 0..=length {
+    every is_flowing: Bool {
+      expected.least + felt_gain(line, km, is_flowing, percents) >= 100 * 300
+        and expected.greatest + felt_gain(line, km, is_flowing, percents) <= 100 * rating
+    }
+  }
+
+  claim any km in 0..=length {
+    seems_to_gain(line, km, percents, 100 * 300 - expected.least)
+  }
+
+  claim any km in 0..=length {
+    seems_to_gain(line, km, percents, 100 * rating - expected.greatest)
+  }
+
+  spec all = all_changes(line)
+  prove every km in 0..=length {
+    all[km] == line.with_flow(true).changes(km)
+      and all[13 + km] == line.with_flow(false).changes(km)
+  }
+
+  prove every i in 0..26 { all[i] == line.with_flow(i < 13).changes(i % 13) }
+  prove any i in 0..26 {
+    expected.least + felt_gain(line, i % 13, i < 13, percents) == 100 * 300
+  }
+
+  prove any i in 0..26 {
+    expected.greatest + felt_gain(line, i % 13, i < 13, percents) == 100 * rating
+  }
+
+  prove any i in 0..26 {
+    seems_to_gain(line, i % 13, percents, 100 * 300 - expected.least)
+  }
+
+  prove any i in 0..26 {
+    seems_to_gain(line, i % 13, percents, 100 * rating - expected.greatest)
+  }
+}
+
+// Whether someone with these percents has a figure more than 100 kPa from its like in this answer.
+spec fn is_far_off(
+  line: Line,
+  rating: Rating,
+  percents: Percents,
+  least: Kpa,
+  greatest: Kpa,
+) -> Bool {
+  expected = expected_range(all_changes(line), rating, percents)
+  (expected.least - 100 * least).abs() > 100 * 100
+    or (expected.greatest - 100 * greatest).abs() > 100 * 100
+}
+
+// Someone who underrates the effect is far from every right answer.
+pub proof fn neglect_spoils_a_range(
+  question: Question,
+  rating: Rating,
+  percent: Share,
+  least: Kpa,
+  greatest: Kpa,
+) {
+  spec effect = question.focus.effect
+  spec percents = Percents {
+    height: if effect == :height { percent } else { 100 },
+    friction: if effect == :friction { percent } else { 100 },
+    pumping: if effect == :pumping { percent } else { 100 },
+  }
+
+  require question.ask == :range(rating) and question.is_right(:range(least, greatest))
+  require percent <= question.focus.percent
+
+  claim is_far_off(question.line, rating, percents, least, greatest)
+}
+
+pub proof fn a_caught_learner_misses_a_range(
+  question: Question,
+  weights: Weights,
+  rating: Rating,
+  least: Kpa,
+  greatest: Kpa,
+) {
+  spec percents = Percents {
+    height: weights.height.percent,
+    friction: weights.friction.percent,
+    pumping: weights.pumping.percent,
+  }
+
+  require question.ask == :range(rating) and question.is_right(:range(least, greatest))
+  require weights.are_caught_by(question)
+
+  claim is_far_off(question.line, rating, percents, least, greatest)
 }

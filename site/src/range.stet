@@ -2,6 +2,7 @@
 // depends on the pressure that the line's inlet happens to have.
 import ./line { Changes, Effect, Km, Kpa, Line, length }
 import ./question { least_pressure, most_pressure, tolerance }
+import ./weights { Percent }
 
 // A figure is right at its true end, or up to this many kPa inside it.
 pub const margin = 200
@@ -49,7 +50,7 @@ pub fn safe_range(line: Line, rating: Rating) -> Range {
 }
 
 // How far inside this end a figure is. It's negative if the figure is outside.
-pub fn Range.inset(self, end: End, kpa: Int) -> Int {
+pub inline fn Range.inset(self, end: End, kpa: Int) -> Int {
   match end {
     :least => kpa - @least
     :greatest => @greatest - kpa
@@ -59,10 +60,10 @@ pub fn Range.inset(self, end: End, kpa: Int) -> Int {
 pub fn Range.is_right_at(self, end: End, kpa: Int) -> Bool { 0 <= @inset(end, kpa) <= margin }
 
 // The percent of each effect that someone counts.
-pub data Percents { height: Int = 100, friction: Int = 100, pumping: Int = 100 }
+pub data Percents { height: Percent = 100, friction: Percent = 100, pumping: Percent = 100 }
 
 // One effect at this percent, and the others in full.
-pub fn Percents.counting(effect: Effect, percent: Int) -> Percents {
+pub fn Percents.counting(effect: Effect, percent: Percent) -> Percents {
   match effect {
     :height => Percents { height: percent }
     :friction => Percents { friction: percent }
@@ -73,14 +74,25 @@ pub fn Percents.counting(effect: Effect, percent: Int) -> Percents {
 // The changes up to every kilometer, flowing and then stopped. Someone who miscounts an effect may
 // take any of these for the worst.
 pub fn all_changes(line: Line) -> List<Changes> {
+  claim result.size == 26 and result.all(is_in_reach)
+
   (flowing, stopped) = (line.with_flow(true), line.with_flow(false))
   List.filled_by(length + 1, km => flowing.changes(km))
     + List.filled_by(length + 1, km => stopped.changes(km))
 }
 
+// No line changes the pressure by more than this, so sums of such changes can't overflow.
+spec fn is_in_reach(changes: Changes) -> Bool {
+  -3600 <= changes.height <= 3600
+    and -2400 <= changes.friction <= 0
+    and 0 <= changes.pumping <= 60_000
+}
+
 // The range that seems safe to someone who counts these percents. It's in hundredths of a kPa, so
 // that nothing is rounded.
 pub fn expected_range(changes: [Changes], rating: Rating, percents: Percents) -> Range {
+  proved require changes.size > 0 and changes.all(is_in_reach)
+
   Percents { height, friction, pumping } = percents
   gains = changes.map(it => height * it.height + friction * it.friction + pumping * it.pumping)
   Range {

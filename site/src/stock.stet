@@ -15,7 +15,8 @@ pub const rankings: List<Question> = [
 
 pub const estimates: List<Question> = Effect.all.map(effect => reserve(:estimate(9), effect))
 
-pub const ranges: List<Question> = Effect.all.map(effect => reserve(:range(3700), effect, line: range_line))
+pub const ranges: List<Question> =
+  Effect.all.map(effect => reserve(:range(3700), effect, line: range_line))
 
 const opening_line = Line {
   liquid: :water,
