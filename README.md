@@ -24,16 +24,17 @@ It's written in Stet, whose pages are experimental. It has only been tried in Ch
 ## Limits
 
 - **The weights are those of a learner who has been warned.** It's practice, so the drill announces which effect will decide the next terrain.
-- **It uses the browser's ordinary storage.** A reload loses an answer that hasn't been checked, a browser that's killed can lose the last minute's answers, and there's no export.
+- **It uses the browser's ordinary storage.** A reload loses an answer that hasn't been checked, a browser that's killed can lose the last minute's answers, and there's no export. A release from before ranges can't read a drill that has one.
 
 ## Where the brief was silent
 
 - **What do pumps do when the flow is stopped?** Here a valve at the far end is shut and each pump keeps its boost, so stopping changes friction alone. The page says so on those questions.
 - **"Enough to tell"** is 150 kPa, and an estimate is right within 100 kPa.
 - **"Underrated"** is a fitted weight of 80% or less. If none is, the next terrain tries the effect that's most in doubt.
-- **Effects that tie for least counted** take turns of three terrains, a ranking, an estimate and a range. Only equal percents tie. The fit often puts ignored friction at 10% to 30%, so a simulated learner who ignores it and height gets friction on about a quarter of later terrains, and not half.
-- **"Decisive"** means that someone who counts the underrated effect at its fitted weight or less, and the other two in full, gets the question wrong. For an estimate, that holds even if they round to the slider's 10 kPa, or expect something off the gauge and give its end.
+- **Effects that tie for least counted** take turns of three terrains, a ranking, an estimate and a range. Only equal percents tie. Effects that are equally in doubt take turns too, and each gets all three kinds in nine terrains.
+- **"Decisive"** means that someone who counts the underrated effect at its fitted weight or less, and the other two in full, gets the question wrong. For an estimate, that holds even if they round to the slider's 10 kPa, or expect something off the gauge and give its end. A range is always built for 80%, as an estimate is, which covers any lower fitted weight.
 - **A second blind spot** could cancel the first, so the dealer also looks for a question that someone with all three fitted weights gets wrong, even if they round each pressure to 10 kPa. If it finds none, it deals one that is only decisive. That happens with rankings when the weights are nearly alike, since scaling every effect together keeps every order.
+- **A figure past the other end of a range** is unsafe, and the verdict gives the limit that it passes. A least above the greatest is also said to be so.
 - **The diagnosis** has a sentence for each underrated effect, the least counted first, with ties in the order height, friction, pumping. It says "may be" of anything that doesn't fit a weight's whole likely range. "You're ignoring" needs that range to be within 0% to 20%.
 - **Counting friction on a stopped line** has no weight of its own. If a wrong answer there would be right on the same line flowing, the lesson begins by saying so. A ranking isn't right there if two of its points would tie. The fit takes such an answer like any other, so it may put it down to height or pumping.
 - Terrains go ranking, estimate, range, by their number. Every fifth line is stopped, unless it's a range, friction has to decide it or the search for terrain finds nothing.
@@ -51,12 +52,17 @@ These are proved for every line, question and drill. A "point" is any whole kilo
 | Any two points to be ranked differ by at least 150 kPa. | promises.stet |
 | With the flow on or off, the pressure at every point of a question is from 300 to 4,000 kPa, and the pressure line is no higher than 460 m. Both ends of a pump's kilometer have at least 300 kPa without its boost. | promises.stet |
 | A ranking is marked right just when it has each point once, from highest to lowest, and the order that's given as the answer is marked right. An estimate is marked right just when it's within 100 kPa. | question.stet, promises.stet |
+| A line's true range has just the inlet pressures that are safe, and doesn't depend on the one that's hidden. The kilometers that set its ends are the worst at any inlet pressure. | promises.stet |
+| A range is marked right just when each figure is at its true end or up to 200 kPa inside it. So the true range is right, and one that's marked right has no unsafe pressure in it, nor a least above its greatest. | question.stet, promises.stet |
+| Every range is at least 400 kPa wide, and is asked with the flow on. At any safe inlet pressure, the limits above on pressure and on the pressure line hold, and both ends of a pump's kilometer keep the minimum without its boost and the rating with it. | promises.stet |
+| Anyone who counts a range's deciding effect at the whole percent that it was built for, or any lower down to −100%, and the others in full, has a figure more than 100 kPa from that of any right answer. | promises.stet |
+| The kilometers that are found for the whole line's lowest and highest pressure are those, and the nearest to the inlet of any that tie. That the page gives them, and follows the switches, is only tested. | line.stet |
 | An answer is found to be right only with the flow on just when it's wrong on a stopped line, and the same marking would pass it on the flowing one. That the lesson then says so is only tested. | question.stet |
 | The diagnosis is written from a list that has just the effects at 80% or less, once each, the least counted first and ties in their order. Its sentences are only tested. | weights.stet |
 | If the fitted weights underrate an effect, the next question is decided by one that's counted least. If they don't, it's built around the one that's most in doubt. Either way it's the effect in the plan, which the page announces. | drill.stet, weights.stet, promises.stet |
-| While the same underrated effects tie for least counted, any six terrains running have a ranking and an estimate for each. | drill.stet |
+| While the same underrated effects tie for least counted, any nine terrains running have a ranking, an estimate and a range for each. | drill.stet |
 | If a question passes the dealer's check against three weights, anyone who answers by those weights misses it, even if they round each pressure by under 10 kPa. | weights.stet, promises.stet |
-| Rankings and estimates take turns. | drill.stet |
+| Each new terrain is a ranking, an estimate or a range, by its number. | drill.stet |
 | A ranking gives an answer just when at most one point lacks a place. None has a place to begin with, and picking a flag places only that one. That moving a letter places them all is only tested. | ranking.stet |
 | A question takes one answer, and a second one changes nothing. An answer leaves the earlier ones as they were, except that a logbook of 100 drops its oldest. | drill.stet |
 | The weights that are kept with an answer are the fit of the logbook up to it, in which only the last 16 answers have a say. | drill.stet, fit.stet |
@@ -74,14 +80,15 @@ These are proved for every line, question and drill. A "point" is any whole kilo
 
 ## What's only tested
 
-- **The fit.** It's a Bayesian estimate on a grid. The 16th answer from the end still counts, and a newer one counts for more. Simulated learners get their weights back to within 20 points, have a single weight of 0% or 50% found within six answers, and aren't accused when they're right. A milder blind spot takes longer. It hasn't been tried on real learners, so read the percents as a guide and not as a grade.
+- **The fit.** It's a Bayesian estimate on a grid. The 16th answer from the end still counts, and a newer one counts for more. Simulated learners get their weights back to within 20 points, have a single weight of 0% or 50% found within six answers, and aren't accused when they're right, whatever margin they leave in a range. A milder blind spot takes longer. It hasn't been tried on real learners, so read the percents as a guide and not as a grade.
 - **That only a ranking which the learner put together is recorded.** A test presses flags, letters and "Check" in drawn orders, and reads back what's saved.
-- **That the figures on the screen are enough.** A test player reads only the screen, does its own arithmetic, and gets 15 questions in a row right.
-- **That no label covers another or a pump's icon, or is cut off,** on some two dozen terrains and on steep slopes, from 360 pixels wide to 1,280. That includes the learner's estimate, and a reading at any kilometer. A marked point hides its own labels while such a reading is beside it.
-- **Everything that's drawn or worded,** including the pressure line, the standpipes, the ledger's rows for each liquid, the meters and the logbook. Tests read these back and compare them with answers worked out by hand. One sees that a pressure line at 460 m is in the picture. The "As I see it" line has no such limit. It leaves the picture on about 5% of terrains for someone who ignores height, and on half for someone who counts it backward.
-- **That the search catches a learner who underrates something,** on every estimate, and on every ranking if one weight is 70% or less and 40 points below another. Friction's weight doesn't count on a stopped line.
-- **That the search finds fresh terrain,** that every fifth line is stopped, and that a line which is just within the limits is used.
-- **How the page copes** with reloads, two tabs, double clicks, damaged or full storage, and a drill that the first release saved.
+- **That the figures on the screen are enough.** A test player reads only the screen, does its own arithmetic, and gets 15 questions in a row right, including both ends of five ranges exactly.
+- **That nothing gives a range away.** Before "Check", the page's text is the same whatever the hidden pressure is, and whether the figures typed are right or wrong. No reading or line is drawn.
+- **That no label covers another or a pump's icon, or is cut off,** on some three dozen terrains and on steep slopes, from 360 pixels wide to 1,280. That includes the learner's estimate, a range's heights, and a reading at any kilometer. A marked point hides its own labels while such a reading is beside it.
+- **Everything that's drawn or worded,** including the pressure line, the limits' lines, the verdicts, the standpipes, the ledger's rows for each liquid, the meters and the logbook. Tests read these back and compare them with answers worked out by hand. One sees that a pressure line at 460 m is in the picture. The "As I see it" line has no such limit. It leaves the picture on about 5% of terrains for someone who ignores height, and on half for someone who counts it backward.
+- **That the search catches a learner who underrates something,** on every estimate and range, and on every ranking if one weight is 70% or less and 40 points below another. Friction's weight doesn't count on a stopped line.
+- **That the search finds fresh terrain,** that every fifth line is stopped, that effects which are equally in doubt take turns, and that a line which is just within the limits is used.
+- **How the page copes** with reloads, two tabs, double clicks, damaged or full storage, and drills that the first release and the last one without ranges saved.
 
 The physics is rounded for mental arithmetic, and has no surges, fittings or pump curves.
 
@@ -91,7 +98,7 @@ It's all in site/src.
 
 | Files | What they have |
 |-|-|
-| line, ledger | The physics, and the list of gains and losses |
+| line, ledger, range | The physics, the list of gains and losses, and the safe inlet pressures |
 | question, promises | What makes a question fair and decisive, and how it's marked |
 | terrain, dealer, stock | Inventing questions |
 | fit, weights, diagnosis | Measuring the learner |
@@ -100,7 +107,8 @@ It's all in site/src.
 | app, scene, markers, asking, debrief, working, profile, logbook, help | The views |
 | samples, staging, player, measure, golden/ | What the tests share |
 
-The page uses Stet's look, icons, tabs, dialogs, extra/sortable and extra/data_table. It leaves three parts that might have fitted.
+The page uses Stet's look, icons, tabs, dialogs, extra/sortable and extra/data_table. It leaves these parts, which might have fitted.
 - **extra/data_table, for one point's ledger.** That's a running sum with a bar for each step, whose order mustn't change, so it's an ordered list.
+- **extra/data_table, for a range's heights.** Each has to stand under its own kilometer on the ruler, so they're an ordered list too.
 - **widgets/shortcuts.** A round has only a few controls, and the focus moves to the verdict and then to the next question by itself.
 - **widgets/tooltips.** Every figure that's needed is always in sight, on a touch screen too.
