@@ -21,10 +21,18 @@ It's written in Stet, whose pages are experimental. It has only been tried in Ch
 - **A range is only dealt** if it's at least 400 kPa wide, the limits on pressure and on the pressure line hold throughout it, and both ends of a pump's kilometer keep the minimum without its boost and the rating with it. Anyone who counts the announced effect at 80% or less, and the others in full, has a figure more than 100 kPa from any right one.
 - **Both figures count in the fit,** as one answer, and a margin of up to 200 kPa isn't held against you.
 
+## Showing psi
+
+- **"Show in psi"** gives an answered terrain's pressures in psi, at 6.895 kPa to the psi, in the drill and in the logbook. Heights, distances and the lines in the picture stay as they are.
+- **Questions are asked, answered and marked in kPa,** so there's no switch before "Check". It never changes a mark, the score, the weights or the next terrain.
+- **It starts off, and is remembered** from one terrain to the next, after a reload and after "Start over".
+- **Pressures, gains and losses are whole psi,** each less than 1 psi from its kPa figure. Rates have decimals.
+
 ## Limits
 
 - **The weights are those of a learner who has been warned.** It's practice, so the drill announces which effect will decide the next terrain.
 - **It uses the browser's ordinary storage.** A reload loses an answer that hasn't been checked, a browser that's killed can lose the last minute's answers, and there's no export. A release from before ranges can't read a drill that has one.
+- **Six answers may very rarely name the wrong effect** as the least counted.
 
 ## Where the brief was silent
 
@@ -37,6 +45,7 @@ It's written in Stet, whose pages are experimental. It has only been tried in Ch
 - **A figure past the other end of a range** is unsafe, and the verdict gives the limit that it passes. A least above the greatest is also said to be so.
 - **The diagnosis** has a sentence for each underrated effect, the least counted first, with ties in the order height, friction, pumping. It says "may be" of anything that doesn't fit a weight's whole likely range. "You're ignoring" needs that range to be within 0% to 20%.
 - **Counting friction on a stopped line** has no weight of its own. If a wrong answer there would be right on the same line flowing, the lesson begins by saying so. A ranking isn't right there if two of its points would tie. The fit takes such an answer like any other, so it may put it down to height or pumping.
+- **Sums in psi still add up.** A pressure is always the nearest whole psi, and so are a limit and the ends of a range. Where the nearest gains and losses wouldn't add up to a reading, one or more are rounded the other way: friction first, then height, and a pump last, since the picture has its figure too. A difference in a verdict is that of the two figures shown, or "less than 1" if they're the same psi.
 - Terrains go ranking, estimate, range, by their number. Every fifth line is stopped, unless it's a range, friction has to decide it or the search for terrain finds nothing.
 
 ## The rules, and what's proved
