@@ -1,0 +1,68 @@
+// The units that a pressure can be shown in. Everything is worked out, marked and saved in kPa, and
+// a "figure" here is a whole number of the unit.
+
+pub table Unit | label: Str | pascals: Int {
+  kpa          | "kPa"      | 1000
+  psi          | "psi"      | 6895
+}
+
+// Whether the figure is less than 1 from the amount that it stands for. In kPa, it's that amount.
+pub spec fn Unit.is_near(self, figure: Int, kpa: Int) -> Bool {
+  match self {
+    :kpa => figure == kpa
+    :psi => (6895 * figure - 1000 * kpa).abs() < 6895
+  }
+}
+
+// The nearest figure, as a gauge would read it.
+pub fn Unit.whole(self, kpa: Int) -> Int {
+  claim @is_near(result, kpa)
+  claim if self == :psi { 2 * (6895 * result - 1000 * kpa).abs() < 6895 }
+
+  (2000 * kpa + @pascals).floor_div(2 * @pascals)
+}
+
+// A difference is taken after rounding, so that it agrees with the two figures beside it.
+pub fn Unit.rise(self, from: Int, to: Int) -> Int {
+  claim @is_near(result, to - from) and @whole(from) + result == @whole(to)
+
+  @whole(to) - @whole(from)
+}
+
+fn Unit.below(self, kpa: Int) -> Int { (1000 * kpa).floor_div(@pascals) }
+
+fn Unit.above(self, kpa: Int) -> Int { (1000 * kpa).ceil_div(@pascals) }
+
+// Whether rounding each of these amounts up or down can make them come to the total.
+pub spec fn Unit.can_total(self, total: Int, parts: [Int]) -> Bool {
+  parts.sum(it => @below(it)) <= total <= parts.sum(it => @above(it))
+}
+
+// The figure for one part of a total. It's the preferred one, unless that isn't near the part, or
+// would leave the other parts a total that they can't come to.
+pub fn Unit.share(self, total: Int, part: Int, others: [Int], preferred: Int) -> Int {
+  proved require @can_total(total, [part] + others)
+  claim @is_near(result, part) and @can_total(total - result, others)
+  claim if @is_near(preferred, part) and @can_total(total - preferred, others) {
+    result == preferred
+  }
+
+  least = max(@below(part), total - others.sum(it => @above(it)))
+  most = min(@above(part), total - others.sum(it => @below(it)))
+  preferred.clamp(least, most)
+}
+
+// Figures for these amounts that add up to the total. If the nearest ones don't, the last are
+// rounded the other way.
+pub fn Unit.spread(self, total: Int, parts: [Int]) -> List<Int> {
+  proved require @can_total(total, parts)
+  claim result.size == parts.size and result.sum() == total
+  claim every i, figure in result { @is_near(figure, parts[i]) }
+
+  var figures = List<Int>()
+  for at, part in parts {
+    figures.push(@share(total - figures.sum(), part, parts[at + 1..], @whole(part)))
+  }
+
+  figures
+}
