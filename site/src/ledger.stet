@@ -1,5 +1,6 @@
 // The list of gains and losses that explains the pressure at one point.
-import ./line { Bore, Effect, Km, Line, length }
+import ./line { Bore, Changes, Effect, Km, Line, length }
+import ./units { Unit }
 
 // A descent is a climb of less than nothing, and a pump is known by the kilometer before it.
 pub type Cause = climb(meters: Int) | pipe(bore: Bore, km: Int) | pump(after: Int)
@@ -47,6 +48,50 @@ pub fn entries(line: Line, km: Km) -> List<Entry> {
   listed.append(pipe_entries(line, km))
   listed.append(pump_entries(line, km))
   listed
+}
+
+// What each effect has added, as figures that lead from the inlet's to this point's. Pumping is
+// rounded first and as the picture has it, so friction is the likeliest to go the other way.
+pub fn subtotals(line: Line, km: Km, unit: Unit) -> Changes {
+  claim unit.whole(line.inlet_pressure) + result.height + result.friction + result.pumping
+    == unit.whole(line.pressure(km))
+  claim every effect: Effect { unit.is_near(result.of(effect), line.changes(km).of(effect)) }
+
+  exact = line.changes(km)
+  total = unit.rise(line.inlet_pressure, line.pressure(km))
+  pictured = line.legs[..km].sum(leg => unit.whole(leg.pump))
+  pumping = unit.share(total, exact.pumping, [exact.height, exact.friction], pictured)
+  height = unit.share(total - pumping, exact.height, [exact.friction], unit.whole(exact.height))
+  Changes { height, friction: total - pumping - height, pumping }
+}
+
+// The figure for each of the entries. Those of one effect add up to its subtotal.
+pub fn figures(line: Line, km: Km, unit: Unit) -> List<Int> {
+  claim unit.whole(line.inlet_pressure) + result.sum() == unit.whole(line.pressure(km))
+  claim result.size == entries(line, km).size
+  claim every i, entry in entries(line, km) { unit.is_near(result[i], entry.kpa) }
+
+  Changes { height, friction, pumping } = subtotals(line, km, unit)
+  var listed: List<Int> = [height]
+  listed.append(unit.spread(friction, pipe_entries(line, km).map(it => it.kpa)))
+  listed.append(unit.spread(pumping, pump_entries(line, km).map(it => it.kpa)))
+  listed
+}
+
+// The figures for what one effect adds between two points, and for what everything else does. The
+// first is the difference of the points' subtotals, unless that puts either 1 or more out.
+pub fn split(line: Line, from: Km, to: Km, effect: Effect, unit: Unit) -> (Int, Int) {
+  spec own_kpa = line.changes(to).of(effect) - line.changes(from).of(effect)
+  claim unit.whole(line.pressure(from)) + result.0 + result.1 == unit.whole(line.pressure(to))
+  claim unit.is_near(result.0, own_kpa)
+  claim unit.is_near(result.1, line.pressure(to) - line.pressure(from) - own_kpa)
+
+  own = line.changes(to).of(effect) - line.changes(from).of(effect)
+  rest = line.pressure(to) - line.pressure(from) - own
+  total = unit.rise(line.pressure(from), line.pressure(to))
+  listed = subtotals(line, to, unit).of(effect) - subtotals(line, from, unit).of(effect)
+  figure = unit.share(total, own, [rest], listed)
+  (figure, total - figure)
 }
 
 // One stretch of pipe that's all the same size.
