@@ -60,7 +60,7 @@ pub view Debrief(attempt: Attempt, children: view()) {
     </div>
   </Scene>
   <Key line={@line} probe={@probe} guess={@guess} rating={@rating} weights={@weights}/>
-  <p class="whole-line">{words.whole_line(@line)}</p>
+  <p class="whole-line">{words.whole_line(@line, :kpa)}</p>
   <div class="bar">
     <Verdict attempt={attempt} is_as_asked={@is_as_asked}/>
     children()
@@ -136,13 +136,13 @@ view Key(line: Line, probe: Km, guess: Int?, rating: Rating?, weights: Weights?)
   <ul class="key">
     <li>"Pressure line: its height above the pipe is the pressure"</li>
     if rating is some(kpa) {
-      <li class="minimum">"Minimum: {words.kpa(least_pressure)}"</li>
-      <li class="rating">"Rating: {words.kpa(kpa)}"</li>
+      <li class="minimum">"Minimum: {words.pressure(least_pressure, :kpa)}"</li>
+      <li class="rating">"Rating: {words.pressure(kpa, :kpa)}"</li>
     }
     if guess is some(kpa) { <li class="guess">"You: {kpa.with_commas()}"</li> }
     if weights is some(fitted) {
       <li class="expected">
-        "Where your weights would put it: {words.kpa(fitted.expected(line, probe))} at km {probe}"
+        "Where your weights would put it: {words.pressure(fitted.expected(line, probe), :kpa)} at km {probe}"
       </li>
     }
   </ul>

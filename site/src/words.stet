@@ -1,10 +1,12 @@
 // How figures and findings are put into words.
 import ./drill { Attempt }
+import ./ledger
 import ./line { Km, Kpa, Line, length }
 import ./question { Focus, Question, expected_hundredths, is_swapped, least_pressure }
 import ./range {
   End, Percents, Range, Rating, all_changes, expected_range, safe_range, setting_km, worst_pressure,
 }
+import ./units { Unit }
 
 const letters = ["A", "B", "C", "D"]
 pub const places = ["1st", "2nd", "3rd", "4th"]
@@ -14,8 +16,19 @@ pub fn point_name(question: Question, km: Km) -> Text {
   if question.marks().find(km) is some(at) { letters[at] } else { "km {km}" }
 }
 
-pub fn kpa(amount: Int) -> Text {
-  "{if amount < 0 { signed(amount) } else { amount.with_commas() }} kPa"
+pub fn pressure(kpa: Int, unit: Unit) -> Text { labeled(unit.whole(kpa), unit) }
+
+// A pressure without the unit's name.
+pub fn reading(kpa: Int, unit: Unit) -> Text { unit.whole(kpa).with_commas() }
+
+fn labeled(figure: Int, unit: Unit) -> Text {
+  "{if figure < 0 { signed(figure) } else { figure.with_commas() }} {unit.label}"
+}
+
+// How far apart two different pressures are. They can have the same figure in psi.
+fn gap(a: Int, b: Int, unit: Unit) -> Text {
+  figure = unit.rise(a, b).abs()
+  if figure == 0 { "less than 1" } else { figure.with_commas() }
 }
 
 pub fn signed(amount: Int) -> Text {
@@ -36,13 +49,13 @@ pub fn prompt(question: Question) -> Str {
   }
 }
 
-pub fn whole_line(line: Line) -> Text {
+pub fn whole_line(line: Line, unit: Unit) -> Text {
   (low, high) = (line.lowest_km(), line.highest_km())
-  "Whole line: lowest {kpa(line.pressure(low))} at km {low}, highest {kpa(line.pressure(high))} at km {high}"
+  "Whole line: lowest {pressure(line.pressure(low), unit)} at km {low}, highest {pressure(line.pressure(high), unit)} at km {high}"
 }
 
 // Gives the right answer, and the learner's if it differs.
-pub fn verdict(attempt: Attempt) -> Text {
+pub fn verdict(attempt: Attempt, unit: Unit = :kpa) -> Text {
   question = attempt.question
   match attempt.reply {
     :order(given) => {
@@ -51,11 +64,14 @@ pub fn verdict(attempt: Attempt) -> Text {
     }
     :reading(given) => {
       truth = question.line.pressure(question.marks()[0])
-      if given == truth { return "The gauge reads {kpa(truth)}, exactly as you said." }
+      if given == truth {
+        return "The gauge reads {pressure(truth, unit)}, exactly as you said."
+      }
+
       way = if given > truth { "high" } else { "low" }
-      "The gauge reads {kpa(truth)}. You said {given.with_commas()}, which is {(given - truth).abs().with_commas()} too {way}."
+      "The gauge reads {pressure(truth, unit)}. You said {reading(given, unit)}, which is {gap(given, truth, unit)} too {way}."
     }
-    :range(least, greatest) => range_verdict(question, Range { least, greatest })
+    :range(least, greatest) => range_verdict(question, Range { least, greatest }, unit)
   }
 }
 
@@ -63,24 +79,26 @@ fn rating_of(question: Question) -> Rating {
   question.rating() else panic("only a range accepts two figures")
 }
 
-fn from_to(range: Range) -> Text { "{range.least.with_commas()} to {kpa(range.greatest)}" }
+fn from_to(range: Range, unit: Unit) -> Text {
+  "{reading(range.least, unit)} to {pressure(range.greatest, unit)}"
+}
 
 fn flow_at(end: End) -> Str {
   if end.is_flowing { "flowing" } else { "stopped" }
 }
 
-fn range_verdict(question: Question, given: Range) -> Text {
+fn range_verdict(question: Question, given: Range, unit: Unit) -> Text {
   (line, rating) = (question.line, rating_of(question))
   safe = safe_range(line, rating)
   var sentences: List<Text> = [
-    "The safe range is {from_to(safe)}.",
+    "The safe range is {from_to(safe, unit)}.",
     "Km {setting_km(line, :least)} sets the least, flowing, and km {setting_km(line, :greatest)} sets the greatest, stopped.",
   ]
-  if given != safe { sentences.push("You said {from_to(given)}.") }
+  if given != safe { sentences.push("You said {from_to(given, unit)}.") }
   if given.least > given.greatest { sentences.push("Your least is above your greatest.") }
   for end in End.all {
     if safe.is_right_at(end, given.of(end)) { continue }
-    said = fault(line, rating, end, given.of(end))
+    said = fault(line, rating, end, given.of(end), unit)
     if not sentences.has(said) { sentences.push(said) }
   }
 
@@ -88,48 +106,49 @@ fn range_verdict(question: Question, given: Range) -> Text {
 }
 
 // What's wrong with the figure for this end. It can be unsafe by passing the other end too.
-fn fault(line: Line, rating: Rating, end: End, figure: Kpa) -> Text {
+fn fault(line: Line, rating: Rating, end: End, figure: Kpa, unit: Unit) -> Text {
   safe = safe_range(line, rating)
   passed = End.all.first_where(it => safe.inset(it, figure) < 0)
-    else return "{figure.with_commas()} is safe, but gives away {kpa(safe.inset(end, figure))}."
+    else return "{reading(figure, unit)} is safe, but gives away {gap(figure, safe.of(end), unit)} {unit.label}."
 
   worst = worst_pressure(line, passed, figure)
   past = match passed {
-    :least => "{(least_pressure - worst).with_commas()} under the minimum"
-    :greatest => "{(worst - rating).with_commas()} over the rating"
+    :least => "{gap(worst, least_pressure, unit)} under the minimum"
+    :greatest => "{gap(worst, rating, unit)} over the rating"
   }
 
-  "At {kpa(figure)}, {flow_at(passed)}, km {setting_km(line, passed)} would have {kpa(worst)}, which is {past}."
+  "At {pressure(figure, unit)}, {flow_at(passed)}, km {setting_km(line, passed)} would have {pressure(worst, unit)}, which is {past}."
 }
 
 // No weight stands for counting friction on a stopped line, so only this can tell the learner.
-pub fn lesson(attempt: Attempt) -> Text {
-  decider = what_decides(attempt)
+pub fn lesson(attempt: Attempt, unit: Unit = :kpa) -> Text {
+  decider = what_decides(attempt, unit)
   if not attempt.question.is_right_only_with_flow(attempt.reply) { return decider }
   "That would be right with the flow on. It's stopped, so friction takes nothing. {decider}"
 }
 
 // Says how the effect that a question was built around decides it.
-fn what_decides(attempt: Attempt) -> Text {
+fn what_decides(attempt: Attempt, unit: Unit) -> Text {
   question = attempt.question
   (line, effect) = (question.line, question.focus.effect)
   opening = "{effect.label} decides this one."
   if attempt.reply is :range(least, greatest) {
-    return "{opening} {how_it_sets_an_end(question, Range { least, greatest })}"
+    return "{opening} {how_it_sets_an_end(question, Range { least, greatest }, unit)}"
   }
 
-  :order(given) = attempt.reply
-    else return "{opening} From the inlet to A it {change(line.changes(question.marks()[0]).of(effect))}."
+  :order(given) = attempt.reply else {
+    listed = ledger.subtotals(line, question.marks()[0], unit).of(effect)
+    return "{opening} From the inlet to A it {change(listed, unit)}."
+  }
 
   (from, to) = telling_pair(question, given)
-  own = line.changes(to).of(effect) - line.changes(from).of(effect)
-  rest = line.pressure(to) - line.pressure(from) - own
+  (own, rest) = ledger.split(line, from, to, effect, unit)
   span = "From {point_name(question, from)} to {point_name(question, to)}"
-  "{opening} {span} it {change(own)}, while everything else {change(rest)}."
+  "{opening} {span} it {change(own, unit)}, while everything else {change(rest, unit)}."
 }
 
 // This is about an end that neglecting the effect gets wrong, and prefers one that the learner did.
-fn how_it_sets_an_end(question: Question, given: Range) -> Text {
+fn how_it_sets_an_end(question: Question, given: Range, unit: Unit) -> Text {
   (rating, Focus { effect, percent }) = (rating_of(question), question.focus)
   safe = safe_range(question.line, rating)
   expected = expected_range(all_changes(question.line), rating, Percents.counting(effect, percent))
@@ -139,12 +158,11 @@ fn how_it_sets_an_end(question: Question, given: Range) -> Text {
 
   // An effect that narrows the range does so at the kilometer that sets the end. One that widens it
   // may do nothing there, and helps at the kilometer that would otherwise be the worst.
-  line = question.line.with_flow(end.is_flowing)
+  line = question.line.with_inlet(safe.of(end)).with_flow(end.is_flowing)
   narrows = safe.inset(end, expected.of(end) / 100) < 0
   km = if narrows { setting_km(line, end) } else { seems_worst(line, end, question.focus) }
-  own = line.changes(km).of(effect)
-  rest = line.pressure(km) - line.inlet_pressure - own
-  inlet = kpa(safe.of(end))
+  (own, rest) = ledger.split(line, 0, km, effect, unit)
+  inlet = pressure(safe.of(end), unit)
   outcome = match (end, narrows) {
     (:least, true) => "So the inlet needs at least {inlet} to leave the minimum there."
     (:greatest, true) => "So the inlet can have at most {inlet} before the rating is passed there."
@@ -152,7 +170,7 @@ fn how_it_sets_an_end(question: Question, given: Range) -> Text {
     (:greatest, false) => "That keeps within the rating there with as much as {inlet} at the inlet."
   }
 
-  "From the inlet to km {km}, {flow_at(end)}, it {change(own)}, while everything else {change(rest)}. {outcome}"
+  "From the inlet to km {km}, {flow_at(end)}, it {change(own, unit)}, while everything else {change(rest, unit)}. {outcome}"
 }
 
 fn seems_worst(line: Line, end: End, focus: Focus) -> Km {
@@ -161,8 +179,8 @@ fn seems_worst(line: Line, end: End, focus: Focus) -> Km {
   felt.find_min_by(it => if end == :least { it } else { -it }) else panic("a line has points")
 }
 
-fn change(amount: Int) -> Text {
-  if amount < 0 { "takes away {kpa(-amount)}" } else { "adds {kpa(amount)}" }
+fn change(figure: Int, unit: Unit) -> Text {
+  if figure < 0 { "takes away {labeled(-figure, unit)}" } else { "adds {labeled(figure, unit)}" }
 }
 
 // Finds two points that would change places without the effect, and gives the nearer one first. It

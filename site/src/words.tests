@@ -1,8 +1,9 @@
-import ./dealer { Plan, deal }
+import ./dealer { Kind, Plan, deal }
 import ./fit { fit }
 import ./line { Effect, Leg }
 import ./question { Reply }
-import ./samples { first_range }
+import ./player { numbers }
+import ./samples { first_range, gentler_range }
 import ./staging { question_about }
 import ./stock
 
@@ -204,4 +205,78 @@ test "any two figures on any range get a true verdict, and a lesson in which the
       expect not said.contains("it adds 0 kPa")
     }
   }
+}
+
+test "in psi, an estimate is out by the difference of the figures shown, and never by 0" {
+  // The gauge reads 2,000 kPa, which is 290.07 psi.
+  (given, ending) = each(
+    (2400, ". You said 348, which is 58 too high."),
+    (1996, ". You said 289, which is 1 too low."),
+    (1997, ". You said 290, which is less than 1 too low."),
+    (2001, ". You said 290, which is less than 1 too high."),
+    (2000, ", exactly as you said."),
+  )
+  answered = attempt(question_about(stock.opener.line, :estimate(8)), :reading(given))
+  expect verdict(answered, unit: :psi) == "The gauge reads 290 psi{ending}"
+  expect lesson(answered, unit: :psi)
+    == "Height decides this one. From the inlet to A it takes away 145 psi."
+}
+
+test "in psi, a range's faults agree with the limits and the ends that are shown" {
+  (least, greatest, ending) = each(
+    (
+      2000,
+      3200,
+      "290 to 464 psi. At 290 psi, flowing, km 3 would have 12 psi, which is 32 under the minimum. At 464 psi, stopped, km 12 would have 522 psi, which is 29 over the rating.",
+    ),
+    (
+      0,
+      3001,
+      "0 to 435 psi. At 0 psi, flowing, km 3 would have −278 psi, which is 322 under the minimum. At 435 psi, stopped, km 12 would have 493 psi, which is less than 1 over the rating.",
+    ),
+    (2500, 3000, "363 to 435 psi. 363 is safe, but gives away 41 psi."),
+  )
+  expect verdict(attempt(gentler_range(), :range(least, greatest)), unit: :psi)
+    == "The safe range is 322 to 435 psi. Km 3 sets the least, flowing, and km 12 sets the greatest, stopped. You said {ending}"
+}
+
+test "in psi, a range's lesson leads from the inlet to the limit, whatever pressure is hidden" {
+  // From 336.48 psi, height takes 275.56 and friction 17.4, which leaves the minimum of 43.51.
+  line = first_range.line.with_inlet(each(2400, 2500, 2600, 2700))
+  expect lesson(attempt(question_about(line, :range(3400)), :range(0, 0)), unit: :psi)
+    == "Height decides this one. From the inlet to km 3, flowing, it takes away 275 psi, while everything else takes away 17 psi. So the inlet needs at least 336 psi to leave the minimum there."
+}
+
+// The pressures, gains and losses in a text, which are all its numbers but the kilometers.
+fn amounts(text: Str) -> List<Int> {
+  text.lower_ascii()
+    .replace("km ", "km")
+    .words()
+    .list()
+    .filter(word => not word.starts_with("km"))
+    .flat_map(word => numbers(word))
+}
+
+test "any verdict and lesson in psi has a figure within 1 of each that it has in kPa" (
+  kind: Kind,
+  effect: Effect,
+  seed: Int,
+  first: Kpa,
+  second: Kpa,
+) {
+  question = deal(Plan { kind, focus: Focus { effect, percent: 80 }, is_flowing: true }, seed)
+  reply: Reply = match kind {
+    :rank => :order(question.marks())
+    :estimate => :reading(first)
+    :range => :range(first, second)
+  }
+
+  // Two faults that read the same in psi are only said once, so the lesson goes first.
+  answered = attempt(question, reply)
+  in_kpa = amounts("{lesson(answered)} {verdict(answered)}")
+  said = "{lesson(answered, unit: :psi)} {verdict(answered, unit: :psi)}"
+  in_psi = amounts(said.replace("less than 1", "0"))
+  expect not said.contains("kPa")
+  expect in_psi.size == in_kpa.size or Unit.psi.rise(first, second) == 0
+  for i, figure in in_psi { expect (F64(figure) - F64(in_kpa[i]) / 6.895).abs() < 1.0 }
 }
