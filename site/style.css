@@ -76,7 +76,7 @@ html, body { background: light-dark(#f5f1e8, #12161c); font-variant-numeric: tab
   white-space: nowrap;
 }
 
-.tag::after { content: "kPa"; color: var(--muted-foreground); font-size: 0.7rem; }
+.tag::after { content: attr(data-unit); color: var(--muted-foreground); font-size: 0.7rem; }
 
 @media (max-width: 44rem) {
   .tag::after { content: none; }

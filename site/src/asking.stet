@@ -83,7 +83,7 @@ view Estimate(question: Question, mark: Km, on.reply: Reply) {
     if @guess is some(guess) {
       <Height line={question.line} km={mark} label="km {mark}"/>
       <Standpipe class="guess" line={question.line} km={mark} kpa={guess}>
-        <span class="tag"><b>"A"</b>"{guess.with_commas()}?"</span>
+        <span class="tag" data-unit="kPa"><b>"A"</b>"{guess.with_commas()}?"</span>
       </Standpipe>
     } else {
       <Flagpole line={question.line} km={mark}><b class="letter">"A"</b></Flagpole>

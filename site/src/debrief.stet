@@ -7,6 +7,7 @@ import ./plot
 import ./question { Question, least_pressure }
 import ./range { End, Rating, safe_range, setting_km }
 import ./scene { Height, Scene }
+import ./units { Unit }
 import ./weights { Weights }
 import ./words
 import ./working { Working }
@@ -16,7 +17,9 @@ pub view Debrief(attempt: Attempt, children: view()) {
   var is_stopped = not attempt.question.line.is_flowing
   var is_at_greatest = false
   var shows_expected = false
+  var shows_psi = false
   var probe: Km = first_probe(attempt.question)
+  live unit: Unit = if @shows_psi { :psi } else { :kpa }
   live question = attempt.question
   live rating = @question.rating()
   live gauged = gauged_kms(@question)
@@ -28,10 +31,13 @@ pub view Debrief(attempt: Attempt, children: view()) {
   live weights: Weights? = if @shows_expected { attempt.weights } else { none }
   live guess: Int? = if @is_as_asked and attempt.reply is :reading(kpa) { kpa } else { none }
 
-  <Scene line={@line} rating={@rating}>
+  <Scene line={@line} rating={@rating} unit={@unit}>
     view switches() {
       <label>
         <input type="checkbox" role="switch" checked={edit @is_stopped}/>"Stop the flow"
+      </label>
+      <label>
+        <input type="checkbox" role="switch" checked={edit @shows_psi}/>"Show in psi"
       </label>
       if @rating is not none {
         <label>
@@ -51,21 +57,21 @@ pub view Debrief(attempt: Attempt, children: view()) {
         if is_crowded_out(km, @probe) {
           <Standpipe line={@line} km={km} kpa={@line.pressure(km)}></Standpipe>
         } else {
-          <Reading question={@question} line={@line} km={km} is_probed={km == @probe}/>
+          <Reading question={@question} line={@line} km={km} unit={@unit} is_probed={km == @probe}/>
         }
       }
       if not @gauged.has(@probe) {
-        <Reading question={@question} line={@line} km={@probe} is_probed={true}/>
+        <Reading question={@question} line={@line} km={@probe} unit={@unit} is_probed={true}/>
       }
     </div>
   </Scene>
-  <Key line={@line} probe={@probe} guess={@guess} rating={@rating} weights={@weights}/>
-  <p class="whole-line">{words.whole_line(@line, :kpa)}</p>
+  <Key line={@line} probe={@probe} guess={@guess} rating={@rating} weights={@weights} unit={@unit}/>
+  <p class="whole-line">{words.whole_line(@line, @unit)}</p>
   <div class="bar">
-    <Verdict attempt={attempt} is_as_asked={@is_as_asked}/>
+    <Verdict attempt={attempt} is_as_asked={@is_as_asked} unit={@unit}/>
     children()
   </div>
-  <Working question={@question} line={@line} probe={edit @probe}/>
+  <Working question={@question} line={@line} unit={@unit} probe={edit @probe}/>
 }
 
 // The question's line, except that a range's has this end of it at the inlet.
@@ -95,16 +101,16 @@ fn is_crowded_out(mark: Km, probe: Km) -> Bool {
 }
 
 // The probed point is the one whose sums are listed below the picture.
-view Reading(question: Question, line: Line, km: Km, is_probed: Bool) {
+view Reading(question: Question, line: Line, km: Km, unit: Unit, is_probed: Bool) {
   // The inlet's own label takes up the room at km 0 and km 1.
   if km >= 2 { <Height line={line} km={km} label="km {km}"/> }
   <Standpipe line={line} km={km} kpa={line.pressure(km)} class.probed={is_probed}>
     if line == question.line and extreme(question, km) is some(word) {
       <span class="extreme">{word}</span>
     }
-    <span class="tag">
+    <span class="tag" data-unit={unit.label}>
       if question.marks().has(km) { <b>{words.point_name(question, km)}</b> }
-      {line.pressure(km).with_commas()}
+      {words.reading(line.pressure(km), unit)}
     </span>
   </Standpipe>
 }
@@ -132,34 +138,34 @@ view PressureLine(line: Line, rating: Rating?, weights: Weights?) {
 }
 
 // This goes below the picture, since a reading can stand anywhere in it.
-view Key(line: Line, probe: Km, guess: Int?, rating: Rating?, weights: Weights?) {
+view Key(line: Line, probe: Km, guess: Int?, rating: Rating?, weights: Weights?, unit: Unit) {
   <ul class="key">
     <li>"Pressure line: its height above the pipe is the pressure"</li>
     if rating is some(kpa) {
-      <li class="minimum">"Minimum: {words.pressure(least_pressure, :kpa)}"</li>
-      <li class="rating">"Rating: {words.pressure(kpa, :kpa)}"</li>
+      <li class="minimum">"Minimum: {words.pressure(least_pressure, unit)}"</li>
+      <li class="rating">"Rating: {words.pressure(kpa, unit)}"</li>
     }
-    if guess is some(kpa) { <li class="guess">"You: {kpa.with_commas()}"</li> }
+    if guess is some(kpa) { <li class="guess">"You: {words.reading(kpa, unit)}"</li> }
     if weights is some(fitted) {
       <li class="expected">
-        "Where your weights would put it: {words.pressure(fitted.expected(line, probe), :kpa)} at km {probe}"
+        "Where your weights would put it: {words.pressure(fitted.expected(line, probe), unit)} at km {probe}"
       </li>
     }
   </ul>
 }
 
-view Verdict(attempt: Attempt, is_as_asked: Bool) {
+view Verdict(attempt: Attempt, is_as_asked: Bool, unit: Unit) {
   <div class="verdict" class.right={attempt.is_right()}>
     <Icon name={if attempt.is_right() { icons.circle_check } else { icons.circle_x }}/>
     <p id="verdict" tabindex="-1">
       <b>
         if attempt.is_right() { "Right. " } else { "Not quite. " }
       </b>
-      {words.verdict(attempt)}
+      {words.verdict(attempt, unit: unit)}
     </p>
     <p class="lesson" role="status">
       if is_as_asked {
-        {words.lesson(attempt)}
+        {words.lesson(attempt, unit: unit)}
       } else if attempt.question.line.is_flowing {
         "That was with the flow on. Now it's stopped, so friction takes nothing and the line lies level."
       } else {

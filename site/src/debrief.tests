@@ -1,7 +1,7 @@
-import test_tabs { BrowserTab, css, open_tab, role, wait }
+import test_tabs { BoundingBox, BrowserTab, css, open_tab, role, wait }
 import ./measure { drawn, meters_at, passes_through }
 import ./player { answer, at_second_question, give_range, pick, rank, read_line, read_marks }
-import ./samples { first_range }
+import ./samples { first_range, gentler_range }
 import ./staging { open_at, question_about, stage, stage_weights }
 import ./stock
 import ./weights { Percent, Weight }
@@ -317,8 +317,80 @@ test "the learner's own line follows both of a range's switches" {
 test "only a range has limits, heights and the switch between its ends" {
   parts = css(".minimum, .rating, .heights")
   tab = after_first_range()
-  expect tab.count(parts) == 5 and tab.count(role(:switch)) == 3
+  expect tab.count(parts) == 5 and tab.count(role(:switch)) == 4
   stage(tab, stock.opener)
   rank(tab, "ABC")
-  expect tab.count(parts) == 0 and tab.count(role(:switch)) == 2
+  expect tab.count(parts) == 0 and tab.count(role(:switch)) == 3
+}
+
+test "a ranking can be shown in psi, and reads as it did once that's turned off" {
+  tab = after_naive_answer()
+  before = tab.screen()
+  expect not tab.is_checked("Show in psi") and tab.texts(css(".tag"))[0] == "A 580"
+  expect tab.count(css(".tag[data-unit=kPa]")) == 4 and before.contains("kPa")
+
+  tab.click("Show in psi")
+  expect tab.texts(css(".givens dd")) == ["377 psi", "1.45 psi per m of height", "280 m³/h"]
+  expect tab.texts(css(".boost")) == ["Pump +87 psi at km 7.5"]
+  expect tab.texts(css(".sections b")) == ["−5.8 psi/km", "−1.45 psi/km", "−14.5 psi/km"]
+  expect tab.texts(css(".top")) == ["lowest A 84", "highest B 394", "C 216", "D 347"]
+  expect tab.texts(css(".height b")) == ["60 m", "250 m", "30 m", "210 m", "100 m"]
+  expect_whole_line(tab, "84 psi at km 3", "394 psi at km 6")
+  expect lesson(tab)
+    == "Height decides this one. From A to B it adds 319 psi, while everything else takes away 9 psi."
+  expect tab.count(css(".tag[data-unit=psi]")) == 4 and not tab.screen().contains("kPa")
+
+  tab.click("Show in psi")
+  expect tab.screen() == before
+}
+
+test "in psi, an estimate's verdict and key give the learner's figure too, and it's still a miss" {
+  tab = open_at(question_about(stock.opener.line, :estimate(8)))
+  tab.type("Your estimate", "2400")
+  tab.click("Check")
+  expect tab.texts(css("#verdict b")) == ["Not quite."]
+  tab.click("Show in psi")
+  expect tab.texts(css("#verdict"))
+    == ["Not quite. The gauge reads 290 psi. You said 348, which is 58 too high."]
+  expect tab.texts(css(".key .guess")) == ["You: 348"] and not tab.screen().contains("kPa")
+}
+
+test "a range in psi gives its limits, and follows the other switches" {
+  tab = open_at(gentler_range())
+  give_range(tab, 2000, 3200)
+  expect tab.has_text(css("#verdict"), "The safe range is 2,220 to 3,000 kPa.")
+  tab.click("Stop the flow")
+  tab.click("Show in psi")
+  expect tab.has_text(css("#verdict"), "The safe range is 322 to 435 psi.")
+  expect tab.has_text(css("#verdict"), "km 3 would have 12 psi, which is 32 under the minimum")
+  expect tab.has_text(css("#verdict"), "km 12 would have 522 psi, which is 29 over the rating")
+  expect tab.texts(css(".key li"))[1..] == ["Minimum: 44 psi", "Rating: 493 psi"]
+
+  tab.click("Greatest safe inlet")
+  expect_whole_line(tab, "174 psi at km 3", "493 psi at km 12")
+  expect tab.texts(css(".givens dd"))
+    == ["435 psi", "1.45 psi per m of height", "Stopped", "44 psi", "493 psi"]
+
+  // Half as much again for the climb to km 3 leaves 300 kPa of the inlet's 3,000.
+  stage_weights(tab, Weights { height: exactly(150), friction: exactly(0), pumping: exactly(0) })
+  tab.click("As I see it")
+  expect_in_key(tab, "44 psi at km 3")
+  expect not tab.screen().contains("kPa")
+}
+
+// Where the lines, the standpipes, the learner's estimate and the ledger's bars are.
+fn shapes(tab: BrowserTab) -> (List<List<Text>>, List<BoundingBox>) {
+  paths = List.filled_by(tab.count(css(".grade path")), i => ".grade path:nth-child({i + 1})")
+  (paths.map(it => drawn(tab, it)), tab.bounding_boxes(css(".standpipe, .guess-mark, .step")))
+}
+
+test "psi moves nothing in the picture" {
+  tab = open_at(each(first_range, question_about(stock.opener.line, :estimate(8))))
+  tab.set_reduced_motion(true)
+  tab.resize(1280, 2000)
+  answer(tab, height: 50)
+  tab.click("As I see it")
+  before = shapes(tab)
+  tab.click("Show in psi")
+  expect before.0.size >= 3 and shapes(tab) == before
 }

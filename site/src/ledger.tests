@@ -53,7 +53,8 @@ test "pumps keep the picture's figures, unless nothing else can give way" {
 }
 
 test "between two points, one effect and the rest make up the difference of the readings" {
-  // A reads 84 psi and B 394. Their heights are listed at −275 and +44.
+  // A reads 84 psi and B 394. Their heights are listed at −276 and +44, but 320 is too far
+  // from the 319.07 between them.
   expect split(stock.opener.line, 3, 6, :height, :psi) == (319, -9)
   expect split(stock.opener.line, 3, 6, :height, :kpa) == (2200, -60)
 }

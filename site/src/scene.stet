@@ -5,6 +5,8 @@ import ./line { Km, Line, length }
 import ./plot
 import ./question { least_pressure }
 import ./range { Rating }
+import ./units { Unit }
+import ./words
 
 // The children are laid over the hills, and the switches go above them. With a rating, the scene
 // is a range's, and also gives both limits and every kilometer's height.
@@ -14,10 +16,11 @@ pub view Scene(
   switches: view() = view() {},
   rating: Rating? = none,
   hides_inlet: Bool = false,
+  unit: Unit = :kpa,
 ) {
   <figure class="scene" class.stopped={not line.is_flowing} aria-label="The line and its hills">
     <div class="heading">
-      <Givens line={line} rating={rating} hides_inlet={hides_inlet}/>
+      <Givens line={line} rating={rating} hides_inlet={hides_inlet} unit={unit}/>
       <div class="switches">switches()</div>
     </div>
     <div class="picture">
@@ -25,24 +28,27 @@ pub view Scene(
       <Hills line={line}/>
       <Woods line={line}/>
       <Levels/>
-      <Fittings line={line}/>
+      <Fittings line={line} unit={unit}/>
       children()
     </div>
     <Ruler/>
     if rating is not none { <Heights line={line}/> }
-    <Sections line={line}/>
+    <Sections line={line} unit={unit}/>
   </figure>
 }
 
-view Givens(line: Line, rating: Rating?, hides_inlet: Bool) {
+view Givens(line: Line, rating: Rating?, hides_inlet: Bool, unit: Unit) {
   <dl class="givens">
     <div>
       <dt>"Inlet"</dt>
       <dd>
-        if hides_inlet { "? kPa" } else { "{line.inlet_pressure.with_commas()} kPa" }
+        if hides_inlet { "? {unit.label}" } else { {words.pressure(line.inlet_pressure, unit)} }
       </dd>
     </div>
-    <div><dt>{line.liquid.label}</dt><dd>"{line.liquid.weight} kPa per m of height"</dd></div>
+    <div>
+      <dt>{line.liquid.label}</dt>
+      <dd>"{words.per_meter(line.liquid.weight, unit)} {unit.label} per m of height"</dd>
+    </div>
     <div class="flow-rate">
       <dt>"Flow"</dt>
       <dd>
@@ -50,8 +56,8 @@ view Givens(line: Line, rating: Rating?, hides_inlet: Bool) {
       </dd>
     </div>
     if rating is some(kpa) {
-      <div><dt>"Minimum"</dt><dd>"{least_pressure} kPa"</dd></div>
-      <div><dt>"Pipe's rating"</dt><dd>"{kpa.with_commas()} kPa"</dd></div>
+      <div><dt>"Minimum"</dt><dd>{words.pressure(least_pressure, unit)}</dd></div>
+      <div><dt>"Pipe's rating"</dt><dd>{words.pressure(kpa, unit)}</dd></div>
     }
   </dl>
 }
@@ -100,7 +106,7 @@ view Woods(line: Line) {
   }
 }
 
-view Fittings(line: Line) {
+view Fittings(line: Line, unit: Unit) {
   <span class="fitting inlet" style.left="{plot.x(0.0)}%" style.top="{plot.ground_y(line, 0)}%">
     <Icon name={icons.arrow_right}/>
   </span>
@@ -118,7 +124,7 @@ view Fittings(line: Line) {
       <span class="fitting"><Icon name={icons.fan}/></span>
       <span class="boost">
         <span class="word">"Pump "</span>
-        "+{leg.pump.with_commas()} kPa"
+        "+{words.pressure(leg.pump, unit)}"
         <span class="sr-only">" at km {km}.5"</span>
       </span>
     </div>
@@ -163,7 +169,7 @@ view Heights(line: Line) {
   </div>
 }
 
-view Sections(line: Line) {
+view Sections(line: Line, unit: Unit) {
   <ul
     class="sections"
     aria-label="Pipe sizes"
@@ -174,7 +180,7 @@ view Sections(line: Line) {
       <li class={section.bore.name} style.flex-grow={section.to - section.from}>
         <span class="sr-only">"km {section.from} to {section.to}: "</span>
         <span>"{section.bore.millimeters} mm pipe"</span>
-        <b>"−{line.flowing_loss(section.bore)} kPa/km"</b>
+        <b>"−{words.per_km(line.flowing_loss(section.bore), unit)} {unit.label}/km"</b>
         if not line.is_flowing { <small>"if flowing"</small> }
       </li>
     }

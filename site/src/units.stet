@@ -14,6 +14,8 @@ pub spec fn Unit.is_near(self, figure: Int, kpa: Int) -> Bool {
   }
 }
 
+pub fn Unit.exact(self, kpa: Int) -> F64 { 1000.0 * F64(kpa) / F64(@pascals) }
+
 // The nearest figure, as a gauge would read it.
 pub fn Unit.whole(self, kpa: Int) -> Int {
   claim @is_near(result, kpa)

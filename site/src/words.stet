@@ -25,6 +25,12 @@ fn labeled(figure: Int, unit: Unit) -> Text {
   "{if figure < 0 { signed(figure) } else { figure.with_commas() }} {unit.label}"
 }
 
+// What a meter of height or a kilometer of pipe takes. A ledger multiplies these by up to 300 m or
+// 12 km, so they have enough decimals to keep the product within 0.2 psi.
+pub fn per_meter(kpa: Int, unit: Unit) -> Text { "{unit.exact(kpa).round_to(3)}" }
+
+pub fn per_km(kpa: Int, unit: Unit) -> Text { "{unit.exact(kpa).round_to(2)}" }
+
 // How far apart two different pressures are. They can have the same figure in psi.
 fn gap(a: Int, b: Int, unit: Unit) -> Text {
   figure = unit.rise(a, b).abs()

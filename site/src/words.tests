@@ -1,6 +1,6 @@
 import ./dealer { Kind, Plan, deal }
 import ./fit { fit }
-import ./line { Effect, Leg }
+import ./line { Effect, Leg, Liquid }
 import ./question { Reply }
 import ./player { numbers }
 import ./samples { first_range, gentler_range }
@@ -279,4 +279,13 @@ test "any verdict and lesson in psi has a figure within 1 of each that it has in
   expect not said.contains("kPa")
   expect in_psi.size == in_kpa.size or Unit.psi.rise(first, second) == 0
   for i, figure in in_psi { expect (F64(figure) - F64(in_kpa[i]) / 6.895).abs() < 1.0 }
+}
+
+test "a rate is whole in kPa, and has decimals in psi" {
+  expect Liquid.all.map(it => per_meter(it.weight, :kpa)) == ["8", "9", "10", "12"]
+  expect Liquid.all.map(it => per_meter(it.weight, :psi)) == ["1.16", "1.305", "1.45", "1.74"]
+  losses = [5, 10, 20, 40, 50, 80, 100, 200]
+  expect losses.map(it => per_km(it, :kpa)) == losses.map(it => "{it}")
+  expect losses.map(it => per_km(it, :psi))
+    == ["0.73", "1.45", "2.9", "5.8", "7.25", "11.6", "14.5", "29.01"]
 }

@@ -4,6 +4,7 @@ import extra/data_table
 import ./ledger { Cause }
 import ./line { Changes, Km, Line, length }
 import ./question { Question }
+import ./units { Unit }
 import ./words
 
 data Row { point: Text, inlet: Int, height: Int, friction: Int, pumping: Int, pressure: Int }
@@ -11,7 +12,7 @@ data Row { point: Text, inlet: Int, height: Int, friction: Int, pumping: Int, pr
 Row is fields.Fields
 
 // The line is the question's, with the flow as the learner has since set it.
-pub view Working(question: Question, line: Line, edit probe: Km) {
+pub view Working(question: Question, line: Line, unit: Unit, edit probe: Km) {
   <div class="working">
     <section>
       <header>
@@ -21,20 +22,22 @@ pub view Working(question: Question, line: Line, edit probe: Km) {
           <input type="range" min="0" max={length} value={edit @probe}/>
         </label>
       </header>
-      <Ledger line={line} km={@probe}/>
+      <Ledger line={line} km={@probe} unit={unit}/>
     </section>
     if question.ask is :rank(_) {
       <section>
-        <h3>"The points side by side, in kPa"</h3>
-        <Comparison question={question} line={line}/>
+        <h3>"The points side by side, in {unit.label}"</h3>
+        <Comparison question={question} line={line} unit={unit}/>
       </section>
     }
   </div>
 }
 
-// Each entry's bar begins where the one above it ended.
-view Ledger(line: Line, km: Km) {
+// Each entry's bar begins where the one above it ended. The bars are in kPa, whatever the figures
+// are.
+view Ledger(line: Line, km: Km, unit: Unit) {
   live entries = ledger.entries(line, km)
+  live figures = ledger.figures(line, km, unit)
   live totals =
     List.filled_by(@entries.size + 1, n => line.inlet_pressure + @entries[..n].sum(it => it.kpa))
 
@@ -45,30 +48,29 @@ view Ledger(line: Line, km: Km) {
     <li class="total">
       <span>"At the inlet"</span>
       <Bar scale={@scale} from={0} to={line.inlet_pressure}/>
-      <b>{line.inlet_pressure.with_commas()}</b>
+      <b>{words.reading(line.inlet_pressure, unit)}</b>
     </li>
     for i, entry in @entries key i {
       <li class="effect-{entry.cause.effect().name}">
-        <span>{describe(line, entry.cause)}</span>
+        <span>{describe(line, entry.cause, unit)}</span>
         <Bar scale={@scale} from={@totals[i]} to={@totals[i + 1]}/>
-        <b>{words.signed(entry.kpa)}</b>
+        <b>{words.signed(@figures[i])}</b>
       </li>
     }
     <li class="total">
-      <span>"At km {km}, in kPa"</span>
+      <span>"At km {km}, in {unit.label}"</span>
       <Bar scale={@scale} from={0} to={line.pressure(km)}/>
-      <b>{line.pressure(km).with_commas()}</b>
+      <b>{words.reading(line.pressure(km), unit)}</b>
     </li>
   </ol>
 }
 
-fn describe(line: Line, cause: Cause) -> Text {
+fn describe(line: Line, cause: Cause, unit: Unit) -> Text {
   match cause {
     :climb(0) => "Level with the inlet"
-    :climb(meters) =>
-      "{meters.abs()} m {if meters > 0 { "higher" } else { "lower" }} × {line.liquid.weight}"
+    :climb(meters) => "{meters.abs()} m {if meters > 0 { "higher" } else { "lower" }} × {words.per_meter(line.liquid.weight, unit)}"
     :pipe(bore, km) if line.is_flowing =>
-      "{km} km of {bore.millimeters} mm pipe × {line.loss(bore)}"
+      "{km} km of {bore.millimeters} mm pipe × {words.per_km(line.loss(bore), unit)}"
     :pipe(bore, km) => "{km} km of {bore.millimeters} mm pipe, no flow"
     :pump(after) => "Pump at km {after}.5"
   }
@@ -89,17 +91,17 @@ view Bar(scale: Scale, from: Int, to: Int) {
   </span>
 }
 
-view Comparison(question: Question, line: Line) {
+view Comparison(question: Question, line: Line, unit: Unit) {
   live rows = question.marks().map(km => {
-    Changes { height, friction, pumping } = line.changes(km)
+    Changes { height, friction, pumping } = ledger.subtotals(line, km, unit)
     point = words.point_name(question, km)
     Row {
       point,
-      inlet: line.inlet_pressure,
+      inlet: unit.whole(line.inlet_pressure),
       height,
       friction,
       pumping,
-      pressure: line.pressure(km),
+      pressure: unit.whole(line.pressure(km)),
     }
   })
 

@@ -131,3 +131,38 @@ test "on invented terrain, the listed figures add up to the reading at every kil
     }
   }
 }
+
+test "in psi, the sums have rates with decimals, and whole figures that add up" {
+  tab = after_first_answer()
+  tab.click("Show in psi")
+  tab.type("Move along the line", "2")
+  expect amounts(tab) == [377, -203, -12, 162]
+  tab.type("Move along the line", "11")
+  expect tab.texts(css(".ledger li")) == [
+    "At the inlet 377",
+    "40 m higher × 1.45 −58",
+    "4 km of 300 mm pipe × 5.8 −23",
+    "5 km of 400 mm pipe × 1.45 −7",
+    "2 km of 250 mm pipe × 14.5 −29",
+    "Pump at km 7.5 +87",
+    "At km 11, in psi 347",
+  ]
+  tab.click("Stop the flow")
+  tab.type("Move along the line", "8")
+  expect amounts(tab) == [377, -145, 0, 0, 87, 319]
+}
+
+test "so do the points side by side, even where the nearest figures wouldn't" {
+  // At B, the nearest figure for friction would be −26.
+  tab = after_first_answer()
+  tab.click("Show in psi")
+  expect tab.is_visible("The points side by side, in psi")
+  expect tab.texts(css("tbody tr")) == [
+    "A 377 −276 −17 0 84",
+    "B 377 +44 −27 0 394",
+    "C 377 −218 −30 +87 216",
+    "D 377 −58 −59 +87 347",
+  ]
+  tab.type("Move along the line", "6")
+  expect amounts(tab) == [377, 44, -24, -3, 394]
+}
