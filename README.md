@@ -45,7 +45,7 @@ It's written in Stet, whose pages are experimental. It has only been tried in Ch
 - **A figure past the other end of a range** is unsafe, and the verdict gives the limit that it passes. A least above the greatest is also said to be so.
 - **The diagnosis** has a sentence for each underrated effect, the least counted first, with ties in the order height, friction, pumping. It says "may be" of anything that doesn't fit a weight's whole likely range. "You're ignoring" needs that range to be within 0% to 20%.
 - **Counting friction on a stopped line** has no weight of its own. If a wrong answer there would be right on the same line flowing, the lesson begins by saying so. A ranking isn't right there if two of its points would tie. The fit takes such an answer like any other, so it may put it down to height or pumping.
-- **Sums in psi still add up.** A pressure is always the nearest whole psi, and so are a limit and the ends of a range. Where the nearest gains and losses wouldn't add up to a reading, one or more are rounded the other way: friction first, then height, and a pump last, since the picture has its figure too. A difference in a verdict is that of the two figures shown, or "less than 1" if they're the same psi.
+- **Sums in psi still add up.** A pressure is always the nearest whole psi, and so are a limit and the ends of a range. Where the nearest gains and losses wouldn't add up to a reading, one or more are rounded the other way: height first, then friction, and a pump last, since the picture has its figure too. A difference in a verdict is that of the two figures shown, or "less than 1" if they're the same psi.
 - Terrains go ranking, estimate, range, by their number. Every fifth line is stopped, unless it's a range, friction has to decide it or the search for terrain finds nothing.
 
 ## The rules, and what's proved

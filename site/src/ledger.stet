@@ -50,8 +50,8 @@ pub fn entries(line: Line, km: Km) -> List<Entry> {
   listed
 }
 
-// What each effect has added, as figures that lead from the inlet's to this point's. Pumping is
-// rounded first and as the picture has it, so friction is the likeliest to go the other way.
+// What each effect has added, as figures that lead from the inlet's to this point's. Height is
+// the first to be rounded the other way, since a pump or a pipe should keep one figure everywhere.
 pub fn subtotals(line: Line, km: Km, unit: Unit) -> Changes {
   claim unit.whole(line.inlet_pressure) + result.height + result.friction + result.pumping
     == unit.whole(line.pressure(km))
@@ -59,10 +59,11 @@ pub fn subtotals(line: Line, km: Km, unit: Unit) -> Changes {
 
   exact = line.changes(km)
   total = unit.rise(line.inlet_pressure, line.pressure(km))
-  pictured = line.legs[..km].sum(leg => unit.whole(leg.pump))
-  pumping = unit.share(total, exact.pumping, [exact.height, exact.friction], pictured)
-  height = unit.share(total - pumping, exact.height, [exact.friction], unit.whole(exact.height))
-  Changes { height, friction: total - pumping - height, pumping }
+  pumps = pump_entries(line, km).sum(it => unit.whole(it.kpa))
+  pipes = pipe_entries(line, km).sum(it => unit.whole(it.kpa))
+  pumping = unit.share(total, exact.pumping, [exact.friction, exact.height], pumps)
+  friction = unit.share(total - pumping, exact.friction, [exact.height], pipes)
+  Changes { height: total - pumping - friction, friction, pumping }
 }
 
 // The figure for each of the entries. Those of one effect add up to its subtotal.

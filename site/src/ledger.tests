@@ -34,17 +34,18 @@ test "in psi, a gain or loss is the nearest, if those add up to the reading" {
   expect figures(line.with_flow(false), 8, :psi) == [-145, 0, 0, 87]
 }
 
-test "if they don't, friction gives way, or height where there's no friction" {
+test "if they don't, height gives way" {
   // From 377.1 psi, height adds 43.5 and the pipes take 23.2 and 2.9, which leaves 394.49.
-  expect figures(stock.opener.line, 6, :psi) == [44, -24, -3]
-  expect subtotals(stock.opener.line, 6, :psi) == Changes { height: 44, friction: -27, pumping: 0 }
+  expect figures(stock.opener.line, 6, :psi) == [43, -23, -3]
+  expect subtotals(stock.opener.line, 6, :psi) == Changes { height: 43, friction: -26, pumping: 0 }
 
   // From 377.1 psi, height takes 217.55 and the pump adds 87.0, which leaves 246.6.
   expect figures(stock.opener.line.with_flow(false), 9, :psi) == [-217, 0, 0, 87]
 }
 
-test "pumps keep the picture's figures, unless nothing else can give way" {
-  // Each pump adds 72.52 psi, and the inlet has 145.03.
+test "pumps keep the picture's figures, unless neither height nor a pipe can give way" {
+  // Each pump adds 72.52 psi, and the inlet has 145.03. At km 8, height adds 58.01, the pipes take
+  // 23.2 and 5.8, and the reading is 319.07.
   var line = Line { ..hand_worked_line(), inlet_pressure: 1000, inlet_height: 100 }
   line.legs[2].pump = 500
   line.legs[6].pump = 500
@@ -53,10 +54,12 @@ test "pumps keep the picture's figures, unless nothing else can give way" {
 }
 
 test "between two points, one effect and the rest make up the difference of the readings" {
-  // A reads 84 psi and B 394. Their heights are listed at −276 and +44, but 320 is too far
-  // from the 319.07 between them.
+  // A reads 84 psi and B 394. Their heights are listed at −276 and +43.
   expect split(stock.opener.line, 3, 6, :height, :psi) == (319, -9)
   expect split(stock.opener.line, 3, 6, :height, :kpa) == (2200, -60)
+
+  // Friction is listed at −17 and −26 too, so the lesson agrees with the table for either effect.
+  expect split(stock.opener.line, 3, 6, :friction, :psi) == (-9, 319)
 }
 
 test "on any line, an effect's rows add up to its subtotal, and the nearest are used if they can be" (

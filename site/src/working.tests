@@ -153,16 +153,16 @@ test "in psi, the sums have rates with decimals, and whole figures that add up" 
 }
 
 test "so do the points side by side, even where the nearest figures wouldn't" {
-  // At B, the nearest figure for friction would be −26.
+  // At B, the nearest figure for height would be +44.
   tab = after_first_answer()
   tab.click("Show in psi")
   expect tab.is_visible("The points side by side, in psi")
   expect tab.texts(css("tbody tr")) == [
     "A 377 −276 −17 0 84",
-    "B 377 +44 −27 0 394",
+    "B 377 +43 −26 0 394",
     "C 377 −218 −30 +87 216",
     "D 377 −58 −59 +87 347",
   ]
   tab.type("Move along the line", "6")
-  expect amounts(tab) == [377, 44, -24, -3, 394]
+  expect amounts(tab) == [377, 43, -23, -3, 394]
 }
