@@ -7,6 +7,7 @@ import ./plot
 import ./question { Question, least_pressure }
 import ./range { End, Rating, safe_range, setting_km }
 import ./scene { Height, Scene }
+import ./session
 import ./units { Unit }
 import ./weights { Weights }
 import ./words
@@ -17,9 +18,8 @@ pub view Debrief(attempt: Attempt, children: view()) {
   var is_stopped = not attempt.question.line.is_flowing
   var is_at_greatest = false
   var shows_expected = false
-  var shows_psi = false
   var probe: Km = first_probe(attempt.question)
-  live unit: Unit = if @shows_psi { :psi } else { :kpa }
+  live unit: Unit = if session.shows_psi { :psi } else { :kpa }
   live question = attempt.question
   live rating = @question.rating()
   live gauged = gauged_kms(@question)
@@ -37,7 +37,7 @@ pub view Debrief(attempt: Attempt, children: view()) {
         <input type="checkbox" role="switch" checked={edit @is_stopped}/>"Stop the flow"
       </label>
       <label>
-        <input type="checkbox" role="switch" checked={edit @shows_psi}/>"Show in psi"
+        <input type="checkbox" role="switch" checked={session.shows_psi} on.change={session.set_shows_psi(checked)}/>"Show in psi"
       </label>
       if @rating is not none {
         <label>

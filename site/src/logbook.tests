@@ -12,6 +12,9 @@ const first_release: [u8] = embed "golden/first_release.json"
 // The last release without ranges saved this, with a ranking open as Terrain 3.
 const before_ranges: [u8] = embed "golden/before_ranges.json"
 
+// The last release without psi saved this, with a range answered as Terrain 3.
+const before_psi: [u8] = embed "golden/before_psi.json"
+
 fn open_logbook(tab: BrowserTab) { tab.click(role(:tab, "Logbook")) }
 
 test "an empty logbook says what it's for" {
@@ -130,4 +133,23 @@ test "a drill from before ranges keeps its ranking and its weights, and has a ra
   expect tab.texts(css(".logbook tbody tr"))[4..]
     == ["Terrain 2 Estimate Height Missed 0% 100% 0%", "Terrain 1 Ranking Height Missed 0% 100% 0%"]
   expect tab.is_visible("4 right out of 6")
+}
+
+test "a drill from before psi opens as it was, with the switch off" {
+  tab = open_tab("/")
+  tab.store(:local, "pressure-over-the-hills", before_psi.utf8_lossy())
+  tab.reload()
+  expect tab.is_visible("Terrain 3") and not tab.is_checked("Show in psi")
+  expect tab.texts(css(".figure")) == ["100%", "40%", "100%"]
+  expect tab.texts(css(".whole-line, .verdict p")) == [
+    "Whole line: lowest 300 kPa at km 5, highest 2,170 kPa at km 9",
+    "Not quite. The safe range is 530 to 1,620 kPa. Km 5 sets the least, flowing, and km 9 sets the greatest, stopped. You said 390 to 1,620 kPa. At 390 kPa, flowing, km 5 would have 160 kPa, which is 140 under the minimum.",
+    "Pumping decides this one. From the inlet to km 9, stopped, it adds 1,100 kPa, while everything else adds 1,080 kPa. So the inlet can have at most 1,620 kPa before the rating is passed there.",
+  ]
+  open_logbook(tab)
+  expect tab.texts(css(".logbook tbody tr")) == [
+    "Terrain 3 Range Pumping Missed 100% 40% 100%",
+    "Terrain 2 Estimate Height Right 100% 100% 100%",
+    "Terrain 1 Ranking Height Missed 0% 100% 0%",
+  ]
 }
