@@ -1,6 +1,6 @@
 import test_tabs { BoundingBox, BrowserTab, css, open_tab, role }
 import ./dealer { Kind, Plan, deal }
-import ./line { Effect, Leg, Line, Meters, length }
+import ./line { Bore, Duty, Effect, Leg, Line, Meters, length }
 import ./player { answer, at_second_question, give_range, numbers, pick, rank }
 import ./question { Focus }
 import ./staging { question_about, stage }
@@ -109,6 +109,44 @@ test "nor on a range, at either end, flowing or stopped" {
   }
 }
 
+test "nor in psi, after any kind of question or in the logbook" {
+  set_time_limit(120s)
+  tab = open_tab("/")
+  tab.set_reduced_motion(true)
+  tab.resize(each(360, 705, 1056), 640)
+  for round in 0..3 {
+    if round > 0 { tab.click("Next terrain") }
+    answer(tab, height: 0)
+    if round == 0 { tab.click("Show in psi") }
+    tab.click("As I see it")
+    expect_legible(tab)
+    tab.click("Stop the flow")
+    expect_legible(tab)
+  }
+
+  tab.click(role(:tab, "Logbook"))
+  for number in 1..=3 {
+    tab.click("Terrain {number}")
+    expect_legible(tab)
+    expect not tab.overflows_horizontally(css("dialog"))
+    tab.click("Close")
+  }
+}
+
+test "a rate in psi fits under the shortest sections, whichever are side by side" {
+  tab = open_phone()
+  duty = each(Duty.light, Duty.normal, Duty.heavy)
+  bores: List<Bore> = [:narrow, :medium, :wide, :narrow]
+  legs = List.filled_by(length, km => Leg { height: 0, bore: bores[km / 3] })
+  line = Line { liquid: :crude, duty, inlet_pressure: 2000, inlet_height: 0, legs }
+  stage(tab, question_about(line, :estimate(11), :friction))
+  answer(tab)
+  tab.click("Show in psi")
+  expect_legible(tab)
+  sections = tab.bounding_boxes(css(".sections li"))
+  for i, label in tab.bounding_boxes(css(".sections b")) { expect label.width <= sections[i].width }
+}
+
 // The pump stands at km 5.5, on a leg from one of these heights to the other. The liquid is the
 // heaviest and its pressure the least that's allowed, so the readings stand close to the pipe.
 fn line_with_pump(from: Meters, to: Meters) -> Line {
@@ -187,6 +225,8 @@ test "the help opens over a half-made ranking, and leaves it as it was" {
   expect tab.has_text(role(:dialog), "at least 150 kPa apart")
   expect tab.has_text(role(:dialog), "at least 300 kPa and at most the pipe's rating")
   expect tab.has_text(role(:dialog), "up to 200 kPa inside it")
+  expect tab.has_text(role(:dialog), "“Show in psi” gives")
+  expect tab.has_text(role(:dialog), "6.895 kPa to the psi")
   expect tab.has_text(role(:dialog), "your last 16 answers")
   expect tab.has_text(role(:dialog), "If any share is 80% or less")
   tab.press("escape")

@@ -3,6 +3,7 @@ import widgets/dialog
 import ./fit { remembered }
 import ./question { least_gap, least_pressure, underrated_percent }
 import ./range { margin }
+import ./units { Unit }
 
 pub view Help(on.close) {
   <dialog.Dialog class="help" aria-labelledby="help" on.close={on.close()}>
@@ -35,6 +36,10 @@ pub view Help(on.close) {
     </p>
     <p>
       "For the least, find the kilometer that has lost the most with the flow on, and add that loss to {least_pressure}. For the greatest, find the one that has gained the most with the flow stopped, and take that gain from the rating. The inlet counts too, with no loss or gain. Each figure is right at its true end or up to {margin} kPa inside it, and that margin isn't held against your weights. One kPa outside is wrong."
+    </p>
+    <h3>"Pressures in psi"</h3>
+    <p>
+      "After an answer, “Show in psi” gives that terrain's pressures in psi, at {F64(Unit.psi.pascals) / 1000.0} kPa to the psi. They're rounded to whole psi, as on a gauge, and now and then a gain or loss is rounded the other way so that the sums still add up. Your choice is remembered, but questions are always asked, answered and marked in kPa."
     </p>
     <h3>"Your weights"</h3>
     <p>
