@@ -37,7 +37,13 @@ pub view Debrief(attempt: Attempt, children: view()) {
         <input type="checkbox" role="switch" checked={edit @is_stopped}/>"Stop the flow"
       </label>
       <label>
-        <input type="checkbox" role="switch" checked={session.shows_psi} on.change={session.set_shows_psi(checked)}/>"Show in psi"
+        <input
+          type="checkbox"
+          role="switch"
+          checked={session.shows_psi}
+          on.change={session.set_shows_psi(checked)}
+        />
+        "Show in psi"
       </label>
       if @rating is not none {
         <label>

@@ -73,9 +73,13 @@ pub fn figures(line: Line, km: Km, unit: Unit) -> List<Int> {
   claim every i, entry in entries(line, km) { unit.is_near(result[i], entry.kpa) }
 
   Changes { height, friction, pumping } = subtotals(line, km, unit)
+  pipes = pipe_entries(line, km).map(it => it.kpa)
+  pumps = pump_entries(line, km).map(it => it.kpa)
+  proof units.a_near_total_can_be_spread(unit, friction, pipes)
+  proof units.a_near_total_can_be_spread(unit, pumping, pumps)
   var listed: List<Int> = [height]
-  listed.append(unit.spread(friction, pipe_entries(line, km).map(it => it.kpa)))
-  listed.append(unit.spread(pumping, pump_entries(line, km).map(it => it.kpa)))
+  listed.append(unit.spread(friction, pipes))
+  listed.append(unit.spread(pumping, pumps))
   listed
 }
 

@@ -1,7 +1,9 @@
 // What every question promises the learner. These are proved, and none of it runs.
+import ./ledger
 import ./line { Effect, Km, Kpa, Line, length }
 import ./question { Focus, Question, Share, expected_hundredths, is_swapped }
 import ./range { Percents, Rating, all_changes, expected_range, safe_range, setting_km }
+import ./units { Unit }
 import ./weights { Weights }
 
 pub proof fn ranked_points_can_be_told_apart(question: Question, a: Km, b: Km) {
@@ -393,4 +395,31 @@ pub proof fn a_caught_learner_misses_a_range(
   require weights.are_caught_by(question)
 
   claim is_far_off(question.line, rating, percents, least, greatest)
+}
+
+// Rounding to psi mustn't make the order that's given as the answer look doubtful.
+pub proof fn ranked_points_keep_their_order_in_psi(question: Question, high: Km, low: Km) {
+  spec (above, below) = (question.line.pressure(high), question.line.pressure(low))
+
+  require question.marks().has(high) and question.marks().has(low) and above > below
+
+  claim Unit.psi.whole(above) - Unit.psi.whole(below) >= 21
+
+  ranked_points_can_be_told_apart(question, high, low)
+}
+
+// Nor may a pressure that keeps a limit seem to pass it, or one that passes it seem to have room.
+pub proof fn psi_never_turns_two_pressures_around(lower: Int, higher: Int) {
+  require lower <= higher
+  claim Unit.psi.whole(lower) <= Unit.psi.whole(higher)
+}
+
+// Making the sums add up never turns a gain into a loss, or gives friction to a stopped line.
+pub proof fn rounding_invents_no_gain_or_loss(line: Line, km: Km, unit: Unit) {
+  spec figures = ledger.figures(line, km, unit)
+  claim every i, entry in ledger.entries(line, km) {
+    (entry.kpa > 0 or figures[i] <= 0) and (entry.kpa < 0 or figures[i] >= 0)
+  }
+
+  claim if not line.is_flowing { ledger.subtotals(line, km, unit).friction == 0 }
 }

@@ -23,14 +23,14 @@ pub const first_range = Question.of(stock.opener.line, :range(3400), Focus {
   percent: 80,
 }) else panic("it's refused")
 
-// Terrain 1's line with km 3 at 240 m, and km 7 and km 12 at 80 m. It's safe from 2,220 to 3,000 kPa.
+// Terrain 1's line with km 3 at 240 m, and km 7 and km 12 at 80 m. It's safe from 2,220 to 3,000
+// kPa.
 pub fn gentler_range() -> Question {
   var line = stock.opener.line
   line.legs[2].height = 240
   line.legs[6].height = 80
   line.legs[11].height = 80
-  Question.of(line, :range(3400), Focus { effect: :height, percent: 80 })
-    else panic("it's refused")
+  Question.of(line, :range(3400), Focus { effect: :height, percent: 80 }) else panic("it's refused")
 }
 
 // A made-up learner, who counts each effect at a fixed percent, and keeps this many kPa inside what

@@ -35,9 +35,40 @@ fn Unit.below(self, kpa: Int) -> Int { (1000 * kpa).floor_div(@pascals) }
 
 fn Unit.above(self, kpa: Int) -> Int { (1000 * kpa).ceil_div(@pascals) }
 
+// The same two for claims, where no amount is too large to multiply.
+spec fn Unit.floor(self, kpa: Int) -> Int { (1000 * kpa).floor_div(@pascals) }
+
+spec fn Unit.ceiling(self, kpa: Int) -> Int { (1000 * kpa).ceil_div(@pascals) }
+
 // Whether rounding each of these amounts up or down can make them come to the total.
 pub spec fn Unit.can_total(self, total: Int, parts: [Int]) -> Bool {
-  parts.sum(it => @below(it)) <= total <= parts.sum(it => @above(it))
+  parts.sum(it => @floor(it)) <= total <= parts.sum(it => @ceiling(it))
+}
+
+// So any figure for a sum can be spread over its parts.
+pub proof fn a_near_total_can_be_spread(unit: Unit, total: Int, parts: [Int]) {
+  require unit.is_near(total, parts.sum())
+  claim unit.can_total(total, parts)
+
+  rounding_bounds_a_sum(unit, parts)
+}
+
+proof fn rounding_bounds_a_sum(unit: Unit, parts: [Int]) {
+  spec (least, most) = (parts.sum(it => unit.floor(it)), parts.sum(it => unit.ceiling(it)))
+  claim match unit {
+    :kpa => least == parts.sum() == most
+    :psi => 6895 * least <= 1000 * parts.sum() <= 6895 * most
+  }
+
+  if parts.size > 0 {
+    spec last = parts.size - 1
+    rounding_bounds_a_sum(unit, parts[..last])
+    prove unit.pascals * unit.floor(parts[last]) <= 1000 * parts[last]
+    prove 1000 * parts[last] <= unit.pascals * unit.ceiling(parts[last])
+    prove parts.sum() == parts[last] + parts[..last].sum()
+    prove least == unit.floor(parts[last]) + parts[..last].sum(it => unit.floor(it))
+    prove most == unit.ceiling(parts[last]) + parts[..last].sum(it => unit.ceiling(it))
+  }
 }
 
 // The figure for one part of a total. It's the preferred one, unless that isn't near the part, or
@@ -63,6 +94,9 @@ pub fn Unit.spread(self, total: Int, parts: [Int]) -> List<Int> {
 
   var figures = List<Int>()
   for at, part in parts {
+    invariant figures.size == at and @can_total(total - figures.sum(), parts[at..])
+    invariant every i, figure in figures { @is_near(figure, parts[i]) }
+
     figures.push(@share(total - figures.sum(), part, parts[at + 1..], @whole(part)))
   }
 
