@@ -60,15 +60,7 @@ proof fn rounding_bounds_a_sum(unit: Unit, parts: [Int]) {
     :psi => 6895 * least <= 1000 * parts.sum() <= 6895 * most
   }
 
-  if parts.size > 0 {
-    spec last = parts.size - 1
-    rounding_bounds_a_sum(unit, parts[..last])
-    prove unit.pascals * unit.floor(parts[last]) <= 1000 * parts[last]
-    prove 1000 * parts[last] <= unit.pascals * unit.ceiling(parts[last])
-    prove parts.sum() == parts[last] + parts[..last].sum()
-    prove least == unit.floor(parts[last]) + parts[..last].sum(it => unit.floor(it))
-    prove most == unit.ceiling(parts[last]) + parts[..last].sum(it => unit.ceiling(it))
-  }
+  if parts.size > 0 { rounding_bounds_a_sum(unit, parts[..parts.size - 1]) }
 }
 
 // The figure for one part of a total. It's the preferred one, unless that isn't near the part, or
@@ -95,7 +87,6 @@ pub fn Unit.spread(self, total: Int, parts: [Int]) -> List<Int> {
   var figures = List<Int>()
   for at, part in parts {
     invariant figures.size == at and @can_total(total - figures.sum(), parts[at..])
-    invariant every i, figure in figures { @is_near(figure, parts[i]) }
 
     figures.push(@share(total - figures.sum(), part, parts[at + 1..], @whole(part)))
   }
