@@ -3,7 +3,7 @@
 A pipeline drill. It draws a liquid line over invented hills, with pumps and changes of pipe size, and asks you to rank marked points by pressure, to estimate a gauge, or to find the safe range of inlet pressure. From your answers it works out how much of height, friction and pumping you really count, and builds the next terrain so that the one you underrate decides the answer.
 
 - **Answer** by picking the flags from highest pressure to lowest, by dragging the letters, or by sliding or typing a reading or the two ends of a range. "Check" waits until at most one point lacks a place, and moving any letter places them all. For a range it waits for both ends.
-- **Then the pressure line appears,** with the whole line's lowest and highest pressure. Where kilometers tie, it names the one nearest the inlet. Press anywhere on the picture to see the sums for that kilometer. "Stop the flow" takes friction away, and "As I see it" draws the line that your weights predict. That line may leave the picture, so the key gives its pressure at the chosen kilometer, even below 0 or above 4,000 kPa.
+- **Then the pressure line appears,** with the whole line's lowest and highest pressure. Where kilometers tie, it names the one nearest the inlet. Press anywhere on the picture to see the sums for that kilometer. "Stop the flow" takes friction away, and "As I see it" draws the line that your weights predict. That line may leave the picture, so the key gives its pressure at the chosen kilometer, even below 0 or above 4,000 kPa. "Show in psi" gives the same terrain in psi.
 - **The logbook** opens any of your last 100 terrains again. It's all kept in your browser, and nothing is sent anywhere.
 
 It's written in Stet, whose pages are experimental. It has only been tried in Chromium.
@@ -45,7 +45,10 @@ It's written in Stet, whose pages are experimental. It has only been tried in Ch
 - **A figure past the other end of a range** is unsafe, and the verdict gives the limit that it passes. A least above the greatest is also said to be so.
 - **The diagnosis** has a sentence for each underrated effect, the least counted first, with ties in the order height, friction, pumping. It says "may be" of anything that doesn't fit a weight's whole likely range. "You're ignoring" needs that range to be within 0% to 20%.
 - **Counting friction on a stopped line** has no weight of its own. If a wrong answer there would be right on the same line flowing, the lesson begins by saying so. A ranking isn't right there if two of its points would tie. The fit takes such an answer like any other, so it may put it down to height or pumping.
-- **Sums in psi still add up.** A pressure is always the nearest whole psi, and so are a limit and the ends of a range. Where the nearest gains and losses wouldn't add up to a reading, one or more are rounded the other way: height first, then friction, and a pump last, since the picture has its figure too. A difference in a verdict is that of the two figures shown, or "less than 1" if they're the same psi.
+- **Sums in psi still add up.** A pressure is always the nearest whole psi, and so are a limit and the ends of a range. Where the nearest gains and losses wouldn't add up to a reading, one or more are rounded the other way: height first, then friction, and a pump last, since the picture has its figure too. So a pump's row is now and then 1 psi from its label, and so is a lesson's figure from the ledger's or the table's.
+- **A difference in a verdict in psi** is that of the two figures shown, or "less than 1" if they're the same psi. So 100 kPa can read as 14 or 15 psi, and the mark goes by the kPa.
+- **A rate in psi** has up to three decimals per meter and two per kilometer.
+- **The choice of psi** is shared by the browser's tabs. If it can't be read, the switch is off.
 - Terrains go ranking, estimate, range, by their number. Every fifth line is stopped, unless it's a range, friction has to decide it or the search for terrain finds nothing.
 
 ## The rules, and what's proved
@@ -55,6 +58,9 @@ These are proved for every line, question and drill. A "point" is any whole kilo
 | Rule | Where |
 |-|-|
 | The pressure at every point equals the inlet's plus the listed whole-number gains and losses, and each of those is the figure that its climb, pipe or pump gives. A pipe's row has the size and length of a real section. | ledger.stet |
+| In psi, the ledger's figures and those of the points side by side lead exactly from the inlet's figure to the point's. The two figures in a ranking's or a range's lesson make up the difference between its points. | ledger.stet |
+| Each of those figures is less than 1 psi from its kPa, and so is the difference of two pressures. A pressure is the nearest whole psi. In kPa, every one is exact. That the page shows these figures is only tested. | units.stet, ledger.stet |
+| In psi, points to be ranked keep their order and are at least 21 apart, and a higher pressure never reads lower. The ledger never shows a gain as a loss, a loss as a gain, or friction on a stopped line. | promises.stet |
 | The sections of pipe that the picture is given run end to end, and each has the size of all the pipe in it. | ledger.stet |
 | From one kilometer to the next, the pressure changes by just the climb, that pipe's friction and any pump. | line.stet |
 | With the flow stopped, friction contributes nothing and never decides a question, and the pressure line is level except at pumps. With it on, the line falls along every kilometer, apart from a pump's boost. | line.stet, ledger.stet, promises.stet |
@@ -93,11 +99,13 @@ These are proved for every line, question and drill. A "point" is any whole kilo
 - **That only a ranking which the learner put together is recorded.** A test presses flags, letters and "Check" in drawn orders, and reads back what's saved.
 - **That the figures on the screen are enough.** A test player reads only the screen, does its own arithmetic, and gets 15 questions in a row right, including both ends of five ranges exactly.
 - **That nothing gives a range away.** Before "Check", the page's text is the same whatever the hidden pressure is, and whether the figures typed are right or wrong. No reading or line is drawn.
-- **That no label covers another or a pump's icon, or is cut off,** on some three dozen terrains and on steep slopes, from 360 pixels wide to 1,280. That includes the learner's estimate, a range's heights, and a reading at any kilometer. A marked point hides its own labels while such a reading is beside it.
+- **That the psi switch only changes what's shown.** It's saved apart from the drill, and the marking, the fit and the dealer are never given it. Tests see that the saved drill is the same with it on or off, that nothing in the picture moves, that no psi shows before "Check" and no kPa after it, and that it's remembered.
+- **That the nearest whole psi are used** wherever they add up to the reading and to each effect's total, that the ledger's rows add up to the table's, and the rates in psi.
+- **That no label covers another or a pump's icon, or is cut off,** on some three dozen terrains and on steep slopes, from 360 pixels wide to 1,280. That includes the learner's estimate, a range's heights, and a reading at any kilometer. A few terrains are also tried in psi. A marked point hides its own labels while such a reading is beside it.
 - **Everything that's drawn or worded,** including the pressure line, the limits' lines, the verdicts, the standpipes, the ledger's rows for each liquid, the meters and the logbook. Tests read these back and compare them with answers worked out by hand. One sees that a pressure line at 460 m is in the picture. The "As I see it" line has no such limit. It leaves the picture on about 5% of terrains for someone who ignores height, and on half for someone who counts it backward.
 - **That the search catches a learner who underrates something,** on every estimate and range, and on every ranking if one weight is 70% or less and 40 points below another. Friction's weight doesn't count on a stopped line.
 - **That the search finds fresh terrain,** that every fifth line is stopped, that effects which are equally in doubt take turns, and that a line which is just within the limits is used.
-- **How the page copes** with reloads, two tabs, double clicks, damaged or full storage, and drills that the first release and the last one without ranges saved.
+- **How the page copes** with reloads, two tabs, double clicks, damaged or full storage, and drills that the first release and the last ones without ranges and without psi saved.
 
 The physics is rounded for mental arithmetic, and has no surges, fittings or pump curves.
 
@@ -107,11 +115,11 @@ It's all in site/src.
 
 | Files | What they have |
 |-|-|
-| line, ledger, range | The physics, the list of gains and losses, and the safe inlet pressures |
+| line, ledger, range, units | The physics, the list of gains and losses, the safe inlet pressures, and rounding to psi |
 | question, promises | What makes a question fair and decisive, and how it's marked |
 | terrain, dealer, stock | Inventing questions |
 | fit, weights, diagnosis | Measuring the learner |
-| drill, ranking, session | The state of a drill, and saving it |
+| drill, ranking, session | The state of a drill, and saving it and the choice of psi |
 | plot, words | Geometry and sentences |
 | app, scene, markers, asking, debrief, working, profile, logbook, help | The views |
 | samples, staging, player, measure, golden/ | What the tests share |

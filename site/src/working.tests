@@ -166,3 +166,22 @@ test "so do the points side by side, even where the nearest figures wouldn't" {
   tab.type("Move along the line", "6")
   expect amounts(tab) == [377, 43, -23, -3, 394]
 }
+
+test "and in psi they add up too, each less than 1 from its figure in kPa" {
+  set_time_limit(120s)
+  tab = after_first_answer()
+  for _ in 0..3 {
+    tab.click("Next terrain")
+    answer(tab)
+    for km in 0..=12 by 2 {
+      tab.type("Move along the line", "{km}")
+      in_kpa = amounts(tab)
+      tab.click("Show in psi")
+      var listed = amounts(tab)
+      for i, kpa in in_kpa { expect (F64(listed[i]) - F64(kpa) / 6.895).abs() < 1.0 }
+      total = listed.pop() else panic("nothing is listed")
+      expect listed.sum() == total and numbers(tab.texts(css(".probed .tag"))[0]) == [total]
+      tab.click("Show in psi")
+    }
+  }
+}
