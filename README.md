@@ -53,45 +53,62 @@ It's written in Stet, whose pages are experimental. It has only been tried in Ch
 
 ## The rules, and what's proved
 
-These are proved for every line, question and drill. A "point" is any whole kilometer.
+These are proved for every line, question and drill. Two gaps apply to all of them.
 
-| Rule | Where |
+- **They cover the figures that the page works out, and not how it shows them.** That the picture, the tables and the sentences give those figures, and follow the switches, is only tested.
+- **A "point" is a whole kilometer.** Nothing is proved of the pipe in between. A pump stands halfway between two points, so its intake can be some hundreds of kPa below the "Whole line" lowest, and its outlet as far above the highest.
+
+| Pressure | Where |
 |-|-|
-| The pressure at every point equals the inlet's plus the listed whole-number gains and losses, and each of those is the figure that its climb, pipe or pump gives. A pipe's row has the size and length of a real section. | ledger.stet |
-| In psi, the ledger's figures and those of the points side by side lead exactly from the inlet's figure to the point's. The two figures in a ranking's or a range's lesson make up the difference between its points. | ledger.stet |
-| Each of those figures is less than 1 psi from its kPa, and so is the difference of two pressures. A pressure is the nearest whole psi. In kPa, every one is exact. That the page shows these figures is only tested. | units.stet, ledger.stet |
-| In psi, points to be ranked keep their order and are at least 21 apart, and a higher pressure never reads lower. The ledger never shows a gain as a loss, a loss as a gain, or friction on a stopped line. | promises.stet |
-| The sections of pipe that the picture is given run end to end, and each has the size of all the pipe in it. | ledger.stet |
-| From one kilometer to the next, the pressure changes by just the climb, that pipe's friction and any pump. | line.stet |
-| With the flow stopped, friction contributes nothing and never decides a question, and the pressure line is level except at pumps. With it on, the line falls along every kilometer, apart from a pump's boost. | line.stet, ledger.stet, promises.stet |
+| The pressure at every point equals the inlet's plus the listed whole-number gains and losses. Each of those is the right figure for its climb, section of pipe or pump. | ledger.stet |
+| From one point to the next, the pressure changes by just the climb, that pipe's friction and any pump. | line.stet |
+| With the flow stopped, friction contributes nothing, and the pressure line is level except at pumps. With it on, the line falls along every kilometer, apart from a pump's boost. | line.stet, ledger.stet |
+| The sections of pipe run end to end, and each has its true size. | ledger.stet |
+| "Whole line" has the points with the lowest and highest pressure. If points tie, it has the one nearest the inlet. | line.stet |
+
+| Fair questions | Where |
+|-|-|
 | Any two points to be ranked differ by at least 150 kPa. | promises.stet |
-| With the flow on or off, the pressure at every point of a question is from 300 to 4,000 kPa, and the pressure line is no higher than 460 m. Both ends of a pump's kilometer have at least 300 kPa without its boost. | promises.stet |
-| A ranking is marked right just when it has each point once, from highest to lowest, and the order that's given as the answer is marked right. An estimate is marked right just when it's within 100 kPa. | question.stet, promises.stet |
-| A line's true range has just the inlet pressures that are safe, and doesn't depend on the one that's hidden. The kilometers that set its ends are the worst at any inlet pressure. | promises.stet |
-| A range is marked right just when each figure is at its true end or up to 200 kPa inside it. So the true range is right, and one that's marked right has no unsafe pressure in it, nor a least above its greatest. | question.stet, promises.stet |
-| Every range is at least 400 kPa wide, and is asked with the flow on. At any safe inlet pressure, the limits above on pressure and on the pressure line hold, and both ends of a pump's kilometer keep the minimum without its boost and the rating with it. | promises.stet |
-| Anyone who counts a range's deciding effect at the whole percent that it was built for, or any lower down to −100%, and the others in full, has a figure more than 100 kPa from that of any right answer. | promises.stet |
-| The kilometers that are found for the whole line's lowest and highest pressure are those, and the nearest to the inlet of any that tie. That the page gives them, and follows the switches, is only tested. | line.stet |
-| An answer is found to be right only with the flow on just when it's wrong on a stopped line, and the same marking would pass it on the flowing one. That the lesson then says so is only tested. | question.stet |
-| The diagnosis is written from a list that has just the effects at 80% or less, once each, the least counted first and ties in their order. Its sentences are only tested. | weights.stet |
-| If the fitted weights underrate an effect, the next question is decided by one that's counted least. If they don't, it's built around the one that's most in doubt. Either way it's the effect in the plan, which the page announces. | drill.stet, weights.stet, promises.stet |
-| While the same underrated effects tie for least counted, any nine terrains running have a ranking, an estimate and a range for each. | drill.stet |
-| If a question passes the dealer's check against three weights, anyone who answers by those weights misses it, even if they round each pressure by under 10 kPa. | weights.stet, promises.stet |
-| Each new terrain is a ranking, an estimate or a range, by its number. | drill.stet |
-| A ranking gives an answer just when at most one point lacks a place. None has a place to begin with, and picking a flag places only that one. That moving a letter places them all is only tested. | ranking.stet |
-| A question takes one answer, and a second one changes nothing. An answer leaves the earlier ones as they were, except that a logbook of 100 drops its oldest. | drill.stet |
-| The weights that are kept with an answer are the fit of the logbook up to it, in which only the last 16 answers have a say. | drill.stet, fit.stet |
-| The pressure that "As I see it" is drawn from, and that the key gives, counts each effect at its own weight, to within a kPa. | weights.stet |
-| No handler calls "Start over" without a yes in a dialog. This rests on Stet's experimental model of a page. | app.stet |
+| Flowing or stopped, every point has from 300 to 4,000 kPa, and the pressure line is no higher than 460 m. Both ends of a pump's kilometer have at least 300 kPa without its boost. | promises.stet |
+| A range is at least 400 kPa wide, and is asked with the flow on. At any safe inlet pressure the rule above holds, and both ends of a pump's kilometer are within the rating with its boost. | promises.stet |
+| Friction never decides a question about a stopped line. | promises.stet |
+| Terrains go ranking, estimate, range, by their number. | drill.stet |
+
+| Marking | Where |
+|-|-|
+| A ranking can be checked just when at most one point lacks a place. None has a place to begin with, and picking a flag places only that one. That moving a letter places them all is only tested. | ranking.stet |
+| A ranking is marked right just when it has each point once, from highest to lowest. The order that's given as the answer is marked right. | question.stet, promises.stet |
+| An estimate is marked right just when it's within 100 kPa. | question.stet |
+| The true range has all the safe inlet pressures and no others, whatever the hidden one is. The points that set its ends are the worst at any inlet pressure. | promises.stet |
+| A range is marked right just when each figure is at its true end or up to 200 kPa inside it. So one that's marked right has no unsafe pressure in it, nor a least above its greatest. | question.stet, promises.stet |
+| "That would be right with the flow on" applies just to a wrong answer about a stopped line that would be right if it were flowing. It never applies to a range. | question.stet |
+| A question takes one answer, and a second changes nothing. Earlier answers stay as they were, except that a logbook of 100 drops its oldest. | drill.stet |
+| "Start over" only erases the logbook after a yes in a dialog. This proof rests on Stet's experimental model of a page. | app.stet |
+
+| Your weights, and the next terrain | Where |
+|-|-|
+| The weights that are kept with an answer are fitted to the logbook up to it, and only the last 16 answers have a say. That they're a good fit is only tested. | drill.stet, fit.stet |
+| An effect is underrated just when its weight is 80% or less. The diagnosis takes each such effect once, the least counted first, with ties in the order height, friction, pumping. | weights.stet |
+| If any effect is underrated, the next question is built around one that's counted least. Otherwise it's built around the one that's most in doubt. Either way, it's the effect that's announced. | drill.stet, weights.stet |
+| Someone who counts that underrated effect at its fitted weight or less, and the other two in full, gets the question wrong. In a range, one of their figures is more than 100 kPa from any right one. That a range also catches everyone up to 80% isn't proved. | drill.stet, promises.stet |
+| The drill also looks for a question that catches all three of your weights together. If it finds one, answering by those weights is wrong, even with each pressure rounded by under 10 kPa. That it finds one is only tested. | weights.stet, promises.stet |
+| While the same underrated effects tie for least counted, any nine terrains in a row have a ranking, an estimate and a range for each. | drill.stet |
+| The pressure in "As I see it" counts each effect at your weight for it, to within a kPa. | weights.stet |
+
+| In psi | Where |
+|-|-|
+| The sums still add up. The ledger and the points side by side lead exactly from the inlet's figure to the point's, and the two figures in a ranking's or a range's lesson make up the difference between its points. | ledger.stet |
+| A pressure is the nearest whole psi, so an end of a safe range can be shown up to about 3 kPa outside it. A gain, a loss or a difference is less than 1 psi from its kPa figure. In kPa, all are exact. | units.stet, ledger.stet |
+| A higher pressure never reads lower, and points to be ranked keep their order and are at least 21 psi apart. | promises.stet |
+| The ledger never shows a gain as a loss, a loss as a gain, or friction on a stopped line. | promises.stet |
 
 ### Where the proofs stop
 
-- **Terrain** is proposed at random, and only becomes a question if it passes a check at run time. So what's proved is that the check keeps these rules, and that nothing gets around it. If a search finds nothing, a question that was written by hand is dealt instead, and its flow is on.
-- **A saved drill** is checked as it's read, and one that's damaged or has an unfair question gives a fresh drill and a notice. The old text stays in the browser's storage, but the page can't restore it. A readable drill's weights and score aren't worked out again. An untouched ranking that an earlier release saved stays, and is fitted like any other, since it can't be told from a real A > B > C > D.
-- **The margin for rounding an estimate** is proved of each question as it's dealt. One that the first release saved may lack it, and is kept so that its logbook still opens. Such an estimate only catches someone who gives exactly the reading that they expect.
-- **Catching all three weights together.** Finding such a question for the learner's fitted weights is only tested. Someone whose sums are out by more than the rounding can still be right by luck.
-- **The fit** is proved to be given the right answers, but not to be a good one.
-- **No proof covers** what a view draws or says, the pipe between whole kilometers, or a call that panics.
+- **Terrain** is invented at random, and each is checked against these rules before it's asked. What's proved is that the check is enough, and that nothing gets around it. If none passes, a question that was written by hand is asked instead, with its flow on.
+- **A saved drill** is checked as it's read. One that's damaged or has an unfair question gives a fresh drill and a notice, without asking. The old text stays in the browser's storage, but the page can't restore it. A readable drill's weights and score are taken as they were saved.
+- **Answers from earlier releases** are kept as they are. An untouched ranking is fitted like any other, since it can't be told from a real A > B > C > D. An estimate from the first release may only catch someone who gives exactly the reading that they expect, while a new one allows for rounding.
+- **Luck.** Someone whose sums are out by more than the rounding can still be right by chance.
+- **Errors.** A rule says nothing of a step that stops with an error (a panic).
 
 ## What's only tested
 
