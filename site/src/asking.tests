@@ -1,6 +1,7 @@
 import json
-import test_tabs { BrowserTab, css, open_tab, role }
+import test_tabs { BrowserTab, css, open_blank_tab, open_tab, role }
 import ./drill { Drill }
+import ./question { Question }
 import ./samples { first_range }
 import ./staging { open_at, question_about, stage }
 import ./stock
@@ -318,4 +319,33 @@ test "a range is marked, scored and logged" {
   tab.click(role(:tab, "Logbook"))
   expect tab.texts(css(".logbook tbody tr"))[0].starts_with("Terrain 1 Range Height {result} ")
   expect tab.is_visible("{score} right out of 1")
+}
+
+fn open_by_touch(question: Question, width: Int) -> BrowserTab {
+  tab = open_blank_tab()
+  tab.add_touch_screen()
+  tab.resize(width, 664)
+  tab.visit("/")
+  stage(tab, question)
+  tab
+}
+
+const fields = css(".input input")
+
+test "on a touch screen, a range's fields show their figures whole, typed or slid" {
+  tab = open_by_touch(first_range, each(360, 390, 704))
+  control = each("Your", "Slide your")
+  tab.type("{control} least safe pressure", "2310")
+  tab.type("{control} greatest safe pressure", "4000")
+  tab.tap(css(".hint"))
+  expect tab.value("Your least safe pressure") == "2310"
+  expect tab.value("Your greatest safe pressure") == "4000"
+  expect not tab.overflows_horizontally(fields)
+}
+
+test "so does an estimate's" {
+  tab = open_by_touch(question_about(stock.opener.line, :estimate(8)), each(360, 390, 704))
+  tab.type(each("Your estimate", "Slide your estimate"), "4000")
+  tab.tap(css(".hint"))
+  expect tab.value("Your estimate") == "4000" and not tab.overflows_horizontally(fields)
 }
