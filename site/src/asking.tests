@@ -349,3 +349,24 @@ test "so does an estimate's" {
   tab.tap(css(".hint"))
   expect tab.value("Your estimate") == "4000" and not tab.overflows_horizontally(fields)
 }
+
+test "every field shows the longest figure whole, by touch or mouse, from 360 pixels up" {
+  set_time_limit(120s)
+  question = each(first_range, question_about(stock.opener.line, :estimate(8)))
+  tab = if each(true, false) { open_by_touch(question, 360) } else { open_at(question) }
+
+  // Digits are all the same width, so no figure is longer than one with a comma.
+  for row in 1..=tab.count(fields) {
+    tab.type(css(".estimate:nth-of-type({row}) .input input"), "4,000")
+  }
+
+  tab.click(css(".hint"))
+  expect tab.is_enabled("Check")
+
+  // The layout changes at 705 and 1,056 pixels.
+  for width in List.filled_by(20, i => 360 + 80 * i) + [704, 705, 1055, 1056] {
+    tab.resize(width, 664)
+    expect not tab.overflows_horizontally(fields) and not tab.overflows_horizontally(css("html"))
+    expect tab.bounding_boxes(fields).all(box => 0.0 <= box.x <= F64(width) - box.width)
+  }
+}
