@@ -119,6 +119,7 @@ These are proved for every line, question and drill. Two gaps apply to all of th
 - **That the psi switch only changes what's shown.** It's saved apart from the drill, and the marking, the fit and the dealer are never given it. Tests see that the saved drill is the same with it on or off, that nothing in the picture moves, that no psi shows before "Check" and no kPa after it, and that it's remembered.
 - **That the nearest whole psi are used** wherever they add up to the reading and to each effect's total, that the ledger's rows add up to the table's, and the rates in psi.
 - **That no label covers another or a pump's icon, or is cut off,** on some three dozen terrains and on steep slopes, from 360 pixels wide to 1,280. That includes the learner's estimate, a range's heights, and a reading at any kilometer. A few terrains are also tried in psi. A marked point hides its own labels while such a reading is beside it.
+- **That an answer's field shows its whole figure,** by touch or mouse, at two dozen widths from 360 pixels to 1,880.
 - **Everything that's drawn or worded,** including the pressure line, the limits' lines, the verdicts, the standpipes, the ledger's rows for each liquid, the meters and the logbook. Tests read these back and compare them with answers worked out by hand. One sees that a pressure line at 460 m is in the picture. The "As I see it" line has no such limit. It leaves the picture on about 5% of terrains for someone who ignores height, and on half for someone who counts it backward.
 - **That the search catches a learner who underrates something,** on every estimate and range, and on every ranking if one weight is 70% or less and 40 points below another. Friction's weight doesn't count on a stopped line.
 - **That the search finds fresh terrain,** that every fifth line is stopped, that effects which are equally in doubt take turns, and that a line which is just within the limits is used.

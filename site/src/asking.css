@@ -35,14 +35,15 @@ button.letter:hover { scale: 1.12; }
 
 .estimate { display: flex; align-items: center; gap: 1rem; }
 .estimate [type="range"] { flex: 1; min-width: 0; accent-color: #c98a05; }
-.estimate .input { flex: none; width: 8rem; }
-.estimate .input input { min-width: 0; font-weight: 650; text-align: right; }
+.estimate .input { flex: none; width: auto; }
 .estimate .input:has(:invalid) { border-color: var(--destructive); }
+
+/* A field is measured in its own digits, since a touch screen gives it larger text and padding. */
+.estimate .input input { flex: none; box-sizing: content-box; width: 5.5ch; font-weight: 650; text-align: right; }
 
 .ends { display: grid; grid-template-columns: auto minmax(0, 1fr); align-items: center; gap: 0.5rem 0.75rem; }
 .ends > span { font-size: 0.85rem; font-weight: 600; }
 
 @media (max-width: 44rem) {
   .ends .estimate { gap: 0.5rem; }
-  .ends .input { width: 6.5rem; }
 }
