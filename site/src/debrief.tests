@@ -378,6 +378,43 @@ test "a range in psi gives its limits, and follows the other switches" {
   expect not tab.screen().contains("kPa")
 }
 
+fn verdict(tab: BrowserTab) -> Text { tab.texts(css("#verdict")).join("") }
+
+test "in psi the safe range is rounded inward, and a figure reads as within it only if it's safe" {
+  (question, least, greatest, mark, safe, said) = each(
+    (first_range, 2317, 2901, "Not quite", "337 to 420", "336 to 421"),
+    (first_range, 2321, 2899, "Right", "337 to 420", "337 to 420"),
+    (gentler_range(), 2219, 3001, "Not quite", "322 to 435", "321 to 436"),
+  )
+  tab = open_at(question)
+  give_range(tab, least, greatest)
+  expect verdict(tab).contains("You said {least.with_commas()} to {greatest.with_commas()} kPa.")
+  tab.click("Show in psi")
+  expect verdict(tab).starts_with("{mark}. The safe range is {safe} psi. ")
+  expect verdict(tab).contains("You said {said} psi.")
+  expect lesson(tab).contains("at least {safe[..3]} psi")
+}
+
+test "the inlet and the sums begin with an end as it's shown, and lead to a limit as it's shown" {
+  (rating, greatest, limit) = each((3400, "420", "493"), (3500, "435", "507"))
+  tab = open_at(question_about(first_range.line, :range(rating)))
+  give_range(tab, 2317, 2901)
+  tab.click("Show in psi")
+  expect verdict(tab).contains("The safe range is 337 to {greatest} psi.")
+  expect tab.texts(css(".givens dd"))
+    == ["337 psi", "1.45 psi per m of height", "280 m³/h", "44 psi", "{limit} psi"]
+  expect tab.texts(css(".key li"))[1..] == ["Minimum: 44 psi", "Rating: {limit} psi"]
+  expect tab.texts(css(".ledger b")) == ["337", "−276", "−17", "44"]
+
+  tab.click("Stop the flow")
+  tab.click("Greatest safe inlet")
+  tab.type("Move along the line", "12")
+  expect tab.texts(css(".givens dd"))[0] == "{greatest} psi"
+  height = if rating == 3400 { "−14" } else { "−15" }
+  expect tab.texts(css(".ledger b")) == [greatest, height, "0", "0", "0", "+87", limit]
+  expect tab.texts(css(".probed .tag")) == [limit]
+}
+
 // Where the lines, the standpipes, the learner's estimate and the ledger's bars are.
 fn shapes(tab: BrowserTab) -> (List<List<Text>>, List<BoundingBox>) {
   paths = List.filled_by(tab.count(css(".grade path")), i => ".grade path:nth-child({i + 1})")
