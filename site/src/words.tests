@@ -281,6 +281,58 @@ test "any verdict and lesson in psi has a figure within 1 of each that it has in
   for i, figure in in_psi { expect (F64(figure) - F64(in_kpa[i]) / 6.895).abs() < 1.0 }
 }
 
+// Whether every kilometer keeps both limits, flowing and stopped, with this much at the inlet.
+fn is_safe(question: Question, pascals: Int) -> Bool {
+  line = question.line.with_inlet(0)
+  [true, false]
+    .flat_map(is_flowing => List.filled_by(13, km => walked_pressure(line, km, is_flowing)))
+    .all(gain => 300_000 <= pascals + 1000 * gain <= 1000 * rating_of(question))
+}
+
+// The pressures in a text, from these words on.
+fn amounts_after(text: Str, opening: Str) -> List<Int> {
+  amounts(text.cut_text(opening).1 else panic("'{opening}' isn't in: {text}"))
+}
+
+// Figures on both sides of each end, and one that's too cautious for either.
+fn figures_around(safe: Range, step: Int) -> List<Kpa> {
+  [safe.least - step, safe.least + step, safe.least + 200 + step]
+    .flat_map(it => [it, safe.least + safe.greatest - it])
+    .filter_map(it => Kpa.of(it))
+}
+
+type Step = Int where 1 <= it <= 8
+
+test "in either unit, a verdict and a lesson show a pressure as safe just when it is" (
+  unit: Unit,
+  effect: Effect,
+  seed: Int,
+  step: Step,
+) {
+  plan = Plan { kind: :range, focus: Focus { effect, percent: 80 }, is_flowing: true }
+  (question, weights) = (deal(plan, seed), fit([]))
+  pascals = if unit == :psi { 6895 } else { 1000 }
+  figures = figures_around(safe_range(question.line, rating_of(question)), step)
+  for least in figures {
+    for greatest in figures {
+      answered = Attempt { number: 1, question, reply: :range(least, greatest), weights }
+      said = verdict(answered, unit: unit)
+      [low, high, ..] = amounts_after(said, "The safe range is ") else panic("it has two ends")
+      expect [low - 1, low, high, high + 1].map(it => is_safe(question, it * pascals))
+        == [false, true, true, false]
+      expect amounts(lesson(answered, unit: unit)).last() is some(inlet) and [low, high].has(inlet)
+
+      shown = amounts_after(said, "You said ")
+      for i, kpa in [least, greatest] {
+        expect (low <= shown[i] <= high) == is_safe(question, 1000 * kpa)
+      }
+
+      if least <= greatest { expect shown[0] <= shown[1] }
+      expect not said.contains("less than 1")
+    }
+  }
+}
+
 test "a rate is whole in kPa, and has decimals in psi" {
   expect Liquid.all.map(it => per_meter(it.weight, :kpa)) == ["8", "9", "10", "12"]
   expect Liquid.all.map(it => per_meter(it.weight, :psi)) == ["1.16", "1.305", "1.45", "1.74"]

@@ -1,6 +1,8 @@
 import test_tabs { BrowserTab, css, open_tab, wait }
-import ./line { Leg, Liquid }
+import ./dealer { Plan, deal }
+import ./line { Effect, Leg, Liquid }
 import ./player { answer, numbers, rank }
+import ./question { Focus }
 import ./staging { open_at, question_about }
 import ./stock
 
@@ -181,6 +183,44 @@ test "and in psi they add up too, each less than 1 from its figure in kPa" {
       for i, kpa in in_kpa { expect (F64(listed[i]) - F64(kpa) / 6.895).abs() < 1.0 }
       total = listed.pop() else panic("nothing is listed")
       expect listed.sum() == total and numbers(tab.texts(css(".probed .tag"))[0]) == [total]
+      tab.click("Show in psi")
+    }
+  }
+}
+
+// The first number in each match.
+fn figures_in(tab: BrowserTab, selector: Str) -> List<Int> {
+  tab.texts(css(selector)).filter_map(text => numbers(text).first())
+}
+
+test "on invented ranges, the psi add up from a safe inlet, and no reading is past a limit" {
+  set_time_limit(120s)
+  seed = each(0..6)
+  focus = Focus { effect: Effect.all[seed % 3], percent: 80 }
+  tab = open_at(deal(Plan { kind: :range, focus, is_flowing: true }, seed))
+  answer(tab)
+  [least, greatest, low_km, high_km] =
+    numbers(tab.texts(css("#verdict"))[0]) else panic("it isn't right")
+  rating = figures_in(tab, ".key .rating")[0]
+  for switch in ["Stop the flow", "Greatest safe inlet", "Stop the flow", "Greatest safe inlet"] {
+    tab.click(switch)
+    for km in [low_km, high_km] {
+      tab.type("Move along the line", "{km}")
+      in_kpa = amounts(tab)
+      tab.click("Show in psi")
+      [minimum, most] = figures_in(tab, ".key li") else panic("it has two limits")
+      expect 6895 * minimum >= 300_000 and 6895 * most <= 1000 * rating
+
+      var listed = amounts(tab)
+      for i, kpa in in_kpa { expect (6895 * listed[i] - 1000 * kpa).abs() < 6895 }
+      total = listed.pop() else panic("nothing is listed")
+      expect listed.sum() == total and figures_in(tab, ".probed .tag") == [total]
+      expect 1000 * least <= 6895 * listed[0] <= 1000 * greatest
+
+      givens = figures_in(tab, ".givens dd")
+      expect givens[0] == listed[0] and givens[givens.size - 2..] == [minimum, most]
+      extremes = numbers(tab.texts(css(".whole-line"))[0])
+      expect (figures_in(tab, ".tag") + [extremes[0], extremes[2]]).all(it => minimum <= it <= most)
       tab.click("Show in psi")
     }
   }
