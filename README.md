@@ -27,6 +27,7 @@ It's written in Stet, whose pages are experimental. It has only been tried in Ch
 - **Questions are asked, answered and marked in kPa,** so there's no switch before "Check". It never changes a mark, the score, the weights or the next terrain.
 - **It starts off, and is remembered** from one terrain to the next, after a reload and after "Start over".
 - **Pressures, gains and losses are whole psi,** each less than 1 psi from its kPa figure. Rates have decimals.
+- **A range is rounded inward, so nothing unsafe looks safe.** The least and the minimum go up, and the greatest and the rating go down, wherever they're shown. Your own figure reads as within the range just when it's safe. At a safe inlet pressure, no reading is past a limit.
 
 ## Limits
 
@@ -45,8 +46,9 @@ It's written in Stet, whose pages are experimental. It has only been tried in Ch
 - **A figure past the other end of a range** is unsafe, and the verdict gives the limit that it passes. A least above the greatest is also said to be so.
 - **The diagnosis** has a sentence for each underrated effect, the least counted first, with ties in the order height, friction, pumping. It says "may be" of anything that doesn't fit a weight's whole likely range. "You're ignoring" needs that range to be within 0% to 20%.
 - **Counting friction on a stopped line** has no weight of its own. If a wrong answer there would be right on the same line flowing, the lesson begins by saying so. A ranking isn't right there if two of its points would tie. The fit takes such an answer like any other, so it may put it down to height or pumping.
-- **Sums in psi still add up.** A pressure is always the nearest whole psi, and so are a limit and the ends of a range. Where the nearest gains and losses wouldn't add up to a reading, one or more are rounded the other way: height first, then friction, and a pump last, since the picture has its figure too. So a pump's row is now and then 1 psi from its label, and so is a lesson's figure from the ledger's or the table's.
-- **A difference in a verdict in psi** is that of the two figures shown, or "less than 1" if they're the same psi. So 100 kPa can read as 14 or 15 psi, and the mark goes by the kPa.
+- **Sums in psi still add up.** A ranking's or an estimate's pressure is always the nearest whole psi. A range's is the nearest that fits with its ends and limits. Where the nearest gains and losses wouldn't add up to a reading, one or more are rounded the other way: height first, then friction, and a pump last, since the picture has its figure too. So a pump's row is now and then 1 psi from its label, and so is a lesson's figure from the ledger's or the table's.
+- **A difference in a verdict in psi** is that of the two figures shown, or "less than 1" if they're the same psi. So 100 kPa can read as 14 or 15 psi, and the mark goes by the kPa. If your figure is within a psi of the range's other end, or of your other figure, that difference can be a whole psi short of what you gave away. The verdict then says "more than".
+- **On a range in psi,** the pressure that an unsafe figure leads to, and the one in "As I see it", read as past a limit just when they are.
 - **A rate in psi** has up to three decimals per meter and two per kilometer.
 - **The choice of psi** is shared by the browser's tabs. If it can't be read, the switch is off.
 - Terrains go ranking, estimate, range, by their number. Every fifth line is stopped, unless it's a range, friction has to decide it or the search for terrain finds nothing.

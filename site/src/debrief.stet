@@ -5,10 +5,10 @@ import ./line { Km, Line, length }
 import ./markers { GuessMark, Standpipe }
 import ./plot
 import ./question { Question, least_pressure }
-import ./range { End, Rating, safe_range, setting_km }
+import ./range { End, Rating, limits, rounding_at, safe_range, setting_km }
 import ./scene { Height, Scene }
 import ./session
-import ./units { Unit }
+import ./units { Rounding, Unit }
 import ./weights { Weights }
 import ./words
 import ./working { Working }
@@ -23,15 +23,20 @@ pub view Debrief(attempt: Attempt, children: view()) {
   live question = attempt.question
   live rating = @question.rating()
   live gauged = gauged_kms(@question)
-  live line =
-    fed_line(@question, if @is_at_greatest { :greatest } else { :least }).with_flow(not @is_stopped)
+  live end: End = if @is_at_greatest { :greatest } else { :least }
+  live line = fed_line(@question, @end).with_flow(not @is_stopped)
+  live rounding = if @rating is some(kpa) {
+    rounding_at(@question.line, kpa, @end, @unit)
+  } else {
+    @unit.nearest()
+  }
 
   // A range is asked about both flows.
   live is_as_asked = @question.ask is :range(_) or @line == @question.line
   live weights: Weights? = if @shows_expected { attempt.weights } else { none }
   live guess: Int? = if @is_as_asked and attempt.reply is :reading(kpa) { kpa } else { none }
 
-  <Scene line={@line} rating={@rating} unit={@unit}>
+  <Scene line={@line} rating={@rating} rounding={@rounding}>
     view switches() {
       <label>
         <input type="checkbox" role="switch" checked={edit @is_stopped}/>"Stop the flow"
@@ -63,21 +68,40 @@ pub view Debrief(attempt: Attempt, children: view()) {
         if is_crowded_out(km, @probe) {
           <Standpipe line={@line} km={km} kpa={@line.pressure(km)}></Standpipe>
         } else {
-          <Reading question={@question} line={@line} km={km} unit={@unit} is_probed={km == @probe}/>
+          <Reading
+            question={@question}
+            line={@line}
+            km={km}
+            rounding={@rounding}
+            is_probed={km == @probe}
+          />
         }
       }
       if not @gauged.has(@probe) {
-        <Reading question={@question} line={@line} km={@probe} unit={@unit} is_probed={true}/>
+        <Reading
+          question={@question}
+          line={@line}
+          km={@probe}
+          rounding={@rounding}
+          is_probed={true}
+        />
       }
     </div>
   </Scene>
-  <Key line={@line} probe={@probe} guess={@guess} rating={@rating} weights={@weights} unit={@unit}/>
-  <p class="whole-line">{words.whole_line(@line, @unit)}</p>
+  <Key
+    line={@line}
+    probe={@probe}
+    guess={@guess}
+    rating={@rating}
+    weights={@weights}
+    rounding={@rounding}
+  />
+  <p class="whole-line">{words.whole_line(@line, @rounding)}</p>
   <div class="bar">
     <Verdict attempt={attempt} is_as_asked={@is_as_asked} unit={@unit}/>
     children()
   </div>
-  <Working question={@question} line={@line} unit={@unit} probe={edit @probe}/>
+  <Working question={@question} line={@line} rounding={@rounding} probe={edit @probe}/>
 }
 
 // The question's line, except that a range's has this end of it at the inlet.
@@ -107,16 +131,16 @@ fn is_crowded_out(mark: Km, probe: Km) -> Bool {
 }
 
 // The probed point is the one whose sums are listed below the picture.
-view Reading(question: Question, line: Line, km: Km, unit: Unit, is_probed: Bool) {
+view Reading(question: Question, line: Line, km: Km, rounding: Rounding, is_probed: Bool) {
   // The inlet's own label takes up the room at km 0 and km 1.
   if km >= 2 { <Height line={line} km={km} label="km {km}"/> }
   <Standpipe line={line} km={km} kpa={line.pressure(km)} class.probed={is_probed}>
     if line == question.line and extreme(question, km) is some(word) {
       <span class="extreme">{word}</span>
     }
-    <span class="tag" data-unit={unit.label}>
+    <span class="tag" data-unit={rounding.unit.label}>
       if question.marks().has(km) { <b>{words.point_name(question, km)}</b> }
-      {words.reading(line.pressure(km), unit)}
+      {words.reading(line.pressure(km), rounding)}
     </span>
   </Standpipe>
 }
@@ -144,17 +168,33 @@ view PressureLine(line: Line, rating: Rating?, weights: Weights?) {
 }
 
 // This goes below the picture, since a reading can stand anywhere in it.
-view Key(line: Line, probe: Km, guess: Int?, rating: Rating?, weights: Weights?, unit: Unit) {
+view Key(
+  line: Line,
+  probe: Km,
+  guess: Int?,
+  rating: Rating?,
+  weights: Weights?,
+  rounding: Rounding,
+) {
+  unit = rounding.unit
+
   <ul class="key">
     <li>"Pressure line: its height above the pipe is the pressure"</li>
     if rating is some(kpa) {
-      <li class="minimum">"Minimum: {words.pressure(least_pressure, unit)}"</li>
-      <li class="rating">"Rating: {words.pressure(kpa, unit)}"</li>
+      figures = limits(kpa).figures(unit)
+      <li class="minimum">"Minimum: {words.labeled(figures.least, unit)}"</li>
+      <li class="rating">"Rating: {words.labeled(figures.greatest, unit)}"</li>
     }
-    if guess is some(kpa) { <li class="guess">"You: {words.reading(kpa, unit)}"</li> }
+    if guess is some(kpa) { <li class="guess">"You: {words.reading(kpa, rounding)}"</li> }
     if weights is some(fitted) {
+      expected = fitted.expected(line, probe)
+      figure = if rating is some(kpa) {
+        limits(kpa).figure_for(expected, rounding)
+      } else {
+        rounding.figure(expected)
+      }
       <li class="expected">
-        "Where your weights would put it: {words.pressure(fitted.expected(line, probe), unit)} at km {probe}"
+        "Where your weights would put it: {words.labeled(figure, unit)} at km {probe}"
       </li>
     }
   </ul>

@@ -415,6 +415,24 @@ test "the inlet and the sums begin with an end as it's shown, and lead to a limi
   expect tab.texts(css(".probed .tag")) == [limit]
 }
 
+test "the pressure on the learner's own line reads as past a limit just when it is" {
+  // Stopped at the greatest, km 12 has 3,400 kPa. Each percent less of its climb adds 1 kPa.
+  (height, figure) = each((100, "493 psi"), (99, "494 psi"))
+  tab = after_first_range()
+  stage_weights(tab, Weights {
+    height: exactly(height),
+    friction: exactly(100),
+    pumping: exactly(100),
+  })
+
+  for switch in ["Show in psi", "Stop the flow", "Greatest safe inlet", "As I see it"] {
+    tab.click(switch)
+  }
+
+  tab.type("Move along the line", "12")
+  expect_in_key(tab, "{figure} at km 12")
+}
+
 // Where the lines, the standpipes, the learner's estimate and the ledger's bars are.
 fn shapes(tab: BrowserTab) -> (List<List<Text>>, List<BoundingBox>) {
   paths = List.filled_by(tab.count(css(".grade path")), i => ".grade path:nth-child({i + 1})")

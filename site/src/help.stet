@@ -39,7 +39,7 @@ pub view Help(on.close) {
     </p>
     <h3>"Pressures in psi"</h3>
     <p>
-      "After an answer, “Show in psi” gives that terrain's pressures in psi, at {F64(Unit.psi.pascals) / 1000.0} kPa to the psi. They're rounded to whole psi, as on a gauge, and now and then a gain or loss is rounded the other way so that the sums still add up. Your choice is remembered, but questions are always asked, answered and marked in kPa."
+      "After an answer, “Show in psi” gives that terrain's pressures in psi, at {F64(Unit.psi.pascals) / 1000.0} kPa to the psi. They're rounded to whole psi, as on a gauge, and now and then a gain or loss is rounded the other way so that the sums still add up. A safe range and its limits are rounded inward, so that nothing unsafe looks safe, and its other figures are rounded to fit. Your choice is remembered, but questions are always asked, answered and marked in kPa."
     </p>
     <h3>"Your weights"</h3>
     <p>

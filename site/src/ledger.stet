@@ -1,6 +1,6 @@
 // The list of gains and losses that explains the pressure at one point.
 import ./line { Bore, Changes, Effect, Km, Line, length }
-import ./units { Unit }
+import ./units { Rounding }
 
 // A descent is a climb of less than nothing, and a pump is known by the kilometer before it.
 pub type Cause = climb(meters: Int) | pipe(bore: Bore, km: Int) | pump(after: Int)
@@ -52,13 +52,15 @@ pub fn entries(line: Line, km: Km) -> List<Entry> {
 
 // What each effect has added, as figures that lead from the inlet's to this point's. Height is
 // the first to be rounded the other way, since a pump or a pipe should keep one figure everywhere.
-pub fn subtotals(line: Line, km: Km, unit: Unit) -> Changes {
-  claim unit.whole(line.inlet_pressure) + result.height + result.friction + result.pumping
-    == unit.whole(line.pressure(km))
-  claim every effect: Effect { unit.is_near(result.of(effect), line.changes(km).of(effect)) }
+pub fn subtotals(line: Line, km: Km, rounding: Rounding) -> Changes {
+  claim rounding.figure(line.inlet_pressure) + result.height + result.friction + result.pumping
+    == rounding.figure(line.pressure(km))
+  claim every effect: Effect {
+    rounding.unit.is_near(result.of(effect), line.changes(km).of(effect))
+  }
 
-  exact = line.changes(km)
-  total = unit.rise(line.inlet_pressure, line.pressure(km))
+  (exact, unit) = (line.changes(km), rounding.unit)
+  total = rounding.rise(line.inlet_pressure, line.pressure(km))
   pumps = pump_entries(line, km).sum(it => unit.whole(it.kpa))
   pipes = pipe_entries(line, km).sum(it => unit.whole(it.kpa))
   pumping = unit.share(total, exact.pumping, [exact.friction, exact.height], pumps)
@@ -67,12 +69,13 @@ pub fn subtotals(line: Line, km: Km, unit: Unit) -> Changes {
 }
 
 // The figure for each of the entries. Those of one effect add up to its subtotal.
-pub fn figures(line: Line, km: Km, unit: Unit) -> List<Int> {
-  claim unit.whole(line.inlet_pressure) + result.sum() == unit.whole(line.pressure(km))
+pub fn figures(line: Line, km: Km, rounding: Rounding) -> List<Int> {
+  claim rounding.figure(line.inlet_pressure) + result.sum() == rounding.figure(line.pressure(km))
   claim result.size == entries(line, km).size
-  claim every i, entry in entries(line, km) { unit.is_near(result[i], entry.kpa) }
+  claim every i, entry in entries(line, km) { rounding.unit.is_near(result[i], entry.kpa) }
 
-  Changes { height, friction, pumping } = subtotals(line, km, unit)
+  Changes { height, friction, pumping } = subtotals(line, km, rounding)
+  unit = rounding.unit
   pipes = pipe_entries(line, km).map(it => it.kpa)
   pumps = pump_entries(line, km).map(it => it.kpa)
   proof units.a_near_total_can_be_spread(unit, friction, pipes)
@@ -85,17 +88,18 @@ pub fn figures(line: Line, km: Km, unit: Unit) -> List<Int> {
 
 // The figures for what one effect adds between two points, and for what everything else does. The
 // first is the difference of the points' subtotals, unless that puts either 1 or more out.
-pub fn split(line: Line, from: Km, to: Km, effect: Effect, unit: Unit) -> (Int, Int) {
+pub fn split(line: Line, from: Km, to: Km, effect: Effect, rounding: Rounding) -> (Int, Int) {
   spec own_kpa = line.changes(to).of(effect) - line.changes(from).of(effect)
-  claim unit.whole(line.pressure(from)) + result.0 + result.1 == unit.whole(line.pressure(to))
-  claim unit.is_near(result.0, own_kpa)
-  claim unit.is_near(result.1, line.pressure(to) - line.pressure(from) - own_kpa)
+  claim rounding.figure(line.pressure(from)) + result.0 + result.1
+    == rounding.figure(line.pressure(to))
+  claim rounding.unit.is_near(result.0, own_kpa)
+  claim rounding.unit.is_near(result.1, line.pressure(to) - line.pressure(from) - own_kpa)
 
   own = line.changes(to).of(effect) - line.changes(from).of(effect)
   rest = line.pressure(to) - line.pressure(from) - own
-  total = unit.rise(line.pressure(from), line.pressure(to))
-  listed = subtotals(line, to, unit).of(effect) - subtotals(line, from, unit).of(effect)
-  figure = unit.share(total, own, [rest], listed)
+  total = rounding.rise(line.pressure(from), line.pressure(to))
+  listed = subtotals(line, to, rounding).of(effect) - subtotals(line, from, rounding).of(effect)
+  figure = rounding.unit.share(total, own, [rest], listed)
   (figure, total - figure)
 }
 

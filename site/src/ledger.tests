@@ -2,6 +2,9 @@ import random
 import ./samples { hand_worked_line }
 import ./stock
 import ./terrain { propose_line }
+import ./units { Unit }
+
+const in_psi = Unit.psi.nearest()
 
 test "a point's ledger lists what lies before it, and nothing beyond" {
   expect entries(hand_worked_line(), 10) == [
@@ -28,19 +31,20 @@ test "with the flow stopped, each pipe is listed at nothing" {
 
 test "in psi, a gain or loss is the nearest, if those add up to the reading" {
   line = stock.opener.line
-  expect figures(line, 2, :psi) == [-203, -12]
-  expect figures(line, 9, :psi) == [-218, -23, -7, 87]
-  expect figures(line, 11, :psi) == [-58, -23, -7, -29, 87]
-  expect figures(line.with_flow(false), 8, :psi) == [-145, 0, 0, 87]
+  expect figures(line, 2, in_psi) == [-203, -12]
+  expect figures(line, 9, in_psi) == [-218, -23, -7, 87]
+  expect figures(line, 11, in_psi) == [-58, -23, -7, -29, 87]
+  expect figures(line.with_flow(false), 8, in_psi) == [-145, 0, 0, 87]
 }
 
 test "if they don't, height gives way" {
   // From 377.1 psi, height adds 43.5 and the pipes take 23.2 and 2.9, which leaves 394.49.
-  expect figures(stock.opener.line, 6, :psi) == [43, -23, -3]
-  expect subtotals(stock.opener.line, 6, :psi) == Changes { height: 43, friction: -26, pumping: 0 }
+  expect figures(stock.opener.line, 6, in_psi) == [43, -23, -3]
+  expect subtotals(stock.opener.line, 6, in_psi)
+    == Changes { height: 43, friction: -26, pumping: 0 }
 
   // From 377.1 psi, height takes 217.55 and the pump adds 87.0, which leaves 246.6.
-  expect figures(stock.opener.line.with_flow(false), 9, :psi) == [-217, 0, 0, 87]
+  expect figures(stock.opener.line.with_flow(false), 9, in_psi) == [-217, 0, 0, 87]
 }
 
 test "pumps keep the picture's figures, unless neither height nor a pipe can give way" {
@@ -49,17 +53,17 @@ test "pumps keep the picture's figures, unless neither height nor a pipe can giv
   var line = Line { ..hand_worked_line(), inlet_pressure: 1000, inlet_height: 100 }
   line.legs[2].pump = 500
   line.legs[6].pump = 500
-  expect figures(line, 8, :psi) == [58, -24, -6, 73, 73]
-  expect figures(line.with_flow(false), 12, :psi) == [0, 0, 0, 0, 73, 72]
+  expect figures(line, 8, in_psi) == [58, -24, -6, 73, 73]
+  expect figures(line.with_flow(false), 12, in_psi) == [0, 0, 0, 0, 73, 72]
 }
 
 test "between two points, one effect and the rest make up the difference of the readings" {
   // A reads 84 psi and B 394. Their heights are listed at −276 and +43.
-  expect split(stock.opener.line, 3, 6, :height, :psi) == (319, -9)
-  expect split(stock.opener.line, 3, 6, :height, :kpa) == (2200, -60)
+  expect split(stock.opener.line, 3, 6, :height, in_psi) == (319, -9)
+  expect split(stock.opener.line, 3, 6, :height, Unit.kpa.nearest()) == (2200, -60)
 
   // Friction is listed at −17 and −26 too, so the lesson agrees with the table for either effect.
-  expect split(stock.opener.line, 3, 6, :friction, :psi) == (-9, 319)
+  expect split(stock.opener.line, 3, 6, :friction, in_psi) == (-9, 319)
 }
 
 test "on any line, an effect's rows add up to its subtotal, and the nearest are used if they can be" (
@@ -70,12 +74,12 @@ test "on any line, an effect's rows add up to its subtotal, and the nearest are 
 ) {
   var rng = random.new(seed)
   line = propose_line(edit rng, effect, is_flowing)
-  (listed, shown) = (entries(line, km), figures(line, km, :psi))
+  (listed, shown) = (entries(line, km), figures(line, km, in_psi))
   nearest = listed.map(it => Unit.psi.whole(it.kpa))
   var could_be_nearest = nearest.sum() == shown.sum()
   for cause in Effect.all {
     rows = List.filled_by(listed.size, i => i).filter(i => listed[i].cause.effect() == cause)
-    expect rows.sum(i => shown[i]) == subtotals(line, km, :psi).of(cause)
+    expect rows.sum(i => shown[i]) == subtotals(line, km, in_psi).of(cause)
     error = F64(rows.sum(i => nearest[i])) - F64(line.changes(km).of(cause)) / 6.895
     if error.abs() >= 1.0 { could_be_nearest = false }
   }

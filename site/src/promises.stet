@@ -3,7 +3,7 @@ import ./ledger
 import ./line { Effect, Km, Kpa, Line, length }
 import ./question { Focus, Question, Share, expected_hundredths, is_swapped }
 import ./range { Percents, Rating, all_changes, expected_range, safe_range, setting_km }
-import ./units { Unit }
+import ./units { Rounding, Unit }
 import ./weights { Weights }
 
 pub proof fn ranked_points_can_be_told_apart(question: Question, a: Km, b: Km) {
@@ -409,17 +409,17 @@ pub proof fn ranked_points_keep_their_order_in_psi(question: Question, high: Km,
 }
 
 // Nor may a pressure that keeps a limit seem to pass it, or one that passes it seem to have room.
-pub proof fn psi_never_turns_two_pressures_around(lower: Int, higher: Int) {
+pub proof fn psi_never_turns_two_pressures_around(rounding: Rounding, lower: Int, higher: Int) {
   require lower <= higher
-  claim Unit.psi.whole(lower) <= Unit.psi.whole(higher)
+  claim rounding.figure(lower) <= rounding.figure(higher)
 }
 
 // Making the sums add up never turns a gain into a loss, or gives friction to a stopped line.
-pub proof fn rounding_invents_no_gain_or_loss(line: Line, km: Km, unit: Unit) {
-  spec figures = ledger.figures(line, km, unit)
+pub proof fn rounding_invents_no_gain_or_loss(line: Line, km: Km, rounding: Rounding) {
+  spec figures = ledger.figures(line, km, rounding)
   claim every i, entry in ledger.entries(line, km) {
     (entry.kpa > 0 or figures[i] <= 0) and (entry.kpa < 0 or figures[i] >= 0)
   }
 
-  claim if not line.is_flowing { ledger.subtotals(line, km, unit).friction == 0 }
+  claim if not line.is_flowing { ledger.subtotals(line, km, rounding).friction == 0 }
 }

@@ -3,9 +3,8 @@ import icons { Icon }
 import ./ledger
 import ./line { Km, Line, length }
 import ./plot
-import ./question { least_pressure }
-import ./range { Rating }
-import ./units { Unit }
+import ./range { Rating, limits }
+import ./units { Rounding, Unit }
 import ./words
 
 // The children are laid over the hills, and the switches go above them. With a rating, the scene
@@ -16,11 +15,11 @@ pub view Scene(
   switches: view() = view() {},
   rating: Rating? = none,
   hides_inlet: Bool = false,
-  unit: Unit = :kpa,
+  rounding: Rounding = Unit.kpa.nearest(),
 ) {
   <figure class="scene" class.stopped={not line.is_flowing} aria-label="The line and its hills">
     <div class="heading">
-      <Givens line={line} rating={rating} hides_inlet={hides_inlet} unit={unit}/>
+      <Givens line={line} rating={rating} hides_inlet={hides_inlet} rounding={rounding}/>
       <div class="switches">switches()</div>
     </div>
     <div class="picture">
@@ -28,21 +27,23 @@ pub view Scene(
       <Hills line={line}/>
       <Woods line={line}/>
       <Levels/>
-      <Fittings line={line} unit={unit}/>
+      <Fittings line={line} unit={rounding.unit}/>
       children()
     </div>
     <Ruler/>
     if rating is not none { <Heights line={line}/> }
-    <Sections line={line} unit={unit}/>
+    <Sections line={line} unit={rounding.unit}/>
   </figure>
 }
 
-view Givens(line: Line, rating: Rating?, hides_inlet: Bool, unit: Unit) {
+view Givens(line: Line, rating: Rating?, hides_inlet: Bool, rounding: Rounding) {
+  unit = rounding.unit
+
   <dl class="givens">
     <div>
       <dt>"Inlet"</dt>
       <dd>
-        if hides_inlet { "? {unit.label}" } else { {words.pressure(line.inlet_pressure, unit)} }
+        if hides_inlet { "? {unit.label}" } else { {words.pressure(line.inlet_pressure, rounding)} }
       </dd>
     </div>
     <div>
@@ -56,8 +57,9 @@ view Givens(line: Line, rating: Rating?, hides_inlet: Bool, unit: Unit) {
       </dd>
     </div>
     if rating is some(kpa) {
-      <div><dt>"Minimum"</dt><dd>{words.pressure(least_pressure, unit)}</dd></div>
-      <div><dt>"Pipe's rating"</dt><dd>{words.pressure(kpa, unit)}</dd></div>
+      figures = limits(kpa).figures(unit)
+      <div><dt>"Minimum"</dt><dd>{words.labeled(figures.least, unit)}</dd></div>
+      <div><dt>"Pipe's rating"</dt><dd>{words.labeled(figures.greatest, unit)}</dd></div>
     }
   </dl>
 }
@@ -124,7 +126,7 @@ view Fittings(line: Line, unit: Unit) {
       <span class="fitting"><Icon name={icons.fan}/></span>
       <span class="boost">
         <span class="word">"Pump "</span>
-        "+{words.pressure(leg.pump, unit)}"
+        "+{words.pressure(leg.pump, unit.nearest())}"
         <span class="sr-only">" at km {km}.5"</span>
       </span>
     </div>

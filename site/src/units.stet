@@ -16,24 +16,45 @@ pub spec fn Unit.is_near(self, figure: Int, kpa: Int) -> Bool {
 
 pub fn Unit.exact(self, kpa: Int) -> F64 { 1000.0 * F64(kpa) / F64(@pascals) }
 
-// The nearest figure, as a gauge would read it.
+// The nearest figure.
 pub fn Unit.whole(self, kpa: Int) -> Int {
   claim @is_near(result, kpa)
   claim if self == :psi { 2 * (6895 * result - 1000 * kpa).abs() < 6895 }
 
-  (2000 * kpa + @pascals).floor_div(2 * @pascals)
+  @nearest().figure(kpa)
+}
+
+// How the pressures along one line become figures. Each is lifted by the same number of pascals and
+// then rounded down, so the difference of any two figures is less than 1 out as well.
+pub data Rounding { unit: Unit, lift: Int } where 0 <= lift < unit.pascals
+
+pub fn Unit.nearest(self) -> Rounding { Rounding { unit: self, lift: @pascals / 2 } }
+
+pub fn Rounding.figure(self, kpa: Int) -> Int {
+  claim @unit.is_near(result, kpa)
+
+  (1000 * kpa + @lift).floor_div(@unit.pascals)
 }
 
 // A difference is taken after rounding, so that it agrees with the two figures beside it.
-pub fn Unit.rise(self, from: Int, to: Int) -> Int {
-  claim @is_near(result, to - from) and @whole(from) + result == @whole(to)
+pub fn Rounding.rise(self, from: Int, to: Int) -> Int {
+  claim @unit.is_near(result, to - from) and @figure(from) + result == @figure(to)
 
-  @whole(to) - @whole(from)
+  @figure(to) - @figure(from)
 }
 
-fn Unit.below(self, kpa: Int) -> Int { (1000 * kpa).floor_div(@pascals) }
+// These two change the lift no more than it takes to round this pressure up, or down.
+pub fn Rounding.up_at(self, kpa: Int) -> Rounding {
+  Rounding { ..self, lift: max(@lift, (-1000 * kpa).floor_mod(@unit.pascals)) }
+}
 
-fn Unit.above(self, kpa: Int) -> Int { (1000 * kpa).ceil_div(@pascals) }
+pub fn Rounding.down_at(self, kpa: Int) -> Rounding {
+  Rounding { ..self, lift: min(@lift, (-1000 * kpa - 1).floor_mod(@unit.pascals)) }
+}
+
+pub fn Unit.below(self, kpa: Int) -> Int { (1000 * kpa).floor_div(@pascals) }
+
+pub fn Unit.above(self, kpa: Int) -> Int { (1000 * kpa).ceil_div(@pascals) }
 
 // The same two for claims, where no amount is too large to multiply.
 spec fn Unit.floor(self, kpa: Int) -> Int { (1000 * kpa).floor_div(@pascals) }

@@ -7,7 +7,7 @@ test "a pressure is rounded to the nearest psi, and a loss like the gain of its 
 
 test "a difference is that of the two figures" {
   // These are 43.5 and 43.4 psi, and the others are 493.1 and 493.3.
-  expect Unit.psi.rise(300, 299) == -1 and Unit.psi.rise(3400, 3401) == 0
+  expect Unit.psi.nearest().rise(300, 299) == -1 and Unit.psi.nearest().rise(3400, 3401) == 0
 }
 
 test "a total is spread by rounding the last amounts the other way, if it has to be" {

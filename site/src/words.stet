@@ -2,11 +2,12 @@
 import ./drill { Attempt }
 import ./ledger
 import ./line { Km, Kpa, Line, length }
-import ./question { Focus, Question, expected_hundredths, is_swapped, least_pressure }
+import ./question { Focus, Question, expected_hundredths, is_swapped }
 import ./range {
-  End, Percents, Range, Rating, all_changes, expected_range, safe_range, setting_km, worst_pressure,
+  End, Percents, Range, Rating, all_changes, answer_figures, expected_range, limits, rounding_at,
+  safe_range, setting_km, worst_pressure,
 }
-import ./units { Unit }
+import ./units { Rounding, Unit }
 
 const letters = ["A", "B", "C", "D"]
 pub const places = ["1st", "2nd", "3rd", "4th"]
@@ -16,12 +17,14 @@ pub fn point_name(question: Question, km: Km) -> Text {
   if question.marks().find(km) is some(at) { letters[at] } else { "km {km}" }
 }
 
-pub fn pressure(kpa: Int, unit: Unit) -> Text { labeled(unit.whole(kpa), unit) }
+pub fn pressure(kpa: Int, rounding: Rounding) -> Text {
+  labeled(rounding.figure(kpa), rounding.unit)
+}
 
 // A pressure without the unit's name.
-pub fn reading(kpa: Int, unit: Unit) -> Text { unit.whole(kpa).with_commas() }
+pub fn reading(kpa: Int, rounding: Rounding) -> Text { rounding.figure(kpa).with_commas() }
 
-fn labeled(figure: Int, unit: Unit) -> Text {
+pub fn labeled(figure: Int, unit: Unit) -> Text {
   "{if figure < 0 { signed(figure) } else { figure.with_commas() }} {unit.label}"
 }
 
@@ -32,8 +35,8 @@ pub fn per_meter(kpa: Int, unit: Unit) -> Text { "{unit.exact(kpa).round_to(3)}"
 pub fn per_km(kpa: Int, unit: Unit) -> Text { "{unit.exact(kpa).round_to(2)}" }
 
 // How far apart two different pressures are. They can have the same figure in psi.
-fn gap(a: Int, b: Int, unit: Unit) -> Text {
-  figure = unit.rise(a, b).abs()
+fn gap(a: Int, b: Int, rounding: Rounding) -> Text {
+  figure = rounding.rise(a, b).abs()
   if figure == 0 { "less than 1" } else { figure.with_commas() }
 }
 
@@ -55,9 +58,9 @@ pub fn prompt(question: Question) -> Str {
   }
 }
 
-pub fn whole_line(line: Line, unit: Unit) -> Text {
+pub fn whole_line(line: Line, rounding: Rounding) -> Text {
   (low, high) = (line.lowest_km(), line.highest_km())
-  "Whole line: lowest {pressure(line.pressure(low), unit)} at km {low}, highest {pressure(line.pressure(high), unit)} at km {high}"
+  "Whole line: lowest {pressure(line.pressure(low), rounding)} at km {low}, highest {pressure(line.pressure(high), rounding)} at km {high}"
 }
 
 // Gives the right answer, and the learner's if it differs.
@@ -69,13 +72,13 @@ pub fn verdict(attempt: Attempt, unit: Unit = :kpa) -> Text {
       if attempt.is_right() { truth } else { "{truth} You said {order(question, given)}." }
     }
     :reading(given) => {
-      truth = question.line.pressure(question.marks()[0])
+      (truth, rounding) = (question.line.pressure(question.marks()[0]), unit.nearest())
       if given == truth {
-        return "The gauge reads {pressure(truth, unit)}, exactly as you said."
+        return "The gauge reads {pressure(truth, rounding)}, exactly as you said."
       }
 
       way = if given > truth { "high" } else { "low" }
-      "The gauge reads {pressure(truth, unit)}. You said {reading(given, unit)}, which is {gap(given, truth, unit)} too {way}."
+      "The gauge reads {pressure(truth, rounding)}. You said {reading(given, rounding)}, which is {gap(given, truth, rounding)} too {way}."
     }
     :range(least, greatest) => range_verdict(question, Range { least, greatest }, unit)
   }
@@ -85,8 +88,8 @@ fn rating_of(question: Question) -> Rating {
   question.rating() else panic("only a range accepts two figures")
 }
 
-fn from_to(range: Range, unit: Unit) -> Text {
-  "{reading(range.least, unit)} to {pressure(range.greatest, unit)}"
+fn from_to(figures: Range, unit: Unit) -> Text {
+  "{figures.least.with_commas()} to {labeled(figures.greatest, unit)}"
 }
 
 fn flow_at(end: End) -> Str {
@@ -95,16 +98,16 @@ fn flow_at(end: End) -> Str {
 
 fn range_verdict(question: Question, given: Range, unit: Unit) -> Text {
   (line, rating) = (question.line, rating_of(question))
-  safe = safe_range(line, rating)
+  (safe, figures) = (safe_range(line, rating), answer_figures(line, rating, given, unit))
   var sentences: List<Text> = [
-    "The safe range is {from_to(safe, unit)}.",
+    "The safe range is {from_to(safe.figures(unit), unit)}.",
     "Km {setting_km(line, :least)} sets the least, flowing, and km {setting_km(line, :greatest)} sets the greatest, stopped.",
   ]
-  if given != safe { sentences.push("You said {from_to(given, unit)}.") }
+  if given != safe { sentences.push("You said {from_to(figures, unit)}.") }
   if given.least > given.greatest { sentences.push("Your least is above your greatest.") }
   for end in End.all {
     if safe.is_right_at(end, given.of(end)) { continue }
-    said = fault(line, rating, end, given.of(end), unit)
+    said = fault(line, rating, end, given.of(end), figures.of(end), unit)
     if not sentences.has(said) { sentences.push(said) }
   }
 
@@ -112,18 +115,31 @@ fn range_verdict(question: Question, given: Range, unit: Unit) -> Text {
 }
 
 // What's wrong with the figure for this end. It can be unsafe by passing the other end too.
-fn fault(line: Line, rating: Rating, end: End, figure: Kpa, unit: Unit) -> Text {
+fn fault(line: Line, rating: Rating, end: End, kpa: Kpa, figure: Int, unit: Unit) -> Text {
   safe = safe_range(line, rating)
-  passed = End.all.first_where(it => safe.inset(it, figure) < 0)
-    else return "{reading(figure, unit)} is safe, but gives away {gap(figure, safe.of(end), unit)} {unit.label}."
+  passed = End.all.first_where(it => safe.inset(it, kpa) < 0)
+    else return "{figure.with_commas()} is safe, but gives away {given_away(safe, end, kpa, figure, unit)}."
 
-  worst = worst_pressure(line, passed, figure)
+  worst = limits(rating)
+    .figure_for(worst_pressure(line, passed, kpa), rounding_at(line, rating, passed, unit))
+  excess = -limits(rating).figures(unit).inset(passed, worst)
   past = match passed {
-    :least => "{gap(worst, least_pressure, unit)} under the minimum"
-    :greatest => "{gap(worst, rating, unit)} over the rating"
+    :least => "under the minimum"
+    :greatest => "over the rating"
   }
 
-  "At {pressure(figure, unit)}, {flow_at(passed)}, km {setting_km(line, passed)} would have {pressure(worst, unit)}, which is {past}."
+  "At {labeled(figure, unit)}, {flow_at(passed)}, km {setting_km(line, passed)} would have {labeled(worst, unit)}, which is {excess.with_commas()} {past}."
+}
+
+// This is the difference of the two figures shown. If they had to be rounded toward each other, it
+// can be a whole psi short.
+fn given_away(safe: Range, end: End, kpa: Kpa, figure: Int, unit: Unit) -> Text {
+  shown = safe.figures(unit).inset(end, figure)
+  if shown < unit.below(safe.inset(end, kpa)) {
+    "more than {labeled(shown, unit)}"
+  } else {
+    labeled(shown, unit)
+  }
 }
 
 // No weight stands for counting friction on a stopped line, so only this can tell the learner.
@@ -143,12 +159,12 @@ fn what_decides(attempt: Attempt, unit: Unit) -> Text {
   }
 
   :order(given) = attempt.reply else {
-    listed = ledger.subtotals(line, question.marks()[0], unit).of(effect)
+    listed = ledger.subtotals(line, question.marks()[0], unit.nearest()).of(effect)
     return "{opening} From the inlet to A it {change(listed, unit)}."
   }
 
   (from, to) = telling_pair(question, given)
-  (own, rest) = ledger.split(line, from, to, effect, unit)
+  (own, rest) = ledger.split(line, from, to, effect, unit.nearest())
   span = "From {point_name(question, from)} to {point_name(question, to)}"
   "{opening} {span} it {change(own, unit)}, while everything else {change(rest, unit)}."
 }
@@ -167,8 +183,9 @@ fn how_it_sets_an_end(question: Question, given: Range, unit: Unit) -> Text {
   line = question.line.with_inlet(safe.of(end)).with_flow(end.is_flowing)
   narrows = safe.inset(end, expected.of(end) / 100) < 0
   km = if narrows { setting_km(line, end) } else { seems_worst(line, end, question.focus) }
-  (own, rest) = ledger.split(line, 0, km, effect, unit)
-  inlet = pressure(safe.of(end), unit)
+  rounding = rounding_at(question.line, rating, end, unit)
+  (own, rest) = ledger.split(line, 0, km, effect, rounding)
+  inlet = pressure(safe.of(end), rounding)
   outcome = match (end, narrows) {
     (:least, true) => "So the inlet needs at least {inlet} to leave the minimum there."
     (:greatest, true) => "So the inlet can have at most {inlet} before the rating is passed there."

@@ -232,7 +232,7 @@ test "in psi, a range's faults agree with the limits and the ends that are shown
     (
       0,
       3001,
-      "0 to 435 psi. At 0 psi, flowing, km 3 would have −278 psi, which is 322 under the minimum. At 435 psi, stopped, km 12 would have 493 psi, which is less than 1 over the rating.",
+      "0 to 436 psi. At 0 psi, flowing, km 3 would have −278 psi, which is 322 under the minimum. At 436 psi, stopped, km 12 would have 494 psi, which is 1 over the rating.",
     ),
     (2500, 3000, "363 to 435 psi. 363 is safe, but gives away 41 psi."),
   )
@@ -240,11 +240,23 @@ test "in psi, a range's faults agree with the limits and the ends that are shown
     == "The safe range is 322 to 435 psi. Km 3 sets the least, flowing, and km 12 sets the greatest, stopped. You said {ending}"
 }
 
+test "in psi, what's given away is the difference of the figures, and says if that falls short" {
+  // The range is 336.48 to 420.59 psi. 2,600 kPa is 377.08 psi, and 2,596 is 376.505.
+  (least, greatest, ending) = each(
+    (2600, 2900, "377 to 420 psi. 377 is safe, but gives away 40 psi."),
+    (2320, 2596, "337 to 376 psi. 376 is safe, but gives away 44 psi."),
+    (2900, 2900, "420 to 420 psi. 420 is safe, but gives away more than 83 psi."),
+    (2320, 2320, "337 to 337 psi. 337 is safe, but gives away more than 83 psi."),
+  )
+  expect verdict(attempt(first_range, :range(least, greatest)), unit: :psi)
+    .ends_with("You said {ending}")
+}
+
 test "in psi, a range's lesson leads from the inlet to the limit, whatever pressure is hidden" {
   // From 336.48 psi, height takes 275.56 and friction 17.4, which leaves the minimum of 43.51.
   line = first_range.line.with_inlet(each(2400, 2500, 2600, 2700))
   expect lesson(attempt(question_about(line, :range(3400)), :range(0, 0)), unit: :psi)
-    == "Height decides this one. From the inlet to km 3, flowing, it takes away 275 psi, while everything else takes away 17 psi. So the inlet needs at least 336 psi to leave the minimum there."
+    == "Height decides this one. From the inlet to km 3, flowing, it takes away 276 psi, while everything else takes away 17 psi. So the inlet needs at least 337 psi to leave the minimum there."
 }
 
 // The pressures, gains and losses in a text, which are all its numbers but the kilometers.
@@ -255,6 +267,18 @@ fn amounts(text: Str) -> List<Int> {
     .list()
     .filter(word => not word.starts_with("km"))
     .flat_map(word => numbers(word))
+}
+
+// The same, with "less than 1" taken as 0 and "more than 83" as 84.
+fn amounts_meant(text: Str) -> List<Int> {
+  var meant = List<Int>()
+  for i, part in text.replace("less than 1", "0").split_text("more than ").list() {
+    var found = amounts(part)
+    if i > 0 { found[0] += 1 }
+    meant.append(found)
+  }
+
+  meant
 }
 
 test "any verdict and lesson in psi has a figure within 1 of each that it has in kPa" (
@@ -275,9 +299,12 @@ test "any verdict and lesson in psi has a figure within 1 of each that it has in
   answered = attempt(question, reply)
   in_kpa = amounts("{lesson(answered)} {verdict(answered)}")
   said = "{lesson(answered, unit: :psi)} {verdict(answered, unit: :psi)}"
-  in_psi = amounts(said.replace("less than 1", "0"))
+  in_psi = amounts_meant(said)
   expect not said.contains("kPa")
-  expect in_psi.size == in_kpa.size or Unit.psi.rise(first, second) == 0
+  if in_psi.size != in_kpa.size {
+    expect amounts_after(said, "You said ") is [least, greatest, ..] and least == greatest
+  }
+
   for i, figure in in_psi { expect (F64(figure) - F64(in_kpa[i]) / 6.895).abs() < 1.0 }
 }
 

@@ -4,7 +4,7 @@ import extra/data_table
 import ./ledger { Cause }
 import ./line { Changes, Km, Line, length }
 import ./question { Question }
-import ./units { Unit }
+import ./units { Rounding, Unit }
 import ./words
 
 data Row { point: Text, inlet: Int, height: Int, friction: Int, pumping: Int, pressure: Int }
@@ -12,7 +12,7 @@ data Row { point: Text, inlet: Int, height: Int, friction: Int, pumping: Int, pr
 Row is fields.Fields
 
 // The line is the question's, with the flow as the learner has since set it.
-pub view Working(question: Question, line: Line, unit: Unit, edit probe: Km) {
+pub view Working(question: Question, line: Line, rounding: Rounding, edit probe: Km) {
   <div class="working">
     <section>
       <header>
@@ -22,12 +22,12 @@ pub view Working(question: Question, line: Line, unit: Unit, edit probe: Km) {
           <input type="range" min="0" max={length} value={edit @probe}/>
         </label>
       </header>
-      <Ledger line={line} km={@probe} unit={unit}/>
+      <Ledger line={line} km={@probe} rounding={rounding}/>
     </section>
     if question.ask is :rank(_) {
       <section>
-        <h3>"The points side by side, in {unit.label}"</h3>
-        <Comparison question={question} line={line} unit={unit}/>
+        <h3>"The points side by side, in {rounding.unit.label}"</h3>
+        <Comparison question={question} line={line} rounding={rounding}/>
       </section>
     }
   </div>
@@ -35,9 +35,9 @@ pub view Working(question: Question, line: Line, unit: Unit, edit probe: Km) {
 
 // Each entry's bar begins where the one above it ended. The bars are in kPa, whatever the figures
 // are.
-view Ledger(line: Line, km: Km, unit: Unit) {
+view Ledger(line: Line, km: Km, rounding: Rounding) {
   live entries = ledger.entries(line, km)
-  live figures = ledger.figures(line, km, unit)
+  live figures = ledger.figures(line, km, rounding)
   live totals =
     List.filled_by(@entries.size + 1, n => line.inlet_pressure + @entries[..n].sum(it => it.kpa))
 
@@ -48,19 +48,19 @@ view Ledger(line: Line, km: Km, unit: Unit) {
     <li class="total">
       <span>"At the inlet"</span>
       <Bar scale={@scale} from={0} to={line.inlet_pressure}/>
-      <b>{words.reading(line.inlet_pressure, unit)}</b>
+      <b>{words.reading(line.inlet_pressure, rounding)}</b>
     </li>
     for i, entry in @entries key i {
       <li class="effect-{entry.cause.effect().name}">
-        <span>{describe(line, entry.cause, unit)}</span>
+        <span>{describe(line, entry.cause, rounding.unit)}</span>
         <Bar scale={@scale} from={@totals[i]} to={@totals[i + 1]}/>
         <b>{words.signed(@figures[i])}</b>
       </li>
     }
     <li class="total">
-      <span>"At km {km}, in {unit.label}"</span>
+      <span>"At km {km}, in {rounding.unit.label}"</span>
       <Bar scale={@scale} from={0} to={line.pressure(km)}/>
-      <b>{words.reading(line.pressure(km), unit)}</b>
+      <b>{words.reading(line.pressure(km), rounding)}</b>
     </li>
   </ol>
 }
@@ -91,17 +91,17 @@ view Bar(scale: Scale, from: Int, to: Int) {
   </span>
 }
 
-view Comparison(question: Question, line: Line, unit: Unit) {
+view Comparison(question: Question, line: Line, rounding: Rounding) {
   live rows = question.marks().map(km => {
-    Changes { height, friction, pumping } = ledger.subtotals(line, km, unit)
+    Changes { height, friction, pumping } = ledger.subtotals(line, km, rounding)
     point = words.point_name(question, km)
     Row {
       point,
-      inlet: unit.whole(line.inlet_pressure),
+      inlet: rounding.figure(line.inlet_pressure),
       height,
       friction,
       pumping,
-      pressure: unit.whole(line.pressure(km)),
+      pressure: rounding.figure(line.pressure(km)),
     }
   })
 
