@@ -2,7 +2,10 @@
 import ./ledger
 import ./line { Effect, Km, Kpa, Line, length }
 import ./question { Focus, Question, Share, expected_hundredths, is_swapped }
-import ./range { Percents, Rating, all_changes, expected_range, safe_range, setting_km }
+import ./range {
+  End, Percents, Range, Rating, all_changes, answer_figures, expected_range, limits, rounding_at,
+  safe_range, setting_km,
+}
 import ./units { Rounding, Unit }
 import ./weights { Weights }
 
@@ -412,6 +415,69 @@ pub proof fn ranked_points_keep_their_order_in_psi(question: Question, high: Km,
 pub proof fn psi_never_turns_two_pressures_around(rounding: Rounding, lower: Int, higher: Int) {
   require lower <= higher
   claim rounding.figure(lower) <= rounding.figure(higher)
+}
+
+// Someone who set the inlet to any figure in the range that's shown would neither empty the pipe
+// nor burst it. This is in pascals, since a psi isn't a whole number of kPa.
+pub proof fn what_is_shown_as_safe_is_safe(
+  line: Line,
+  rating: Rating,
+  unit: Unit,
+  figure: Int,
+  km: Km,
+  is_flowing: Bool,
+) {
+  spec shown = safe_range(line, rating).figures(unit)
+  spec gain = line.with_inlet(0).with_flow(is_flowing).pressure(km)
+
+  require shown.least <= figure <= shown.greatest
+
+  claim 1000 * 300 <= unit.pascals * figure + 1000 * gain <= 1000 * rating
+
+  the_named_kilometers_are_the_worst(line, 0, km, is_flowing)
+}
+
+pub proof fn an_answer_reads_as_safe_just_when_it_is(
+  question: Question,
+  rating: Rating,
+  least: Kpa,
+  greatest: Kpa,
+  unit: Unit,
+) {
+  spec shown = safe_range(question.line, rating).figures(unit)
+  spec said = answer_figures(question.line, rating, Range { least, greatest }, unit)
+
+  require question.ask == :range(rating)
+
+  claim (shown.least <= said.least <= shown.greatest) == is_safe(question.line, rating, least)
+  claim (shown.least <= said.greatest <= shown.greatest) == is_safe(question.line, rating, greatest)
+
+  the_range_has_just_the_safe_pressures(question.line, rating, least)
+  the_range_has_just_the_safe_pressures(question.line, rating, greatest)
+}
+
+// The page only shows a range's line with one of its ends at the inlet.
+pub proof fn no_reading_is_past_a_limit(
+  question: Question,
+  rating: Rating,
+  end: End,
+  unit: Unit,
+  km: Km,
+  is_flowing: Bool,
+) {
+  spec inlet = safe_range(question.line, rating).of(end)
+  spec shown = limits(rating).figures(unit)
+
+  require question.ask == :range(rating)
+
+  claim unit.pascals * shown.least >= 1000 * 300 and unit.pascals * shown.greatest <= 1000 * rating
+  claim shown.least
+    <= rounding_at(question.line, rating, end, unit)
+      .figure(question.line.with_inlet(inlet).with_flow(is_flowing).pressure(km))
+    <= shown.greatest
+
+  the_true_range_is_right(question, rating)
+  the_named_kilometers_are_the_worst(question.line, inlet, km, is_flowing)
 }
 
 // Making the sums add up never turns a gain into a loss, or gives friction to a stopped line.
