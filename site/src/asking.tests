@@ -370,3 +370,36 @@ test "every field shows the longest figure whole, by touch or mouse, from 360 pi
     expect tab.bounding_boxes(fields).all(box => 0.0 <= box.x <= F64(width) - box.width)
   }
 }
+
+// Puts a finger on a slider, this share of the way along it, and gives the point that it's at.
+fn touch(tab: BrowserTab, slider: Str, share: F64) -> (F64, F64) {
+  box = tab.bounding_box(slider)
+  tab.finger_down(slider, share * box.width, box.height / 2.0)
+  (share * box.width, box.height / 2.0)
+}
+
+// Swipes up from near a slider's right end, and sees that the page scrolls.
+fn swipe_up(tab: BrowserTab, slider: Str) {
+  (x, y) = touch(tab, slider, 0.9)
+  before = tab.bounding_box(slider).y
+  tab.finger_move(slider, x, y - 120.0)
+  tab.finger_up()
+  expect tab.bounding_box(slider).y < before - 50.0
+}
+
+test "a swipe that scrolls from a slider leaves a range as it was typed" {
+  tab = open_by_touch(first_range, 390)
+  tab.type("Your least safe pressure", "2320")
+  tab.type("Your greatest safe pressure", "2900")
+  swipe_up(tab, "Slide your {each("least", "greatest")} safe pressure")
+  expect tab.value("Your least safe pressure") == "2320"
+  expect tab.value("Your greatest safe pressure") == "2900"
+  tab.tap("Check")
+  expect verdict(tab).starts_with("Right.")
+}
+
+test "and leaves an empty estimate empty" {
+  tab = open_by_touch(question_about(stock.opener.line, :estimate(8)), 390)
+  swipe_up(tab, "Slide your estimate")
+  expect tab.value("Your estimate") == "" and tab.is_disabled("Check")
+}
