@@ -1,9 +1,10 @@
 import test_tabs { BoundingBox, BrowserTab, css, open_tab, role }
 import ./dealer { Kind, Plan, deal }
 import ./line { Bore, Duty, Effect, Leg, Line, Meters, length }
-import ./player { answer, at_second_question, give_range, numbers, pick, rank }
+import ./player { answer, at_second_question, give_range, numbers, pick, rank, touch }
 import ./question { Focus }
-import ./staging { question_about, stage }
+import ./samples { first_range }
+import ./staging { open_by_touch, question_about, stage }
 import ./stock
 
 with test_tabs
@@ -241,6 +242,48 @@ test "a whole round can be played from the keyboard" {
   tab.press("tab")
   tab.press("enter")
   expect tab.is_visible("Terrain 2") and tab.is_focused(css("#prompt"))
+}
+
+type Slider = least | greatest | estimate | probe
+
+// A phone that shows this slider, with this text in any field beside it.
+fn Slider.open(self, typed: Str) -> (BrowserTab, Text) {
+  is_range = self is :least | :greatest
+  tab = open_by_touch(
+    if is_range { first_range } else { question_about(stock.opener.line, :estimate(8)) },
+    390,
+  )
+  if self == :probe {
+    answer(tab)
+    return (tab, "Move along the line")
+  }
+
+  name = if is_range { "{@name} safe pressure" } else { Text("estimate") }
+  tab.type("Your {name}", typed)
+  (tab, "Slide your {name}")
+}
+
+type Typed = Int where 0 <= it < 4
+type Tenths = Int where 1 <= it <= 9
+type Pixels = Int where -12 <= it <= 12
+
+// A finger may wobble sideways before it sets off, and then go up or down at a slant.
+data Swipe { start: Tenths, wobble: Pixels, slant: Pixels, is_up: Bool }
+
+test "no swipe that scrolls changes anything on the page, whichever slider it starts on" (
+  slider: Slider,
+  typed: Typed,
+  swipe: Swipe,
+) {
+  set_time_limit(120s)
+  (tab, target) = slider.open(["", "2320", "2,905", "4001"][typed])
+  before = tab.screen()
+  (x, y) = touch(tab, target, F64(swipe.start) / 10.0)
+  top = tab.bounding_box(target).y
+  tab.finger_move(target, x + F64(swipe.wobble), y)
+  tab.finger_move(target, x + F64(5 * swipe.slant), y + if swipe.is_up { -160.0 } else { 160.0 })
+  tab.finger_up()
+  if tab.bounding_box(target).y != top { expect tab.screen() == before }
 }
 
 test "a damaged save gives a fresh drill, and says so" {

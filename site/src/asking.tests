@@ -1,12 +1,11 @@
 import json
-import test_tabs { BrowserTab, css, open_blank_tab, open_tab, role }
+import test_tabs { BrowserTab, css, open_tab, role }
 import ./drill { Drill }
-import ./question { Question }
 import ./samples { first_range }
-import ./staging { open_at, question_about, stage }
+import ./staging { open_at, open_by_touch, question_about, stage }
 import ./stock
 import ./words { point_name }
-import ./player { answer, at_second_question, give_range, pick, rank, read_line, read_marks }
+import ./player { answer, at_second_question, give_range, pick, rank, read_line, read_marks, touch }
 
 with test_tabs
 
@@ -321,15 +320,6 @@ test "a range is marked, scored and logged" {
   expect tab.is_visible("{score} right out of 1")
 }
 
-fn open_by_touch(question: Question, width: Int) -> BrowserTab {
-  tab = open_blank_tab()
-  tab.add_touch_screen()
-  tab.resize(width, 664)
-  tab.visit("/")
-  stage(tab, question)
-  tab
-}
-
 const fields = css(".input input")
 
 test "on a touch screen, a range's fields show their figures whole, typed or slid" {
@@ -369,13 +359,6 @@ test "every field shows the longest figure whole, by touch or mouse, from 360 pi
     expect not tab.overflows_horizontally(fields) and not tab.overflows_horizontally(css("html"))
     expect tab.bounding_boxes(fields).all(box => 0.0 <= box.x <= F64(width) - box.width)
   }
-}
-
-// Puts a finger on a slider, this share of the way along it, and gives the point that it's at.
-fn touch(tab: BrowserTab, slider: Str, share: F64) -> (F64, F64) {
-  box = tab.bounding_box(slider)
-  tab.finger_down(slider, share * box.width, box.height / 2.0)
-  (share * box.width, box.height / 2.0)
 }
 
 // Swipes up from near a slider's right end, and sees that the page scrolls.

@@ -80,6 +80,13 @@ pub fn give_range(tab: BrowserTab, least: Int, greatest: Int) {
   tab.click("Check")
 }
 
+// Puts a finger on a slider, this share of the way along it, and gives the point that it's at.
+pub fn touch(tab: BrowserTab, slider: Str, share: F64) -> (F64, F64) {
+  box = tab.bounding_box(slider)
+  tab.finger_down(slider, share * box.width, box.height / 2.0)
+  (share * box.width, box.height / 2.0)
+}
+
 fn answer_range(tab: BrowserTab, height: Int, friction: Int) {
   points = numbers_in(tab, ".heights li").map(it => Mark { letter: "", km: it[0], height: it[1] })
   gains = [true, false]

@@ -1,6 +1,6 @@
 // Puts a chosen question on the page, by way of its storage.
 import json
-import test_tabs { BrowserTab, open_tab }
+import test_tabs { BrowserTab, open_blank_tab, open_tab }
 import ./drill { Drill }
 import ./line { Effect, Line }
 import ./question { Ask, Focus, Question }
@@ -27,6 +27,15 @@ pub fn open_with(drill: Drill) -> BrowserTab {
 
 pub fn open_at(question: Question) -> BrowserTab {
   tab = open_tab("/")
+  stage(tab, question)
+  tab
+}
+
+pub fn open_by_touch(question: Question, width: Int) -> BrowserTab {
+  tab = open_blank_tab()
+  tab.add_touch_screen()
+  tab.resize(width, 664)
+  tab.visit("/")
   stage(tab, question)
   tab
 }
