@@ -2,7 +2,7 @@
 
 A pipeline drill. It draws a liquid line over invented hills, with pumps and changes of pipe size, and asks you to rank marked points by pressure, to estimate a gauge, or to find the safe range of inlet pressure. From your answers it works out how much of height, friction and pumping you really count, and builds the next terrain so that the one you underrate decides the answer.
 
-- **Answer** by picking the flags from highest pressure to lowest, by dragging the letters, or by sliding or typing a reading or the two ends of a range. "Check" waits until at most one point lacks a place, and moving any letter places them all. For a range it waits for both ends.
+- **Answer** by picking the flags from highest pressure to lowest, by dragging the letters, or by sliding or typing a reading or the two ends of a range. "Check" waits until at most one point lacks a place, and moving any letter places them all. For a range it waits for both ends. A swipe that scrolls the page leaves a slider's figure as it was.
 - **Then the pressure line appears,** with the whole line's lowest and highest pressure. Where kilometers tie, it names the one nearest the inlet. Press anywhere on the picture to see the sums for that kilometer. "Stop the flow" takes friction away, and "As I see it" draws the line that your weights predict. That line may leave the picture, so the key gives its pressure at the chosen kilometer, even below 0 or above 4,000 kPa. "Show in psi" gives the same terrain in psi.
 - **The logbook** opens any of your last 100 terrains again. It's all kept in your browser, and nothing is sent anywhere.
 
@@ -123,6 +123,7 @@ These are proved for every line, question and drill. Two gaps apply to all of th
 - **That the psi switch only changes what's shown.** It's saved apart from the drill, and the marking, the fit and the dealer are never given it. Tests see that the saved drill is the same with it on or off, that nothing in the picture moves, that no psi shows before "Check" and no kPa after it, and that it's remembered.
 - **That a ranking or an estimate has the nearest whole psi** for each pressure, and for gains and losses wherever they add up to the reading and to each effect's total, that the ledger's rows add up to the table's, and the rates in psi.
 - **That no label covers another or a pump's icon, or is cut off,** on some three dozen terrains and on steep slopes, from 360 pixels wide to 1,280. That includes the learner's estimate, a range's heights, and a reading at any kilometer. A few terrains are also tried in psi. A marked point hides its own labels while such a reading is beside it.
+- **That a swipe which scrolls changes nothing,** on drawn swipes from every slider, and that a slide, a tap or an arrow key still sets the figure. Touch has only been tried in Chromium's emulation.
 - **That an answer's field shows its whole figure,** by touch or mouse, at two dozen widths from 360 pixels to 1,880.
 - **Everything that's drawn or worded,** including the pressure line, the limits' lines, the verdicts, the standpipes, the ledger's rows for each liquid, the meters and the logbook. Tests read these back and compare them with answers worked out by hand. One sees that a pressure line at 460 m is in the picture. The "As I see it" line has no such limit. It leaves the picture on about 5% of terrains for someone who ignores height, and on half for someone who counts it backward.
 - **That the search catches a learner who underrates something,** on every estimate and range, and on every ranking if one weight is 70% or less and 40 points below another. Friction's weight doesn't count on a stopped line.
@@ -143,11 +144,12 @@ It's all in site/src.
 | fit, weights, diagnosis | Measuring the learner |
 | drill, ranking, session | The state of a drill, and saving it and the choice of psi |
 | plot, words | Geometry and sentences |
-| app, scene, markers, asking, debrief, working, profile, logbook, help | The views |
+| app, scene, markers, slider, asking, debrief, working, profile, logbook, help | The views |
 | samples, staging, player, measure, golden/ | What the tests share |
 
 The page uses Stet's look, icons, tabs, dialogs, extra/sortable and extra/data_table. It leaves these parts, which might have fitted.
 - **extra/data_table, for one point's ledger.** That's a running sum with a bar for each step, whose order mustn't change, so it's an ordered list.
 - **extra/data_table, for a range's heights.** Each has to stand under its own kilometer on the ruler, so they're an ordered list too.
+- **widgets/range_slider, for a range's two ends.** Its ends can't be empty or cross, and a learner's can.
 - **widgets/shortcuts.** A round has only a few controls, and the focus moves to the verdict and then to the next question by itself.
 - **widgets/tooltips.** Every figure that's needed is always in sight, on a touch screen too.

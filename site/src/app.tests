@@ -266,9 +266,11 @@ fn Slider.open(self, typed: Str) -> (BrowserTab, Text) {
 type Typed = Int where 0 <= it < 4
 type Tenths = Int where 1 <= it <= 9
 type Pixels = Int where -12 <= it <= 12
+type Slant = Int where 0 <= it <= 12
 
-// A finger may wobble sideways before it sets off, and then go up or down at a slant.
-data Swipe { start: Tenths, wobble: Pixels, slant: Pixels, is_up: Bool }
+// A finger may wobble sideways before it sets off. It then goes 100 pixels up or down, and ten
+// times its slant toward the slider's farther end, which keeps it on the screen.
+data Swipe { start: Tenths, wobble: Pixels, slant: Slant, is_up: Bool }
 
 test "no swipe that scrolls changes anything on the page, whichever slider it starts on" (
   slider: Slider,
@@ -281,9 +283,54 @@ test "no swipe that scrolls changes anything on the page, whichever slider it st
   (x, y) = touch(tab, target, F64(swipe.start) / 10.0)
   top = tab.bounding_box(target).y
   tab.finger_move(target, x + F64(swipe.wobble), y)
-  tab.finger_move(target, x + F64(5 * swipe.slant), y + if swipe.is_up { -160.0 } else { 160.0 })
+  across = F64(swipe.slant * if swipe.start < 5 { 10 } else { -10 })
+  tab.finger_move(target, x + across, y + if swipe.is_up { -100.0 } else { 100.0 })
   tab.finger_up()
   if tab.bounding_box(target).y != top { expect tab.screen() == before }
+}
+
+type Way = finger | tap | mouse | arrow_key
+
+test "sliding by finger, mouse or arrow key sets the figure, as does a tap, even after a scroll" {
+  (slider, way) = (Slider.all[each(0..4)], Way.all[each(0..4)])
+  (tab, target) = slider.open("1000")
+  (x, y) = touch(tab, target, 0.9)
+  tab.finger_move(target, x, y + 60.0)
+  tab.finger_up()
+  middle = tab.bounding_box(target).width / 2.0
+  match way {
+    :finger => {
+      _ = touch(tab, target, 0.1)
+      tab.finger_move(target, middle, y + 5.0)
+    }
+    :tap => {
+      _ = touch(tab, target, 0.5)
+      tab.finger_up()
+    }
+    :mouse => {
+      tab.point_at(target, x, y)
+      tab.pointer_down()
+      tab.point_at(target, middle, y)
+    }
+    :arrow_key => tab.press_in(target, "right")
+  }
+
+  // A finger or a button that slides is still down, since the figure has to follow it.
+  if slider == :probe {
+    expect tab.is_visible("How the pressure at km {if way == :arrow_key { 9 } else { 6 }} adds up")
+  } else {
+    shown = tab.value(target.replace("Slide your", "Your"))
+    expect shown == tab.value(target)
+    expect if way == :arrow_key { shown == "1010" } else { (numbers(shown)[0] - 2000).abs() <= 30 }
+  }
+}
+
+test "a touch that's interrupted sets nothing, and the keys still work after it" {
+  (tab, target) = Slider.estimate.open("1000")
+  _ = touch(tab, target, 0.9)
+  tab.cancel_touch()
+  tab.press_in(target, "right")
+  expect tab.value("Your estimate") == "1010"
 }
 
 test "a damaged save gives a fresh drill, and says so" {

@@ -34,7 +34,7 @@ button.letter:hover { scale: 1.12; }
 }
 
 .estimate { display: flex; align-items: center; gap: 1rem; }
-.estimate [type="range"] { flex: 1; min-width: 0; accent-color: #c98a05; }
+.slider { flex: 1; min-width: 0; accent-color: #c98a05; }
 .estimate .input { flex: none; width: auto; }
 .estimate .input:has(:invalid) { border-color: var(--destructive); }
 

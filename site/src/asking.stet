@@ -6,6 +6,7 @@ import ./question { Question, Reply, most_pressure, slider_step, tolerance }
 import ./range { Rating, margin }
 import ./ranking { Ranking }
 import ./scene { Height, Scene }
+import ./slider { Slider }
 import ./words
 
 type Guess = Int where 0 <= it <= most_pressure, "Enter a whole number from 0 to 4,000."
@@ -128,14 +129,13 @@ view SafeRange(line: Line, rating: Rating, on.reply: Reply) {
 // A slider and a field, either of which sets the same pressure.
 view Entry(name: Str, edit guess: Guess?) {
   <div class="estimate">
-    <input
-      type="range"
+    <Slider
+      class="slider"
       aria-label="Slide your {name}"
-      min="0"
       max={most_pressure}
       step={slider_step}
-      value={@guess else 0}
-      on.input={@guess = Guess.of(value)}
+      figure={@guess else 0}
+      on.slide={@guess = Guess.of(value)}
     />
     <span class="input">
       <input aria-label="Your {name}" inputmode="numeric" autocomplete="off" value={edit @guess}/>

@@ -3,7 +3,7 @@ section { display: grid; grid-template-columns: minmax(0, 1fr); gap: 0.6rem; }
 header { display: flex; flex-wrap: wrap; align-items: center; justify-content: space-between; gap: 0.25rem 1rem; }
 h3 { margin: 0; font-size: 1rem; }
 label { display: flex; align-items: center; gap: 0.75rem; color: var(--muted-foreground); font-weight: 400; white-space: nowrap; }
-label input { width: clamp(8rem, 20vw, 14rem); }
+.slider { width: clamp(8rem, 20vw, 14rem); }
 
 .ledger { margin: 0; padding: 0; list-style: none; }
 .ledger li { display: grid; grid-template-columns: 14rem 1fr 3.75rem; align-items: center; gap: 0 1rem; margin: 0; padding-block: 0.2rem; }

@@ -4,6 +4,7 @@ import extra/data_table
 import ./ledger { Cause }
 import ./line { Changes, Km, Line, length }
 import ./question { Question }
+import ./slider { Slider }
 import ./units { Rounding, Unit }
 import ./words
 
@@ -19,7 +20,7 @@ pub view Working(question: Question, line: Line, rounding: Rounding, edit probe:
         <h3>"How the pressure at {words.point_name(question, @probe)} adds up"</h3>
         <label>
           "Move along the line"
-          <input type="range" min="0" max={length} value={edit @probe}/>
+          <Slider class="slider" max={length} figure={@probe} on.slide={@probe = value}/>
         </label>
       </header>
       <Ledger line={line} km={@probe} rounding={rounding}/>
