@@ -264,6 +264,35 @@ fn after_first_range() -> BrowserTab {
   tab
 }
 
+test "a range that forgets the stopped line is told so, in either unit and in the logbook" {
+  // If it only ever flowed, the line would be safe from 2,320 to 3,280 kPa.
+  (least, greatest, mark, is_told) = each(
+    (2320, 3280, "Not quite.", true),
+    (2520, 3080, "Not quite.", true),
+    (2320, 3281, "Not quite.", false),
+    (2320, 3079, "Not quite.", false),
+    (2319, 3280, "Not quite.", false),
+    (2320, 2900, "Right.", false),
+  )
+  opening = if is_told {
+    "That would be right if the flow never stopped. Stopped, friction takes nothing, so the pressure is higher. "
+  } else {
+    ""
+  }
+
+  tab = open_at(first_range)
+  give_range(tab, least, greatest)
+  expect tab.texts(css("#verdict b")) == [mark]
+  expect lesson(tab)
+    == "{opening}Height decides this one. From the inlet to km 3, flowing, it takes away 1,900 kPa, while everything else takes away 120 kPa. So the inlet needs at least 2,320 kPa to leave the minimum there."
+  tab.click("Show in psi")
+  said = lesson(tab)
+  expect said.starts_with("{opening}Height decides this one. ") and said.contains("337 psi")
+  tab.click(role(:tab, "Logbook"))
+  tab.click("Terrain 1")
+  expect tab.texts(css("dialog .lesson")) == [said]
+}
+
 test "a range opens flowing at its least, where the pressure line touches the minimum's" {
   tab = after_first_range()
   expect tab.texts(css(".givens dd"))[0] == "2,320 kPa" and not tab.is_visible("Stopped")
