@@ -88,6 +88,40 @@ test "the flow is blamed for just those wrong answers on a stopped line that it 
   }
 }
 
+const stop_sentence = "That would be right if the flow never stopped. Stopped, friction takes nothing, so the pressure is higher. "
+
+// The least and greatest inlet pressures that keep the limits with these flows.
+fn walked_range(question: Question, flows: [Bool]) -> Range {
+  line = question.line.with_inlet(0)
+  gains = flows
+    .flat_map(is_flowing => List.filled_by(13, km => walked_pressure(line, km, is_flowing)))
+    .sorted()
+  Range { least: 300 - gains[0], greatest: rating_of(question) - gains[gains.size - 1] }
+}
+
+test "stopping is blamed for just those wrong ranges that a line which only flowed would make right" (
+  unit: Unit,
+  effect: Effect,
+  seed: Int,
+) {
+  plan = Plan { kind: :range, focus: Focus { effect, percent: 80 }, is_flowing: true }
+  (question, weights) = (deal(plan, seed), fit([]))
+  (safe, flowing) = (walked_range(question, [true, false]), walked_range(question, [true]))
+  insets = [-1, 0, 200, 201]
+  for least in insets.map(it => safe.least + it) {
+    for greatest in insets.flat_map(it => [safe.greatest - it, flowing.greatest - it]) {
+      is_right = [safe, flowing].map(
+        it => 0 <= least - it.least <= 200 and 0 <= it.greatest - greatest <= 200
+      )
+      is_blamed = is_right == [false, true]
+      said =
+        lesson(Attempt { number: 1, question, reply: :range(least, greatest), weights }, unit: unit)
+      usual = if is_blamed { said.strip_prefix(stop_sentence) } else { some(said[..]) }
+      expect usual is some(it) and it.starts_with("{effect.label} decides this one. From ")
+    }
+  }
+}
+
 test "an order needn't be clear with the flow on to be right there, but a tie is never right" {
   // With the flow on, km 6 has 2,720 kPa. Km 12 has 2,710 if it's 58 m high, and 2,720 at 57 m.
   (height, is_blamed) = each((58, true), (57, false))
