@@ -18,6 +18,7 @@ It's written in Stet, whose pages are experimental. It has only been tried in Ch
 - **An inlet pressure is safe** when every kilometer from 0 to 12 has at least the minimum of 300 kPa and at most the pipe's rating, both flowing and stopped. The rating is a multiple of 100 up to 4,000. The question shows both limits and every kilometer's height, and hides the inlet's pressure.
 - **An answer is right** just when each figure is at its true end or up to 200 kPa inside it. A least above the greatest is taken, and is wrong.
 - **The verdict** gives the true range and the kilometer that sets each end. For an unsafe figure it gives the worst kilometer, and for one that's too cautious, how much is given away. The picture draws both limits along the pipe, and a switch goes between the true least and greatest.
+- **Forgetting the stopped line** has no weight of its own. If a wrong range would be right, with the same margin, on a line that only ever flowed, the lesson begins by saying so.
 - **A range is only dealt** if it's at least 400 kPa wide, the limits on pressure and on the pressure line hold throughout it, and both ends of a pump's kilometer keep the minimum without its boost and the rating with it. Anyone who counts the announced effect at 80% or less, and the others in full, has a figure more than 100 kPa from any right one.
 - **Both figures count in the fit,** as one answer, and a margin of up to 200 kPa isn't held against you.
 
@@ -84,6 +85,7 @@ These are proved for every line, question and drill. Two gaps apply to all of th
 | The true range has all the safe inlet pressures and no others, whatever the hidden one is. The points that set its ends are the worst at any inlet pressure. | promises.stet |
 | A range is marked right just when each figure is at its true end or up to 200 kPa inside it. So one that's marked right has no unsafe pressure in it, nor a least above its greatest. | question.stet, promises.stet |
 | "That would be right with the flow on" applies just to a wrong answer about a stopped line that would be right if it were flowing. It never applies to a range. | question.stet |
+| "That would be right if the flow never stopped" applies just to a wrong range that would be right, with its 200 kPa of margin, if the line only flowed. Its greatest then always takes the stopped line past the rating. | question.stet, promises.stet |
 | A question takes one answer, and a second changes nothing. Earlier answers stay as they were, except that a logbook of 100 drops its oldest. | drill.stet |
 | "Start over" only erases the logbook after a yes in a dialog. This proof rests on Stet's experimental model of a page. | app.stet |
 

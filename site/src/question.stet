@@ -1,7 +1,7 @@
 // What makes a question fair, what makes an effect decide it, and how a reply is marked.
 import json { Json }
 import ./line { Effect, Km, Kpa, Line, length }
-import ./range { Percents, Range, Rating, all_changes, expected_range, safe_range }
+import ./range { Percents, Range, Rating, all_changes, expected_range, flowing_range, safe_range }
 
 // Points to be ranked differ by at least this many kPa.
 pub const least_gap = 150
@@ -230,6 +230,25 @@ pub fn Question.is_right_only_with_flow(self, reply: Reply) -> Bool {
   }
 
   not @is_right(reply) and @is_right_on(@line.with_flow(true), reply)
+}
+
+// Whether a range is wrong, but would be right on a line that only ever flowed.
+pub fn Question.is_right_only_without_stopping(self, reply: Reply) -> Bool {
+  claim result
+    == if @ask is :range(rating) and reply is :range(least, greatest) {
+      flowing = flowing_range(@line, rating)
+      not @is_right(reply)
+        and flowing.least <= least <= flowing.least + 200
+        and flowing.greatest - 200 <= greatest <= flowing.greatest
+    } else {
+      false
+    }
+
+  (:range(rating), :range(least, greatest)) = (@ask, reply) else return false
+  flowing = flowing_range(@line, rating)
+  not @is_right(reply)
+    and flowing.is_right_at(:least, least)
+    and flowing.is_right_at(:greatest, greatest)
 }
 
 // This takes a line and not a second question, since one that's fair while it's stopped needn't be

@@ -50,6 +50,12 @@ pub fn safe_range(line: Line, rating: Rating) -> Range {
   }
 }
 
+// What would be safe if the flow never stopped. The least is the same, since the flow sets it.
+pub fn flowing_range(line: Line, rating: Rating) -> Range {
+  flowing = line.with_inlet(0).with_flow(true)
+  Range { ..safe_range(line, rating), greatest: rating - flowing.pressure(flowing.highest_km()) }
+}
+
 // How far inside this end a figure is. It's negative if the figure is outside.
 pub inline fn Range.inset(self, end: End, kpa: Int) -> Int {
   match end {

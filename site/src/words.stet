@@ -142,9 +142,14 @@ fn given_away(safe: Range, end: End, kpa: Kpa, figure: Int, unit: Unit) -> Text 
   }
 }
 
-// No weight stands for counting friction on a stopped line, so only this can tell the learner.
+// No weight stands for counting friction on a stopped line, or for forgetting that a line stops, so
+// only this can tell the learner.
 pub fn lesson(attempt: Attempt, unit: Unit = :kpa) -> Text {
   decider = what_decides(attempt, unit)
+  if attempt.question.is_right_only_without_stopping(attempt.reply) {
+    return "That would be right if the flow never stopped. Stopped, friction takes nothing, so the pressure is higher. {decider}"
+  }
+
   if not attempt.question.is_right_only_with_flow(attempt.reply) { return decider }
   "That would be right with the flow on. It's stopped, so friction takes nothing. {decider}"
 }

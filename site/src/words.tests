@@ -234,7 +234,8 @@ test "any two figures on any range get a true verdict, and a lesson in which the
         if is_unsafe { expect not answered.is_right() }
       }
 
-      said = lesson(answered)
+      whole = lesson(answered)
+      said = whole.strip_prefix(stop_sentence) else whole
       expect said.starts_with("{effect.label} decides this one. From the inlet to km ")
       expect not said.contains("it adds 0 kPa")
     }
