@@ -238,12 +238,14 @@ test "a marked point gives up its labels to a reading beside it, and then gets t
 }
 
 fn expect_whole_line(tab: BrowserTab, lowest: Str, highest: Str) {
-  expect tab.texts(css(".whole-line")) == ["Whole line: lowest {lowest}, highest {highest}"]
+  expect tab.texts(css(".whole-line")) == [
+    "At the km marks: lowest {lowest}, highest {highest}. A pump's intake can be lower, and its outlet higher.",
+  ]
 }
 
-test "the whole line's lowest and highest are given after a ranking, flagged or not" {
+test "the lowest and highest of the km marks are given after a ranking, flagged or not" {
   tab = open_tab("/")
-  expect not tab.screen().contains("Whole line")
+  expect not tab.screen().contains("At the km marks")
   rank(tab, "ABC")
   expect_whole_line(tab, "580 kPa at km 3", "2,720 kPa at km 6")
   tab.click("Stop the flow")
@@ -253,9 +255,19 @@ test "the whole line's lowest and highest are given after a ranking, flagged or 
 test "and after an estimate" {
   tab = open_at(question_about(stock.opener.line.with_flow(false), :estimate(9)))
   tab.type("Your estimate", "1234")
-  expect not tab.screen().contains("Whole line")
+  expect not tab.screen().contains("At the km marks")
   tab.click("Check")
   expect_whole_line(tab, "700 kPa at km 3", "3,100 kPa at km 12")
+}
+
+test "it says that it leaves out a pump's outlet, which can be higher" {
+  // The outlet at km 6.5 has 3,115 kPa.
+  var line = stock.opener.line
+  line.legs[6].pump = 600
+  line.legs[7].pump = 0
+  tab = open_at(question_about(line, :rank([3, 6, 9, 11])))
+  rank(tab, "ABC")
+  expect_whole_line(tab, "580 kPa at km 3", "2,910 kPa at km 7")
 }
 
 fn after_first_range() -> BrowserTab {
