@@ -131,6 +131,31 @@ test "an order needn't be clear with the flow on to be right there, but a tie is
   expect said.starts_with(flow_sentence) == is_blamed
 }
 
+test "the lowest and highest hold of the whole pipe, or else the words say where they don't" (
+  kind: Kind,
+  effect: Effect,
+  is_flowing: Bool,
+  seed: Int,
+) {
+  line = deal(Plan { kind, focus: Focus { effect, percent: 80 }, is_flowing: true }, seed).line
+  said = whole_line(line.with_flow(is_flowing), Unit.kpa.nearest())
+  at_marks = List.filled_by(13, km => walked_pressure(line, km, is_flowing))
+  [lowest, highest] = amounts(said) else panic("it has two pressures")
+  expect at_marks.min() == lowest and at_marks.max() == highest
+
+  // A pump is halfway along its leg.
+  for km, leg in line.legs {
+    intake = (at_marks[km] + at_marks[km + 1] - leg.pump) / 2
+    if intake < lowest {
+      expect said.starts_with("At the km marks:") and said.contains("intake can be lower")
+    }
+
+    if intake + leg.pump > highest {
+      expect said.starts_with("At the km marks:") and said.contains("outlet higher")
+    }
+  }
+}
+
 test "an exact estimate isn't called too high or too low" {
   expect verdict(attempt(stock.estimates[0], :reading(1540)))
     == "The gauge reads 1,540 kPa, exactly as you said."
