@@ -3,7 +3,7 @@
 A pipeline drill. It draws a liquid line over invented hills, with pumps and changes of pipe size, and asks you to rank marked points by pressure, to estimate a gauge, or to find the safe range of inlet pressure. From your answers it works out how much of height, friction and pumping you really count, and builds the next terrain so that the one you underrate decides the answer.
 
 - **Answer** by picking the flags from highest pressure to lowest, by dragging the letters, or by sliding or typing a reading or the two ends of a range. "Check" waits until at most one point lacks a place, and moving any letter places them all. For a range it waits for both ends. A swipe that scrolls the page leaves a slider's figure as it was.
-- **Then the pressure line appears,** with the whole line's lowest and highest pressure. Where kilometers tie, it names the one nearest the inlet. Press anywhere on the picture to see the sums for that kilometer. "Stop the flow" takes friction away, and "As I see it" draws the line that your weights predict. That line may leave the picture, so the key gives its pressure at the chosen kilometer, even below 0 or above 4,000 kPa. "Show in psi" gives the same terrain in psi.
+- **Then the pressure line appears,** with the lowest and highest pressure at the km marks, and a note that a pump's intake and outlet can pass them. Where kilometers tie, it names the one nearest the inlet. Press anywhere on the picture to see the sums for that kilometer. "Stop the flow" takes friction away, and "As I see it" draws the line that your weights predict. That line may leave the picture, so the key gives its pressure at the chosen kilometer, even below 0 or above 4,000 kPa. "Show in psi" gives the same terrain in psi.
 - **The logbook** opens any of your last 100 terrains again. It's all kept in your browser, and nothing is sent anywhere.
 
 It's written in Stet, whose pages are experimental. It has only been tried in Chromium.
@@ -59,7 +59,7 @@ It's written in Stet, whose pages are experimental. It has only been tried in Ch
 These are proved for every line, question and drill. Two gaps apply to all of them.
 
 - **They cover the figures that the page works out, and not how it shows them.** That the picture, the tables and the sentences give those figures, and follow the switches, is only tested.
-- **A "point" is a whole kilometer.** Nothing is proved of the pipe in between. A pump stands halfway between two points, so its intake can be some hundreds of kPa below the "Whole line" lowest, and its outlet as far above the highest.
+- **A "point" is a whole kilometer.** Nothing is proved of the pipe in between. A pump stands halfway between two points, so its intake can be some hundreds of kPa below the lowest at the km marks, and its outlet as far above the highest.
 
 | Pressure | Where |
 |-|-|
@@ -67,7 +67,7 @@ These are proved for every line, question and drill. Two gaps apply to all of th
 | From one point to the next, the pressure changes by just the climb, that pipe's friction and any pump. | line.stet |
 | With the flow stopped, friction contributes nothing, and the pressure line is level except at pumps. With it on, the line falls along every kilometer, apart from a pump's boost. | line.stet, ledger.stet |
 | The sections of pipe run end to end, and each has its true size. | ledger.stet |
-| "Whole line" has the points with the lowest and highest pressure. If points tie, it has the one nearest the inlet. | line.stet |
+| "At the km marks" has the points with the lowest and highest pressure. If points tie, it has the one nearest the inlet. | line.stet |
 
 | Fair questions | Where |
 |-|-|

@@ -58,9 +58,10 @@ pub fn prompt(question: Question) -> Str {
   }
 }
 
+// A pump stands between two km marks, so these figures leave it out.
 pub fn whole_line(line: Line, rounding: Rounding) -> Text {
   (low, high) = (line.lowest_km(), line.highest_km())
-  "Whole line: lowest {pressure(line.pressure(low), rounding)} at km {low}, highest {pressure(line.pressure(high), rounding)} at km {high}"
+  "At the km marks: lowest {pressure(line.pressure(low), rounding)} at km {low}, highest {pressure(line.pressure(high), rounding)} at km {high}. A pump's intake can be lower, and its outlet higher."
 }
 
 // Gives the right answer, and the learner's if it differs.
