@@ -35,6 +35,9 @@ It's written in Stet, whose pages are experimental. It has only been tried in Ch
 - **The weights are those of a learner who has been warned.** It's practice, so the drill announces which effect will decide the next terrain.
 - **It uses the browser's ordinary storage.** A reload loses an answer that hasn't been checked, a browser that's killed can lose the last minute's answers, and there's no export. A release from before ranges can't read a drill that has one.
 - **Six answers may very rarely name the wrong effect** as the least counted.
+- **The diagnosis lags** a few answers behind a learner who changes.
+- **The diagnosis may miss or misname a mistake** that the three weights can't express.
+- **The page isn't laid out for high contrast or enlarged text.**
 
 ## Where the brief was silent
 
