@@ -3,8 +3,8 @@ import ./ledger
 import ./line { Effect, Km, Kpa, Line, length }
 import ./question { Focus, Question, Share, expected_hundredths, is_swapped }
 import ./range {
-  End, Percents, Range, Rating, all_changes, answer_figures, expected_range, flowing_range, limits, rounding_at,
-  safe_range, setting_km,
+  End, Percents, Range, Rating, all_changes, answer_figures, expected_range, flowing_range, limits,
+  rounding_at, safe_range, setting_km,
 }
 import ./units { Rounding, Unit }
 import ./weights { Weights }
@@ -212,16 +212,30 @@ pub proof fn the_range_has_just_the_safe_pressures(line: Line, rating: Rating, i
   claim is_safe(line, rating, inlet) == (safe.least <= inlet <= safe.greatest)
 }
 
-pub proof fn the_flowing_range_has_just_the_pressures_that_are_safe_flowing(line: Line, rating: Rating, inlet: Kpa) {
+pub proof fn the_flowing_range_has_just_the_pressures_that_are_safe_flowing(
+  line: Line,
+  rating: Rating,
+  inlet: Kpa,
+) {
   spec flowing = flowing_range(line, rating)
-  claim (flowing.least <= inlet <= flowing.greatest)
-    == every km in 0..=length { 300 <= line.with_inlet(inlet).with_flow(true).pressure(km) <= rating }
+  claim (flowing.least <= inlet <= flowing.greatest) == every km in 0..=length {
+    300 <= line.with_inlet(inlet).with_flow(true).pressure(km) <= rating
+  }
 }
 
 // Nobody is told that they forgot the stopped line unless their greatest really would burst it.
-pub proof fn stopping_is_only_blamed_for_an_unsafe_greatest(question: Question, rating: Rating, least: Kpa, greatest: Kpa) {
-  require question.ask == :range(rating) and question.is_right_only_without_stopping(:range(least, greatest))
-  claim question.line.with_inlet(greatest).with_flow(false).pressure(setting_km(question.line, :greatest)) > rating
+pub proof fn stopping_is_only_blamed_for_an_unsafe_greatest(
+  question: Question,
+  rating: Rating,
+  least: Kpa,
+  greatest: Kpa,
+) {
+  require question.ask == :range(rating)
+    and question.is_right_only_without_stopping(:range(least, greatest))
+  claim question.line.with_inlet(greatest)
+      .with_flow(false)
+      .pressure(setting_km(question.line, :greatest))
+    > rating
 }
 
 // Nobody is told that they're right about a pressure that would empty the pipe or burst it.
