@@ -105,7 +105,7 @@ These are proved for every line, question and drill. Two gaps apply to all of th
 | In psi | Where |
 |-|-|
 | The sums still add up. The ledger and the points side by side lead exactly from the inlet's figure to the point's, and the two figures in a ranking's or a range's lesson make up the difference between its points. | ledger.stet |
-| A pressure, a gain, a loss or the difference of two readings is less than 1 psi from its kPa figure. In kPa, all are exact. | units.stet, ledger.stet, range.stet |
+| A pressure, a gain, a loss or the difference of two readings is less than 1 psi from its kPa figure, and a ranking's or an estimate's pressure is the nearest. In kPa, all are exact. | units.stet, ledger.stet, range.stet |
 | The least and the minimum are rounded up, and the greatest and the rating down. Every pressure in the range that's shown is safe, in either unit. With the inlet at an end, the sums begin with that end's figure, and no reading is past a limit as it's shown. | range.stet, promises.stet |
 | Your figure reads as within the range just when it's safe, and your least and greatest never change places. The differences in a range's verdict are only tested. | promises.stet, range.stet |
 | Along a line, a higher pressure never reads lower. Points to be ranked keep their order and are at least 21 psi apart. | promises.stet |
@@ -126,7 +126,7 @@ These are proved for every line, question and drill. Two gaps apply to all of th
 - **That the figures on the screen are enough.** A test player reads only the screen, does its own arithmetic, and gets 15 questions in a row right, including both ends of five ranges exactly.
 - **That nothing gives a range away.** Before "Check", the page's text is the same whatever the hidden pressure is, and whether the figures typed are right or wrong. No reading or line is drawn.
 - **That the psi switch only changes what's shown.** It's saved apart from the drill, and the marking, the fit and the dealer are never given it. Tests see that the saved drill is the same with it on or off, that nothing in the picture moves, that no psi shows before "Check" and no kPa after it, and that it's remembered.
-- **That a ranking or an estimate has the nearest whole psi** for each pressure, and for gains and losses wherever they add up to the reading and to each effect's total, that the ledger's rows add up to the table's, and the rates in psi.
+- **That the nearest whole psi are used** for a ranking's or an estimate's gains and losses wherever they add up to the reading and to each effect's total, that the ledger's rows add up to the table's, and the rates in psi.
 - **That no label covers another or a pump's icon, or is cut off,** on some three dozen terrains and on steep slopes, from 360 pixels wide to 1,280. That includes the learner's estimate, a range's heights, and a reading at any kilometer. A few terrains are also tried in psi. A marked point hides its own labels while such a reading is beside it.
 - **That a swipe which scrolls changes nothing,** on drawn swipes from every slider, and that a slide, a tap or an arrow key still sets the figure. Touch has only been tried in Chromium's emulation.
 - **That an answer's field shows its whole figure,** by touch or mouse, at two dozen widths from 360 pixels to 1,880.

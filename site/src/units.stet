@@ -52,6 +52,7 @@ pub fn Rounding.down_at(self, kpa: Int) -> Rounding {
   Rounding { ..self, lift: min(@lift, (-1000 * kpa - 1).floor_mod(@unit.pascals)) }
 }
 
+// The figures on either side of an amount. They're the same if it's whole.
 pub fn Unit.below(self, kpa: Int) -> Int { (1000 * kpa).floor_div(@pascals) }
 
 pub fn Unit.above(self, kpa: Int) -> Int { (1000 * kpa).ceil_div(@pascals) }

@@ -341,6 +341,19 @@ fn amounts_meant(text: Str) -> List<Int> {
   meant
 }
 
+fn expect_psi_near_kpa(answered: Attempt) {
+  // Two faults that read the same in psi are only said once, so the lesson goes first.
+  in_kpa = amounts("{lesson(answered)} {verdict(answered)}")
+  said = "{lesson(answered, unit: :psi)} {verdict(answered, unit: :psi)}"
+  in_psi = amounts_meant(said)
+  expect not said.contains("kPa")
+  if in_psi.size != in_kpa.size {
+    expect amounts_after(said, "You said ") is [least, greatest, ..] and least == greatest
+  }
+
+  for i, figure in in_psi { expect (F64(figure) - F64(in_kpa[i]) / 6.895).abs() < 1.0 }
+}
+
 test "any verdict and lesson in psi has a figure within 1 of each that it has in kPa" (
   kind: Kind,
   effect: Effect,
@@ -355,25 +368,13 @@ test "any verdict and lesson in psi has a figure within 1 of each that it has in
     :range => :range(first, second)
   }
 
-  // Two faults that read the same in psi are only said once, so the lesson goes first.
-  answered = attempt(question, reply)
-  in_kpa = amounts("{lesson(answered)} {verdict(answered)}")
-  said = "{lesson(answered, unit: :psi)} {verdict(answered, unit: :psi)}"
-  in_psi = amounts_meant(said)
-  expect not said.contains("kPa")
-  if in_psi.size != in_kpa.size {
-    expect amounts_after(said, "You said ") is [least, greatest, ..] and least == greatest
-  }
-
-  for i, figure in in_psi { expect (F64(figure) - F64(in_kpa[i]) / 6.895).abs() < 1.0 }
+  expect_psi_near_kpa(attempt(question, reply))
 }
 
 // Whether every kilometer keeps both limits, flowing and stopped, with this much at the inlet.
 fn is_safe(question: Question, pascals: Int) -> Bool {
-  line = question.line.with_inlet(0)
-  [true, false]
-    .flat_map(is_flowing => List.filled_by(13, km => walked_pressure(line, km, is_flowing)))
-    .all(gain => 300_000 <= pascals + 1000 * gain <= 1000 * rating_of(question))
+  safe = walked_range(question, [true, false])
+  1000 * safe.least <= pascals <= 1000 * safe.greatest
 }
 
 // The pressures in a text, from these words on.
@@ -416,6 +417,7 @@ test "in either unit, a verdict and a lesson show a pressure as safe just when i
 
       if least <= greatest { expect shown[0] <= shown[1] }
       expect not said.contains("less than 1")
+      expect_psi_near_kpa(answered)
     }
   }
 }
