@@ -478,6 +478,7 @@ pub proof fn an_answer_reads_as_safe_just_when_it_is(
   claim (shown.least <= said.least <= shown.greatest) == is_safe(question.line, rating, least)
   claim (shown.least <= said.greatest <= shown.greatest) == is_safe(question.line, rating, greatest)
 
+  // Each figure stays on its side of the ends, and between the ends is just what's safe.
   the_range_has_just_the_safe_pressures(question.line, rating, least)
   the_range_has_just_the_safe_pressures(question.line, rating, greatest)
 }
@@ -502,6 +503,8 @@ pub proof fn no_reading_is_past_a_limit(
       .figure(question.line.with_inlet(inlet).with_flow(is_flowing).pressure(km))
     <= shown.greatest
 
+  // The worst kilometer reads as this end's limit, and the range is too wide for any to be near the
+  // other limit.
   the_true_range_is_right(question, rating)
   the_named_kilometers_are_the_worst(question.line, inlet, km, is_flowing)
 }
