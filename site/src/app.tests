@@ -1,10 +1,11 @@
 import test_tabs { BoundingBox, BrowserTab, css, open_tab, role }
-import ./dealer { Kind, Plan, deal }
+import ./dealer { Kind }
 import ./line { Bore, Duty, Effect, Leg, Line, Meters, length }
-import ./player { answer, at_second_question, give_range, numbers, pick, rank, touch }
-import ./question { Focus }
-import ./samples { first_range }
-import ./staging { open_by_touch, question_about, stage }
+import ./player {
+  answer, at_second_question, give_estimate, give_range, numbers, open_logbook, pick, rank, touch,
+}
+import ./samples { dealt, first_estimate, first_range, question_about }
+import ./staging { drill_key, open_by_touch, saved_text, stage }
 import ./stock
 
 with test_tabs
@@ -65,8 +66,7 @@ test "nor does anything that the learner places, at any reading or kilometer" {
   tab.resize(width, 640)
   for round in 0..6 {
     kind: Kind = if round % 2 == 0 { :rank } else { :estimate }
-    focus = Focus { effect: Effect.all[round % 3], percent: 60 }
-    question = deal(Plan { kind, focus, is_flowing: true }, width + round)
+    question = dealt(kind, Effect.all[round % 3], width + round, percent: 60)
     stage(tab, question)
     if kind == :rank {
       pick(tab, "ABCD")
@@ -96,8 +96,7 @@ test "nor on a range, at either end, flowing or stopped" {
   width = each(360, 705, 1056)
   tab.resize(width, 640)
   for effect in Effect.all {
-    plan = Plan { kind: :range, focus: Focus { effect, percent: 80 }, is_flowing: true }
-    stage(tab, deal(plan, width))
+    stage(tab, dealt(:range, effect, width))
     expect_legible(tab)
     give_range(tab, 4000, 0)
     tab.click("As I see it")
@@ -125,7 +124,7 @@ test "nor in psi, after any kind of question or in the logbook" {
     expect_legible(tab)
   }
 
-  tab.click(role(:tab, "Logbook"))
+  open_logbook(tab)
   for number in 1..=3 {
     tab.click("Terrain {number}")
     expect_legible(tab)
@@ -204,8 +203,7 @@ test "a reading at the far end is whole, and doesn't cover the one beside it" {
 test "the figure for a low estimate doesn't cover a pump's icon" {
   tab = open_phone()
   stage(tab, question_about(line_with_pump(10, 10), :estimate(3), :friction))
-  tab.type("Your estimate", "0")
-  tab.click("Check")
+  give_estimate(tab, 0)
   expect tab.texts(css(".key .guess")) == ["You: 0"]
   expect_apart(tab, ".key .guess", ".pump .fitting")
 }
@@ -249,10 +247,7 @@ type Slider = least | greatest | estimate | probe
 // A phone that shows this slider, with this text in any field beside it.
 fn Slider.open(self, typed: Str) -> (BrowserTab, Text) {
   is_range = self is :least | :greatest
-  tab = open_by_touch(
-    if is_range { first_range } else { question_about(stock.opener.line, :estimate(8)) },
-    390,
-  )
+  tab = open_by_touch(if is_range { first_range } else { first_estimate }, 390)
   if self == :probe {
     answer(tab)
     return (tab, "Move along the line")
@@ -335,10 +330,10 @@ test "a touch that's interrupted sets nothing, and the keys still work after it"
 
 test "a damaged save gives a fresh drill, and says so" {
   tab = at_second_question()
-  saved = tab.stored(:local, "pressure-over-the-hills") else panic("nothing was saved")
+  saved = saved_text(tab)
   damaged = each(Text("\{"), saved.replace(`"inlet_pressure":2600`, `"inlet_pressure":5`))
   expect damaged != saved
-  tab.store(:local, "pressure-over-the-hills", damaged)
+  tab.store(:local, drill_key, damaged)
   tab.reload()
   expect tab.is_visible("Terrain 1") and tab.has_text(role(:alert), "couldn't be read")
   rank(tab, "ABC")
@@ -348,17 +343,17 @@ test "a damaged save gives a fresh drill, and says so" {
 test "wherever a save is damaged, it opens with its logbook, or is reported and kept" {
   set_time_limit(120s)
   tab = at_second_question()
-  saved = tab.stored(:local, "pressure-over-the-hills") else panic("nothing was saved")
+  saved = saved_text(tab)
   at = saved.size * each(0..40) / 40
   damaged = "{saved[..at]}{saved[at + 1..]}"
-  tab.store(:local, "pressure-over-the-hills", damaged)
+  tab.store(:local, drill_key, damaged)
   tab.reload()
   if tab.count(css(".figure")) == 3 {
     expect tab.count(role(:alert)) == 0
   } else {
     expect tab.has_text(role(:alert), "couldn't be read")
     rank(tab, "ABC")
-    expect tab.stored(:local, "pressure-over-the-hills.unread") == damaged
+    expect tab.stored(:local, "{drill_key}.unread") == damaged
   }
 }
 

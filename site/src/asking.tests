@@ -1,17 +1,18 @@
 import json
-import test_tabs { BrowserTab, css, open_tab, role }
+import test_tabs { BrowserTab, css, open_tab }
 import ./drill { Drill }
-import ./samples { first_range }
-import ./staging { open_at, open_by_touch, question_about, stage }
+import ./player {
+  answer, at_second_question, give_estimate, give_range, open_logbook, pick, rank, read_line,
+  read_marks, read_verdict, touch,
+}
+import ./samples { first_estimate, first_range, question_about }
+import ./staging { drill_key, open_at, open_by_touch, stage }
 import ./stock
 import ./words { point_name }
-import ./player { answer, at_second_question, give_range, pick, rank, read_line, read_marks, touch }
 
 with test_tabs
 
 fn lineup(tab: BrowserTab) -> Text { tab.texts(css(".lineup .letter")).join("") }
-
-fn verdict(tab: BrowserTab) -> Text { tab.texts(css("#verdict")).join("") }
 
 test "picking the flags in the right order is marked right" {
   tab = open_tab("/")
@@ -19,7 +20,7 @@ test "picking the flags in the right order is marked right" {
   expect lineup(tab) == "BDCA"
   expect tab.texts(css(".place")) == ["1st", "3rd", "2nd"]
   tab.click("Check")
-  expect verdict(tab) == "Right. From highest to lowest, it's B > D > C > A."
+  expect read_verdict(tab) == "Right. From highest to lowest, it's B > D > C > A."
   expect tab.is_focused(css("#verdict"))
 }
 
@@ -29,7 +30,7 @@ test "a flag that's picked by mistake can be taken back" {
   expect lineup(tab) == "DBAC"
   pick(tab, "A")
   tab.click("Check")
-  expect verdict(tab)
+  expect read_verdict(tab)
     == "Not quite. From highest to lowest, it's B > D > C > A. You said D > B > A > C."
 }
 
@@ -50,8 +51,8 @@ test "a ranking can't be checked until at most one point lacks a place" {
   pick(tab, "D")
   expect tab.texts(css(".place")) == ["1st"] and tab.is_disabled("Check")
   rank(tab, "DC")
-  expect verdict(tab) == "Right. From highest to lowest, it's B > D > C > A."
-  tab.click(role(:tab, "Logbook"))
+  expect read_verdict(tab) == "Right. From highest to lowest, it's B > D > C > A."
+  open_logbook(tab)
   expect tab.count(css(".logbook tbody tr")) == 1
 }
 
@@ -65,7 +66,7 @@ test "moving one letter makes a whole ranking, by pointer or by keyboard" {
   }
 
   tab.click("Check")
-  expect verdict(tab).ends_with("You said B > A > C > D.")
+  expect read_verdict(tab).ends_with("You said B > A > C > D.")
 }
 
 test "the hint counts the flags that are left to pick" {
@@ -90,7 +91,7 @@ test "a press on Check does nothing while it's disabled" {
     tab.point_at(css(".bar"), check.x - bar.x + 20.0, check.y - bar.y + 20.0)
     tab.pointer_down()
     tab.pointer_up()
-    expect (verdict(tab) != "") == is_answer
+    expect (read_verdict(tab) != "") == is_answer
   }
 }
 
@@ -102,7 +103,7 @@ fn Point.letter(self) -> Text { @name.upper_ascii() }
 
 // The saved answers, each as its letters.
 fn recorded(tab: BrowserTab) -> List<Text> {
-  saved = tab.stored(:local, "pressure-over-the-hills") else return []
+  saved = tab.stored(:local, drill_key) else return []
   json.decode<Drill>(saved).log.map(attempt => {
     :order(order) = attempt.reply else panic("the first question is a ranking")
     order.map(km => point_name(attempt.question, km)).join("")
@@ -168,7 +169,7 @@ test "an estimate has to be a number on the gauge before it can be checked" {
   for text in ["lots", "-5", "4001", "12.5"] {
     tab.type("Your estimate", text)
     tab.press("enter")
-    expect tab.is_disabled("Check") and verdict(tab) == ""
+    expect tab.is_disabled("Check") and read_verdict(tab) == ""
   }
 
   expect tab.attribute("Slide your estimate", "step") == "10"
@@ -186,7 +187,7 @@ test "an estimate is marked against the figures on the screen" {
   tab.type("Your estimate", "{truth + miss}")
   tab.press("enter")
   said = (truth + miss).with_commas()
-  expect verdict(tab)
+  expect read_verdict(tab)
     == "{opening}. The gauge reads {truth.with_commas()} kPa. You said {said}, which is {way}."
 }
 
@@ -195,8 +196,7 @@ test "a reload keeps the question, and doesn't give a second try at it" {
   before = read_line(tab)
   tab.reload()
   expect read_line(tab) == before
-  tab.type("Your estimate", "0")
-  tab.click("Check")
+  give_estimate(tab, 0)
   tab.reload()
   expect tab.is_visible("Next terrain") and not tab.is_visible("Check")
 }
@@ -214,7 +214,7 @@ test "two tabs share one drill" {
   (first, second) = (open_tab("/"), open_tab("/"))
   pick(second, "DC")
   rank(first, "ABC")
-  expect verdict(second) == verdict(first) and verdict(first) != ""
+  expect read_verdict(second) == read_verdict(first) and read_verdict(first) != ""
   second.click("Next terrain")
   expect first.is_visible("Terrain 2") and read_line(first) == read_line(second)
 }
@@ -226,10 +226,10 @@ test "when two tabs answer at the same time, only the first answer counts" {
   // The other tab's answer is saved, but this one presses Check before it has heard.
   var other = Drill()
   other.answer(stock.opener, :order([3, 6, 9, 11]))
-  tab.store(:local, "pressure-over-the-hills", json.encode(other), is_heard: false)
+  tab.store(:local, drill_key, json.encode(other), is_heard: false)
   tab.click("Check")
-  expect verdict(tab).ends_with("You said A > B > C > D.")
-  expect tab.stored(:local, "pressure-over-the-hills") == json.encode(other)
+  expect read_verdict(tab).ends_with("You said A > B > C > D.")
+  expect tab.stored(:local, drill_key) == json.encode(other)
 }
 
 test "a stopped line says that its pumps are still on" {
@@ -290,13 +290,13 @@ test "a range can't be checked until both of its figures are on the gauge" {
       tab.press_in("{target} safe pressure", "enter")
     }
 
-    expect tab.is_disabled("Check") and verdict(tab) == ""
+    expect tab.is_disabled("Check") and read_verdict(tab) == ""
   }
 
   tab.type("Your {second} safe pressure", "4,000")
   expect tab.value("Slide your {second} safe pressure") == "4000"
   tab.press("enter")
-  expect verdict(tab).starts_with("Not quite.")
+  expect read_verdict(tab).starts_with("Not quite.")
 }
 
 test "a figure that was good and is then spoiled doesn't get checked" {
@@ -306,7 +306,7 @@ test "a figure that was good and is then spoiled doesn't get checked" {
   expect tab.is_enabled("Check")
   tab.type("Your greatest safe pressure", each("4001", ""))
   tab.press("enter")
-  expect tab.is_disabled("Check") and verdict(tab) == ""
+  expect tab.is_disabled("Check") and read_verdict(tab) == ""
 }
 
 test "a range is marked, scored and logged" {
@@ -314,8 +314,8 @@ test "a range is marked, scored and logged" {
     each((2520, 2700, "Right.", "Right", 1), (2900, 2320, "Not quite.", "Missed", 0))
   tab = open_at(first_range)
   give_range(tab, least, greatest)
-  expect verdict(tab).starts_with("{opening} The safe range is 2,320 to 2,900 kPa.")
-  tab.click(role(:tab, "Logbook"))
+  expect read_verdict(tab).starts_with("{opening} The safe range is 2,320 to 2,900 kPa.")
+  open_logbook(tab)
   expect tab.texts(css(".logbook tbody tr"))[0].starts_with("Terrain 1 Range Height {result} ")
   expect tab.is_visible("{score} right out of 1")
 }
@@ -334,7 +334,7 @@ test "on a touch screen, a range's fields show their figures whole, typed or sli
 }
 
 test "so does an estimate's" {
-  tab = open_by_touch(question_about(stock.opener.line, :estimate(8)), each(360, 390, 704))
+  tab = open_by_touch(first_estimate, each(360, 390, 704))
   tab.type(each("Your estimate", "Slide your estimate"), "4000")
   tab.tap(css(".hint"))
   expect tab.value("Your estimate") == "4000" and not tab.overflows_horizontally(fields)
@@ -342,7 +342,7 @@ test "so does an estimate's" {
 
 test "every field shows the longest figure whole, by touch or mouse, from 360 pixels up" {
   set_time_limit(120s)
-  question = each(first_range, question_about(stock.opener.line, :estimate(8)))
+  question = each(first_range, first_estimate)
   tab = if each(true, false) { open_by_touch(question, 360) } else { open_at(question) }
 
   // Digits are all the same width, so no figure is longer than one with a comma.
@@ -378,11 +378,11 @@ test "a swipe that scrolls from a slider leaves a range as it was typed" {
   expect tab.value("Your least safe pressure") == "2320"
   expect tab.value("Your greatest safe pressure") == "2900"
   tab.tap("Check")
-  expect verdict(tab).starts_with("Right.")
+  expect read_verdict(tab).starts_with("Right.")
 }
 
 test "and leaves an empty estimate empty" {
-  tab = open_by_touch(question_about(stock.opener.line, :estimate(8)), 390)
+  tab = open_by_touch(first_estimate, 390)
   swipe_up(tab, "Slide your estimate")
   expect tab.value("Your estimate") == "" and tab.is_disabled("Check")
 }

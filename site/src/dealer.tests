@@ -1,7 +1,7 @@
 import ./ledger
 import ./line { Bore, Duty, Effect, Liquid, length }
 import ./range { safe_range }
-import ./weights { Weight }
+import ./samples { dealt, exactly, rating_of }
 
 fn plan_for(kind: Kind, effect: Effect, percent: Int, is_flowing: Bool = true) -> Plan {
   Plan { kind, focus: Focus { effect, percent }, is_flowing }
@@ -36,8 +36,7 @@ test "a search that finds nothing still deals a question that the effect decides
 }
 
 test "a learner whom no ranking can catch still gets fresh terrain, stopped if that's the plan" {
-  half = Weight { percent: 50, low: 50, high: 50 }
-  alike = Weights { height: half, friction: half, pumping: half }
+  alike = exactly(50, 50, 50)
   plan = Plan { ..plan_for(:rank, :height, 50, is_flowing: false), to_catch: alike }
   (first, second) = (deal(plan, 1), deal(plan, 2))
   expect not alike.are_caught_by(first) and first.focus == plan.focus
@@ -71,8 +70,8 @@ test "ranges differ in their liquid, their rating and their width" {
   effect = each(Effect.height, Effect.friction, Effect.pumping)
   var liquids = Set<Liquid>(), ratings = Set<Int>(), widths = Set<Int>()
   for seed in 0..40 {
-    question = deal(plan_for(:range, effect, 80), seed)
-    rating = question.rating() else panic("it isn't a range")
+    question = dealt(:range, effect, seed)
+    rating = rating_of(question)
     safe = safe_range(question.line, rating)
     liquids.add(question.line.liquid)
     ratings.add(rating)

@@ -1,18 +1,17 @@
 import test_tabs { BoundingBox, BrowserTab, css, open_tab, role, wait }
 import ./measure { drawn, meters_at, passes_through }
-import ./player { answer, at_second_question, give_range, pick, rank, read_line, read_marks }
-import ./samples { first_range, gentler_range }
-import ./staging { open_at, question_about, stage, stage_weights }
+import ./player {
+  after_naive_answer, answer, at_second_question, give_estimate, give_range, pick, rank,
+  read_lesson, read_line, read_marks, read_verdict, reopen_terrain,
+}
+import ./samples {
+  exactly, first_estimate, first_range, flow_sentence, gentler_range, question_about, stop_sentence,
+}
+import ./staging { open_at, stage, stage_weights }
 import ./stock
-import ./weights { Percent, Weight }
+import ./weights { Weight }
 
 with test_tabs
-
-fn after_naive_answer() -> BrowserTab {
-  tab = open_tab("/")
-  rank(tab, "ABC")
-  tab
-}
 
 test "the readings and the pressure line appear only after an answer" {
   tab = open_tab("/")
@@ -79,8 +78,7 @@ test "a stopped line can be started, and the estimate is then put away" {
   // The pump's 600 kPa lifts diesel by 75 m.
   line = Line { ..stock.opener.line, liquid: :diesel, inlet_pressure: 2400, is_flowing: false }
   tab = open_at(question_about(line, :estimate(9)))
-  tab.type("Your estimate", "1234")
-  tab.click("Check")
+  give_estimate(tab, 1234)
   expect tab.is_checked("Stop the flow") and tab.texts(css(".top")) == ["A 1,800"]
   expect drawn(tab, "path.true")[7..11] == ["7:360.0", "7.5:360.0", "7.5:435.0", "8:435.0"]
   expect tab.count(css(".guess-mark")) == 1
@@ -134,15 +132,12 @@ test "the key gives the pressure on the learner's own line, at the chosen kilome
   expect tab.count(css(".key .expected")) == 0
 }
 
-fn exactly(percent: Percent) -> Weight { Weight { percent, low: percent, high: percent } }
-
 test "it gives the real figure when that's off the gauge, and fits on a phone" {
   // At km 3, the climb takes 1,900 kPa and friction 120.
   (height, figure) = each((-100, "4,380 kPa at km 3"), (150, "−370 kPa at km 3"))
   tab = after_naive_answer()
   tab.resize(360, 740)
-  in_full = exactly(100)
-  stage_weights(tab, Weights { height: exactly(height), friction: in_full, pumping: in_full })
+  stage_weights(tab, exactly(height, 100, 100))
   tab.click("As I see it")
   expect_in_key(tab, figure)
   (entry, picture) = (tab.bounding_box(css(".key .expected")), tab.bounding_box(css(".picture")))
@@ -153,8 +148,7 @@ test "it gives the real figure when that's off the gauge, and fits on a phone" {
 test "an estimate is shown beside the true reading, with what height did to it" {
   tab = at_second_question()
   (line, mark) = (read_line(tab), read_marks(tab)[0])
-  tab.type("Your estimate", "1234")
-  tab.click("Check")
+  give_estimate(tab, 1234)
   expect tab.texts(css(".key .guess")) == ["You: 1,234"]
   expect tab.texts(css(".top")) == ["A {line.pressure(mark).with_commas()}"]
   way = if mark.height > line.inlet_height { "takes away" } else { "adds" }
@@ -172,11 +166,6 @@ test "the lesson is about two points that the learner had the wrong way round" {
   ]
 }
 
-const flow_sentence =
-  "That would be right with the flow on. It's stopped, so friction takes nothing."
-
-fn lesson(tab: BrowserTab) -> Text { tab.texts(css(".lesson")).join("") }
-
 test "an estimate that counts friction on a stopped line is told so" {
   // The gauge reads 2,800, and would read 2,390 with the flow on.
   (is_flowing, kpa, mark, is_told) = each(
@@ -189,11 +178,10 @@ test "an estimate that counts friction on a stopped line is told so" {
     (true, 2800, "Not quite.", false),
   )
   tab = open_at(question_about(stock.opener.line.with_flow(is_flowing), :estimate(11)))
-  tab.type("Your estimate", "{kpa}")
-  tab.click("Check")
+  give_estimate(tab, kpa)
   usual = "Height decides this one. From the inlet to A it takes away 400 kPa."
   expect tab.texts(css("#verdict b")) == [mark]
-  expect lesson(tab) == if is_told { "{flow_sentence} {usual}" } else { usual }
+  expect read_lesson(tab) == if is_told { flow_sentence + usual } else { usual }
 }
 
 // The flags read 700, 2,900, 1,700 and 3,100, and would read 580, 2,720, 1,490 and 2,590.
@@ -204,27 +192,23 @@ fn after_stopped_ranking(letters: Str) -> BrowserTab {
 }
 
 test "so is a ranking, and the logbook says the same" {
-  (letters, mark, opening) = each(
-    ("BDCA", "Not quite.", "{flow_sentence} "),
-    ("DBCA", "Right.", ""),
-    ("ABCD", "Not quite.", ""),
-  )
+  (letters, mark, opening) =
+    each(("BDCA", "Not quite.", flow_sentence), ("DBCA", "Right.", ""), ("ABCD", "Not quite.", ""))
   tab = after_stopped_ranking(letters)
-  said = lesson(tab)
+  said = read_lesson(tab)
   expect tab.texts(css("#verdict b")) == [mark]
   expect said.starts_with("{opening}Height decides this one. From ")
-  tab.click(role(:tab, "Logbook"))
-  tab.click("Terrain 1")
+  reopen_terrain(tab, 1)
   expect tab.texts(css("dialog .lesson")) == [said]
 }
 
 test "that goes with the rest of the lesson while the flow is switched on" {
   tab = after_stopped_ranking("BDCA")
   tab.click("Stop the flow")
-  expect lesson(tab)
+  expect read_lesson(tab)
     == "That was with the flow stopped. Now it's on, so friction tips the line downstream."
   tab.click("Stop the flow")
-  expect lesson(tab).starts_with(flow_sentence)
+  expect read_lesson(tab).starts_with(flow_sentence)
 }
 
 test "a marked point gives up its labels to a reading beside it, and then gets them back" {
@@ -286,22 +270,16 @@ test "a range that forgets the stopped line is told so, in either unit and in th
     (2319, 3280, "Not quite.", false),
     (2320, 2900, "Right.", false),
   )
-  opening = if is_told {
-    "That would be right if the flow never stopped. Stopped, friction takes nothing, so the pressure is higher. "
-  } else {
-    ""
-  }
-
+  opening = if is_told { stop_sentence } else { "" }
   tab = open_at(first_range)
   give_range(tab, least, greatest)
   expect tab.texts(css("#verdict b")) == [mark]
-  expect lesson(tab)
+  expect read_lesson(tab)
     == "{opening}Height decides this one. From the inlet to km 3, flowing, it takes away 1,900 kPa, while everything else takes away 120 kPa. So the inlet needs at least 2,320 kPa to leave the minimum there."
   tab.click("Show in psi")
-  said = lesson(tab)
+  said = read_lesson(tab)
   expect said.starts_with("{opening}Height decides this one. ") and said.contains("337 psi")
-  tab.click(role(:tab, "Logbook"))
-  tab.click("Terrain 1")
+  reopen_terrain(tab, 1)
   expect tab.texts(css("dialog .lesson")) == [said]
 }
 
@@ -344,7 +322,7 @@ test "a limit's line allows for the liquid's weight" {
 
 test "the learner's own line follows both of a range's switches" {
   tab = after_first_range()
-  stage_weights(tab, Weights { height: exactly(0), friction: exactly(100), pumping: exactly(100) })
+  stage_weights(tab, exactly(0, 100, 100))
   tab.click("As I see it")
   expect_in_key(tab, "2,200 kPa at km 3")
   expect drawn(tab, "path.expected")[3] == "3:470.0"
@@ -377,7 +355,7 @@ test "a ranking can be shown in psi, and reads as it did once that's turned off"
   expect tab.texts(css(".top")) == ["lowest A 84", "highest B 394", "C 216", "D 347"]
   expect tab.texts(css(".height b")) == ["60 m", "250 m", "30 m", "210 m", "100 m"]
   expect_whole_line(tab, "84 psi at km 3", "394 psi at km 6")
-  expect lesson(tab)
+  expect read_lesson(tab)
     == "Height decides this one. From A to B it adds 319 psi, while everything else takes away 9 psi."
   expect tab.count(css(".tag[data-unit=psi]")) == 4 and not tab.screen().contains("kPa")
 
@@ -386,9 +364,8 @@ test "a ranking can be shown in psi, and reads as it did once that's turned off"
 }
 
 test "in psi, an estimate's verdict and key give the learner's figure too, and it's still a miss" {
-  tab = open_at(question_about(stock.opener.line, :estimate(8)))
-  tab.type("Your estimate", "2400")
-  tab.click("Check")
+  tab = open_at(first_estimate)
+  give_estimate(tab, 2400)
   expect tab.texts(css("#verdict b")) == ["Not quite."]
   tab.click("Show in psi")
   expect tab.texts(css("#verdict"))
@@ -413,13 +390,11 @@ test "a range in psi gives its limits, and follows the other switches" {
     == ["435 psi", "1.45 psi per m of height", "Stopped", "44 psi", "493 psi"]
 
   // Half as much again for the climb to km 3 leaves 300 kPa of the inlet's 3,000.
-  stage_weights(tab, Weights { height: exactly(150), friction: exactly(0), pumping: exactly(0) })
+  stage_weights(tab, exactly(150, 0, 0))
   tab.click("As I see it")
   expect_in_key(tab, "44 psi at km 3")
   expect not tab.screen().contains("kPa")
 }
-
-fn verdict(tab: BrowserTab) -> Text { tab.texts(css("#verdict")).join("") }
 
 test "in psi the safe range is rounded inward, and a figure reads as within it only if it's safe" {
   (question, least, greatest, mark, safe, said) = each(
@@ -429,11 +404,12 @@ test "in psi the safe range is rounded inward, and a figure reads as within it o
   )
   tab = open_at(question)
   give_range(tab, least, greatest)
-  expect verdict(tab).contains("You said {least.with_commas()} to {greatest.with_commas()} kPa.")
+  expect read_verdict(tab)
+    .contains("You said {least.with_commas()} to {greatest.with_commas()} kPa.")
   tab.click("Show in psi")
-  expect verdict(tab).starts_with("{mark}. The safe range is {safe} psi. ")
-  expect verdict(tab).contains("You said {said} psi.")
-  expect lesson(tab).contains("at least {safe[..3]} psi")
+  expect read_verdict(tab).starts_with("{mark}. The safe range is {safe} psi. ")
+  expect read_verdict(tab).contains("You said {said} psi.")
+  expect read_lesson(tab).contains("at least {safe[..3]} psi")
 }
 
 test "the inlet and the sums begin with an end as it's shown, and lead to a limit as it's shown" {
@@ -441,7 +417,7 @@ test "the inlet and the sums begin with an end as it's shown, and lead to a limi
   tab = open_at(question_about(first_range.line, :range(rating)))
   give_range(tab, 2317, 2901)
   tab.click("Show in psi")
-  expect verdict(tab).contains("The safe range is 337 to {greatest} psi.")
+  expect read_verdict(tab).contains("The safe range is 337 to {greatest} psi.")
   expect tab.texts(css(".givens dd"))
     == ["337 psi", "1.45 psi per m of height", "280 m³/h", "44 psi", "{limit} psi"]
   expect tab.texts(css(".key li"))[1..] == ["Minimum: 44 psi", "Rating: {limit} psi"]
@@ -460,11 +436,7 @@ test "the pressure on the learner's own line reads as past a limit just when it 
   // Stopped at the greatest, km 12 has 3,400 kPa. Each percent less of its climb adds 1 kPa.
   (height, figure) = each((100, "493 psi"), (99, "494 psi"))
   tab = after_first_range()
-  stage_weights(tab, Weights {
-    height: exactly(height),
-    friction: exactly(100),
-    pumping: exactly(100),
-  })
+  stage_weights(tab, exactly(height, 100, 100))
 
   for switch in ["Show in psi", "Stop the flow", "Greatest safe inlet", "As I see it"] {
     tab.click(switch)
@@ -481,7 +453,7 @@ fn shapes(tab: BrowserTab) -> (List<List<Text>>, List<BoundingBox>) {
 }
 
 test "psi moves nothing in the picture" {
-  tab = open_at(each(first_range, question_about(stock.opener.line, :estimate(8))))
+  tab = open_at(each(first_range, first_estimate))
   tab.set_reduced_motion(true)
   tab.resize(1280, 2000)
   answer(tab, height: 50)

@@ -1,6 +1,5 @@
+import ./samples { sure }
 import ./weights { Percent }
-
-const sure = Weight { percent: 100, low: 100, high: 100 }
 
 fn with_friction(low: Int, percent: Int, high: Int) -> Text {
   diagnosis(Weights { height: sure, friction: Weight { percent, low, high }, pumping: sure })

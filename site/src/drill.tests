@@ -1,5 +1,5 @@
 import random
-import ./samples { Learner }
+import ./samples { Learner, exactly, sure }
 import ./weights { Percent, Weight }
 
 fn played(learner: Learner, rounds: Int, seed: Int, error: Int = 0) -> Drill {
@@ -60,8 +60,6 @@ test "a second blind spot doesn't cancel the one that's being tried" {
   expect drill.log[10..].all(attempt => not attempt.is_right())
 }
 
-fn exactly(percent: Percent) -> Weight { Weight { percent, low: percent, high: percent } }
-
 // Whether the weights are far enough from scaling everything alike, which no ranking can show.
 fn show_in_a_ranking(learner: Learner, is_flowing: Bool) -> Bool {
   friction = if is_flowing { learner.friction } else { learner.height }
@@ -76,11 +74,7 @@ test "whoever answers by weights that underrate something gets the next terrain 
   number: u8,
   seed: Int,
 ) {
-  weights = Weights {
-    height: exactly(height),
-    friction: exactly(friction),
-    pumping: exactly(pumping),
-  }
+  weights = exactly(height, friction, pumping)
 
   learner = Learner { height, friction, pumping }
   last = Attempt { number, question: stock.opener, reply: :order([3, 6, 9, 11]), weights }
@@ -94,8 +88,6 @@ test "whoever answers by weights that underrate something gets the next terrain 
     expect not question.is_right(learner.reply(question, edit rng, error: 9))
   }
 }
-
-const sure = Weight { percent: 100, low: 100, high: 100 }
 
 fn tried_after(number: Int, weights: Weights) -> Effect {
   reply: Reply = :order([6, 11, 9, 3])
@@ -163,11 +155,7 @@ test "in any nine terrains, each least counted effect decides a question of ever
     ([50, 0, 80], [:friction]),
     ([50, 50, 40], [:pumping]),
   )
-  weights = Weights {
-    height: exactly(percents[0]),
-    friction: exactly(percents[1]),
-    pumping: exactly(percents[2]),
-  }
+  weights = exactly(percents[0], percents[1], percents[2])
 
   expect nine_terrains(each(1..=9), weights) == of_every_kind(least)
 }

@@ -1,8 +1,8 @@
 import random
-import ./dealer { Kind, Plan, deal }
+import ./dealer { Kind }
 import ./line { Leg, Line, length }
 import ./question { Focus }
-import ./samples { Learner, first_range, hand_worked_line }
+import ./samples { Learner, dealt, first_range, hand_worked_line }
 import ./stock
 
 // Asks about each effect in turn, and in each of these ways.
@@ -15,9 +15,7 @@ fn answers_of(
 ) -> List<Answer> {
   var rng = random.new(seed), answers = List<Answer>()
   for i in 0..count {
-    focus = Focus { effect: Effect.all[i % 3], percent: 80 }
-    plan = Plan { kind: kinds[i % kinds.size], focus, is_flowing: true }
-    question = deal(plan, rng.below(1_000_000))
+    question = dealt(kinds[i % kinds.size], Effect.all[i % 3], rng.below(1_000_000))
     answers.push(Answer { question, reply: learner.reply(question, edit rng, error: error) })
   }
 

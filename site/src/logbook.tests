@@ -1,7 +1,7 @@
-import test_tabs { BrowserTab, css, open_tab, role }
-import ./player { answer, at_second_question, give_range, rank }
-import ./samples { first_range }
-import ./staging { open_at, question_about }
+import test_tabs { css, open_tab, role }
+import ./player { answer, at_second_question, give_range, open_logbook, rank, reopen_terrain }
+import ./samples { first_range, question_about }
+import ./staging { drill_key, open_at }
 import ./stock
 
 with test_tabs
@@ -14,8 +14,6 @@ const before_ranges: [u8] = embed "golden/before_ranges.json"
 
 // The last release without psi saved this, with a range answered as Terrain 3.
 const before_psi: [u8] = embed "golden/before_psi.json"
-
-fn open_logbook(tab: BrowserTab) { tab.click(role(:tab, "Logbook")) }
 
 test "an empty logbook says what it's for" {
   tab = open_tab("/")
@@ -48,8 +46,7 @@ test "the logbook says when the flow was stopped" {
 test "an old terrain opens with the answer that was given, and half an answer waits meanwhile" {
   tab = at_second_question()
   tab.type("Your estimate", "770")
-  open_logbook(tab)
-  tab.click("Terrain 1")
+  reopen_terrain(tab, 1)
   expect tab.texts(css("dialog #verdict"))
     == ["Not quite. From highest to lowest, it's B > D > C > A. You said A > B > C > D."]
   expect tab.attribute(css("dialog .ground"), "fill")
@@ -74,8 +71,7 @@ test "starting over asks first, and then erases everything" {
 
 test "a terrain that's open closes if another tab starts over, and doesn't come back" {
   (first, second) = (at_second_question(), open_tab("/"))
-  open_logbook(first)
-  first.click("Terrain 1")
+  reopen_terrain(first, 1)
   open_logbook(second)
   second.click("Start over")
   second.click("Erase")
@@ -86,7 +82,7 @@ test "a terrain that's open closes if another tab starts over, and doesn't come 
 
 test "a drill that the first release saved still opens, with its logbook" {
   tab = open_tab("/")
-  tab.store(:local, "pressure-over-the-hills", first_release.utf8_lossy())
+  tab.store(:local, drill_key, first_release.utf8_lossy())
   tab.reload()
   expect tab.is_visible("Terrain 3")
   open_logbook(tab)
@@ -111,14 +107,13 @@ test "a range's verdict and lesson read the same from the logbook after a reload
   said = tab.texts(css(".verdict p"))
   expect said[0].ends_with(fault) and said[1].starts_with("Height decides this one. From the inlet")
   tab.reload()
-  open_logbook(tab)
-  tab.click("Terrain 1")
+  reopen_terrain(tab, 1)
   expect tab.texts(css("dialog .verdict p")) == said
 }
 
 test "a drill from before ranges keeps its ranking and its weights, and has a range sixth" {
   tab = open_tab("/")
-  tab.store(:local, "pressure-over-the-hills", before_ranges.utf8_lossy())
+  tab.store(:local, drill_key, before_ranges.utf8_lossy())
   tab.reload()
   expect tab.is_visible("Terrain 3") and tab.texts(css(".figure")) == ["0%", "100%", "0%"]
   expect tab.texts(css(".height small")) == ["Inlet", "km 3", "km 7", "km 9", "km 11"]
@@ -137,7 +132,7 @@ test "a drill from before ranges keeps its ranking and its weights, and has a ra
 
 test "a drill from before psi opens as it was, with the switch off" {
   tab = open_tab("/")
-  tab.store(:local, "pressure-over-the-hills", before_psi.utf8_lossy())
+  tab.store(:local, drill_key, before_psi.utf8_lossy())
   tab.reload()
   expect tab.is_visible("Terrain 3") and not tab.is_checked("Show in psi")
   expect tab.texts(css(".figure")) == ["100%", "40%", "100%"]

@@ -1,6 +1,6 @@
 // Plays the page as a person would, knowing only what's on the screen. It shares no arithmetic with
 // the page.
-import test_tabs { BrowserTab, css, open_tab }
+import test_tabs { BrowserTab, css, open_tab, role }
 
 pub data Pipe { from: Int, to: Int, loss: Int }
 pub data Pump { after_km: Int, boost: Int }
@@ -50,6 +50,10 @@ pub fn read_marks(tab: BrowserTab) -> List<Mark> {
   })
 }
 
+pub fn read_verdict(tab: BrowserTab) -> Text { tab.texts(css("#verdict")).join("") }
+
+pub fn read_lesson(tab: BrowserTab) -> Text { tab.texts(css(".lesson")).join("") }
+
 pub fn Figures.pressure(self, mark: Mark, height: Int = 100, friction: Int = 100) -> Int {
   (@inlet_pressure else panic("the inlet's pressure is hidden")) + @gain(mark, height, friction)
 }
@@ -74,10 +78,22 @@ pub fn rank(tab: BrowserTab, letters: Str) {
   tab.click("Check")
 }
 
+pub fn give_estimate(tab: BrowserTab, kpa: Int) {
+  tab.type("Your estimate", "{kpa}")
+  tab.click("Check")
+}
+
 pub fn give_range(tab: BrowserTab, least: Int, greatest: Int) {
   tab.type("Your least safe pressure", "{least}")
   tab.type("Your greatest safe pressure", "{greatest}")
   tab.click("Check")
+}
+
+pub fn open_logbook(tab: BrowserTab) { tab.click(role(:tab, "Logbook")) }
+
+pub fn reopen_terrain(tab: BrowserTab, number: Int) {
+  open_logbook(tab)
+  tab.click("Terrain {number}")
 }
 
 // Puts a finger on a slider, this share of the way along it, and gives the point that it's at.
@@ -105,22 +121,24 @@ pub fn answer(tab: BrowserTab, height: Int = 100, friction: Int = 100) {
   if tab.is_visible("What inlet pressures are safe?") { return answer_range(tab, height, friction) }
   (line, marks) = (read_line(tab), read_marks(tab))
   if marks.size == 1 {
-    tab.type(
-      "Your estimate",
-      "{line.pressure(marks[0], height: height, friction: friction).clamp(0, 4000)}",
-    )
+    kpa = line.pressure(marks[0], height: height, friction: friction)
+    give_estimate(tab, kpa.clamp(0, 4000))
   } else {
     ranked = marks.sorted_by(mark => -line.pressure(mark, height: height, friction: friction))
-    pick(tab, ranked.map(mark => mark.letter).join(""))
+    rank(tab, ranked.map(mark => mark.letter).join(""))
   }
+}
 
-  tab.click("Check")
+// Terrain 1, answered by someone who thinks that pressure just falls along the line.
+pub fn after_naive_answer() -> BrowserTab {
+  tab = open_tab("/")
+  rank(tab, "ABC")
+  tab
 }
 
 // The second question is always an estimate.
 pub fn at_second_question() -> BrowserTab {
-  tab = open_tab("/")
-  rank(tab, "ABC")
+  tab = after_naive_answer()
   tab.click("Next terrain")
   tab
 }

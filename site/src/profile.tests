@@ -1,7 +1,7 @@
 import random
 import test_tabs { BrowserTab, css, open_tab, wait }
-import ./player { answer, rank }
-import ./samples { Learner }
+import ./player { after_naive_answer, answer }
+import ./samples { Learner, exactly, sure }
 import ./staging { open_with, stage_weights }
 import ./weights { Weights }
 
@@ -49,8 +49,7 @@ test "ignoring friction is found out, and the promised terrain follows" {
 }
 
 test "thinking that pressure simply falls is put down to both height and pumping" {
-  tab = open_tab("/")
-  rank(tab, "ABC")
+  tab = after_naive_answer()
   expect tab.texts(css(".figure")) == ["0%", "100%", "0%"]
   expect tab.texts(css(".diagnosis"))
     == ["You may be ignoring height. You may be ignoring pumping."]
@@ -58,12 +57,10 @@ test "thinking that pressure simply falls is put down to both height and pumping
 
 test "two blind spots that stay tied take turns, and each terrain is the one that was announced" {
   set_time_limit(120s)
-  ignored = Weight { percent: 0, low: 0, high: 0 }
-  in_full = Weight { percent: 100, low: 100, high: 100 }
   tab = open_tab("/")
   play(tab, 1)
   for effect in ["Height", "Height", "Friction", "Friction", "Friction", "Height"] {
-    stage_weights(tab, Weights { height: ignored, friction: ignored, pumping: in_full })
+    stage_weights(tab, exactly(0, 0, 100))
     expect tab.texts(css(".diagnosis")) == ["You're ignoring height. You're ignoring friction."]
     expect tab.texts(css(".next b")) == [effect.lower_ascii()]
     play(tab, 1)
@@ -101,12 +98,11 @@ test "the trend shows the newest 20 answers" {
 }
 
 test "a weight's likely range is written out, and drawn as a band" {
-  tab = open_tab("/")
-  rank(tab, "ABC")
+  tab = after_naive_answer()
   known = Weights {
     height: Weight { percent: 40, low: 20, high: 70 },
     friction: Weight { percent: -50, low: -100, high: 0 },
-    pumping: Weight { percent: 100, low: 100, high: 100 },
+    pumping: sure,
   }
 
   stage_weights(tab, known)

@@ -1,8 +1,9 @@
-import test_tabs { BrowserTab, css, open_tab, wait }
+import test_tabs { css, open_tab, wait }
 import ./line { Leg }
 import ./measure { drawn, km_at, meters_at, passes_through }
 import ./player { rank }
-import ./staging { open_at, question_about }
+import ./samples { question_about }
+import ./staging { open_at }
 import ./stock
 
 with test_tabs

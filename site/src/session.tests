@@ -1,11 +1,11 @@
 import test_tabs { BrowserTab, css, open_tab, role }
-import ./player { rank }
+import ./player { after_naive_answer, open_logbook, rank, reopen_terrain }
+import ./staging { drill_key, psi_key }
 
 with test_tabs
 
 fn first_answer_in_psi() -> BrowserTab {
-  tab = open_tab("/")
-  rank(tab, "ABC")
+  tab = after_naive_answer()
   tab.click("Show in psi")
   tab
 }
@@ -48,8 +48,7 @@ test "the logbook has the same switch as the drill" {
   tab.click("Next terrain")
   player.answer(tab)
   tab.reload()
-  tab.click(role(:tab, "Logbook"))
-  tab.click("Terrain 1")
+  reopen_terrain(tab, 1)
   expect_in_psi(tab)
   expect tab.texts(css("dialog .tag")) == ["A 84", "B 394", "C 216", "D 347"]
   tab.click("Show in psi")
@@ -61,7 +60,7 @@ test "the logbook has the same switch as the drill" {
 
 test "the choice outlasts starting over" {
   tab = first_answer_in_psi()
-  tab.click(role(:tab, "Logbook"))
+  open_logbook(tab)
   tab.click("Start over")
   tab.click("Erase")
   tab.reload()
@@ -72,25 +71,23 @@ test "the choice outlasts starting over" {
 
 test "the switch leaves the saved drill alone, and the same answers get the same drill" {
   (plain, switched) = (open_tab("/", browser: "plain"), open_tab("/", browser: "switched"))
-  slot = "pressure-over-the-hills"
   for _ in 1..=3 {
     player.answer(plain, height: 50)
     player.answer(switched, height: 50)
     if not switched.is_checked("Show in psi") { switched.click("Show in psi") }
-    expect switched.stored(:local, slot) == plain.stored(:local, slot)
+    expect switched.stored(:local, drill_key) == plain.stored(:local, drill_key)
     expect switched.texts(css("#verdict b, aside")) == plain.texts(css("#verdict b, aside"))
 
     // Each browser draws its own terrain, so both go on with the one that was dealt under psi.
     switched.click("Next terrain")
-    plain.store(:local, slot, switched.stored(:local, slot))
+    plain.store(:local, drill_key, switched.stored(:local, drill_key))
   }
 }
 
 test "two tabs share the choice, and one that's switching loses nothing of the other's" {
   (first, second) = (first_answer_in_psi(), open_tab("/"))
   expect_in_psi(second)
-  second.click(role(:tab, "Logbook"))
-  second.click("Terrain 1")
+  reopen_terrain(second, 1)
   first.click("Next terrain")
   second.click("Show in psi")
   player.answer(first)
@@ -99,7 +96,7 @@ test "two tabs share the choice, and one that's switching loses nothing of the o
 
 test "a damaged choice is off, and costs nothing of the drill" {
   tab = first_answer_in_psi()
-  tab.store(:local, "pressure-over-the-hills-psi", "tru")
+  tab.store(:local, psi_key, "tru")
   tab.reload()
   expect not tab.is_checked("Show in psi") and tab.count(role(:alert)) == 0
   tab.click("Show in psi")
@@ -107,8 +104,7 @@ test "a damaged choice is off, and costs nothing of the drill" {
 }
 
 test "the switch works when the browser can't save it" {
-  tab = open_tab("/")
-  rank(tab, "ABC")
+  tab = after_naive_answer()
   tab.set_storage_full(true)
   tab.click("Show in psi")
   expect_in_psi(tab)

@@ -2,26 +2,27 @@
 import json
 import test_tabs { BrowserTab, open_blank_tab, open_tab }
 import ./drill { Drill }
-import ./line { Effect, Line }
-import ./question { Ask, Focus, Question }
+import ./question { Question }
 import ./stock
 import ./weights { Weights }
 
-const slot = "pressure-over-the-hills"
+// These aren't taken from session.stet, since a change there would lose what learners have saved.
+pub const drill_key = "pressure-over-the-hills"
+pub const psi_key = "{drill_key}-psi"
 
-pub fn question_about(line: Line, ask: Ask, effect: Effect = :height) -> Question {
-  Question.of(line, ask, Focus { effect, percent: 0 }) else panic("the question isn't fair")
+pub fn saved_text(tab: BrowserTab) -> Text {
+  tab.stored(:local, drill_key) else panic("nothing was saved")
 }
 
 // Replaces the drill with a new one that begins with this question.
 pub fn stage(tab: BrowserTab, question: Question) {
   saved = json.encode(Drill()).replace(json.encode(stock.opener), json.encode(question))
-  tab.store(:local, slot, saved)
+  tab.store(:local, drill_key, saved)
 }
 
 pub fn open_with(drill: Drill) -> BrowserTab {
   tab = open_tab("/")
-  tab.store(:local, slot, json.encode(drill))
+  tab.store(:local, drill_key, json.encode(drill))
   tab
 }
 
@@ -42,7 +43,7 @@ pub fn open_by_touch(question: Question, width: Int) -> BrowserTab {
 
 // Replaces the weights that were fitted to the newest answer, and any earlier ones that equal them.
 pub fn stage_weights(tab: BrowserTab, weights: Weights) {
-  saved = tab.stored(:local, slot) else panic("nothing was saved")
+  saved = saved_text(tab)
   fitted = json.decode<Drill>(saved).weights() else panic("nothing was fitted")
-  tab.store(:local, slot, saved.replace(json.encode(fitted), json.encode(weights)))
+  tab.store(:local, drill_key, saved.replace(json.encode(fitted), json.encode(weights)))
 }

@@ -1,6 +1,6 @@
 // How much of each effect a learner counts, and which ones need work.
 import json { Json }
-import ./line { Changes, Effect, Km, Line }
+import ./line { Effect, Km, Line }
 import ./question { Question, most_pressure, slider_step, tolerance, underrated_percent }
 import ./range { Percents, all_changes, expected_range, safe_range }
 

@@ -1,15 +1,12 @@
 import ./dealer { Kind, Plan, deal }
-import ./fit { fit }
 import ./line { Effect, Leg, Liquid }
-import ./question { Reply }
 import ./player { numbers }
-import ./samples { first_range, gentler_range }
-import ./staging { question_about }
-import ./stock
-
-fn attempt(question: Question, reply: Reply) -> Attempt {
-  Attempt { number: 1, question, reply, weights: fit([]) }
+import ./question { Reply }
+import ./samples {
+  attempt, dealt, first_estimate, first_range, flow_sentence, gentler_range, question_about,
+  stop_sentence,
 }
+import ./stock
 
 test "a ranking's lesson gives the figures of the effect that decides it" {
   expect lesson(attempt(stock.rankings[1], :order([7, 11, 9, 2])))
@@ -25,9 +22,6 @@ test "so does an estimate's" {
     "Pumping decides this one. From the inlet to A it adds 1,000 kPa.",
   ]
 }
-
-const flow_sentence =
-  "That would be right with the flow on. It's stopped, so friction takes nothing. "
 
 // Walks down the pipe, and shares no arithmetic with the page.
 fn walked_pressure(line: Line, km: Km, is_flowing: Bool) -> Int {
@@ -76,19 +70,17 @@ test "the flow is blamed for just those wrong answers on a stopped line that it 
     is_flowing: effect == :friction or not is_stopped,
   }
 
-  (question, weights) = (deal(plan, seed), fit([]))
+  question = deal(plan, seed)
   for reply in all_replies(question) {
     is_blamed = not question.line.is_flowing
       and not would_be_right(question, reply, false)
       and would_be_right(question, reply, true)
-    said = lesson(Attempt { number: 1, question, reply, weights })
+    said = lesson(attempt(question, reply))
     usual = if is_blamed { said.strip_prefix(flow_sentence) } else { some(said[..]) }
     expect usual is some(it) and it.starts_with("{effect.label} decides this one. From ")
     expect said.contains("flow") == is_blamed
   }
 }
-
-const stop_sentence = "That would be right if the flow never stopped. Stopped, friction takes nothing, so the pressure is higher. "
 
 // The least and greatest inlet pressures that keep the limits with these flows.
 fn walked_range(question: Question, flows: [Bool]) -> Range {
@@ -104,8 +96,7 @@ test "stopping is blamed for just those wrong ranges that a line which only flow
   effect: Effect,
   seed: Int,
 ) {
-  plan = Plan { kind: :range, focus: Focus { effect, percent: 80 }, is_flowing: true }
-  (question, weights) = (deal(plan, seed), fit([]))
+  question = dealt(:range, effect, seed)
   (safe, flowing) = (walked_range(question, [true, false]), walked_range(question, [true]))
   insets = [-1, 0, 200, 201]
   for least in insets.map(it => safe.least + it) {
@@ -114,8 +105,7 @@ test "stopping is blamed for just those wrong ranges that a line which only flow
         it => 0 <= least - it.least <= 200 and 0 <= it.greatest - greatest <= 200
       )
       is_blamed = is_right == [false, true]
-      said =
-        lesson(Attempt { number: 1, question, reply: :range(least, greatest), weights }, unit: unit)
+      said = lesson(attempt(question, :range(least, greatest)), unit: unit)
       usual = if is_blamed { said.strip_prefix(stop_sentence) } else { some(said[..]) }
       expect usual is some(it) and it.starts_with("{effect.label} decides this one. From ")
     }
@@ -137,10 +127,10 @@ test "the lowest and highest hold of the whole pipe, or else the words say where
   is_flowing: Bool,
   seed: Int,
 ) {
-  line = deal(Plan { kind, focus: Focus { effect, percent: 80 }, is_flowing: true }, seed).line
+  line = dealt(kind, effect, seed).line
   said = whole_line(line.with_flow(is_flowing), Unit.kpa.nearest())
   at_marks = List.filled_by(13, km => walked_pressure(line, km, is_flowing))
-  [lowest, highest] = amounts(said) else panic("it has two pressures")
+  [lowest, highest] = pressures_in(said) else panic("it has two pressures")
   expect at_marks.min() == lowest and at_marks.max() == highest
 
   // A pump is halfway along its leg.
@@ -234,8 +224,7 @@ test "any two figures on any range get a true verdict, and a lesson in which the
   effect: Effect,
   seed: Int,
 ) {
-  plan = Plan { kind: :range, focus: Focus { effect, percent: 80 }, is_flowing: true }
-  (question, weights) = (deal(plan, seed), fit([]))
+  question = dealt(:range, effect, seed)
   rating = rating_of(question)
   safe = safe_range(question.line, rating)
   figures = [
@@ -248,7 +237,7 @@ test "any two figures on any range get a true verdict, and a lesson in which the
   ]
   for least in figures {
     for greatest in figures {
-      answered = Attempt { number: 1, question, reply: :range(least, greatest), weights }
+      answered = attempt(question, :range(least, greatest))
       for figure in [least, greatest] {
         line = question.line.with_inlet(figure)
         walked = [true, false].flat_map(
@@ -276,7 +265,7 @@ test "in psi, an estimate is out by the difference of the figures shown, and nev
     (2001, ". You said 290, which is less than 1 too high."),
     (2000, ", exactly as you said."),
   )
-  answered = attempt(question_about(stock.opener.line, :estimate(8)), :reading(given))
+  answered = attempt(first_estimate, :reading(given))
   expect verdict(answered, unit: :psi) == "The gauge reads 290 psi{ending}"
   expect lesson(answered, unit: :psi)
     == "Height decides this one. From the inlet to A it takes away 145 psi."
@@ -320,7 +309,7 @@ test "in psi, a range's lesson leads from the inlet to the limit, whatever press
 }
 
 // The pressures, gains and losses in a text, which are all its numbers but the kilometers.
-fn amounts(text: Str) -> List<Int> {
+fn pressures_in(text: Str) -> List<Int> {
   text.lower_ascii()
     .replace("km ", "km")
     .words()
@@ -330,10 +319,10 @@ fn amounts(text: Str) -> List<Int> {
 }
 
 // The same, with "less than 1" taken as 0 and "more than 83" as 84.
-fn amounts_meant(text: Str) -> List<Int> {
+fn pressures_meant(text: Str) -> List<Int> {
   var meant = List<Int>()
   for i, part in text.replace("less than 1", "0").split_text("more than ").list() {
-    var found = amounts(part)
+    var found = pressures_in(part)
     if i > 0 { found[0] += 1 }
     meant.append(found)
   }
@@ -343,12 +332,12 @@ fn amounts_meant(text: Str) -> List<Int> {
 
 fn expect_psi_near_kpa(answered: Attempt) {
   // Two faults that read the same in psi are only said once, so the lesson goes first.
-  in_kpa = amounts("{lesson(answered)} {verdict(answered)}")
+  in_kpa = pressures_in("{lesson(answered)} {verdict(answered)}")
   said = "{lesson(answered, unit: :psi)} {verdict(answered, unit: :psi)}"
-  in_psi = amounts_meant(said)
+  in_psi = pressures_meant(said)
   expect not said.contains("kPa")
   if in_psi.size != in_kpa.size {
-    expect amounts_after(said, "You said ") is [least, greatest, ..] and least == greatest
+    expect pressures_after(said, "You said ") is [least, greatest, ..] and least == greatest
   }
 
   for i, figure in in_psi { expect (F64(figure) - F64(in_kpa[i]) / 6.895).abs() < 1.0 }
@@ -361,7 +350,7 @@ test "any verdict and lesson in psi has a figure within 1 of each that it has in
   first: Kpa,
   second: Kpa,
 ) {
-  question = deal(Plan { kind, focus: Focus { effect, percent: 80 }, is_flowing: true }, seed)
+  question = dealt(kind, effect, seed)
   reply: Reply = match kind {
     :rank => :order(question.marks())
     :estimate => :reading(first)
@@ -378,8 +367,8 @@ fn is_safe(question: Question, pascals: Int) -> Bool {
 }
 
 // The pressures in a text, from these words on.
-fn amounts_after(text: Str, opening: Str) -> List<Int> {
-  amounts(text.cut_text(opening).1 else panic("'{opening}' isn't in: {text}"))
+fn pressures_after(text: Str, opening: Str) -> List<Int> {
+  pressures_in(text.cut_text(opening).1 else panic("'{opening}' isn't in: {text}"))
 }
 
 // Figures on both sides of each end, and one that's too cautious for either.
@@ -397,20 +386,20 @@ test "in either unit, a verdict and a lesson show a pressure as safe just when i
   seed: Int,
   step: Step,
 ) {
-  plan = Plan { kind: :range, focus: Focus { effect, percent: 80 }, is_flowing: true }
-  (question, weights) = (deal(plan, seed), fit([]))
+  question = dealt(:range, effect, seed)
   pascals = if unit == :psi { 6895 } else { 1000 }
   figures = figures_around(safe_range(question.line, rating_of(question)), step)
   for least in figures {
     for greatest in figures {
-      answered = Attempt { number: 1, question, reply: :range(least, greatest), weights }
+      answered = attempt(question, :range(least, greatest))
       said = verdict(answered, unit: unit)
-      [low, high, ..] = amounts_after(said, "The safe range is ") else panic("it has two ends")
+      [low, high, ..] = pressures_after(said, "The safe range is ") else panic("it has two ends")
       expect [low - 1, low, high, high + 1].map(it => is_safe(question, it * pascals))
         == [false, true, true, false]
-      expect amounts(lesson(answered, unit: unit)).last() is some(inlet) and [low, high].has(inlet)
+      expect pressures_in(lesson(answered, unit: unit)).last() is some(inlet)
+        and [low, high].has(inlet)
 
-      shown = amounts_after(said, "You said ")
+      shown = pressures_after(said, "You said ")
       for i, kpa in [least, greatest] {
         expect (low <= shown[i] <= high) == is_safe(question, 1000 * kpa)
       }

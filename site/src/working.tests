@@ -1,28 +1,21 @@
-import test_tabs { BrowserTab, css, open_tab, wait }
-import ./dealer { Plan, deal }
+import test_tabs { BrowserTab, css, wait }
 import ./line { Effect, Leg, Liquid }
-import ./player { answer, numbers, rank }
-import ./question { Focus }
-import ./staging { open_at, question_about }
+import ./player { after_naive_answer, answer, give_estimate, numbers, rank, read_verdict }
+import ./samples { dealt, question_about }
+import ./staging { open_at }
 import ./stock
 
 with test_tabs
 
-fn after_first_answer() -> BrowserTab {
-  tab = open_tab("/")
-  rank(tab, "ABC")
-  tab
-}
-
-fn amounts(tab: BrowserTab) -> List<Int> {
+fn ledger_figures(tab: BrowserTab) -> List<Int> {
   tab.texts(css(".ledger b"))
     .map(text => numbers(text)[0] * if text.starts_with("−") { -1 } else { 1 })
 }
 
 test "the sums begin with the lowest point, and follow the slider" {
-  tab = after_first_answer()
+  tab = after_naive_answer()
   expect tab.is_visible("How the pressure at A adds up")
-    and amounts(tab) == [2600, -1900, -120, 580]
+    and ledger_figures(tab) == [2600, -1900, -120, 580]
   tab.type("Move along the line", "11")
   expect tab.texts(css(".ledger li")) == [
     "At the inlet 2,600",
@@ -58,7 +51,7 @@ test "the height's words and its figure use the liquid's own weight" {
 }
 
 test "each bar of the sums starts where the last one ended" {
-  tab = after_first_answer()
+  tab = after_naive_answer()
   wait(1s)
   bars = tab.bounding_boxes(css(".step"))
   kpa_per_pixel = 2600.0 / bars[0].width
@@ -74,16 +67,15 @@ test "the bars stay on their tracks when the running total dips below nothing" {
   legs[1].pump = 2400
   line = Line { liquid: :water, duty: :heavy, inlet_pressure: 800, inlet_height: 0, legs }
   tab = open_at(question_about(line, :estimate(11), :pumping))
-  tab.type("Your estimate", "0")
-  tab.click("Check")
+  give_estimate(tab, 0)
   wait(1s)
-  expect amounts(tab) == [800, 0, -2200, 2400, 1000]
+  expect ledger_figures(tab) == [800, 0, -2200, 2400, 1000]
   track = tab.bounding_box(css(".ledger .effect-friction .track"))
   expect tab.bounding_box(css(".ledger .effect-friction .step")).x.is_near(track.x, 1.0)
 }
 
 test "pressing on the picture reads the pressure at the nearest kilometer" {
-  tab = after_first_answer()
+  tab = after_naive_answer()
   tick = tab.bounding_box(css(".ruler span", text: "5"))
   tab.point_at(css(".readings"), tick.x - tab.bounding_box(css(".readings")).x + 12.0, 80.0)
   tab.pointer_down()
@@ -93,17 +85,17 @@ test "pressing on the picture reads the pressure at the nearest kilometer" {
 }
 
 test "with the flow stopped, every pipe is listed as taking nothing" {
-  tab = after_first_answer()
+  tab = after_naive_answer()
   tab.click("Stop the flow")
   tab.type("Move along the line", "6")
-  expect amounts(tab) == [2600, 300, 0, 0, 2900]
+  expect ledger_figures(tab) == [2600, 300, 0, 0, 2900]
   expect tab.is_visible("30 m lower × 10") and tab.is_visible("4 km of 300 mm pipe, no flow")
   expect tab.texts(css("td .effect-friction")) == ["0", "0", "0", "0"]
   expect tab.texts(css("tbody td:last-child")) == ["700", "2,900", "1,700", "2,800"]
 }
 
 test "the table has each point's gains and losses, and sorts into the right answer" {
-  tab = after_first_answer()
+  tab = after_naive_answer()
   expect tab.texts(css("tbody tr")) == [
     "A 2,600 −1,900 −120 0 580",
     "B 2,600 +300 −180 0 2,720",
@@ -116,13 +108,13 @@ test "the table has each point's gains and losses, and sorts into the right answ
 
 test "on invented terrain, the listed figures add up to the reading at every kilometer" {
   set_time_limit(120s)
-  tab = after_first_answer()
+  tab = after_naive_answer()
   for _ in 0..4 {
     tab.click("Next terrain")
     answer(tab)
     for km in 0..=12 {
       tab.type("Move along the line", "{km}")
-      var listed = amounts(tab)
+      var listed = ledger_figures(tab)
       total = listed.pop() else panic("nothing is listed")
       expect listed.sum() == total and numbers(tab.texts(css(".probed .tag"))[0]) == [total]
       for row in tab.texts(css(".ledger li")).filter(text => text.contains("×")) {
@@ -135,10 +127,10 @@ test "on invented terrain, the listed figures add up to the reading at every kil
 }
 
 test "in psi, the sums have rates with decimals, and whole figures that add up" {
-  tab = after_first_answer()
+  tab = after_naive_answer()
   tab.click("Show in psi")
   tab.type("Move along the line", "2")
-  expect amounts(tab) == [377, -203, -12, 162]
+  expect ledger_figures(tab) == [377, -203, -12, 162]
   tab.type("Move along the line", "11")
   expect tab.texts(css(".ledger li")) == [
     "At the inlet 377",
@@ -151,12 +143,12 @@ test "in psi, the sums have rates with decimals, and whole figures that add up" 
   ]
   tab.click("Stop the flow")
   tab.type("Move along the line", "8")
-  expect amounts(tab) == [377, -145, 0, 0, 87, 319]
+  expect ledger_figures(tab) == [377, -145, 0, 0, 87, 319]
 }
 
 test "so do the points side by side, even where the nearest figures wouldn't" {
   // At B, the nearest figure for height would be +44.
-  tab = after_first_answer()
+  tab = after_naive_answer()
   tab.click("Show in psi")
   expect tab.is_visible("The points side by side, in psi")
   expect tab.texts(css("tbody tr")) == [
@@ -166,20 +158,20 @@ test "so do the points side by side, even where the nearest figures wouldn't" {
     "D 377 −58 −59 +87 347",
   ]
   tab.type("Move along the line", "6")
-  expect amounts(tab) == [377, 43, -23, -3, 394]
+  expect ledger_figures(tab) == [377, 43, -23, -3, 394]
 }
 
 test "and in psi they add up too, each less than 1 from its figure in kPa" {
   set_time_limit(120s)
-  tab = after_first_answer()
+  tab = after_naive_answer()
   for _ in 0..3 {
     tab.click("Next terrain")
     answer(tab)
     for km in 0..=12 by 2 {
       tab.type("Move along the line", "{km}")
-      in_kpa = amounts(tab)
+      in_kpa = ledger_figures(tab)
       tab.click("Show in psi")
-      var listed = amounts(tab)
+      var listed = ledger_figures(tab)
       for i, kpa in in_kpa { expect (F64(listed[i]) - F64(kpa) / 6.895).abs() < 1.0 }
       total = listed.pop() else panic("nothing is listed")
       expect listed.sum() == total and numbers(tab.texts(css(".probed .tag"))[0]) == [total]
@@ -196,22 +188,20 @@ fn figures_in(tab: BrowserTab, selector: Str) -> List<Int> {
 test "on invented ranges, the psi add up from a safe inlet, and no reading is past a limit" {
   set_time_limit(120s)
   seed = each(0..6)
-  focus = Focus { effect: Effect.all[seed % 3], percent: 80 }
-  tab = open_at(deal(Plan { kind: :range, focus, is_flowing: true }, seed))
+  tab = open_at(dealt(:range, Effect.all[seed % 3], seed))
   answer(tab)
-  [least, greatest, low_km, high_km] =
-    numbers(tab.texts(css("#verdict"))[0]) else panic("it isn't right")
+  [least, greatest, low_km, high_km] = numbers(read_verdict(tab)) else panic("it isn't right")
   rating = figures_in(tab, ".key .rating")[0]
   for switch in ["Stop the flow", "Greatest safe inlet", "Stop the flow", "Greatest safe inlet"] {
     tab.click(switch)
     for km in [low_km, high_km] {
       tab.type("Move along the line", "{km}")
-      in_kpa = amounts(tab)
+      in_kpa = ledger_figures(tab)
       tab.click("Show in psi")
       [minimum, most] = figures_in(tab, ".key li") else panic("it has two limits")
       expect 6895 * minimum >= 300_000 and 6895 * most <= 1000 * rating
 
-      var listed = amounts(tab)
+      var listed = ledger_figures(tab)
       for i, kpa in in_kpa { expect (6895 * listed[i] - 1000 * kpa).abs() < 6895 }
       total = listed.pop() else panic("nothing is listed")
       expect listed.sum() == total and figures_in(tab, ".probed .tag") == [total]
