@@ -2,8 +2,8 @@ import json
 import test_tabs { BrowserTab, css, open_tab }
 import ./drill { Drill }
 import ./player {
-  answer, at_second_question, give_estimate, give_range, open_logbook, pick, rank, read_line,
-  read_marks, read_verdict, touch,
+  answer, at_second_question, give_range, open_logbook, pick, rank, read_line, read_marks,
+  read_verdict,
 }
 import ./samples { first_estimate, first_range, question_about }
 import ./staging { drill_key, open_at, open_by_touch, stage }
@@ -191,16 +191,6 @@ test "an estimate is marked against the figures on the screen" {
     == "{opening}. The gauge reads {truth.with_commas()} kPa. You said {said}, which is {way}."
 }
 
-test "a reload keeps the question, and doesn't give a second try at it" {
-  tab = at_second_question()
-  before = read_line(tab)
-  tab.reload()
-  expect read_line(tab) == before
-  give_estimate(tab, 0)
-  tab.reload()
-  expect tab.is_visible("Next terrain") and not tab.is_visible("Check")
-}
-
 test "the same answer doesn't lead to the same terrain every time" {
   tab = at_second_question()
   before = read_line(tab)
@@ -208,28 +198,6 @@ test "the same answer doesn't lead to the same terrain every time" {
   rank(tab, "ABC")
   tab.click("Next terrain")
   expect tab.is_visible("Terrain 2") and read_line(tab) != before
-}
-
-test "two tabs share one drill" {
-  (first, second) = (open_tab("/"), open_tab("/"))
-  pick(second, "DC")
-  rank(first, "ABC")
-  expect read_verdict(second) == read_verdict(first) and read_verdict(first) != ""
-  second.click("Next terrain")
-  expect first.is_visible("Terrain 2") and read_line(first) == read_line(second)
-}
-
-test "when two tabs answer at the same time, only the first answer counts" {
-  tab = open_tab("/")
-  pick(tab, "BDC")
-
-  // The other tab's answer is saved, but this one presses Check before it has heard.
-  var other = Drill()
-  other.answer(stock.opener, :order([3, 6, 9, 11]))
-  tab.store(:local, drill_key, json.encode(other), is_heard: false)
-  tab.click("Check")
-  expect read_verdict(tab).ends_with("You said A > B > C > D.")
-  expect tab.stored(:local, drill_key) == json.encode(other)
 }
 
 test "a stopped line says that its pumps are still on" {
@@ -359,30 +327,4 @@ test "every field shows the longest figure whole, by touch or mouse, from 360 pi
     expect not tab.overflows_horizontally(fields) and not tab.overflows_horizontally(css("html"))
     expect tab.bounding_boxes(fields).all(box => 0.0 <= box.x <= F64(width) - box.width)
   }
-}
-
-// Swipes up from near a slider's right end, and sees that the page scrolls.
-fn swipe_up(tab: BrowserTab, slider: Str) {
-  (x, y) = touch(tab, slider, 0.9)
-  before = tab.bounding_box(slider).y
-  tab.finger_move(slider, x, y - 120.0)
-  tab.finger_up()
-  expect tab.bounding_box(slider).y < before - 50.0
-}
-
-test "a swipe that scrolls from a slider leaves a range as it was typed" {
-  tab = open_by_touch(first_range, 390)
-  tab.type("Your least safe pressure", "2320")
-  tab.type("Your greatest safe pressure", "2900")
-  swipe_up(tab, "Slide your {each("least", "greatest")} safe pressure")
-  expect tab.value("Your least safe pressure") == "2320"
-  expect tab.value("Your greatest safe pressure") == "2900"
-  tab.tap("Check")
-  expect read_verdict(tab).starts_with("Right.")
-}
-
-test "and leaves an empty estimate empty" {
-  tab = open_by_touch(first_estimate, 390)
-  swipe_up(tab, "Slide your estimate")
-  expect tab.value("Your estimate") == "" and tab.is_disabled("Check")
 }

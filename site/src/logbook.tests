@@ -1,19 +1,10 @@
 import test_tabs { css, open_tab, role }
 import ./player { answer, at_second_question, give_range, open_logbook, rank, reopen_terrain }
 import ./samples { first_range, question_about }
-import ./staging { drill_key, open_at }
+import ./staging { open_at }
 import ./stock
 
 with test_tabs
-
-// Its second question is an estimate that doesn't survive rounding, which is no longer dealt.
-const first_release: [u8] = embed "golden/first_release.json"
-
-// The last release without ranges saved this, with a ranking open as Terrain 3.
-const before_ranges: [u8] = embed "golden/before_ranges.json"
-
-// The last release without psi saved this, with a range answered as Terrain 3.
-const before_psi: [u8] = embed "golden/before_psi.json"
 
 test "an empty logbook says what it's for" {
   tab = open_tab("/")
@@ -80,19 +71,6 @@ test "a terrain that's open closes if another tab starts over, and doesn't come 
   expect first.is_visible("0 right out of 1") and first.count(role(:dialog)) == 0
 }
 
-test "a drill that the first release saved still opens, with its logbook" {
-  tab = open_tab("/")
-  tab.store(:local, drill_key, first_release.utf8_lossy())
-  tab.reload()
-  expect tab.is_visible("Terrain 3")
-  open_logbook(tab)
-  expect tab.is_visible("1 right out of 2")
-  expect tab.texts(css(".logbook tbody tr")) == [
-    "Terrain 2 Estimate Friction Right 100% 90% 100%",
-    "Terrain 1 Ranking Height Missed 100% 50% 100%",
-  ]
-}
-
 test "a range's verdict and lesson read the same from the logbook after a reload" {
   (least, greatest, fault) = each(
     (
@@ -109,42 +87,4 @@ test "a range's verdict and lesson read the same from the logbook after a reload
   tab.reload()
   reopen_terrain(tab, 1)
   expect tab.texts(css("dialog .verdict p")) == said
-}
-
-test "a drill from before ranges keeps its ranking and its weights, and has a range sixth" {
-  tab = open_tab("/")
-  tab.store(:local, drill_key, before_ranges.utf8_lossy())
-  tab.reload()
-  expect tab.is_visible("Terrain 3") and tab.texts(css(".figure")) == ["0%", "100%", "0%"]
-  expect tab.texts(css(".height small")) == ["Inlet", "km 3", "km 7", "km 9", "km 11"]
-  for _ in 3..=6 {
-    answer(tab)
-    tab.click("Next terrain")
-  }
-
-  open_logbook(tab)
-  expect tab.texts(css(".logbook tbody td:nth-child(2)")).map(it => Text(it.cut(',').0))
-    == ["Range", "Estimate", "Ranking", "Ranking", "Estimate", "Ranking"]
-  expect tab.texts(css(".logbook tbody tr"))[4..]
-    == ["Terrain 2 Estimate Height Missed 0% 100% 0%", "Terrain 1 Ranking Height Missed 0% 100% 0%"]
-  expect tab.is_visible("4 right out of 6")
-}
-
-test "a drill from before psi opens as it was, with the switch off" {
-  tab = open_tab("/")
-  tab.store(:local, drill_key, before_psi.utf8_lossy())
-  tab.reload()
-  expect tab.is_visible("Terrain 3") and not tab.is_checked("Show in psi")
-  expect tab.texts(css(".figure")) == ["100%", "40%", "100%"]
-  expect tab.texts(css(".whole-line, .verdict p")) == [
-    "At the km marks: lowest 300 kPa at km 5, highest 2,170 kPa at km 9. A pump's intake can be lower, and its outlet higher.",
-    "Not quite. The safe range is 530 to 1,620 kPa. Km 5 sets the least, flowing, and km 9 sets the greatest, stopped. You said 390 to 1,620 kPa. At 390 kPa, flowing, km 5 would have 160 kPa, which is 140 under the minimum.",
-    "Pumping decides this one. From the inlet to km 9, stopped, it adds 1,100 kPa, while everything else adds 1,080 kPa. So the inlet can have at most 1,620 kPa before the rating is passed there.",
-  ]
-  open_logbook(tab)
-  expect tab.texts(css(".logbook tbody tr")) == [
-    "Terrain 3 Range Pumping Missed 100% 40% 100%",
-    "Terrain 2 Estimate Height Right 100% 100% 100%",
-    "Terrain 1 Ranking Height Missed 0% 100% 0%",
-  ]
 }

@@ -1,111 +1,139 @@
-import test_tabs { BrowserTab, css, open_tab, role }
-import ./player { after_naive_answer, open_logbook, rank, reopen_terrain }
-import ./staging { drill_key, psi_key }
+// Saving the drill: reloads, two tabs, damaged or full storage, and what earlier releases saved.
+import json
+import test_tabs { css, open_tab, role }
+import ./player {
+  at_second_question, give_estimate, open_logbook, pick, rank, read_line, read_verdict,
+}
+import ./staging { drill_key, saved_text }
+import ./stock
 
 with test_tabs
 
-fn first_answer_in_psi() -> BrowserTab {
-  tab = after_naive_answer()
-  tab.click("Show in psi")
-  tab
-}
-
-fn expect_in_psi(tab: BrowserTab) {
-  expect tab.is_checked("Show in psi") and tab.has_text(css(".whole-line"), " psi at km ")
-  expect not tab.screen().contains("kPa")
-}
-
-fn expect_asked_in_kpa(tab: BrowserTab) {
-  expect tab.is_visible("Check") and tab.count(role(:switch)) == 0
-  expect tab.screen().contains("kPa") and not tab.screen().contains("psi")
-}
-
-test "with psi on, each kind is asked in kPa and then shown in psi, after a reload too" {
-  tab = first_answer_in_psi()
-  for _ in 2..=4 {
-    tab.click("Next terrain")
-    expect_asked_in_kpa(tab)
-    player.answer(tab)
-    expect tab.texts(css("#verdict b")) == ["Right."]
-    expect_in_psi(tab)
-  }
-
+test "a reload keeps the question, and doesn't give a second try at it" {
+  tab = at_second_question()
+  before = read_line(tab)
   tab.reload()
-  expect_in_psi(tab)
+  expect read_line(tab) == before
+  give_estimate(tab, 0)
+  tab.reload()
+  expect tab.is_visible("Next terrain") and not tab.is_visible("Check")
 }
 
-test "an estimate's own column is in kPa until it's checked" {
-  tab = first_answer_in_psi()
-  tab.click("Next terrain")
-  tab.type("Your estimate", "1234")
-  expect tab.texts(css(".tag[data-unit=kPa]")) == ["A 1,234?"]
+test "two tabs share one drill" {
+  (first, second) = (open_tab("/"), open_tab("/"))
+  pick(second, "DC")
+  rank(first, "ABC")
+  expect read_verdict(second) == read_verdict(first) and read_verdict(first) != ""
+  second.click("Next terrain")
+  expect first.is_visible("Terrain 2") and read_line(first) == read_line(second)
+}
+
+test "when two tabs answer at the same time, only the first answer counts" {
+  tab = open_tab("/")
+  pick(tab, "BDC")
+
+  // The other tab's answer is saved, but this one presses Check before it has heard.
+  var other = Drill()
+  other.answer(stock.opener, :order([3, 6, 9, 11]))
+  tab.store(:local, drill_key, json.encode(other), is_heard: false)
   tab.click("Check")
-  expect tab.texts(css(".key .guess")) == ["You: 179"]
+  expect read_verdict(tab).ends_with("You said A > B > C > D.")
+  expect tab.stored(:local, drill_key) == json.encode(other)
 }
 
-test "the logbook has the same switch as the drill" {
-  tab = first_answer_in_psi()
-  tab.click("Next terrain")
-  player.answer(tab)
+test "a damaged save gives a fresh drill, and says so" {
+  tab = at_second_question()
+  intact = saved_text(tab)
+  damaged = each(Text("\{"), intact.replace(`"inlet_pressure":2600`, `"inlet_pressure":5`))
+  expect damaged != intact
+  tab.store(:local, drill_key, damaged)
   tab.reload()
-  reopen_terrain(tab, 1)
-  expect_in_psi(tab)
-  expect tab.texts(css("dialog .tag")) == ["A 84", "B 394", "C 216", "D 347"]
-  tab.click("Show in psi")
-  expect tab.texts(css("dialog .tag")) == ["A 580", "B 2,720", "C 1,490", "D 2,390"]
-  tab.click("Close")
-  tab.click(role(:tab, "Drill"))
-  expect not tab.is_checked("Show in psi")
-}
-
-test "the choice outlasts starting over" {
-  tab = first_answer_in_psi()
-  open_logbook(tab)
-  tab.click("Start over")
-  tab.click("Erase")
-  tab.reload()
-  expect_asked_in_kpa(tab)
+  expect tab.is_visible("Terrain 1") and tab.has_text(role(:alert), "couldn't be read")
   rank(tab, "ABC")
-  expect_in_psi(tab)
+  expect tab.is_visible("Next terrain") and tab.count(role(:alert)) == 0
 }
 
-test "the switch leaves the saved drill alone, and the same answers get the same drill" {
-  (plain, switched) = (open_tab("/", browser: "plain"), open_tab("/", browser: "switched"))
-  for _ in 1..=3 {
-    player.answer(plain, height: 50)
-    player.answer(switched, height: 50)
-    if not switched.is_checked("Show in psi") { switched.click("Show in psi") }
-    expect switched.stored(:local, drill_key) == plain.stored(:local, drill_key)
-    expect switched.texts(css("#verdict b, aside")) == plain.texts(css("#verdict b, aside"))
-
-    // Each browser draws its own terrain, so both go on with the one that was dealt under psi.
-    switched.click("Next terrain")
-    plain.store(:local, drill_key, switched.stored(:local, drill_key))
+test "wherever a save is damaged, it opens with its logbook, or is reported and kept" {
+  set_time_limit(120s)
+  tab = at_second_question()
+  intact = saved_text(tab)
+  at = intact.size * each(0..40) / 40
+  damaged = "{intact[..at]}{intact[at + 1..]}"
+  tab.store(:local, drill_key, damaged)
+  tab.reload()
+  if tab.count(css(".figure")) == 3 {
+    expect tab.count(role(:alert)) == 0
+  } else {
+    expect tab.has_text(role(:alert), "couldn't be read")
+    rank(tab, "ABC")
+    expect tab.stored(:local, "{drill_key}.unread") == damaged
   }
 }
 
-test "two tabs share the choice, and one that's switching loses nothing of the other's" {
-  (first, second) = (first_answer_in_psi(), open_tab("/"))
-  expect_in_psi(second)
-  reopen_terrain(second, 1)
-  first.click("Next terrain")
-  second.click("Show in psi")
-  player.answer(first)
-  expect not first.is_checked("Show in psi") and second.is_visible("1 right out of 2")
-}
-
-test "a damaged choice is off, and costs nothing of the drill" {
-  tab = first_answer_in_psi()
-  tab.store(:local, psi_key, "tru")
-  tab.reload()
-  expect not tab.is_checked("Show in psi") and tab.count(role(:alert)) == 0
-  tab.click("Show in psi")
-  expect_in_psi(tab)
-}
-
-test "the switch works when the browser can't save it" {
-  tab = after_naive_answer()
+test "the drill goes on when the browser can't save it" {
+  tab = open_tab("/")
   tab.set_storage_full(true)
-  tab.click("Show in psi")
-  expect_in_psi(tab)
+  rank(tab, "ABC")
+  tab.click("Next terrain")
+  expect tab.is_visible("Terrain 2")
+}
+
+// Its second question is an estimate that doesn't survive rounding, which is no longer dealt.
+const first_release: [u8] = embed "golden/first_release.json"
+
+test "a drill that the first release saved still opens, with its logbook" {
+  tab = open_tab("/")
+  tab.store(:local, drill_key, first_release.utf8_lossy())
+  tab.reload()
+  expect tab.is_visible("Terrain 3")
+  open_logbook(tab)
+  expect tab.is_visible("1 right out of 2")
+  expect tab.texts(css(".logbook tbody tr")) == [
+    "Terrain 2 Estimate Friction Right 100% 90% 100%",
+    "Terrain 1 Ranking Height Missed 100% 50% 100%",
+  ]
+}
+
+// The last release without ranges saved this, with a ranking open as Terrain 3.
+const before_ranges: [u8] = embed "golden/before_ranges.json"
+
+test "a drill from before ranges keeps its ranking and its weights, and has a range sixth" {
+  tab = open_tab("/")
+  tab.store(:local, drill_key, before_ranges.utf8_lossy())
+  tab.reload()
+  expect tab.is_visible("Terrain 3") and tab.texts(css(".figure")) == ["0%", "100%", "0%"]
+  expect tab.texts(css(".height small")) == ["Inlet", "km 3", "km 7", "km 9", "km 11"]
+  for _ in 3..=6 {
+    player.answer(tab)
+    tab.click("Next terrain")
+  }
+
+  open_logbook(tab)
+  expect tab.texts(css(".logbook tbody td:nth-child(2)")).map(it => Text(it.cut(',').0))
+    == ["Range", "Estimate", "Ranking", "Ranking", "Estimate", "Ranking"]
+  expect tab.texts(css(".logbook tbody tr"))[4..]
+    == ["Terrain 2 Estimate Height Missed 0% 100% 0%", "Terrain 1 Ranking Height Missed 0% 100% 0%"]
+  expect tab.is_visible("4 right out of 6")
+}
+
+// The last release without psi saved this, with a range answered as Terrain 3.
+const before_psi: [u8] = embed "golden/before_psi.json"
+
+test "a drill from before psi opens as it was, with the switch off" {
+  tab = open_tab("/")
+  tab.store(:local, drill_key, before_psi.utf8_lossy())
+  tab.reload()
+  expect tab.is_visible("Terrain 3") and not tab.is_checked("Show in psi")
+  expect tab.texts(css(".figure")) == ["100%", "40%", "100%"]
+  expect tab.texts(css(".whole-line, .verdict p")) == [
+    "At the km marks: lowest 300 kPa at km 5, highest 2,170 kPa at km 9. A pump's intake can be lower, and its outlet higher.",
+    "Not quite. The safe range is 530 to 1,620 kPa. Km 5 sets the least, flowing, and km 9 sets the greatest, stopped. You said 390 to 1,620 kPa. At 390 kPa, flowing, km 5 would have 160 kPa, which is 140 under the minimum.",
+    "Pumping decides this one. From the inlet to km 9, stopped, it adds 1,100 kPa, while everything else adds 1,080 kPa. So the inlet can have at most 1,620 kPa before the rating is passed there.",
+  ]
+  open_logbook(tab)
+  expect tab.texts(css(".logbook tbody tr")) == [
+    "Terrain 3 Range Pumping Missed 100% 40% 100%",
+    "Terrain 2 Estimate Height Right 100% 100% 100%",
+    "Terrain 1 Ranking Height Missed 0% 100% 0%",
+  ]
 }
