@@ -267,7 +267,7 @@ test "a range can't be checked until both of its figures are on the gauge" {
   expect read_verdict(tab).starts_with("Not quite.")
 }
 
-test "a figure that was good and is then spoiled doesn't get checked" {
+test "a range whose figure was good and is then spoiled doesn't get checked" {
   tab = open_at(first_range)
   tab.type("Your least safe pressure", "2320")
   tab.type("Your greatest safe pressure", "2900")
@@ -301,7 +301,7 @@ test "on a touch screen, a range's fields show their figures whole, typed or sli
   expect not tab.overflows_horizontally(fields)
 }
 
-test "so does an estimate's" {
+test "on a touch screen, an estimate's field shows its figure whole, typed or slid" {
   tab = open_by_touch(first_estimate, each(360, 390, 704))
   tab.type(each("Your estimate", "Slide your estimate"), "4000")
   tab.tap(css(".hint"))

@@ -132,7 +132,7 @@ test "the key gives the pressure on the learner's own line, at the chosen kilome
   expect tab.count(css(".key .expected")) == 0
 }
 
-test "it gives the real figure when that's off the gauge, and fits on a phone" {
+test "the key gives the learner's own pressure even if it's off the gauge, and fits on a phone" {
   // At km 3, the climb takes 1,900 kPa and friction 120.
   (height, figure) = each((-100, "4,380 kPa at km 3"), (150, "−370 kPa at km 3"))
   tab = after_naive_answer()
@@ -191,7 +191,7 @@ fn after_stopped_ranking(letters: Str) -> BrowserTab {
   tab
 }
 
-test "so is a ranking, and the logbook says the same" {
+test "a ranking that counts friction on a stopped line is told so, in the logbook too" {
   (letters, mark, opening) =
     each(("BDCA", "Not quite.", flow_sentence), ("DBCA", "Right.", ""), ("ABCD", "Not quite.", ""))
   tab = after_stopped_ranking(letters)
@@ -202,7 +202,7 @@ test "so is a ranking, and the logbook says the same" {
   expect tab.texts(css("dialog .lesson")) == [said]
 }
 
-test "that goes with the rest of the lesson while the flow is switched on" {
+test "a stopped line's whole lesson is put away while the flow is switched on" {
   tab = after_stopped_ranking("BDCA")
   tab.click("Stop the flow")
   expect read_lesson(tab)
@@ -236,7 +236,7 @@ test "the lowest and highest of the km marks are given after a ranking, flagged 
   expect_whole_line(tab, "700 kPa at km 3", "3,100 kPa at km 12")
 }
 
-test "and after an estimate" {
+test "the lowest and highest of the km marks are given after an estimate" {
   tab = open_at(question_about(stock.opener.line.with_flow(false), :estimate(9)))
   tab.type("Your estimate", "1234")
   expect not tab.screen().contains("At the km marks")
@@ -244,7 +244,7 @@ test "and after an estimate" {
   expect_whole_line(tab, "700 kPa at km 3", "3,100 kPa at km 12")
 }
 
-test "it says that it leaves out a pump's outlet, which can be higher" {
+test "the highest of the km marks leaves out a pump's outlet, and says that it can be higher" {
   // The outlet at km 6.5 has 3,115 kPa.
   var line = stock.opener.line
   line.legs[6].pump = 600
@@ -293,7 +293,7 @@ test "a range opens flowing at its least, where the pressure line touches the mi
   expect drawn(tab, "path.true")[..5] == ["0:292.0", "1:288.0", "2:284.0", "3:280.0", "4:276.0"]
 }
 
-test "stopped at its greatest, the pressure line touches the rating's" {
+test "with a range stopped at its greatest, the pressure line touches the rating's" {
   tab = after_first_range()
   said = tab.texts(css(".verdict p"))
   tab.click("Stop the flow")
@@ -412,7 +412,7 @@ test "in psi the safe range is rounded inward, and a figure reads as within it o
   expect read_lesson(tab).contains("at least {safe[..3]} psi")
 }
 
-test "the inlet and the sums begin with an end as it's shown, and lead to a limit as it's shown" {
+test "in psi, a range's sums begin with an end as it's shown, and lead to a limit as it's shown" {
   (rating, greatest, limit) = each((3400, "420", "493"), (3500, "435", "507"))
   tab = open_at(question_about(first_range.line, :range(rating)))
   give_range(tab, 2317, 2901)
@@ -432,7 +432,7 @@ test "the inlet and the sums begin with an end as it's shown, and lead to a limi
   expect tab.texts(css(".probed .tag")) == [limit]
 }
 
-test "the pressure on the learner's own line reads as past a limit just when it is" {
+test "in psi, the pressure on the learner's own line reads as past a limit just when it is" {
   // Stopped at the greatest, km 12 has 3,400 kPa. Each percent less of its climb adds 1 kPa.
   (height, figure) = each((100, "493 psi"), (99, "494 psi"))
   tab = after_first_range()

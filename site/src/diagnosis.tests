@@ -5,7 +5,7 @@ fn with_friction(low: Int, percent: Int, high: Int) -> Text {
   diagnosis(Weights { height: sure, friction: Weight { percent, low, high }, pumping: sure })
 }
 
-test "the words go no further than the likely range does" {
+test "a diagnosis goes no further than the likely range does" {
   expect with_friction(0, 0, 20) == "You're ignoring friction."
   expect with_friction(0, 0, 100) == "You may be ignoring friction."
   expect with_friction(-100, -100, -50) == "You're counting friction backward."

@@ -123,13 +123,13 @@ test "one range that ignores height leaves it the least counted" {
   expect fit([ranged(490, 2800)]).least_counted() == [Effect.height]
 }
 
-test "each figure of a range counts" {
+test "each figure of a range counts in the fit" {
   // Half of the height gives a least of 1,370, and ignoring the pump a greatest of 3,100.
   expect fit([ranged(1370, 2850)]).underrated() == [Effect.height]
   expect fit(List.filled(3, ranged(2320, 3100))).underrated() == [Effect.pumping]
 }
 
-test "a range is one answer of the 16" {
+test "a range is one of the 16 answers that count" {
   answers = [counting_friction_at(100)] + List.filled(16, ranged(2420, 2800))
   expect fit(answers[..16]) != fit(answers[1..16])
   expect fit(answers) == fit(answers[1..])
@@ -140,7 +140,7 @@ test "no right range is taken for a blind spot, however often it's given" {
   expect fit(List.filled(each(1, 16), answer)).underrated().is_empty()
 }
 
-test "nor is one wild range among right answers" {
+test "one wild range among right answers isn't taken for a blind spot" {
   var answers = answers_of(Learner {}, 10, each(0..10), kinds: [:rank, :range, :estimate, :range])
   answers[9].reply = each(:range(0, 4000), :range(4000, 0), :range(0, 0), :range(1500, 1500))
   expect percents(fit(answers)) == [100, 100, 100]

@@ -44,7 +44,7 @@ test "no figure covers another, on a phone or a laptop" {
   }
 }
 
-test "nor does anything that the learner places, at any reading or kilometer" {
+test "nothing that the learner places covers a figure, at any reading or kilometer" {
   set_time_limit(240s)
   tab = open_tab("/")
   tab.set_reduced_motion(true)
@@ -77,7 +77,7 @@ test "nor does anything that the learner places, at any reading or kilometer" {
   }
 }
 
-test "nor on a range, at either end, flowing or stopped" {
+test "no figure covers another on a range, at either end, flowing or stopped" {
   set_time_limit(240s)
   tab = open_tab("/")
   tab.set_reduced_motion(true)
@@ -97,7 +97,7 @@ test "nor on a range, at either end, flowing or stopped" {
   }
 }
 
-test "nor in psi, after any kind of question or in the logbook" {
+test "no figure covers another in psi, after any kind of question or in the logbook" {
   set_time_limit(120s)
   tab = open_tab("/")
   tab.set_reduced_motion(true)

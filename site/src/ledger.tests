@@ -37,7 +37,7 @@ test "in psi, a gain or loss is the nearest, if those add up to the reading" {
   expect figures(line.with_flow(false), 8, in_psi) == [-145, 0, 0, 87]
 }
 
-test "if they don't, height gives way" {
+test "in psi, height gives way if the nearest gains and losses don't add up to the reading" {
   // From 377.1 psi, height adds 43.5 and the pipes take 23.2 and 2.9, which leaves 394.49.
   expect figures(stock.opener.line, 6, in_psi) == [43, -23, -3]
   expect subtotals(stock.opener.line, 6, in_psi)
@@ -47,7 +47,7 @@ test "if they don't, height gives way" {
   expect figures(stock.opener.line.with_flow(false), 9, in_psi) == [-217, 0, 0, 87]
 }
 
-test "pumps keep the picture's figures, unless neither height nor a pipe can give way" {
+test "in psi, pumps keep the picture's figures, unless neither height nor a pipe can give way" {
   // Each pump adds 72.52 psi, and the inlet has 145.03. At km 8, height adds 58.01, the pipes take
   // 23.2 and 5.8, and the reading is 319.07.
   var line = Line { ..hand_worked_line(), inlet_pressure: 1000, inlet_height: 100 }

@@ -36,7 +36,7 @@ test "with psi on, each kind is asked in kPa and then shown in psi, after a relo
   expect_in_psi(tab)
 }
 
-test "an estimate's own column is in kPa until it's checked" {
+test "with psi on, an estimate's own column is in kPa until it's checked" {
   tab = first_answer_in_psi()
   tab.click("Next terrain")
   tab.type("Your estimate", "1234")
@@ -45,7 +45,7 @@ test "an estimate's own column is in kPa until it's checked" {
   expect tab.texts(css(".key .guess")) == ["You: 179"]
 }
 
-test "the logbook has the same switch as the drill" {
+test "the logbook has the same psi switch as the drill" {
   tab = first_answer_in_psi()
   tab.click("Next terrain")
   player.answer(tab)
@@ -60,7 +60,7 @@ test "the logbook has the same switch as the drill" {
   expect not tab.is_checked("Show in psi")
 }
 
-test "the choice outlasts starting over" {
+test "the choice of psi outlasts starting over" {
   tab = first_answer_in_psi()
   open_logbook(tab)
   tab.click("Start over")
@@ -71,7 +71,7 @@ test "the choice outlasts starting over" {
   expect_in_psi(tab)
 }
 
-test "the switch leaves the saved drill alone, and the same answers get the same drill" {
+test "the psi switch leaves the saved drill alone, and the same answers get the same drill" {
   (plain, switched) = (open_tab("/", browser: "plain"), open_tab("/", browser: "switched"))
   for _ in 1..=3 {
     player.answer(plain, height: 50)
@@ -86,7 +86,7 @@ test "the switch leaves the saved drill alone, and the same answers get the same
   }
 }
 
-test "two tabs share the choice, and one that's switching loses nothing of the other's" {
+test "two tabs share the choice of psi, and one that's switching loses nothing of the other's" {
   (first, second) = (first_answer_in_psi(), open_tab("/"))
   expect_in_psi(second)
   reopen_terrain(second, 1)
@@ -96,7 +96,7 @@ test "two tabs share the choice, and one that's switching loses nothing of the o
   expect not first.is_checked("Show in psi") and second.is_visible("1 right out of 2")
 }
 
-test "a damaged choice is off, and costs nothing of the drill" {
+test "a damaged choice of psi is off, and costs nothing of the drill" {
   tab = first_answer_in_psi()
   tab.store(:local, psi_key, "tru")
   tab.reload()
@@ -105,7 +105,7 @@ test "a damaged choice is off, and costs nothing of the drill" {
   expect_in_psi(tab)
 }
 
-test "the switch works when the browser can't save it" {
+test "the psi switch works when the browser can't save it" {
   tab = after_naive_answer()
   tab.set_storage_full(true)
   tab.click("Show in psi")

@@ -99,7 +99,7 @@ test "an estimate that could be rounded to a right answer doesn't survive roundi
   expect asking(:estimate(10), :friction, percent: 64)?.survives_rounding() == true
 }
 
-test "nor does one that the end of the gauge would get right" {
+test "an estimate that the end of the gauge would get right doesn't survive rounding" {
   // Km 4 reads 380 kPa more than the inlet, and counting 80% of the climb adds 240 to that.
   var legs = List.filled(length, Leg { height: 100, bore: :wide })
   legs[3].pump = 1600
@@ -167,7 +167,7 @@ test "an effect decides a range if neglecting it misses by more than 100 kPa" {
   expect is_asked(line, 3400, effect: :friction, percent: 16)
 }
 
-test "but not if neglecting it still more comes back to the right figures" {
+test "an effect doesn't decide a range if neglecting it still more comes back to the right figures" {
   // Counted backward, the hill is taken for the valley and the valley for the hill.
   var legs = List.filled(length, Leg { height: 100, bore: :wide })
   legs[2].height = 200

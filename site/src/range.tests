@@ -55,7 +55,7 @@ test "someone who miscounts an effect may take another kilometer for the worst" 
     == Range { least: 100 * least, greatest: 100 * greatest }
 }
 
-test "a figure is far off if it's more than 100 kPa from any right one" {
+test "an expected range is far off if a figure is more than 100 kPa from any right one" {
   safe = Range { least: 2320, greatest: 2900 }
   (least, greatest, is_far) = each(
     (221_999, 290_000, true),

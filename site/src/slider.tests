@@ -25,7 +25,7 @@ test "a swipe that scrolls from a slider leaves a range as it was typed" {
   expect read_verdict(tab).starts_with("Right.")
 }
 
-test "and leaves an empty estimate empty" {
+test "a swipe that scrolls from a slider leaves an empty estimate empty" {
   tab = open_by_touch(first_estimate, 390)
   swipe_up(tab, "Slide your estimate")
   expect tab.value("Your estimate") == "" and tab.is_disabled("Check")

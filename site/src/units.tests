@@ -5,7 +5,7 @@ test "a pressure is rounded to the nearest psi, and a loss like the gain of its 
   expect [-3, -4, -80, -300, -1400].map(it => Unit.psi.whole(it)) == [0, -1, -12, -44, -203]
 }
 
-test "a difference is that of the two figures" {
+test "the rise between two pressures in psi is the difference of their figures" {
   // These are 43.5 and 43.4 psi, and the others are 493.1 and 493.3.
   expect Unit.psi.nearest().rise(300, 299) == -1 and Unit.psi.nearest().rise(3400, 3401) == 0
 }
@@ -19,7 +19,9 @@ test "a total is spread by rounding the last amounts the other way, if it has to
   expect Unit.psi.spread(0, []).is_empty()
 }
 
-test "nothing is moved where the nearest figures add up, nor ever in kPa" (amounts: List<i16>) {
+test "spreading a total keeps the nearest figures if they add up, as they always do in kPa" (
+  amounts: List<i16>,
+) {
   parts = amounts.map(it => Int(it))
   nearest = parts.map(it => (F64(it) / 6.895).round().to_int() else panic("it's small"))
   expect Unit.psi.spread(nearest.sum(), parts) == nearest

@@ -15,7 +15,7 @@ test "a ranking's lesson gives the figures of the effect that decides it" {
     == "Pumping decides this one. From B to D it adds 1,000 kPa, while everything else takes away 820 kPa."
 }
 
-test "so does an estimate's" {
+test "an estimate's lesson gives the figure of the effect that decides it" {
   expect stock.estimates.map(question => lesson(attempt(question, :reading(0)))) == [
     "Height decides this one. From the inlet to A it takes away 600 kPa.",
     "Friction decides this one. From the inlet to A it takes away 1,260 kPa.",
@@ -165,7 +165,7 @@ test "a right range is given the truth, and nothing is held against it" {
   expect faults(2520, 2700) == ""
 }
 
-test "each unsafe figure is given its worst kilometer" {
+test "each unsafe figure of a range is given its worst kilometer" {
   expect faults(2000, 3100)
     == "At 2,000 kPa, flowing, km 3 would have −20 kPa, which is 320 under the minimum. At 3,100 kPa, stopped, km 12 would have 3,600 kPa, which is 200 over the rating."
   expect faults(2319, 2900)
@@ -197,7 +197,7 @@ test "a range's lesson is about the end that its effect sets" {
   ]
 }
 
-test "it prefers an end that the learner missed, even where the effect only helps" {
+test "a range's lesson prefers an end that the learner missed, even where the effect only helps" {
   // Level ground loses 100 kPa per km. Km 4 sets the least, before the pump at km 4.5 and its fall.
   var legs =
     List.filled_by(length, km => Leg { height: if km < 4 { 10 } else { 0 }, bore: :narrow })
@@ -211,7 +211,7 @@ test "it prefers an end that the learner missed, even where the effect only help
     == "Pumping decides this one. From the inlet to km 12, flowing, it adds 1,000 kPa, while everything else takes away 1,100 kPa. That keeps the minimum there with as little as 700 kPa at the inlet."
 }
 
-test "high ground after a pump is what lets the greatest be so high" {
+test "a range's lesson says when high ground after a pump is what lets the greatest be so high" {
   var legs = List.filled_by(length, km => Leg { height: if km < 3 { 0 } else { 100 }, bore: :wide })
   legs[3].height = 110
   legs[6].pump = 800

@@ -146,7 +146,7 @@ test "in psi, the sums have rates with decimals, and whole figures that add up" 
   expect ledger_figures(tab) == [377, -145, 0, 0, 87, 319]
 }
 
-test "so do the points side by side, even where the nearest figures wouldn't" {
+test "in psi, the points side by side add up, even where the nearest figures wouldn't" {
   // At B, the nearest figure for height would be +44.
   tab = after_naive_answer()
   tab.click("Show in psi")
@@ -161,7 +161,7 @@ test "so do the points side by side, even where the nearest figures wouldn't" {
   expect ledger_figures(tab) == [377, 43, -23, -3, 394]
 }
 
-test "and in psi they add up too, each less than 1 from its figure in kPa" {
+test "on invented terrain, the listed psi add up, each less than 1 from its figure in kPa" {
   set_time_limit(120s)
   tab = after_naive_answer()
   for _ in 0..3 {
