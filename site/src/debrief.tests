@@ -221,6 +221,23 @@ test "a marked point gives up its labels to a reading beside it, and then gets t
   expect tab.texts(css(".tag")) == ["A 580", "B 2,720", "C 1,490", "D 2,390"]
 }
 
+fn after_first_range() -> BrowserTab {
+  tab = open_at(first_range)
+  give_range(tab, 2000, 3100)
+  tab
+}
+
+test "a range's two readings give way to one beside them, and km 1 has no room for a height" {
+  tab = after_first_range()
+  tab.type("Move along the line", "4")
+  expect tab.texts(css(".tag")) == ["2,310", "760"]
+  tab.type("Move along the line", "10")
+  expect tab.texts(css(".tag")) == ["300", "1,510"]
+  tab.type("Move along the line", "1")
+  expect tab.texts(css(".tag")) == ["300", "2,310", "1,780"]
+  expect tab.texts(css(".height small")) == ["Inlet", "km 3", "km 12"]
+}
+
 fn expect_whole_line(tab: BrowserTab, lowest: Str, highest: Str) {
   expect tab.texts(css(".whole-line")) == [
     "At the km marks: lowest {lowest}, highest {highest}. A pump's intake can be lower, and its outlet higher.",
@@ -252,12 +269,6 @@ test "the highest of the km marks leaves out a pump's outlet, and says that it c
   tab = open_at(question_about(line, :rank([3, 6, 9, 11])))
   rank(tab, "ABC")
   expect_whole_line(tab, "580 kPa at km 3", "2,910 kPa at km 7")
-}
-
-fn after_first_range() -> BrowserTab {
-  tab = open_at(first_range)
-  give_range(tab, 2000, 3100)
-  tab
 }
 
 test "a range that forgets the stopped line is told so, in either unit and in the logbook" {
@@ -371,6 +382,24 @@ test "in psi, an estimate's verdict and key give the learner's figure too, and i
   expect tab.texts(css("#verdict"))
     == ["Not quite. The gauge reads 290 psi. You said 348, which is 58 too high."]
   expect tab.texts(css(".key .guess")) == ["You: 348"] and not tab.screen().contains("kPa")
+}
+
+test "an estimate is marked in kPa, even where a right one and a miss read the same in psi" {
+  (kpa, mark) = each((2100, "Right."), (2101, "Not quite."))
+  tab = open_at(first_estimate)
+  give_estimate(tab, kpa)
+  tab.click("Show in psi")
+  expect read_verdict(tab) == "{mark} The gauge reads 290 psi. You said 305, which is 15 too high."
+}
+
+test "in psi, an estimate that counts friction on a stopped line is still told so" {
+  tab = open_at(question_about(stock.opener.line.with_flow(false), :estimate(11)))
+  give_estimate(tab, 2390)
+  tab.click("Show in psi")
+  expect read_verdict(tab)
+    == "Not quite. The gauge reads 406 psi. You said 347, which is 59 too low."
+  expect read_lesson(tab)
+    == "{flow_sentence}Height decides this one. From the inlet to A it takes away 58 psi."
 }
 
 test "a range in psi gives its limits, and follows the other switches" {

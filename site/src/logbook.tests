@@ -88,3 +88,17 @@ test "a range's verdict and lesson read the same from the logbook after a reload
   reopen_terrain(tab, 1)
   expect tab.texts(css("dialog .verdict p")) == said
 }
+
+test "a range opens from the logbook flowing at its least, whatever was switched on in the drill" {
+  tab = open_at(first_range)
+  give_range(tab, 2320, 2900)
+  switches = ["Greatest safe inlet", "As I see it", "Stop the flow"]
+  for switch in switches { tab.click(switch) }
+  expect switches.all(switch => tab.is_checked(switch))
+
+  reopen_terrain(tab, 1)
+  expect not switches.any(switch => tab.is_checked(switch))
+  expect tab.texts(css("dialog .givens div"))[0] == "Inlet 2,320 kPa"
+  expect tab.is_visible("How the pressure at km 3 adds up")
+  expect tab.texts(css("dialog .ledger b")) == ["2,320", "−1,900", "−120", "300"]
+}

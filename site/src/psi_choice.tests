@@ -36,6 +36,21 @@ test "with psi on, each kind is asked in kPa and then shown in psi, after a relo
   expect_in_psi(tab)
 }
 
+test "a reload keeps the choice of psi, but puts the flow and the sums back as they opened" {
+  tab = open_tab("/")
+  rank(tab, "BDC")
+  tab.click("Stop the flow")
+  tab.click("Show in psi")
+  tab.type("Move along the line", "12")
+  expect tab.texts(css(".tag")) == ["A 102", "B 421", "C 247", "450"]
+  expect tab.texts(css(".ledger b")) == ["377", "−14", "0", "0", "0", "+87", "450"]
+
+  tab.reload()
+  expect not tab.is_checked("Stop the flow") and tab.is_checked("Show in psi")
+  expect tab.is_visible("How the pressure at A adds up")
+  expect tab.texts(css(".ledger b")) == ["377", "−276", "−17", "84"]
+}
+
 test "with psi on, an estimate's own column is in kPa until it's checked" {
   tab = first_answer_in_psi()
   tab.click("Next terrain")

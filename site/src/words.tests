@@ -289,6 +289,14 @@ test "in psi, a range's faults agree with the limits and the ends that are shown
     == "The safe range is 322 to 435 psi. Km 3 sets the least, flowing, and km 12 sets the greatest, stopped. You said {ending}"
 }
 
+test "two faults that differ in kPa are said once if they read the same in psi" {
+  expect faults(3000, 3001)
+    == "At 3,000 kPa, stopped, km 12 would have 3,500 kPa, which is 100 over the rating. At 3,001 kPa, stopped, km 12 would have 3,501 kPa, which is 101 over the rating."
+  expect verdict(attempt(first_range, :range(3000, 3001)), unit: :psi).ends_with(
+    "You said 435 to 435 psi. At 435 psi, stopped, km 12 would have 508 psi, which is 15 over the rating."
+  )
+}
+
 test "in psi, what's given away is the difference of the figures, and says if that falls short" {
   // The range is 336.48 to 420.59 psi. 2,600 kPa is 377.08 psi, and 2,596 is 376.505.
   (least, greatest, ending) = each(
@@ -306,6 +314,12 @@ test "in psi, a range's lesson leads from the inlet to the limit, whatever press
   line = first_range.line.with_inlet(each(2400, 2500, 2600, 2700))
   expect lesson(attempt(question_about(line, :range(3400)), :range(0, 0)), unit: :psi)
     == "Height decides this one. From the inlet to km 3, flowing, it takes away 276 psi, while everything else takes away 17 psi. So the inlet needs at least 337 psi to leave the minimum there."
+}
+
+test "in psi, a lesson that begins with the stopped line goes on to the effect that decides" {
+  question = question_about(first_range.line, :range(3400), :pumping)
+  expect lesson(attempt(question, :range(2320, 3280)), unit: :psi)
+    == "{stop_sentence}Pumping decides this one. From the inlet to km 12, stopped, it adds 87 psi, while everything else takes away 14 psi. So the inlet can have at most 420 psi before the rating is passed there."
 }
 
 // The pressures, gains and losses in a text, which are all its numbers but the kilometers.
