@@ -1,8 +1,8 @@
 // An open question, with the controls for answering it.
 import extra/sortable { Sortable }
-import ./line { Km, Line }
+import ./line { Km, Line, most_pressure }
 import ./markers { Flagpole, Standpipe }
-import ./question { Question, Reply, most_pressure, slider_step, tolerance }
+import ./question { Question, Reply, slider_step, tolerance }
 import ./range { Rating, margin }
 import ./ranking { Ranking }
 import ./scene { Height, Scene }

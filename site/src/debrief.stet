@@ -1,10 +1,10 @@
 // An answered question: the pressure line, the true readings, and what decided it.
 import icons { Icon }
 import ./drill { Attempt }
-import ./line { Km, Line, length }
+import ./line { Km, Line, least_pressure, length }
 import ./markers { GuessMark, Standpipe }
 import ./plot
-import ./question { Question, least_pressure }
+import ./question { Question }
 import ./range { End, Rating, limits, rounding_at, safe_range, setting_km }
 import ./scene { Height, Scene }
 import ./session
@@ -162,7 +162,7 @@ view PressureLine(line: Line, rating: Rating?, weights: Weights?) {
     }
     <path class="true" d={plot.pressure_path(line)}/>
     if weights is some(fitted) {
-      <path class="expected" d={plot.expected_path(line, fitted)}/>
+      <path class="expected" d={plot.expected_path(line, fitted.percents())}/>
     }
   </svg>
 }
@@ -187,7 +187,7 @@ view Key(
     }
     if guess is some(kpa) { <li class="guess">"You: {words.reading(kpa, rounding)}"</li> }
     if weights is some(fitted) {
-      expected = fitted.expected(line, probe)
+      expected = fitted.percents().expected_kpa(line, probe)
       figure = if rating is some(kpa) {
         limits(kpa).figure_for(expected, rounding)
       } else {

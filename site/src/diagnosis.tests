@@ -1,5 +1,5 @@
+import ./expectation { Percent }
 import ./samples { sure }
-import ./weights { Percent }
 
 fn with_friction(low: Int, percent: Int, high: Int) -> Text {
   diagnosis(Weights { height: sure, friction: Weight { percent, low, high }, pumping: sure })

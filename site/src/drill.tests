@@ -1,6 +1,7 @@
 import random
+import ./expectation { Percent }
 import ./samples { Learner, exactly, sure }
-import ./weights { Percent, Weight }
+import ./weights { Weight }
 
 fn played(learner: Learner, rounds: Int, seed: Int, error: Int = 0) -> Drill {
   var drill = Drill(), rng = random.new(seed)

@@ -3,10 +3,11 @@
 // The learner is taken to expect the inlet's pressure plus each effect times its weight, give or
 // take some error, and now and then to slip altogether. Every combination of weights on a grid is
 // scored by how likely it makes the answers, which by Bayes' rule says how likely it is itself.
-import ./line { Changes, Effect, Kpa, Line }
-import ./question { Question, Reply, least_pressure, most_pressure }
-import ./range { End, all_changes, margin, setting_km }
-import ./weights { Percent, Weight, Weights }
+import ./expectation { Percent, all_changes }
+import ./line { Changes, Effect, Kpa, Line, least_pressure, most_pressure }
+import ./question { Question, Reply }
+import ./range { End, margin, setting_km }
+import ./weights { Weight, Weights }
 
 pub data Answer { question: Question, reply: Reply }
 
@@ -32,7 +33,7 @@ table prior(percent: Percent) -> F64 {
   else      => 0.02
 }
 
-// One combination of weights, as fractions.
+// One combination of weights. It has fractions in place of `Percents`, since the odds are floats.
 data Mind { height: F64, friction: F64, pumping: F64 }
 
 fn Mind.feels(self, changes: Changes) -> F64 {

@@ -1,7 +1,8 @@
 // Explains the drill, and what it simplifies.
 import widgets/dialog
 import ./fit { remembered }
-import ./question { least_gap, least_pressure, underrated_percent }
+import ./line { least_pressure }
+import ./question { least_gap, underrated_percent }
 import ./range { margin }
 import ./units { Unit }
 

@@ -4,6 +4,11 @@ import json { Json }
 
 pub const length = 12
 
+// The pressures that a question's line may have. The least is well above a vacuum, so the pipe runs
+// full and the pressure line stays clear of the hills. The most is the end of the gauge.
+pub const least_pressure = 300
+pub const most_pressure = 4000
+
 pub type Km = Int where 0 <= it <= length
 pub type Meters = Int where 0 <= it <= 300
 pub type Kpa = Int where 0 <= it <= 5000

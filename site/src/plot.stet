@@ -1,8 +1,8 @@
 // Where things go in the picture. Positions are percents of its width and height, so the shapes
 // stretch to any screen while the labels on top of them keep their size.
 import random
+import ./expectation { Percents }
 import ./line { Km, Line, length }
-import ./weights { Weights }
 
 const left = 7.0
 const percent_per_km = 7.4
@@ -116,9 +116,9 @@ fn true_corners(line: Line) -> List<Text> { corners(line, 100, km => line.pressu
 // The sloping pressure line.
 pub fn pressure_path(line: Line) -> Text { "M " + true_corners(line).join(" L ") }
 
-// The pressure line as someone with these weights would draw it.
-pub fn expected_path(line: Line, weights: Weights) -> Text {
-  "M " + corners(line, weights.pumping.percent, km => weights.expected(line, km)).join(" L ")
+// The pressure line as someone who counts these percents would draw it.
+pub fn expected_path(line: Line, percents: Percents) -> Text {
+  "M " + corners(line, percents.pumping, km => percents.expected_kpa(line, km)).join(" L ")
 }
 
 // The space between the pipe and the pressure line.

@@ -1,10 +1,10 @@
 // What every question promises the learner. These are proved, and none of it runs.
+import ./expectation { Percents, all_changes }
 import ./ledger
 import ./line { Effect, Km, Kpa, Line, length }
-import ./question { Focus, Question, Share, expected_hundredths, is_swapped }
+import ./question { Focus, Question, Share, is_swapped }
 import ./range {
-  End, Percents, Range, Rating, all_changes, answer_figures, expected_range, flowing_range, limits,
-  rounding_at, safe_range, setting_km,
+  End, Range, Rating, answer_figures, flowing_range, limits, rounding_at, safe_range, setting_km,
 }
 import ./units { Rounding, Unit }
 import ./weights { Weights }
@@ -99,7 +99,7 @@ pub proof fn the_pressure_line_stays_under_the_ceiling(
 // The claims below rest on `expected_hundredths`, so this checks it against what neglect means.
 pub proof fn neglect_scales_one_effect(line: Line, km: Km, effect: Effect, percent: Share) {
   spec changes = line.changes(km)
-  claim expected_hundredths(line, km, effect, percent)
+  claim Percents.counting(effect, percent).expected_hundredths(line, km)
     == 100 * line.inlet_pressure + match effect {
       :height => percent * changes.height + 100 * (changes.friction + changes.pumping)
       :friction => percent * changes.friction + 100 * (changes.height + changes.pumping)
@@ -109,10 +109,11 @@ pub proof fn neglect_scales_one_effect(line: Line, km: Km, effect: Effect, perce
 
 // Whether this is how someone ranks the points if they count the effect at this percent.
 spec fn is_ranked_as_expected(line: Line, order: [Km], effect: Effect, percent: Share) -> Bool {
+  percents = Percents.counting(effect, percent)
   every later in 0..order.size {
     every earlier in 0..later {
-      expected_hundredths(line, order[earlier], effect, percent)
-        >= expected_hundredths(line, order[later], effect, percent)
+      percents.expected_hundredths(line, order[earlier])
+        >= percents.expected_hundredths(line, order[later])
     }
   }
 }
@@ -126,7 +127,9 @@ pub proof fn neglect_spoils_a_ranking(question: Question, percent: Share, order:
   // A right order that's also the expected one would leave no pair swapped, but some pair is.
   if question.is_right(:order(order)) {
     prove every high in order {
-      every low in order { not is_swapped(question.line, high, low, question.focus) }
+      every low in order {
+        not is_swapped(question.line, high, low, question.focus.percents())
+      }
     } by {
       more_neglect_keeps_a_swap(question.line, high, low, question.focus, percent)
     }
@@ -134,17 +137,20 @@ pub proof fn neglect_spoils_a_ranking(question: Question, percent: Share, order:
 }
 
 proof fn more_neglect_keeps_a_swap(line: Line, high: Km, low: Km, focus: Focus, percent: Share) {
+  spec percents = Percents.counting(focus.effect, percent)
+
   require percent <= focus.percent
-  claim if is_swapped(line, high, low, focus) {
-    expected_hundredths(line, high, focus.effect, percent)
-      < expected_hundredths(line, low, focus.effect, percent)
+
+  claim if is_swapped(line, high, low, focus.percents()) {
+    percents.expected_hundredths(line, high) < percents.expected_hundredths(line, low)
   }
 }
 
 // Nor can they give the reading that they expect.
 pub proof fn neglect_spoils_an_estimate(question: Question, percent: Share, mark: Km, kpa: Kpa) {
   require percent <= question.focus.percent and question.ask == :estimate(mark)
-  require 100 * kpa == expected_hundredths(question.line, mark, question.focus.effect, percent)
+  require 100 * kpa
+    == Percents.counting(question.focus.effect, percent).expected_hundredths(question.line, mark)
   claim not question.is_right(:reading(kpa))
 }
 
@@ -156,7 +162,8 @@ pub proof fn neglect_spoils_a_rounded_estimate(
   mark: Km,
   kpa: Kpa,
 ) {
-  spec expected = expected_hundredths(question.line, mark, question.focus.effect, percent)
+  spec expected =
+    Percents.counting(question.focus.effect, percent).expected_hundredths(question.line, mark)
 
   require question.survives_rounding()
   require percent <= question.focus.percent and question.ask == :estimate(mark)
@@ -175,8 +182,8 @@ pub proof fn a_caught_learner_misses_a_ranking(
   require weights.are_caught_by(question)
   require every later in 0..order.size {
     every earlier in 0..later {
-      weights.expected(question.line, order[later])
-        < weights.expected(question.line, order[earlier]) + 20
+      weights.percents().expected_kpa(question.line, order[later])
+        < weights.percents().expected_kpa(question.line, order[earlier]) + 20
     }
   }
 
@@ -190,7 +197,7 @@ pub proof fn a_caught_learner_misses_an_estimate(
   kpa: Kpa,
 ) {
   require weights.are_caught_by(question) and question.ask == :estimate(mark)
-  require (kpa - max(0, min(weights.expected(question.line, mark), 4000))).abs() < 10
+  require (kpa - max(0, min(weights.percents().expected_kpa(question.line, mark), 4000))).abs() < 10
   claim not question.is_right(:reading(kpa))
 }
 
@@ -333,20 +340,20 @@ spec fn seems_to_gain(line: Line, km: Km, percents: Percents, hundredths: Int) -
 // The claims below rest on `expected_range`, so this checks it against what seeming safe means. At
 // each end, no kilometer seems to pass that end's limit, and one seems just to reach it.
 pub proof fn an_expected_range_is_what_seems_safe(line: Line, rating: Rating, percents: Percents) {
-  spec expected = expected_range(all_changes(line), rating, percents)
+  spec expected = percents.expected_range(all_changes(line), rating)
   claim every km in 0..=length {
     every is_flowing: Bool {
-      expected.least + felt_gain(line, km, is_flowing, percents) >= 100 * 300
-        and expected.greatest + felt_gain(line, km, is_flowing, percents) <= 100 * rating
+      expected.least_hundredths + felt_gain(line, km, is_flowing, percents) >= 100 * 300
+        and expected.greatest_hundredths + felt_gain(line, km, is_flowing, percents) <= 100 * rating
     }
   }
 
   claim any km in 0..=length {
-    seems_to_gain(line, km, percents, 100 * 300 - expected.least)
+    seems_to_gain(line, km, percents, 100 * 300 - expected.least_hundredths)
   }
 
   claim any km in 0..=length {
-    seems_to_gain(line, km, percents, 100 * rating - expected.greatest)
+    seems_to_gain(line, km, percents, 100 * rating - expected.greatest_hundredths)
   }
 
   spec all = all_changes(line)
@@ -357,19 +364,19 @@ pub proof fn an_expected_range_is_what_seems_safe(line: Line, rating: Rating, pe
 
   prove every i in 0..26 { all[i] == line.with_flow(i < 13).changes(i % 13) }
   prove any i in 0..26 {
-    expected.least + felt_gain(line, i % 13, i < 13, percents) == 100 * 300
+    expected.least_hundredths + felt_gain(line, i % 13, i < 13, percents) == 100 * 300
   }
 
   prove any i in 0..26 {
-    expected.greatest + felt_gain(line, i % 13, i < 13, percents) == 100 * rating
+    expected.greatest_hundredths + felt_gain(line, i % 13, i < 13, percents) == 100 * rating
   }
 
   prove any i in 0..26 {
-    seems_to_gain(line, i % 13, percents, 100 * 300 - expected.least)
+    seems_to_gain(line, i % 13, percents, 100 * 300 - expected.least_hundredths)
   }
 
   prove any i in 0..26 {
-    seems_to_gain(line, i % 13, percents, 100 * rating - expected.greatest)
+    seems_to_gain(line, i % 13, percents, 100 * rating - expected.greatest_hundredths)
   }
 }
 
@@ -381,9 +388,9 @@ spec fn is_far_off(
   least: Kpa,
   greatest: Kpa,
 ) -> Bool {
-  expected = expected_range(all_changes(line), rating, percents)
-  (expected.least - 100 * least).abs() > 100 * 100
-    or (expected.greatest - 100 * greatest).abs() > 100 * 100
+  expected = percents.expected_range(all_changes(line), rating)
+  (expected.least_hundredths - 100 * least).abs() > 100 * 100
+    or (expected.greatest_hundredths - 100 * greatest).abs() > 100 * 100
 }
 
 // Someone who underrates the effect is far from every right answer.

@@ -1,13 +1,11 @@
 // What makes a question fair, what makes an effect decide it, and how a reply is marked.
 import json { Json }
-import ./line { Effect, Km, Kpa, Line, length }
-import ./range { Percents, Range, Rating, all_changes, expected_range, flowing_range, safe_range }
+import ./expectation { ExpectedRange, Percents, all_changes }
+import ./line { Effect, Km, Kpa, Line, least_pressure, length, most_pressure }
+import ./range { End, Range, Rating, flowing_range, least_width, margin, safe_range }
 
 // Points to be ranked differ by at least this many kPa.
 pub const least_gap = 150
-
-// A safe range is at least this many kPa wide, so that the margins at its ends don't cross.
-pub const least_width = 400
 
 // An estimate is right if it's within this many kPa.
 pub const tolerance = 100
@@ -17,10 +15,6 @@ pub const slider_step = 10
 
 // A weight of this percent or less counts as underrating an effect.
 pub const underrated_percent = 80
-
-// Well above a vacuum, so the pipe runs full and the pressure line stays clear of the hills.
-pub const least_pressure = 300
-pub const most_pressure = 4000
 
 // The pressure line stays below this many meters, so that it fits in the picture.
 pub const ceiling = 460
@@ -36,6 +30,9 @@ pub type Share = Int where -100 <= it <= 100
 
 // A question is built to catch anyone who counts the effect at this percent of its size, or less.
 pub data Focus { effect: Effect, percent: Share } where 0 <= percent < 100
+
+// The mildest neglect that has to be caught.
+pub fn Focus.percents(self) -> Percents { Percents.counting(@effect, @percent) }
 
 pub type Question { pub readonly line: Line, pub readonly ask: Ask, pub readonly focus: Focus }
   claim is_workable(@line)
@@ -105,24 +102,18 @@ fn is_clear(line: Line, ask: Ask) -> Bool {
   true
 }
 
-// The pressure that someone expects if they count one effect at this percent and the others in
-// full. It's in hundredths of a kPa, so that nothing is rounded.
-pub fn expected_hundredths(line: Line, km: Km, effect: Effect, percent: Share) -> Int {
-  100 * line.pressure(km) - (100 - percent) * line.changes(km).of(effect)
-}
-
 // Whether the first point has the higher pressure, but seems to have the lower.
-pub fn is_swapped(line: Line, high: Km, low: Km, focus: Focus) -> Bool {
+pub fn is_swapped(line: Line, high: Km, low: Km, percents: Percents) -> Bool {
   line.pressure(high) > line.pressure(low)
-    and expected_hundredths(line, high, focus.effect, focus.percent)
-      < expected_hundredths(line, low, focus.effect, focus.percent)
+    and percents.expected_hundredths(line, high) < percents.expected_hundredths(line, low)
 }
 
 fn is_decisive(line: Line, ask: Ask, focus: Focus) -> Bool {
   match ask {
-    :rank(marks) => marks.any(high => marks.any(low => is_swapped(line, high, low, focus)))
+    :rank(marks) =>
+      marks.any(high => marks.any(low => is_swapped(line, high, low, focus.percents())))
     :estimate(mark) => {
-      expected = expected_hundredths(line, mark, focus.effect, focus.percent)
+      expected = focus.percents().expected_hundredths(line, mark)
       (expected - 100 * line.pressure(mark)).abs() > 100 * tolerance
     }
     :range(rating) => decides_range(line, rating, focus)
@@ -134,11 +125,20 @@ fn is_decisive(line: Line, ask: Ask, focus: Focus) -> Bool {
 fn decides_range(line: Line, rating: Rating, focus: Focus) -> Bool {
   (safe, changes) = (safe_range(line, rating), all_changes(line))
   for percent in -100..=focus.percent {
-    expected = expected_range(changes, rating, Percents.counting(focus.effect, percent))
-    if not safe.is_far_from(expected) { return false }
+    expected = Percents.counting(focus.effect, percent).expected_range(changes, rating)
+    if not is_far_from(expected, safe) { return false }
   }
 
   true
+}
+
+// Whether the figure that's expected at this end is more than the tolerance from any right one.
+pub fn is_far_at(expected: ExpectedRange, safe: Range, end: End) -> Bool {
+  not (-100 * tolerance <= expected.inset_hundredths(safe, end) <= 100 * (margin + tolerance))
+}
+
+pub fn is_far_from(expected: ExpectedRange, safe: Range) -> Bool {
+  is_far_at(expected, safe, :least) or is_far_at(expected, safe, :greatest)
 }
 
 // Whether the effect still decides an estimate once what the learner expects has been rounded to
@@ -146,7 +146,7 @@ fn decides_range(line: Line, rating: Rating, focus: Focus) -> Bool {
 // It isn't a claim of the type, because a logbook that holds an older one would become unreadable.
 pub fn Question.survives_rounding(self) -> Bool {
   :estimate(mark) = @ask else return true
-  expected = expected_hundredths(@line, mark, @focus.effect, @focus.percent)
+  expected = @focus.percents().expected_hundredths(@line, mark)
   miss = expected.clamp(0, 100 * most_pressure) - 100 * @line.pressure(mark)
   miss.abs() >= 100 * (tolerance + slider_step)
 }

@@ -159,6 +159,19 @@ test "the stopped pressure line has to stay under 460 m, at the greatest" {
   expect is_asked(first_range.line, 3900) and not is_asked(first_range.line, 4000)
 }
 
+test "an expected range is far off if a figure is more than 100 kPa from any right one" {
+  safe = Range { least: 2320, greatest: 2900 }
+  (least_hundredths, greatest_hundredths, is_far) = each(
+    (221_999, 290_000, true),
+    (222_000, 300_000, false),
+    (232_000, 300_001, true),
+    (262_001, 290_000, true),
+    (262_000, 260_000, false),
+    (232_000, 259_999, true),
+  )
+  expect is_far_from(ExpectedRange { least_hundredths, greatest_hundredths }, safe) == is_far
+}
+
 test "an effect decides a range if neglecting it misses by more than 100 kPa" {
   // Friction has taken 120 kPa by km 3.
   line = first_range.line
@@ -174,7 +187,7 @@ test "an effect doesn't decide a range if neglecting it still more comes back to
   legs[5].height = 0
   line = Line { liquid: :water, duty: :light, inlet_pressure: 1500, inlet_height: 100, legs }
   safe = safe_range(line, 3000)
-  expect safe.is_far_from(expected_range(all_changes(line), 3000, Percents { height: 80 }))
+  expect is_far_from(Percents { height: 80 }.expected_range(all_changes(line), 3000), safe)
   expect not is_asked(line, 3000)
 }
 

@@ -1,12 +1,13 @@
 // The inlet pressures that are safe on a line, and how near to them two figures are. Nothing here
 // depends on the pressure that the line's inlet happens to have.
-import ./line { Changes, Effect, Km, Kpa, Line, length }
-import ./question { least_pressure, least_width, most_pressure, tolerance }
+import ./line { Km, Kpa, Line, least_pressure, most_pressure }
 import ./units { Rounding, Unit }
-import ./weights { Percent }
 
 // A figure is right at its true end, or up to this many kPa inside it.
 pub const margin = 200
+
+// A safe range is at least this many kPa wide, so that the margins at its ends don't cross.
+pub const least_width = 400
 
 // The most pressure that the pipe may hold.
 pub type Rating = Int where 0 < it <= most_pressure and it % 100 == 0
@@ -18,6 +19,7 @@ pub table End | is_flowing: Bool {
   greatest    | false
 }
 
+// The pressures from one end to the other, in kPa.
 pub data Range { least: Int, greatest: Int }
 
 pub fn Range.of(self, end: End) -> Int {
@@ -122,57 +124,4 @@ pub fn answer_figures(line: Line, rating: Rating, given: Range, unit: Unit) -> R
     least: if given.least <= given.greatest { min(least, greatest) } else { least },
     greatest,
   }
-}
-
-// The percent of each effect that someone counts.
-pub data Percents { height: Percent = 100, friction: Percent = 100, pumping: Percent = 100 }
-
-// One effect at this percent, and the others in full.
-pub fn Percents.counting(effect: Effect, percent: Percent) -> Percents {
-  match effect {
-    :height => Percents { height: percent }
-    :friction => Percents { friction: percent }
-    :pumping => Percents { pumping: percent }
-  }
-}
-
-// The changes up to every kilometer, flowing and then stopped. Someone who miscounts an effect may
-// take any of these for the worst.
-pub fn all_changes(line: Line) -> List<Changes> {
-  claim result.size == 26 and result.all(is_in_reach)
-
-  (flowing, stopped) = (line.with_flow(true), line.with_flow(false))
-  List.filled_by(length + 1, km => flowing.changes(km))
-    + List.filled_by(length + 1, km => stopped.changes(km))
-}
-
-// No line changes the pressure by more than this, so sums of such changes can't overflow.
-spec fn is_in_reach(changes: Changes) -> Bool {
-  -3600 <= changes.height <= 3600
-    and -2400 <= changes.friction <= 0
-    and 0 <= changes.pumping <= 60_000
-}
-
-// The range that seems safe to someone who counts these percents. It's in hundredths of a kPa, so
-// that nothing is rounded.
-pub fn expected_range(changes: [Changes], rating: Rating, percents: Percents) -> Range {
-  proved require changes.size > 0 and changes.all(is_in_reach)
-
-  Percents { height, friction, pumping } = percents
-  gains = changes.map(it => height * it.height + friction * it.friction + pumping * it.pumping)
-  Range {
-    least: 100 * least_pressure - (gains.min() else panic("a line has points")),
-    greatest: 100 * rating - (gains.max() else panic("a line has points")),
-  }
-}
-
-// Whether the figure that's expected at this end, in hundredths of a kPa, is more than the
-// tolerance from any right one.
-pub fn Range.is_far_at(self, end: End, expected: Range) -> Bool {
-  exact = Range { least: 100 * @least, greatest: 100 * @greatest }
-  not (-100 * tolerance <= exact.inset(end, expected.of(end)) <= 100 * (margin + tolerance))
-}
-
-pub fn Range.is_far_from(self, expected: Range) -> Bool {
-  @is_far_at(:least, expected) or @is_far_at(:greatest, expected)
 }

@@ -41,29 +41,3 @@ test "the range has just the inlet pressures that a walk down the pipe finds saf
     expect is_safe(line, rating, inlet) == (least <= inlet <= greatest)
   }
 }
-
-test "someone who miscounts an effect may take another kilometer for the worst" {
-  (percents, least, greatest) = each(
-    (Percents {}, 2320, 2900),
-    (Percents { height: 0 }, 490, 2800),
-    (Percents { friction: 80 }, 2296, 2900),
-    (Percents { pumping: 0 }, 2320, 3100),
-    // Counted backward, friction makes the stopped line seem the lower.
-    (Percents { friction: -100 }, 2200, 2390),
-  )
-  expect expected_range(all_changes(first_line), 3400, percents)
-    == Range { least: 100 * least, greatest: 100 * greatest }
-}
-
-test "an expected range is far off if a figure is more than 100 kPa from any right one" {
-  safe = Range { least: 2320, greatest: 2900 }
-  (least, greatest, is_far) = each(
-    (221_999, 290_000, true),
-    (222_000, 300_000, false),
-    (232_000, 300_001, true),
-    (262_001, 290_000, true),
-    (262_000, 260_000, false),
-    (232_000, 259_999, true),
-  )
-  expect safe.is_far_from(Range { least, greatest }) == is_far
-}

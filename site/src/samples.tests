@@ -2,11 +2,12 @@
 import random { Rng }
 import ./dealer { Kind, Plan, deal }
 import ./drill { Attempt }
+import ./expectation { Percent }
 import ./line { Bore, Effect, Km, Leg, Line, length }
 import ./question { Ask, Focus, Question, Reply }
 import ./range { Rating }
 import ./stock
-import ./weights { Percent, Weight, Weights }
+import ./weights { Weight, Weights }
 
 // A line of water whose pressures were worked out by hand. It has 4 km of pipe that loses 40 kPa
 // per km, then 5 km that loses 10 and 3 km that loses 100, and a pump of 600 kPa at km 6.5.

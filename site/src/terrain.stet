@@ -1,9 +1,10 @@
 // Invents lines and points to ask about. Nothing here has to be fair, since `Question.of` judges
 // each proposal. It only has to be varied, and to pass often enough.
 import random { Rng }
-import ./line { Bore, Duty, Effect, Km, Kpa, Leg, Line, Liquid, Meters, length }
-import ./question { least_pressure, least_width, most_pressure }
-import ./range { Rating, safe_range }
+import ./line {
+  Bore, Duty, Effect, Km, Kpa, Leg, Line, Liquid, Meters, least_pressure, length, most_pressure,
+}
+import ./range { Rating, least_width, safe_range }
 
 const full_turn = 6.283185307179586
 

@@ -1,11 +1,9 @@
 // How much of each effect a learner counts, and which ones need work.
 import json { Json }
-import ./line { Effect, Km, Line }
-import ./question { Question, most_pressure, slider_step, tolerance, underrated_percent }
-import ./range { Percents, all_changes, expected_range, safe_range }
-
-// At 100 an effect is counted in full, at 0 it's ignored, and below that it's counted backward.
-pub type Percent = Int where -100 <= it <= 150
+import ./expectation { Percent, Percents, all_changes }
+import ./line { Effect, most_pressure }
+import ./question { Question, is_far_from, slider_step, tolerance, underrated_percent }
+import ./range { safe_range }
 
 // The best guess at a weight, and the range that it's likely to be in.
 pub data Weight { percent: Percent, low: Percent, high: Percent }
@@ -27,6 +25,15 @@ pub fn Weights.of(self, effect: Effect) -> Weight {
     :friction => @friction
     :pumping => @pumping
   }
+}
+
+// The best guesses, without their doubt.
+pub fn Weights.percents(self) -> Percents {
+  claim result.height == @height.percent
+  claim result.friction == @friction.percent
+  claim result.pumping == @pumping.percent
+
+  Percents { height: @height.percent, friction: @friction.percent, pumping: @pumping.percent }
 }
 
 // The effects that are counted too little, with the least counted first. Those that tie keep the
@@ -59,40 +66,20 @@ pub fn Weights.are_settled(self) -> Bool {
   Effect.all.all(effect => @of(effect).low >= 90 and @of(effect).high <= 110)
 }
 
-// The pressure that someone with these weights would expect, to within a kPa.
-pub fn Weights.expected(self, line: Line, km: Km) -> Int {
-  spec truth = line.changes(km)
-  spec hundredths = 100 * line.inlet_pressure
-    + @height.percent * truth.height
-    + @friction.percent * truth.friction
-    + @pumping.percent * truth.pumping
-  claim (100 * result - hundredths).abs() < 100
-
-  changes = line.changes(km)
-  line.inlet_pressure + Effect.all.sum(effect => changes.of(effect) * @of(effect).percent) / 100
-}
-
 // Whether someone with all three of these weights gets the question wrong, even if they round each
 // pressure that they expect to the slider's step.
 pub fn Weights.are_caught_by(self, question: Question) -> Bool {
-  line = question.line
+  (line, percents) = (question.line, @percents())
   match question.ask {
     :rank(marks) => marks.any(high => marks.any(low => {
       line.pressure(high) > line.pressure(low)
-        and @expected(line, low) - @expected(line, high) >= 2 * slider_step
+        and percents.expected_kpa(line, low) - percents.expected_kpa(line, high) >= 2 * slider_step
     }))
     :estimate(mark) => {
-      miss = @expected(line, mark).clamp(0, most_pressure) - line.pressure(mark)
+      miss = percents.expected_kpa(line, mark).clamp(0, most_pressure) - line.pressure(mark)
       miss.abs() >= tolerance + slider_step
     }
-    :range(rating) => {
-      percents = Percents {
-        height: @height.percent,
-        friction: @friction.percent,
-        pumping: @pumping.percent,
-      }
-
-      safe_range(line, rating).is_far_from(expected_range(all_changes(line), rating, percents))
-    }
+    :range(rating) =>
+      is_far_from(percents.expected_range(all_changes(line), rating), safe_range(line, rating))
   }
 }

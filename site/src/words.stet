@@ -1,11 +1,11 @@
 // How figures and findings are put into words.
 import ./drill { Attempt }
+import ./expectation { Percents, all_changes }
 import ./ledger
 import ./line { Km, Kpa, Line, length }
-import ./question { Focus, Question, expected_hundredths, is_swapped }
+import ./question { Question, is_far_at, is_swapped }
 import ./range {
-  End, Percents, Range, Rating, all_changes, answer_figures, expected_range, limits, rounding_at,
-  safe_range, setting_km, worst_pressure,
+  End, Range, Rating, answer_figures, limits, rounding_at, safe_range, setting_km, worst_pressure,
 }
 import ./units { Rounding, Unit }
 
@@ -177,18 +177,19 @@ fn what_decides(attempt: Attempt, unit: Unit) -> Text {
 
 // This is about an end that neglecting the effect gets wrong, and prefers one that the learner did.
 fn how_it_sets_an_end(question: Question, given: Range, unit: Unit) -> Text {
-  (rating, Focus { effect, percent }) = (rating_of(question), question.focus)
+  (rating, effect, percents) =
+    (rating_of(question), question.focus.effect, question.focus.percents())
   safe = safe_range(question.line, rating)
-  expected = expected_range(all_changes(question.line), rating, Percents.counting(effect, percent))
-  spoiled = End.all.filter(it => safe.is_far_at(it, expected))
+  expected = percents.expected_range(all_changes(question.line), rating)
+  spoiled = End.all.filter(it => is_far_at(expected, safe, it))
   end = spoiled.min_by(it => safe.is_right_at(it, given.of(it)))
     else panic("every range has an end that its effect decides")
 
   // An effect that narrows the range does so at the kilometer that sets the end. One that widens it
   // may do nothing there, and helps at the kilometer that would otherwise be the worst.
   line = question.line.with_inlet(safe.of(end)).with_flow(end.is_flowing)
-  narrows = safe.inset(end, expected.of(end) / 100) < 0
-  km = if narrows { setting_km(line, end) } else { seems_worst(line, end, question.focus) }
+  narrows = expected.inset_hundredths(safe, end) < 0
+  km = if narrows { setting_km(line, end) } else { seems_worst(line, end, percents) }
   rounding = rounding_at(question.line, rating, end, unit)
   (own, rest) = ledger.split(line, 0, km, effect, rounding)
   inlet = pressure(safe.of(end), rounding)
@@ -202,9 +203,8 @@ fn how_it_sets_an_end(question: Question, given: Range, unit: Unit) -> Text {
   "From the inlet to km {km}, {flow_at(end)}, it {change(own, unit)}, while everything else {change(rest, unit)}. {outcome}"
 }
 
-fn seems_worst(line: Line, end: End, focus: Focus) -> Km {
-  felt =
-    List.filled_by(length + 1, km => expected_hundredths(line, km, focus.effect, focus.percent))
+fn seems_worst(line: Line, end: End, percents: Percents) -> Km {
+  felt = List.filled_by(length + 1, km => percents.expected_hundredths(line, km))
   felt.find_min_by(it => if end == :least { it } else { -it }) else panic("a line has points")
 }
 
@@ -215,7 +215,7 @@ fn change(figure: Int, unit: Unit) -> Text {
 // Finds two points that would change places without the effect, and gives the nearer one first. It
 // prefers a pair that the learner had the wrong way round, and then the widest gap in pressure.
 fn telling_pair(question: Question, given: [Km]) -> (Km, Km) {
-  (line, ignoring) = (question.line, Focus { ..question.focus, percent: 0 })
+  (line, ignoring) = (question.line, Percents.counting(question.focus.effect, 0))
   var pairs = List<(Bool, Int, Km, Km)>()
   for high_place, high in given {
     for low_place, low in given {

@@ -1,7 +1,7 @@
 import ./dealer { Kind, Plan, deal }
 import ./line { Effect, Leg, Liquid }
 import ./player { numbers }
-import ./question { Reply }
+import ./question { Focus, Reply }
 import ./samples {
   attempt, dealt, first_estimate, first_range, flow_sentence, gentler_range, question_about,
   stop_sentence,
