@@ -5,9 +5,10 @@ import ./line { Km, Line, least_pressure, length }
 import ./markers { GuessMark, Standpipe }
 import ./plot
 import ./question { Question }
-import ./range { End, Rating, limits, rounding_at, safe_range, setting_km }
+import ./range { End, Rating, limits, safe_range, setting_km }
 import ./scene { Height, Scene }
 import ./session
+import ./shown_range { round_inward, round_keeping_side, rounding_at }
 import ./units { Rounding, Unit }
 import ./weights { Weights }
 import ./words
@@ -181,7 +182,7 @@ view Key(
   <ul class="key">
     <li>"Pressure line: its height above the pipe is the pressure"</li>
     if rating is some(kpa) {
-      figures = limits(kpa).figures(unit)
+      figures = round_inward(limits(kpa), unit)
       <li class="minimum">"Minimum: {words.labeled(figures.least, unit)}"</li>
       <li class="rating">"Rating: {words.labeled(figures.greatest, unit)}"</li>
     }
@@ -189,7 +190,7 @@ view Key(
     if weights is some(fitted) {
       expected = fitted.percents().expected_kpa(line, probe)
       figure = if rating is some(kpa) {
-        limits(kpa).figure_for(expected, rounding)
+        round_keeping_side(limits(kpa), expected, rounding)
       } else {
         rounding.figure(expected)
       }

@@ -1,5 +1,6 @@
 // The list of gains and losses that explains the pressure at one point.
 import ./line { Bore, Changes, Effect, Km, Line, length }
+import ./shares { share, spread }
 import ./units { Rounding }
 
 // A descent is a climb of less than nothing, and a pump is known by the kilometer before it.
@@ -61,10 +62,10 @@ pub fn subtotals(line: Line, km: Km, rounding: Rounding) -> Changes {
 
   (exact, unit) = (line.changes(km), rounding.unit)
   total = rounding.rise(line.inlet_pressure, line.pressure(km))
-  pumps = pump_entries(line, km).sum(it => unit.whole(it.kpa))
-  pipes = pipe_entries(line, km).sum(it => unit.whole(it.kpa))
-  pumping = unit.share(total, exact.pumping, [exact.friction, exact.height], pumps)
-  friction = unit.share(total - pumping, exact.friction, [exact.height], pipes)
+  pumps = pump_entries(line, km).sum(it => unit.nearest().figure(it.kpa))
+  pipes = pipe_entries(line, km).sum(it => unit.nearest().figure(it.kpa))
+  pumping = share(unit, total, exact.pumping, [exact.friction, exact.height], pumps)
+  friction = share(unit, total - pumping, exact.friction, [exact.height], pipes)
   Changes { height: total - pumping - friction, friction, pumping }
 }
 
@@ -78,11 +79,11 @@ pub fn figures(line: Line, km: Km, rounding: Rounding) -> List<Int> {
   unit = rounding.unit
   pipes = pipe_entries(line, km).map(it => it.kpa)
   pumps = pump_entries(line, km).map(it => it.kpa)
-  proof units.a_near_total_can_be_spread(unit, friction, pipes)
-  proof units.a_near_total_can_be_spread(unit, pumping, pumps)
+  proof shares.a_near_total_can_be_spread(unit, friction, pipes)
+  proof shares.a_near_total_can_be_spread(unit, pumping, pumps)
   var listed: List<Int> = [height]
-  listed.append(unit.spread(friction, pipes))
-  listed.append(unit.spread(pumping, pumps))
+  listed.append(spread(unit, friction, pipes))
+  listed.append(spread(unit, pumping, pumps))
   listed
 }
 
@@ -99,7 +100,7 @@ pub fn split(line: Line, from: Km, to: Km, effect: Effect, rounding: Rounding) -
   rest = line.pressure(to) - line.pressure(from) - own
   total = rounding.rise(line.pressure(from), line.pressure(to))
   listed = subtotals(line, to, rounding).of(effect) - subtotals(line, from, rounding).of(effect)
-  figure = rounding.unit.share(total, own, [rest], listed)
+  figure = share(rounding.unit, total, own, [rest], listed)
   (figure, total - figure)
 }
 

@@ -75,7 +75,7 @@ test "on any line, an effect's rows add up to its subtotal, and the nearest are 
   var rng = random.new(seed)
   line = propose_line(edit rng, effect, is_flowing)
   (listed, shown) = (entries(line, km), figures(line, km, in_psi))
-  nearest = listed.map(it => Unit.psi.whole(it.kpa))
+  nearest = listed.map(it => in_psi.figure(it.kpa))
   var could_be_nearest = nearest.sum() == shown.sum()
   for cause in Effect.all {
     rows = List.filled_by(listed.size, i => i).filter(i => listed[i].cause.effect() == cause)

@@ -3,9 +3,8 @@ import ./expectation { Percents, all_changes }
 import ./ledger
 import ./line { Effect, Km, Kpa, Line, length }
 import ./question { Focus, Question, Share, is_swapped }
-import ./range {
-  End, Range, Rating, answer_figures, flowing_range, limits, rounding_at, safe_range, setting_km,
-}
+import ./range { End, Range, Rating, flowing_range, limits, safe_range, setting_km }
+import ./shown_range { round_answer, round_inward, rounding_at }
 import ./units { Rounding, Unit }
 import ./weights { Weights }
 
@@ -436,10 +435,11 @@ pub proof fn a_caught_learner_misses_a_range(
 // Rounding to psi mustn't make the order that's given as the answer look doubtful.
 pub proof fn ranked_points_keep_their_order_in_psi(question: Question, high: Km, low: Km) {
   spec (above, below) = (question.line.pressure(high), question.line.pressure(low))
+  spec in_psi = Unit.psi.nearest()
 
   require question.marks().has(high) and question.marks().has(low) and above > below
 
-  claim Unit.psi.whole(above) - Unit.psi.whole(below) >= 21
+  claim in_psi.figure(above) - in_psi.figure(below) >= 21
 
   ranked_points_can_be_told_apart(question, high, low)
 }
@@ -460,7 +460,7 @@ pub proof fn what_is_shown_as_safe_is_safe(
   km: Km,
   is_flowing: Bool,
 ) {
-  spec shown = safe_range(line, rating).figures(unit)
+  spec shown = round_inward(safe_range(line, rating), unit)
   spec gain = line.with_inlet(0).with_flow(is_flowing).pressure(km)
 
   require shown.least <= figure <= shown.greatest
@@ -477,8 +477,8 @@ pub proof fn an_answer_reads_as_safe_just_when_it_is(
   greatest: Kpa,
   unit: Unit,
 ) {
-  spec shown = safe_range(question.line, rating).figures(unit)
-  spec said = answer_figures(question.line, rating, Range { least, greatest }, unit)
+  spec shown = round_inward(safe_range(question.line, rating), unit)
+  spec said = round_answer(question.line, rating, Range { least, greatest }, unit)
 
   require question.ask == :range(rating)
 
@@ -500,7 +500,7 @@ pub proof fn no_reading_is_past_a_limit(
   is_flowing: Bool,
 ) {
   spec inlet = safe_range(question.line, rating).of(end)
-  spec shown = limits(rating).figures(unit)
+  spec shown = round_inward(limits(rating), unit)
 
   require question.ask == :range(rating)
 

@@ -1,7 +1,6 @@
 // The inlet pressures that are safe on a line, and how near to them two figures are. Nothing here
 // depends on the pressure that the line's inlet happens to have.
 import ./line { Km, Kpa, Line, least_pressure, most_pressure }
-import ./units { Rounding, Unit }
 
 // A figure is right at its true end, or up to this many kPa inside it.
 pub const margin = 200
@@ -70,58 +69,3 @@ pub fn Range.is_right_at(self, end: End, kpa: Int) -> Bool { 0 <= @inset(end, kp
 
 // The pressures that any kilometer may have.
 pub fn limits(rating: Rating) -> Range { Range { least: least_pressure, greatest: rating } }
-
-// The figures for the ends. They're rounded inward, so nothing between them is outside the range.
-pub fn Range.figures(self, unit: Unit) -> Range {
-  claim unit.is_near(result.least, @least) and unit.is_near(result.greatest, @greatest)
-  claim unit.pascals * result.least >= 1000 * @least
-  claim unit.pascals * result.greatest <= 1000 * @greatest
-
-  Range { least: unit.above(@least), greatest: unit.below(@greatest) }
-}
-
-// The figure for a pressure that may be outside this range. It reads as past an end just if it is.
-pub fn Range.figure_for(self, kpa: Int, rounding: Rounding) -> Int {
-  spec shown = @figures(rounding.unit)
-
-  require @least + least_width <= @greatest
-
-  claim rounding.unit.is_near(result, kpa)
-  claim (result < shown.least) == (kpa < @least) and (result > shown.greatest) == (kpa > @greatest)
-
-  (ends, figure) = (@figures(rounding.unit), rounding.figure(kpa))
-  if kpa < @least { return min(figure, ends.least - 1) }
-  if kpa > @greatest { return max(figure, ends.greatest + 1) }
-  figure.clamp(ends.least, ends.greatest)
-}
-
-// How to round a line's pressures while its inlet is at this end. The end and the limit that sets
-// it both go inward, and the rest are the nearest figures that fit with those.
-pub fn rounding_at(line: Line, rating: Rating, end: End, unit: Unit) -> Rounding {
-  claim result.unit == unit
-  claim result.figure(safe_range(line, rating).of(end))
-    == safe_range(line, rating).figures(unit).of(end)
-  claim result.figure(limits(rating).of(end)) == limits(rating).figures(unit).of(end)
-
-  safe = safe_range(line, rating)
-  match end {
-    :least => unit.nearest().up_at(safe.least).up_at(least_pressure)
-    :greatest => unit.nearest().down_at(safe.greatest).down_at(rating)
-  }
-}
-
-// The figures for a learner's answer. Each is rounded like the end that it's compared with, unless
-// that would put the least above the greatest.
-pub fn answer_figures(line: Line, rating: Rating, given: Range, unit: Unit) -> Range {
-  claim unit.is_near(result.least, given.least) and unit.is_near(result.greatest, given.greatest)
-  claim if given.least <= given.greatest { result.least <= result.greatest }
-  claim if given.least >= given.greatest { result.least >= result.greatest }
-
-  safe = safe_range(line, rating)
-  least = safe.figure_for(given.least, rounding_at(line, rating, :least, unit))
-  greatest = safe.figure_for(given.greatest, rounding_at(line, rating, :greatest, unit))
-  Range {
-    least: if given.least <= given.greatest { min(least, greatest) } else { least },
-    greatest,
-  }
-}

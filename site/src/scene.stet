@@ -4,6 +4,7 @@ import ./ledger
 import ./line { Km, Line, length }
 import ./plot
 import ./range { Rating, limits }
+import ./shown_range { round_inward }
 import ./units { Rounding, Unit }
 import ./words
 
@@ -57,7 +58,7 @@ view Givens(line: Line, rating: Rating?, hides_inlet: Bool, rounding: Rounding) 
       </dd>
     </div>
     if rating is some(kpa) {
-      figures = limits(kpa).figures(unit)
+      figures = round_inward(limits(kpa), unit)
       <div><dt>"Minimum"</dt><dd>{words.labeled(figures.least, unit)}</dd></div>
       <div><dt>"Pipe's rating"</dt><dd>{words.labeled(figures.greatest, unit)}</dd></div>
     }

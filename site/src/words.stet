@@ -4,9 +4,8 @@ import ./expectation { Percents, all_changes }
 import ./ledger
 import ./line { Km, Kpa, Line, length }
 import ./question { Question, is_far_at, is_swapped }
-import ./range {
-  End, Range, Rating, answer_figures, limits, rounding_at, safe_range, setting_km, worst_pressure,
-}
+import ./range { End, Range, Rating, limits, safe_range, setting_km, worst_pressure }
+import ./shown_range { ShownRange, round_answer, round_inward, round_keeping_side, rounding_at }
 import ./units { Rounding, Unit }
 
 const letters = ["A", "B", "C", "D"]
@@ -89,8 +88,8 @@ fn rating_of(question: Question) -> Rating {
   question.rating() else panic("only a range accepts two figures")
 }
 
-fn from_to(figures: Range, unit: Unit) -> Text {
-  "{figures.least.with_commas()} to {labeled(figures.greatest, unit)}"
+fn from_to(shown: ShownRange) -> Text {
+  "{shown.least.with_commas()} to {labeled(shown.greatest, shown.unit)}"
 }
 
 fn flow_at(end: End) -> Str {
@@ -99,12 +98,12 @@ fn flow_at(end: End) -> Str {
 
 fn range_verdict(question: Question, given: Range, unit: Unit) -> Text {
   (line, rating) = (question.line, rating_of(question))
-  (safe, figures) = (safe_range(line, rating), answer_figures(line, rating, given, unit))
+  (safe, figures) = (safe_range(line, rating), round_answer(line, rating, given, unit))
   var sentences: List<Text> = [
-    "The safe range is {from_to(safe.figures(unit), unit)}.",
+    "The safe range is {from_to(round_inward(safe, unit))}.",
     "Km {setting_km(line, :least)} sets the least, flowing, and km {setting_km(line, :greatest)} sets the greatest, stopped.",
   ]
-  if given != safe { sentences.push("You said {from_to(figures, unit)}.") }
+  if given != safe { sentences.push("You said {from_to(figures)}.") }
   if given.least > given.greatest { sentences.push("Your least is above your greatest.") }
   for end in End.all {
     if safe.is_right_at(end, given.of(end)) { continue }
@@ -121,9 +120,12 @@ fn fault(line: Line, rating: Rating, end: End, kpa: Kpa, figure: Int, unit: Unit
   passed = End.all.first_where(it => safe.inset(it, kpa) < 0)
     else return "{figure.with_commas()} is safe, but gives away {given_away(safe, end, kpa, figure, unit)}."
 
-  worst = limits(rating)
-    .figure_for(worst_pressure(line, passed, kpa), rounding_at(line, rating, passed, unit))
-  excess = -limits(rating).figures(unit).inset(passed, worst)
+  worst = round_keeping_side(
+    limits(rating),
+    worst_pressure(line, passed, kpa),
+    rounding_at(line, rating, passed, unit),
+  )
+  excess = -round_inward(limits(rating), unit).inset(passed, worst)
   past = match passed {
     :least => "under the minimum"
     :greatest => "over the rating"
@@ -135,8 +137,8 @@ fn fault(line: Line, rating: Rating, end: End, kpa: Kpa, figure: Int, unit: Unit
 // This is the difference of the two figures shown. If they had to be rounded toward each other, it
 // can be a whole psi short.
 fn given_away(safe: Range, end: End, kpa: Kpa, figure: Int, unit: Unit) -> Text {
-  shown = safe.figures(unit).inset(end, figure)
-  if shown < unit.below(safe.inset(end, kpa)) {
+  shown = round_inward(safe, unit).inset(end, figure)
+  if shown < unit.downward().figure(safe.inset(end, kpa)) {
     "more than {labeled(shown, unit)}"
   } else {
     labeled(shown, unit)
