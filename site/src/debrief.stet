@@ -22,7 +22,7 @@ pub view Debrief(attempt: Attempt, children: view()) {
   var probe: Km = first_probe(attempt.question)
   live unit: Unit = if session.shows_psi { :psi } else { :kpa }
   live question = attempt.question
-  live rating = @question.rating()
+  live rating: Rating? = if @question.ask is :range(kpa) { kpa } else { none }
   live gauged = gauged_kms(@question)
   live end: End = if @is_at_greatest { :greatest } else { :least }
   live line = fed_line(@question, @end).with_flow(not @is_stopped)
@@ -107,7 +107,7 @@ pub view Debrief(attempt: Attempt, children: view()) {
 
 // The question's line, except that a range's has this end of it at the inlet.
 fn fed_line(question: Question, end: End) -> Line {
-  rating = question.rating() else return question.line
+  :range(rating) = question.ask else return question.line
   question.line.with_inlet(safe_range(question.line, rating).of(end))
 }
 

@@ -3,7 +3,7 @@ import json { Json }
 import ./dealer { Kind, Plan, deal }
 import ./fit { Answer, fit }
 import ./line { Effect }
-import ./question { Focus, Question, Reply, underrated_percent }
+import ./question { Focus, Question, Reply, Response, underrated_percent }
 import ./stock
 import ./weights { Weights }
 
@@ -14,6 +14,8 @@ pub const log_limit = 100
 pub data Attempt { key number: Int, question: Question, reply: Reply, weights: Weights }
 
 pub fn Attempt.is_right(self) -> Bool { @question.is_right(@reply) }
+
+pub fn Attempt.response(self) -> Response { @question.response(@reply) }
 
 fn Attempt.answer(self) -> Answer {
   claim result.question == @question and result.reply == @reply

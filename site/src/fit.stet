@@ -4,7 +4,7 @@
 // take some error, and now and then to slip altogether. Every combination of weights on a grid is
 // scored by how likely it makes the answers, which by Bayes' rule says how likely it is itself.
 import ./expectation { Percent, all_changes }
-import ./line { Changes, Effect, Kpa, Line, least_pressure, most_pressure }
+import ./line { Changes, Effect, Line, least_pressure, most_pressure }
 import ./question { Question, Reply }
 import ./range { End, margin, setting_km }
 import ./weights { Weight, Weights }
@@ -53,20 +53,19 @@ data Figure { kpa: F64, blur: F64 }
 
 fn Answer.evidence(self) -> Evidence {
   line = @question.line
-  match @reply {
-    :order(order) => :order(order.map(km => line.changes(km)))
-    :reading(kpa) =>
-      :reading(line.changes(@question.marks()[0]), F64(line.inlet_pressure), F64(kpa))
-    :range(least, greatest) => :range(
+  match @question.response(@reply) {
+    :ranking(order) => :order(order.map(km => line.changes(km)))
+    :estimate(mark, kpa) => :reading(line.changes(mark), F64(line.inlet_pressure), F64(kpa))
+    :range(rating, given) => :range(
       all_changes(line),
-      F64(@question.rating() else panic("only a range accepts two figures")),
-      figure(line, :least, least),
-      figure(line, :greatest, greatest),
+      F64(rating),
+      figure(line, :least, given.least),
+      figure(line, :greatest, given.greatest),
     )
   }
 }
 
-fn figure(line: Line, end: End, kpa: Kpa) -> Figure {
+fn figure(line: Line, end: End, kpa: Int) -> Figure {
   changes = line.with_flow(end.is_flowing).changes(setting_km(line, end))
   Figure { kpa: F64(kpa), blur: blur_of(changes) }
 }

@@ -1,6 +1,6 @@
 import random
 import ./dealer { Kind }
-import ./line { Leg, Line, length }
+import ./line { Kpa, Leg, Line, length }
 import ./question { Focus }
 import ./samples { Learner, dealt, first_range, hand_worked_line }
 import ./stock

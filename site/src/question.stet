@@ -25,6 +25,12 @@ pub type Ask = rank(marks: List<Km>) | estimate(mark: Km) | range(rating: Rating
 // An order runs from the highest pressure to the lowest.
 pub type Reply = order(List<Km>) | reading(Kpa) | range(least: Kpa, greatest: Kpa)
 
+// A reply together with what was asked, so that the code for each kind has the parts of both.
+pub type Response =
+  | ranking(given: List<Km>)
+  | estimate(mark: Km, given: Kpa)
+  | range(rating: Rating, given: Range)
+
 // The percent of an effect that someone counts, if they don't make too much of it.
 pub type Share = Int where -100 <= it <= 100
 
@@ -151,11 +157,6 @@ pub fn Question.survives_rounding(self) -> Bool {
   miss.abs() >= 100 * (tolerance + slider_step)
 }
 
-// The pipe's rating, which only a range has.
-pub fn Question.rating(self) -> Rating? {
-  if @ask is :range(rating) { rating } else { none }
-}
-
 // The marked points, from the inlet onward.
 pub fn Question.marks(self) -> List<Km> {
   claim if @ask is :rank(marks) { result == marks and 2 <= result.size <= 4 }
@@ -184,6 +185,15 @@ pub fn Question.accepts(self, reply: Reply) -> Bool {
     (:estimate(_), :reading(_)) => true
     (:range(_), :range(_, _)) => true
     else => false
+  }
+}
+
+pub fn Question.response(self, reply: Reply) -> Response {
+  match (@ask, reply) {
+    (:rank(_), :order(order)) => :ranking(order)
+    (:estimate(mark), :reading(kpa)) => :estimate(mark, kpa)
+    (:range(rating), :range(least, greatest)) => :range(rating, Range { least, greatest })
+    else => panic("a question only accepts its own kind of reply")
   }
 }
 
@@ -245,19 +255,15 @@ pub fn Question.is_right_only_without_stopping(self, reply: Reply) -> Bool {
     }
 
   (:range(rating), :range(least, greatest)) = (@ask, reply) else return false
-  flowing = flowing_range(@line, rating)
-  not @is_right(reply)
-    and flowing.is_right_at(:least, least)
-    and flowing.is_right_at(:greatest, greatest)
+  not @is_right(reply) and flowing_range(@line, rating).is_met_by(Range { least, greatest })
 }
 
 // This takes a line and not a second question, since one that's fair while it's stopped needn't be
 // with the flow on.
 fn Question.is_right_on(self, line: Line, reply: Reply) -> Bool {
   if not @accepts(reply) { return false }
-  match reply {
-    :reading(kpa) => (kpa - line.pressure(@marks()[0])).abs() <= tolerance
-    :order(order) => {
+  match @response(reply) {
+    :ranking(order) => {
       for later in 1..order.size {
         if order[..later].any(km => line.pressure(km) <= line.pressure(order[later])) {
           return false
@@ -266,9 +272,7 @@ fn Question.is_right_on(self, line: Line, reply: Reply) -> Bool {
 
       true
     }
-    :range(least, greatest) => {
-      safe = safe_range(line, @rating() else panic("only a range accepts two figures"))
-      safe.is_right_at(:least, least) and safe.is_right_at(:greatest, greatest)
-    }
+    :estimate(mark, kpa) => (kpa - line.pressure(mark)).abs() <= tolerance
+    :range(rating, given) => safe_range(line, rating).is_met_by(given)
   }
 }

@@ -67,5 +67,9 @@ pub inline fn Range.inset(self, end: End, kpa: Int) -> Int {
 
 pub fn Range.is_right_at(self, end: End, kpa: Int) -> Bool { 0 <= @inset(end, kpa) <= margin }
 
+pub fn Range.is_met_by(self, given: Range) -> Bool {
+  @is_right_at(:least, given.least) and @is_right_at(:greatest, given.greatest)
+}
+
 // The pressures that any kilometer may have.
 pub fn limits(rating: Rating) -> Range { Range { least: least_pressure, greatest: rating } }

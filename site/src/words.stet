@@ -66,13 +66,13 @@ pub fn whole_line(line: Line, rounding: Rounding) -> Text {
 // Gives the right answer, and the learner's if it differs.
 pub fn verdict(attempt: Attempt, unit: Unit = :kpa) -> Text {
   question = attempt.question
-  match attempt.reply {
-    :order(given) => {
+  match attempt.response() {
+    :ranking(given) => {
       truth = "From highest to lowest, it's {order(question, question.true_order())}."
       if attempt.is_right() { truth } else { "{truth} You said {order(question, given)}." }
     }
-    :reading(given) => {
-      (truth, rounding) = (question.line.pressure(question.marks()[0]), unit.nearest())
+    :estimate(mark, given) => {
+      (truth, rounding) = (question.line.pressure(mark), unit.nearest())
       if given == truth {
         return "The gauge reads {pressure(truth, rounding)}, exactly as you said."
       }
@@ -80,12 +80,8 @@ pub fn verdict(attempt: Attempt, unit: Unit = :kpa) -> Text {
       way = if given > truth { "high" } else { "low" }
       "The gauge reads {pressure(truth, rounding)}. You said {reading(given, rounding)}, which is {gap(given, truth, rounding)} too {way}."
     }
-    :range(least, greatest) => range_verdict(question, Range { least, greatest }, unit)
+    :range(rating, given) => range_verdict(question.line, rating, given, unit)
   }
-}
-
-fn rating_of(question: Question) -> Rating {
-  question.rating() else panic("only a range accepts two figures")
 }
 
 fn from_to(shown: ShownRange) -> Text {
@@ -96,8 +92,7 @@ fn flow_at(end: End) -> Str {
   if end.is_flowing { "flowing" } else { "stopped" }
 }
 
-fn range_verdict(question: Question, given: Range, unit: Unit) -> Text {
-  (line, rating) = (question.line, rating_of(question))
+fn range_verdict(line: Line, rating: Rating, given: Range, unit: Unit) -> Text {
   (safe, figures) = (safe_range(line, rating), round_answer(line, rating, given, unit))
   var sentences: List<Text> = [
     "The safe range is {from_to(round_inward(safe, unit))}.",
@@ -162,25 +157,24 @@ fn what_decides(attempt: Attempt, unit: Unit) -> Text {
   question = attempt.question
   (line, effect) = (question.line, question.focus.effect)
   opening = "{effect.label} decides this one."
-  if attempt.reply is :range(least, greatest) {
-    return "{opening} {how_it_sets_an_end(question, Range { least, greatest }, unit)}"
+  match attempt.response() {
+    :ranking(given) => {
+      (from, to) = telling_pair(question, given)
+      (own, rest) = ledger.split(line, from, to, effect, unit.nearest())
+      span = "From {point_name(question, from)} to {point_name(question, to)}"
+      "{opening} {span} it {change(own, unit)}, while everything else {change(rest, unit)}."
+    }
+    :estimate(mark, _) => {
+      listed = ledger.subtotals(line, mark, unit.nearest()).of(effect)
+      "{opening} From the inlet to A it {change(listed, unit)}."
+    }
+    :range(rating, given) => "{opening} {how_it_sets_an_end(question, rating, given, unit)}"
   }
-
-  :order(given) = attempt.reply else {
-    listed = ledger.subtotals(line, question.marks()[0], unit.nearest()).of(effect)
-    return "{opening} From the inlet to A it {change(listed, unit)}."
-  }
-
-  (from, to) = telling_pair(question, given)
-  (own, rest) = ledger.split(line, from, to, effect, unit.nearest())
-  span = "From {point_name(question, from)} to {point_name(question, to)}"
-  "{opening} {span} it {change(own, unit)}, while everything else {change(rest, unit)}."
 }
 
 // This is about an end that neglecting the effect gets wrong, and prefers one that the learner did.
-fn how_it_sets_an_end(question: Question, given: Range, unit: Unit) -> Text {
-  (rating, effect, percents) =
-    (rating_of(question), question.focus.effect, question.focus.percents())
+fn how_it_sets_an_end(question: Question, rating: Rating, given: Range, unit: Unit) -> Text {
+  (effect, percents) = (question.focus.effect, question.focus.percents())
   safe = safe_range(question.line, rating)
   expected = percents.expected_range(all_changes(question.line), rating)
   spoiled = End.all.filter(it => is_far_at(expected, safe, it))

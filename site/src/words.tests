@@ -4,7 +4,7 @@ import ./player { numbers }
 import ./question { Focus, Reply }
 import ./samples {
   attempt, dealt, first_estimate, first_range, flow_sentence, gentler_range, question_about,
-  stop_sentence,
+  rating_of, stop_sentence,
 }
 import ./stock
 
