@@ -10,6 +10,7 @@ import ./scene { Height, Scene }
 import ./session
 import ./shown_range { round_inward, round_keeping_side, rounding_at }
 import ./units { Rounding, Unit }
+import ./verdict { verdict }
 import ./weights { Weights }
 import ./words
 import ./working { Working }
@@ -208,7 +209,7 @@ view Verdict(attempt: Attempt, is_as_asked: Bool, unit: Unit) {
       <b>
         if attempt.is_right() { "Right. " } else { "Not quite. " }
       </b>
-      {words.verdict(attempt, unit: unit)}
+      {verdict(attempt, unit: unit)}
     </p>
     <p class="lesson" role="status">
       if is_as_asked {

@@ -25,6 +25,16 @@ pub fn numbers(text: Str) -> List<Int> {
   spaced.words().list().filter_map(word => word.to_int())
 }
 
+// The pressures, gains and losses in a text, which are all its numbers but the kilometers.
+pub fn pressures_in(text: Str) -> List<Int> {
+  text.lower_ascii()
+    .replace("km ", "km")
+    .words()
+    .list()
+    .filter(word => not word.starts_with("km"))
+    .flat_map(word => numbers(word))
+}
+
 fn numbers_in(tab: BrowserTab, selector: Str) -> List<List<Int>> {
   tab.texts(css(selector)).map(text => numbers(text))
 }

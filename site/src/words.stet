@@ -2,10 +2,10 @@
 import ./drill { Attempt }
 import ./expectation { Percents, all_changes }
 import ./ledger
-import ./line { Km, Kpa, Line, length }
+import ./line { Km, Line, length }
 import ./question { Question, is_far_at, is_swapped }
-import ./range { End, Range, Rating, limits, safe_range, setting_km, worst_pressure }
-import ./shown_range { ShownRange, round_answer, round_inward, round_keeping_side, rounding_at }
+import ./range { End, Range, Rating, safe_range, setting_km }
+import ./shown_range { rounding_at }
 import ./units { Rounding, Unit }
 
 const letters = ["A", "B", "C", "D"]
@@ -33,20 +33,9 @@ pub fn per_meter(kpa: Int, unit: Unit) -> Text { "{unit.exact(kpa).round_to(3)}"
 
 pub fn per_km(kpa: Int, unit: Unit) -> Text { "{unit.exact(kpa).round_to(2)}" }
 
-// How far apart two different pressures are. They can have the same figure in psi.
-fn gap(a: Int, b: Int, rounding: Rounding) -> Text {
-  figure = rounding.rise(a, b).abs()
-  if figure == 0 { "less than 1" } else { figure.with_commas() }
-}
-
 pub fn signed(amount: Int) -> Text {
   sign = if amount > 0 { "+" } else if amount < 0 { "−" } else { "" }
   "{sign}{amount.abs().with_commas()}"
-}
-
-// The spaces don't break, so an order stays on one line.
-pub fn order(question: Question, points: [Km]) -> Text {
-  points.map(km => point_name(question, km)).join("\u{a0}>\u{a0}")
 }
 
 pub fn prompt(question: Question) -> Str {
@@ -63,81 +52,8 @@ pub fn whole_line(line: Line, rounding: Rounding) -> Text {
   "At the km marks: lowest {pressure(line.pressure(low), rounding)} at km {low}, highest {pressure(line.pressure(high), rounding)} at km {high}. A pump's intake can be lower, and its outlet higher."
 }
 
-// Gives the right answer, and the learner's if it differs.
-pub fn verdict(attempt: Attempt, unit: Unit = :kpa) -> Text {
-  question = attempt.question
-  match attempt.response() {
-    :ranking(given) => {
-      truth = "From highest to lowest, it's {order(question, question.true_order())}."
-      if attempt.is_right() { truth } else { "{truth} You said {order(question, given)}." }
-    }
-    :estimate(mark, given) => {
-      (truth, rounding) = (question.line.pressure(mark), unit.nearest())
-      if given == truth {
-        return "The gauge reads {pressure(truth, rounding)}, exactly as you said."
-      }
-
-      way = if given > truth { "high" } else { "low" }
-      "The gauge reads {pressure(truth, rounding)}. You said {reading(given, rounding)}, which is {gap(given, truth, rounding)} too {way}."
-    }
-    :range(rating, given) => range_verdict(question.line, rating, given, unit)
-  }
-}
-
-fn from_to(shown: ShownRange) -> Text {
-  "{shown.least.with_commas()} to {labeled(shown.greatest, shown.unit)}"
-}
-
-fn flow_at(end: End) -> Str {
+pub fn flow_at(end: End) -> Str {
   if end.is_flowing { "flowing" } else { "stopped" }
-}
-
-fn range_verdict(line: Line, rating: Rating, given: Range, unit: Unit) -> Text {
-  (safe, figures) = (safe_range(line, rating), round_answer(line, rating, given, unit))
-  var sentences: List<Text> = [
-    "The safe range is {from_to(round_inward(safe, unit))}.",
-    "Km {setting_km(line, :least)} sets the least, flowing, and km {setting_km(line, :greatest)} sets the greatest, stopped.",
-  ]
-  if given != safe { sentences.push("You said {from_to(figures)}.") }
-  if given.least > given.greatest { sentences.push("Your least is above your greatest.") }
-  for end in End.all {
-    if safe.is_right_at(end, given.of(end)) { continue }
-    said = fault(line, rating, end, given.of(end), figures.of(end), unit)
-    if not sentences.has(said) { sentences.push(said) }
-  }
-
-  sentences.join(" ")
-}
-
-// What's wrong with the figure for this end. It can be unsafe by passing the other end too.
-fn fault(line: Line, rating: Rating, end: End, kpa: Kpa, figure: Int, unit: Unit) -> Text {
-  safe = safe_range(line, rating)
-  passed = End.all.first_where(it => safe.inset(it, kpa) < 0)
-    else return "{figure.with_commas()} is safe, but gives away {given_away(safe, end, kpa, figure, unit)}."
-
-  worst = round_keeping_side(
-    limits(rating),
-    worst_pressure(line, passed, kpa),
-    rounding_at(line, rating, passed, unit),
-  )
-  excess = -round_inward(limits(rating), unit).inset(passed, worst)
-  past = match passed {
-    :least => "under the minimum"
-    :greatest => "over the rating"
-  }
-
-  "At {labeled(figure, unit)}, {flow_at(passed)}, km {setting_km(line, passed)} would have {labeled(worst, unit)}, which is {excess.with_commas()} {past}."
-}
-
-// This is the difference of the two figures shown. If they had to be rounded toward each other, it
-// can be a whole psi short.
-fn given_away(safe: Range, end: End, kpa: Kpa, figure: Int, unit: Unit) -> Text {
-  shown = round_inward(safe, unit).inset(end, figure)
-  if shown < unit.downward().figure(safe.inset(end, kpa)) {
-    "more than {labeled(shown, unit)}"
-  } else {
-    labeled(shown, unit)
-  }
 }
 
 // No weight stands for counting friction on a stopped line, or for forgetting that a line stops, so
