@@ -226,7 +226,7 @@ test "a range shows every height and both limits, and no flag or inlet pressure"
   expect tab.texts(css(".boost")) == ["Pump +600 kPa at km 7.5"]
   expect tab.texts(css(".sections b")) == ["−40 kPa/km", "−10 kPa/km", "−100 kPa/km"]
   expect tab.has_text(css(".hint"), "the pumps stay on")
-  expect tab.count(css(".post, .grade, .key, .whole-line, .ledger")) == 0
+  expect tab.count(css(".post, .grade, .key, .at-km-marks, .ledger")) == 0
 }
 
 test "until Check, the page is the same whatever the hidden pressure, and right figures or wrong" {

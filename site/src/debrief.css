@@ -18,7 +18,7 @@ path.minimum { stroke-dasharray: 2 3; }
 .key .rating::before { border-top: 2px solid var(--limit); }
 .key .expected::before { border-top: 3px dashed var(--mine); }
 
-.whole-line { max-width: none; margin: 0; padding: 0 var(--inset) 0.6rem; font-size: 0.9rem; font-weight: 600; }
+.at-km-marks { max-width: none; margin: 0; padding: 0 var(--inset) 0.6rem; font-size: 0.9rem; font-weight: 600; }
 
 .readings { position: absolute; inset: 0; cursor: crosshair; }
 .readings .probed { z-index: 3; }
@@ -43,5 +43,5 @@ path.minimum { stroke-dasharray: 2 3; }
   #verdict b { display: block; }
   #verdict { font-size: 0.95rem; }
   .key { font-size: 0.68rem; }
-  .whole-line { font-size: 0.78rem; }
+  .at-km-marks { font-size: 0.78rem; }
 }

@@ -1,6 +1,7 @@
 // An answered question: the pressure line, the true readings, and what decided it.
 import icons { Icon }
 import ./drill { Attempt }
+import ./lesson { lesson }
 import ./line { Km, Line, least_pressure, length }
 import ./markers { GuessMark, Standpipe }
 import ./plot
@@ -98,7 +99,7 @@ pub view Debrief(attempt: Attempt, children: view()) {
     weights={@weights}
     rounding={@rounding}
   />
-  <p class="whole-line">{words.whole_line(@line, @rounding)}</p>
+  <p class="at-km-marks">{words.at_km_marks(@line, @rounding)}</p>
   <div class="bar">
     <Verdict attempt={attempt} is_as_asked={@is_as_asked} unit={@unit}/>
     children()
@@ -211,14 +212,6 @@ view Verdict(attempt: Attempt, is_as_asked: Bool, unit: Unit) {
       </b>
       {verdict(attempt, unit: unit)}
     </p>
-    <p class="lesson" role="status">
-      if is_as_asked {
-        {words.lesson(attempt, unit: unit)}
-      } else if attempt.question.line.is_flowing {
-        "That was with the flow on. Now it's stopped, so friction takes nothing and the line lies level."
-      } else {
-        "That was with the flow stopped. Now it's on, so friction tips the line downstream."
-      }
-    </p>
+    <p class="lesson" role="status">{lesson(attempt, unit: unit, is_as_asked: is_as_asked)}</p>
   </div>
 }

@@ -238,8 +238,8 @@ test "a range's two readings give way to one beside them, and km 1 has no room f
   expect tab.texts(css(".height small")) == ["Inlet", "km 3", "km 12"]
 }
 
-fn expect_whole_line(tab: BrowserTab, lowest: Str, highest: Str) {
-  expect tab.texts(css(".whole-line")) == [
+fn expect_at_km_marks(tab: BrowserTab, lowest: Str, highest: Str) {
+  expect tab.texts(css(".at-km-marks")) == [
     "At the km marks: lowest {lowest}, highest {highest}. A pump's intake can be lower, and its outlet higher.",
   ]
 }
@@ -248,9 +248,9 @@ test "the lowest and highest of the km marks are given after a ranking, flagged 
   tab = open_tab("/")
   expect not tab.screen().contains("At the km marks")
   rank(tab, "ABC")
-  expect_whole_line(tab, "580 kPa at km 3", "2,720 kPa at km 6")
+  expect_at_km_marks(tab, "580 kPa at km 3", "2,720 kPa at km 6")
   tab.click("Stop the flow")
-  expect_whole_line(tab, "700 kPa at km 3", "3,100 kPa at km 12")
+  expect_at_km_marks(tab, "700 kPa at km 3", "3,100 kPa at km 12")
 }
 
 test "the lowest and highest of the km marks are given after an estimate" {
@@ -258,7 +258,7 @@ test "the lowest and highest of the km marks are given after an estimate" {
   tab.type("Your estimate", "1234")
   expect not tab.screen().contains("At the km marks")
   tab.click("Check")
-  expect_whole_line(tab, "700 kPa at km 3", "3,100 kPa at km 12")
+  expect_at_km_marks(tab, "700 kPa at km 3", "3,100 kPa at km 12")
 }
 
 test "the highest of the km marks leaves out a pump's outlet, and says that it can be higher" {
@@ -268,7 +268,7 @@ test "the highest of the km marks leaves out a pump's outlet, and says that it c
   line.legs[7].pump = 0
   tab = open_at(question_about(line, :rank([3, 6, 9, 11])))
   rank(tab, "ABC")
-  expect_whole_line(tab, "580 kPa at km 3", "2,910 kPa at km 7")
+  expect_at_km_marks(tab, "580 kPa at km 3", "2,910 kPa at km 7")
 }
 
 test "a range that forgets the stopped line is told so, in either unit and in the logbook" {
@@ -297,7 +297,7 @@ test "a range that forgets the stopped line is told so, in either unit and in th
 test "a range opens flowing at its least, where the pressure line touches the minimum's" {
   tab = after_first_range()
   expect tab.texts(css(".givens dd"))[0] == "2,320 kPa" and not tab.is_visible("Stopped")
-  expect_whole_line(tab, "300 kPa at km 3", "2,440 kPa at km 6")
+  expect_at_km_marks(tab, "300 kPa at km 3", "2,440 kPa at km 6")
   expect tab.texts(css(".top")) == ["300", "2,310"]
   expect tab.texts(css(".key li"))[1..] == ["Minimum: 300 kPa", "Rating: 3,400 kPa"]
   expect passes_through(tab, "path.minimum").starts_with("0:90.0 1:140.0 2:230.0 3:280.0 4:230.0")
@@ -308,9 +308,9 @@ test "with a range stopped at its greatest, the pressure line touches the rating
   tab = after_first_range()
   said = tab.texts(css(".verdict p"))
   tab.click("Stop the flow")
-  expect_whole_line(tab, "420 kPa at km 3", "2,820 kPa at km 12")
+  expect_at_km_marks(tab, "420 kPa at km 3", "2,820 kPa at km 12")
   tab.click("Greatest safe inlet")
-  expect_whole_line(tab, "1,000 kPa at km 3", "3,400 kPa at km 12")
+  expect_at_km_marks(tab, "1,000 kPa at km 3", "3,400 kPa at km 12")
   expect tab.texts(css(".givens dd"))[0] == "2,900 kPa"
   expect tab.texts(css(".top")) == ["1,000", "3,400"]
   expect passes_through(tab, "path.rating").ends_with("10:510.0 11:440.0 12:410.0")
@@ -320,7 +320,7 @@ test "with a range stopped at its greatest, the pressure line touches the rating
   expect tab.texts(css(".verdict p")) == said
 
   tab.click("Stop the flow")
-  expect_whole_line(tab, "880 kPa at km 3", "3,020 kPa at km 6")
+  expect_at_km_marks(tab, "880 kPa at km 3", "3,020 kPa at km 6")
 }
 
 test "a limit's line allows for the liquid's weight" {
@@ -365,7 +365,7 @@ test "a ranking can be shown in psi, and reads as it did once that's turned off"
   expect tab.texts(css(".sections b")) == ["−5.8 psi/km", "−1.45 psi/km", "−14.5 psi/km"]
   expect tab.texts(css(".top")) == ["lowest A 84", "highest B 394", "C 216", "D 347"]
   expect tab.texts(css(".height b")) == ["60 m", "250 m", "30 m", "210 m", "100 m"]
-  expect_whole_line(tab, "84 psi at km 3", "394 psi at km 6")
+  expect_at_km_marks(tab, "84 psi at km 3", "394 psi at km 6")
   expect read_lesson(tab)
     == "Height decides this one. From A to B it adds 319 psi, while everything else takes away 9 psi."
   expect tab.count(css(".tag[data-unit=psi]")) == 4 and not tab.screen().contains("kPa")
@@ -414,7 +414,7 @@ test "a range in psi gives its limits, and follows the other switches" {
   expect tab.texts(css(".key li"))[1..] == ["Minimum: 44 psi", "Rating: 493 psi"]
 
   tab.click("Greatest safe inlet")
-  expect_whole_line(tab, "174 psi at km 3", "493 psi at km 12")
+  expect_at_km_marks(tab, "174 psi at km 3", "493 psi at km 12")
   expect tab.texts(css(".givens dd"))
     == ["435 psi", "1.45 psi per m of height", "Stopped", "44 psi", "493 psi"]
 

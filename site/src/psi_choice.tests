@@ -13,7 +13,7 @@ fn first_answer_in_psi() -> BrowserTab {
 }
 
 fn expect_in_psi(tab: BrowserTab) {
-  expect tab.is_checked("Show in psi") and tab.has_text(css(".whole-line"), " psi at km ")
+  expect tab.is_checked("Show in psi") and tab.has_text(css(".at-km-marks"), " psi at km ")
   expect not tab.screen().contains("kPa")
 }
 

@@ -125,7 +125,7 @@ test "a drill from before psi opens as it was, with the switch off" {
   tab.reload()
   expect tab.is_visible("Terrain 3") and not tab.is_checked("Show in psi")
   expect tab.texts(css(".figure")) == ["100%", "40%", "100%"]
-  expect tab.texts(css(".whole-line, .verdict p")) == [
+  expect tab.texts(css(".at-km-marks, .verdict p")) == [
     "At the km marks: lowest 300 kPa at km 5, highest 2,170 kPa at km 9. A pump's intake can be lower, and its outlet higher.",
     "Not quite. The safe range is 530 to 1,620 kPa. Km 5 sets the least, flowing, and km 9 sets the greatest, stopped. You said 390 to 1,620 kPa. At 390 kPa, flowing, km 5 would have 160 kPa, which is 140 under the minimum.",
     "Pumping decides this one. From the inlet to km 9, stopped, it adds 1,100 kPa, while everything else adds 1,080 kPa. So the inlet can have at most 1,620 kPa before the rating is passed there.",

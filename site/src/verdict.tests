@@ -1,4 +1,5 @@
 import ./dealer { Kind }
+import ./lesson { lesson }
 import ./line { Effect, Kpa }
 import ./player { pressures_in }
 import ./question { Reply }
@@ -6,7 +7,6 @@ import ./samples {
   attempt, dealt, first_estimate, first_range, gentler_range, rating_of, stop_sentence,
 }
 import ./walks { walked_pressure, walked_range }
-import ./words { lesson }
 import ./stock
 
 test "an exact estimate isn't called too high or too low" {

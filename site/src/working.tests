@@ -209,7 +209,7 @@ test "on invented ranges, the psi add up from a safe inlet, and no reading is pa
 
       givens = figures_in(tab, ".givens dd")
       expect givens[0] == listed[0] and givens[givens.size - 2..] == [minimum, most]
-      extremes = numbers(tab.texts(css(".whole-line"))[0])
+      extremes = numbers(tab.texts(css(".at-km-marks"))[0])
       expect (figures_in(tab, ".tag") + [extremes[0], extremes[2]]).all(it => minimum <= it <= most)
       tab.click("Show in psi")
     }
