@@ -6,6 +6,7 @@ import ./question { Question, Reply, slider_step, tolerance }
 import ./range { Rating, margin }
 import ./ranking { Ranking }
 import ./scene { Height, Scene }
+import ./shown_range { shown_limits }
 import ./slider { Slider }
 import ./words
 
@@ -108,7 +109,12 @@ view SafeRange(line: Line, rating: Rating, on.reply: Reply) {
     none
   }
 
-  <Scene line={line} rating={rating} hides_inlet={true}></Scene>
+  <Scene
+    line={line}
+    limits={shown_limits(rating, :kpa)}
+    lists_heights={true}
+    hides_inlet={true}
+  ></Scene>
   <form class="bar" on.submit={if @reply is some(reply) { on.reply(reply) }}>
     <Hint line={line}>
       <b>

@@ -9,7 +9,7 @@ import ./samples {
 }
 import ./staging { open_at, stage, stage_weights }
 import ./stock
-import ./weights { Weight }
+import ./weights { Weight, Weights }
 
 with test_tabs
 

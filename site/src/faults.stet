@@ -41,7 +41,7 @@ fn caution(safe: Range, end: End, kpa: Int, figure: Int, unit: Unit) -> Caution 
 }
 
 fn danger(line: Line, rating: Rating, passed: End, kpa: Kpa, figure: Int, unit: Unit) -> Danger {
-  rounding = rounding_at(line, rating, passed, unit)
+  rounding = rounding_at(safe_range(line, rating), rating, passed, unit)
   pressure = round_keeping_side(limits(rating), worst_pressure(line, passed, kpa), rounding)
   excess = -round_inward(limits(rating), unit).inset(passed, pressure)
   Danger { figure, passed, km: setting_km(line, passed), pressure, excess }

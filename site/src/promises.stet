@@ -478,7 +478,8 @@ pub proof fn an_answer_reads_as_safe_just_when_it_is(
   unit: Unit,
 ) {
   spec shown = round_inward(safe_range(question.line, rating), unit)
-  spec said = round_answer(question.line, rating, Range { least, greatest }, unit)
+  spec said =
+    round_answer(safe_range(question.line, rating), rating, Range { least, greatest }, unit)
 
   require question.ask == :range(rating)
 
@@ -506,7 +507,7 @@ pub proof fn no_reading_is_past_a_limit(
 
   claim unit.pascals * shown.least >= 1000 * 300 and unit.pascals * shown.greatest <= 1000 * rating
   claim shown.least
-    <= rounding_at(question.line, rating, end, unit)
+    <= rounding_at(safe_range(question.line, rating), rating, end, unit)
       .figure(question.line.with_inlet(inlet).with_flow(is_flowing).pressure(km))
     <= shown.greatest
 

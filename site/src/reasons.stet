@@ -68,7 +68,7 @@ fn range_reason(question: Question, rating: Rating, given: Range, unit: Unit) ->
   line = question.line.with_inlet(safe.of(end)).with_flow(end.is_flowing)
   narrows = expected.inset_hundredths(safe, end) < 0
   to = if narrows { setting_km(line, end) } else { seems_worst(line, end, percents) }
-  rounding = rounding_at(question.line, rating, end, unit)
+  rounding = rounding_at(safe, rating, end, unit)
   (own, rest) = ledger.split(line, 0, to, question.focus.effect, rounding)
   :moves_an_end(Stretch { from: 0, to, own, rest }, end, narrows, rounding.figure(safe.of(end)))
 }

@@ -3,24 +3,23 @@ import icons { Icon }
 import ./ledger
 import ./line { Km, Line, length }
 import ./plot
-import ./range { Rating, limits }
-import ./shown_range { round_inward }
+import ./shown_range { Limit }
 import ./units { Rounding, Unit }
 import ./words
 
-// The children are laid over the hills, and the switches go above them. With a rating, the scene
-// is a range's, and also gives both limits and every kilometer's height.
+// The children are laid over the hills, and the switches go above them.
 pub view Scene(
   line: Line,
   children: view(),
   switches: view() = view() {},
-  rating: Rating? = none,
+  limits: List<Limit> = [],
+  lists_heights: Bool = false,
   hides_inlet: Bool = false,
   rounding: Rounding = Unit.kpa.nearest(),
 ) {
   <figure class="scene" class.stopped={not line.is_flowing} aria-label="The line and its hills">
     <div class="heading">
-      <Givens line={line} rating={rating} hides_inlet={hides_inlet} rounding={rounding}/>
+      <Givens line={line} limits={limits} hides_inlet={hides_inlet} rounding={rounding}/>
       <div class="switches">switches()</div>
     </div>
     <div class="picture">
@@ -32,12 +31,12 @@ pub view Scene(
       children()
     </div>
     <Ruler/>
-    if rating is not none { <Heights line={line}/> }
+    if lists_heights { <Heights line={line}/> }
     <Sections line={line} unit={rounding.unit}/>
   </figure>
 }
 
-view Givens(line: Line, rating: Rating?, hides_inlet: Bool, rounding: Rounding) {
+view Givens(line: Line, limits: [Limit], hides_inlet: Bool, rounding: Rounding) {
   unit = rounding.unit
 
   <dl class="givens">
@@ -57,10 +56,8 @@ view Givens(line: Line, rating: Rating?, hides_inlet: Bool, rounding: Rounding) 
         if line.is_flowing { "{line.duty.cubic_meters_an_hour} m³/h" } else { "Stopped" }
       </dd>
     </div>
-    if rating is some(kpa) {
-      figures = round_inward(limits(kpa), unit)
-      <div><dt>"Minimum"</dt><dd>{words.labeled(figures.least, unit)}</dd></div>
-      <div><dt>"Pipe's rating"</dt><dd>{words.labeled(figures.greatest, unit)}</dd></div>
+    for limit in limits {
+      <div><dt>{limit.kind.label}</dt><dd>{words.labeled(limit.figure, unit)}</dd></div>
     }
   </dl>
 }

@@ -1,6 +1,6 @@
 // How a range and the pressures around it are rounded, so that nothing unsafe looks safe.
-import ./line { Line, least_pressure }
-import ./range { End, Range, Rating, least_width, limits, safe_range }
+import ./line { least_pressure }
+import ./range { End, Range, Rating, least_width, limits }
 import ./units { Rounding, Unit }
 
 // A range as it's shown, with a figure for each end.
@@ -35,6 +35,24 @@ pub fn round_inward(range: Range, unit: Unit) -> ShownRange {
   }
 }
 
+// The key has less room for a name than the list above the picture.
+pub table LimitKind | label: Str      | short_label: Str {
+  minimum           | "Minimum"       | "Minimum"
+  rating            | "Pipe's rating" | "Rating"
+}
+
+// A limit that's drawn along the pipe at this pressure, and written as this figure.
+pub data Limit { key kind: LimitKind, kpa: Int, figure: Int }
+
+pub fn shown_limits(rating: Rating, unit: Unit) -> List<Limit> {
+  exact = limits(rating)
+  shown = round_inward(exact, unit)
+  [
+    Limit { kind: :minimum, kpa: exact.least, figure: shown.least },
+    Limit { kind: :rating, kpa: exact.greatest, figure: shown.greatest },
+  ]
+}
+
 // The figure for a pressure that may be outside the range. It reads as past an end just if it is.
 pub fn round_keeping_side(range: Range, kpa: Int, rounding: Rounding) -> Int {
   spec shown = round_inward(range, rounding.unit)
@@ -53,13 +71,11 @@ pub fn round_keeping_side(range: Range, kpa: Int, rounding: Rounding) -> Int {
 
 // How to round a line's pressures while its inlet is at this end. The end and the limit that sets
 // it both go inward, and the rest are the nearest figures that fit with those.
-pub fn rounding_at(line: Line, rating: Rating, end: End, unit: Unit) -> Rounding {
+pub fn rounding_at(safe: Range, rating: Rating, end: End, unit: Unit) -> Rounding {
   claim result.unit == unit
-  claim result.figure(safe_range(line, rating).of(end))
-    == round_inward(safe_range(line, rating), unit).of(end)
+  claim result.figure(safe.of(end)) == round_inward(safe, unit).of(end)
   claim result.figure(limits(rating).of(end)) == round_inward(limits(rating), unit).of(end)
 
-  safe = safe_range(line, rating)
   match end {
     :least => unit.nearest().up_at(safe.least).up_at(least_pressure)
     :greatest => unit.nearest().down_at(safe.greatest).down_at(rating)
@@ -68,15 +84,14 @@ pub fn rounding_at(line: Line, rating: Rating, end: End, unit: Unit) -> Rounding
 
 // The figures for a learner's answer. Each is rounded like the end that it's compared with, unless
 // that would put the least above the greatest.
-pub fn round_answer(line: Line, rating: Rating, given: Range, unit: Unit) -> ShownRange {
+pub fn round_answer(safe: Range, rating: Rating, given: Range, unit: Unit) -> ShownRange {
   claim result.unit == unit
   claim unit.is_near(result.least, given.least) and unit.is_near(result.greatest, given.greatest)
   claim if given.least <= given.greatest { result.least <= result.greatest }
   claim if given.least >= given.greatest { result.least >= result.greatest }
 
-  safe = safe_range(line, rating)
-  least = round_keeping_side(safe, given.least, rounding_at(line, rating, :least, unit))
-  greatest = round_keeping_side(safe, given.greatest, rounding_at(line, rating, :greatest, unit))
+  least = round_keeping_side(safe, given.least, rounding_at(safe, rating, :least, unit))
+  greatest = round_keeping_side(safe, given.greatest, rounding_at(safe, rating, :greatest, unit))
   ShownRange {
     unit,
     least: if given.least <= given.greatest { min(least, greatest) } else { least },

@@ -44,7 +44,8 @@ fn estimate_verdict(truth: Int, given: Int, unit: Unit) -> Text {
 }
 
 fn range_verdict(line: Line, rating: Rating, given: Range, unit: Unit) -> Text {
-  (safe, said) = (safe_range(line, rating), round_answer(line, rating, given, unit))
+  safe = safe_range(line, rating)
+  said = round_answer(safe, rating, given, unit)
   var sentences: List<Text> = [
     "The safe range is {from_to(round_inward(safe, unit))}.",
     "Km {setting_km(line, :least)} sets the least, flowing, and km {setting_km(line, :greatest)} sets the greatest, stopped.",
