@@ -56,6 +56,11 @@ pub data ExpectedRange { least_hundredths: Int, greatest_hundredths: Int }
 pub fn Percents.expected_range(self, changes: [Changes], rating: Rating) -> ExpectedRange {
   proved require changes.size > 0 and changes.all(is_in_reach)
 
+  spec felt =
+    changes.map(it => @height * it.height + @friction * it.friction + @pumping * it.pumping)
+  claim felt.min() == some(100 * 300 - result.least_hundredths)
+  claim felt.max() == some(100 * rating - result.greatest_hundredths)
+
   gains = changes.map(it => @gain_hundredths(it))
   ExpectedRange {
     least_hundredths: 100 * least_pressure - (gains.min() else panic("a line has points")),

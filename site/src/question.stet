@@ -129,9 +129,22 @@ fn is_decisive(line: Line, ask: Ask, focus: Focus) -> Bool {
 // Counting still less of an effect can make another kilometer seem the worst, and bring a figure
 // back toward the right one. So this tries every percent.
 fn decides_range(line: Line, rating: Rating, focus: Focus) -> Bool {
+  claim never panics
+  claim if result {
+    every percent in -100..=focus.percent {
+      is_far_from(
+        Percents.counting(focus.effect, percent).expected_range(all_changes(line), rating),
+        safe_range(line, rating),
+      )
+    }
+  }
+
   (safe, changes) = (safe_range(line, rating), all_changes(line))
   for percent in -100..=focus.percent {
     expected = Percents.counting(focus.effect, percent).expected_range(changes, rating)
+    prove safe.least.abs() <= 100_000 and safe.greatest.abs() <= 100_000
+    prove expected.least_hundredths.abs() <= 20_000_000
+    prove expected.greatest_hundredths.abs() <= 20_000_000
     if not is_far_from(expected, safe) { return false }
   }
 

@@ -35,8 +35,10 @@ pub fn share(unit: Unit, total: Int, part: Int, others: [Int], preferred: Int) -
   }
 
   (down, up) = (unit.downward(), unit.upward())
-  least = max(down.figure(part), total - others.sum(it => up.figure(it)))
-  most = min(up.figure(part), total - others.sum(it => down.figure(it)))
+  (low, high) = (others.sum(it => down.figure(it)), others.sum(it => up.figure(it)))
+  prove low == others.sum(it => unit.floor(it)) and high == others.sum(it => unit.ceiling(it))
+  least = max(down.figure(part), total - high)
+  most = min(up.figure(part), total - low)
   preferred.clamp(least, most)
 }
 

@@ -40,6 +40,8 @@ pub fn Unit.upward(self) -> Rounding { Rounding { unit: self, lift: @pascals - 1
 pub fn Rounding.figure(self, kpa: Int) -> Int {
   claim @unit.is_near(result, kpa)
   claim if self == Unit.psi.nearest() { 2 * (6895 * result - 1000 * kpa).abs() < 6895 }
+  claim if self == @unit.downward() { result == @unit.floor(kpa) }
+  claim if self == @unit.upward() { result == @unit.ceiling(kpa) }
 
   (1000 * kpa + @lift).floor_div(@unit.pascals)
 }

@@ -53,6 +53,24 @@ pub proof fn an_expected_range_is_what_seems_safe(line: Line, rating: Rating, pe
   }
 
   prove every i in 0..26 { all[i] == line.with_flow(i < 13).changes(i % 13) }
+  spec felt = all.map(
+    it => percents.height * it.height
+      + percents.friction * it.friction
+      + percents.pumping * it.pumping
+  )
+  prove every i in 0..26 { felt[i] == felt_gain(line, i % 13, i < 13, percents) }
+  prove every km in 0..=length {
+    felt[km] == felt_gain(line, km, true, percents)
+      and felt[13 + km] == felt_gain(line, km, false, percents)
+  }
+
+  prove every i in 0..26 {
+    expected.least_hundredths + felt[i] >= 100 * 300
+      and expected.greatest_hundredths + felt[i] <= 100 * rating
+  }
+
+  prove any i in 0..26 { expected.least_hundredths + felt[i] == 100 * 300 }
+  prove any i in 0..26 { expected.greatest_hundredths + felt[i] == 100 * rating }
   prove any i in 0..26 {
     expected.least_hundredths + felt_gain(line, i % 13, i < 13, percents) == 100 * 300
   }
@@ -107,6 +125,17 @@ proof fn more_neglect_keeps_a_swap(line: Line, high: Km, low: Km, focus: Focus, 
   claim if is_swapped(line, high, low, focus.percents()) {
     percents.expected_hundredths(line, high) < percents.expected_hundredths(line, low)
   }
+
+  // Each percent that's left out moves a point's pressure by the same amount.
+  neglect_takes_off_a_share(line, high, focus.effect, percent)
+  neglect_takes_off_a_share(line, low, focus.effect, percent)
+  neglect_takes_off_a_share(line, high, focus.effect, focus.percent)
+  neglect_takes_off_a_share(line, low, focus.effect, focus.percent)
+}
+
+proof fn neglect_takes_off_a_share(line: Line, km: Km, effect: Effect, percent: Share) {
+  claim Percents.counting(effect, percent).expected_hundredths(line, km)
+    == 100 * line.pressure(km) - (100 - percent) * line.changes(km).of(effect)
 }
 
 // Someone who underrates the effect can't give the reading that they expect and be marked right.
@@ -167,6 +196,11 @@ pub proof fn neglect_spoils_a_range(
   require percent <= question.focus.percent
 
   claim is_far_off(question.line, rating, percents, least, greatest)
+
+  spec expected =
+    Percents.counting(effect, percent).expected_range(all_changes(question.line), rating)
+  prove percents == Percents.counting(effect, percent)
+  prove is_far_from(expected, safe_range(question.line, rating))
 }
 
 // The dealer looks for a question that catches the learner's three weights together. If it finds
