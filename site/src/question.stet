@@ -142,6 +142,8 @@ fn decides_range(line: Line, rating: Rating, focus: Focus) -> Bool {
   (safe, changes) = (safe_range(line, rating), all_changes(line))
   for percent in -100..=focus.percent {
     expected = Percents.counting(focus.effect, percent).expected_range(changes, rating)
+
+    // Nothing here is large enough to overflow, even in hundredths.
     prove safe.least.abs() <= 100_000 and safe.greatest.abs() <= 100_000
     prove expected.least_hundredths.abs() <= 20_000_000
     prove expected.greatest_hundredths.abs() <= 20_000_000

@@ -46,46 +46,30 @@ pub proof fn an_expected_range_is_what_seems_safe(line: Line, rating: Rating, pe
     seems_to_gain(line, km, percents, 100 * rating - expected.greatest_hundredths)
   }
 
+  // The list has the 13 flowing kilometers and then the 13 stopped ones.
   spec all = all_changes(line)
   prove every km in 0..=length {
     all[km] == line.with_flow(true).changes(km)
       and all[13 + km] == line.with_flow(false).changes(km)
   }
 
-  prove every i in 0..26 { all[i] == line.with_flow(i < 13).changes(i % 13) }
   spec felt = all.map(
     it => percents.height * it.height
       + percents.friction * it.friction
       + percents.pumping * it.pumping
   )
   prove every i in 0..26 { felt[i] == felt_gain(line, i % 13, i < 13, percents) }
-  prove every km in 0..=length {
-    felt[km] == felt_gain(line, km, true, percents)
-      and felt[13 + km] == felt_gain(line, km, false, percents)
-  }
 
   prove every i in 0..26 {
     expected.least_hundredths + felt[i] >= 100 * 300
       and expected.greatest_hundredths + felt[i] <= 100 * rating
   }
 
+  // The one that seems to lose the most sets the least.
   prove any i in 0..26 { expected.least_hundredths + felt[i] == 100 * 300 }
+
+  // The one that seems to gain the most sets the greatest.
   prove any i in 0..26 { expected.greatest_hundredths + felt[i] == 100 * rating }
-  prove any i in 0..26 {
-    expected.least_hundredths + felt_gain(line, i % 13, i < 13, percents) == 100 * 300
-  }
-
-  prove any i in 0..26 {
-    expected.greatest_hundredths + felt_gain(line, i % 13, i < 13, percents) == 100 * rating
-  }
-
-  prove any i in 0..26 {
-    seems_to_gain(line, i % 13, percents, 100 * 300 - expected.least_hundredths)
-  }
-
-  prove any i in 0..26 {
-    seems_to_gain(line, i % 13, percents, 100 * rating - expected.greatest_hundredths)
-  }
 }
 
 // Whether this is how someone ranks the points if they count the effect at this percent.
@@ -197,9 +181,9 @@ pub proof fn neglect_spoils_a_range(
 
   claim is_far_off(question.line, rating, percents, least, greatest)
 
+  // A question is only made once this percent has been tried on it.
   spec expected =
     Percents.counting(effect, percent).expected_range(all_changes(question.line), rating)
-  prove percents == Percents.counting(effect, percent)
   prove is_far_from(expected, safe_range(question.line, rating))
 }
 
