@@ -130,13 +130,11 @@ fn is_decisive(line: Line, ask: Ask, focus: Focus) -> Bool {
 // back toward the right one. So this tries every percent.
 fn decides_range(line: Line, rating: Rating, focus: Focus) -> Bool {
   claim never panics
-  claim if result {
-    every percent in -100..=focus.percent {
-      is_far_from(
-        Percents.counting(focus.effect, percent).expected_range(all_changes(line), rating),
-        safe_range(line, rating),
-      )
-    }
+  claim result == every percent in -100..=focus.percent {
+    is_far_from(
+      Percents.counting(focus.effect, percent).expected_range(all_changes(line), rating),
+      safe_range(line, rating),
+    )
   }
 
   (safe, changes) = (safe_range(line, rating), all_changes(line))
