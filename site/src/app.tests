@@ -1,5 +1,5 @@
 import test_tabs { css, open_tab, role }
-import ./player { at_second_question }
+import ./player { at_second_question, rank, read_lesson, read_verdict }
 
 with test_tabs
 
@@ -12,6 +12,19 @@ test "the first screen shows every figure that the pressures depend on" {
   expect tab.texts(css(".boost")) == ["Pump +600 kPa at km 7.5"]
   expect tab.texts(css(".sections .sr-only")) == ["km 0 to 4:", "km 4 to 9:", "km 9 to 12:"]
   expect tab.texts(css(".sections b")) == ["−40 kPa/km", "−10 kPa/km", "−100 kPa/km"]
+}
+
+test "Terrain 1 goes as README.md says it does" {
+  tab = open_tab("/")
+  rank(tab, "BDC")
+  expect read_verdict(tab) == "Right. From highest to lowest, it's B > D > C > A."
+  expect read_lesson(tab)
+    == "Height decides this one. From A to B it adds 2,200 kPa, while everything else takes away 60 kPa."
+  expect tab.texts(css(".tag")) == ["A 580", "B 2,720", "C 1,490", "D 2,390"]
+
+  tab.click(css(".tag", text: "D 2,390"))
+  expect tab.is_visible("How the pressure at D adds up")
+  expect tab.texts(css(".ledger b")) == ["2,600", "−400", "−160", "−50", "−200", "+600", "2,390"]
 }
 
 test "the help opens over a half-made ranking, and leaves it as it was" {

@@ -169,6 +169,18 @@ test "someone who ignores height and friction is drilled on both, once their fit
   }
 }
 
+test "an estimate or a range is built for a weight of 80%, however low the fitted one is" {
+  weights = exactly(each(-100, 0, 80, 100), 100, 100)
+  last = Attempt {
+    number: each(1, 2),
+    question: stock.opener,
+    reply: :order([3, 6, 9, 11]),
+    weights,
+  }
+
+  expect last.next_plan().kind != :rank and last.next_plan().focus.percent == 80
+}
+
 test "terrains go ranking, estimate, range" {
   expect played(Learner {}, 6, each(0..3)).log.map(it => kind_of(it.question))
     == [Kind.rank, Kind.estimate, Kind.range, Kind.rank, Kind.estimate, Kind.range]
