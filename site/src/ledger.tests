@@ -1,10 +1,8 @@
 import random
-import ./samples { hand_worked_line }
+import ./samples { hand_worked_line, in_psi }
 import ./stock
 import ./terrain { propose_line }
 import ./units { Unit }
-
-const in_psi = Unit.psi.nearest()
 
 test "a point's ledger lists what lies before it, and nothing beyond" {
   expect entries(hand_worked_line(), 10) == [

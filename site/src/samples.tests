@@ -7,6 +7,7 @@ import ./line { Bore, Effect, Km, Leg, Line, length }
 import ./question { Ask, Focus, Question, Reply }
 import ./range { Rating }
 import ./stock
+import ./units { Unit }
 import ./weights { Weight, Weights }
 
 // A line of water whose pressures were worked out by hand. It has 4 km of pipe that loses 40 kPa
@@ -44,6 +45,8 @@ pub fn gentler_range() -> Question {
   line.legs[11].height = 80
   Question.of(line, :range(3400), Focus { effect: :height, percent: 80 }) else panic("it's refused")
 }
+
+pub const in_psi = Unit.psi.nearest()
 
 // The question that this seed deals about a flowing line.
 pub fn dealt(kind: Kind, effect: Effect, seed: Int, percent: Int = 80) -> Question {

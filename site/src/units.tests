@@ -1,4 +1,4 @@
-const in_psi = Unit.psi.nearest()
+import ./samples { in_psi }
 
 test "a pressure is rounded to the nearest psi, and a loss like the gain of its size" {
   expect [2600, 580, 2390, 600, 300, 3400].map(it => in_psi.figure(it))

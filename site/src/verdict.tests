@@ -32,7 +32,7 @@ test "in psi, an estimate is out by the difference of the figures shown, and nev
 const first_truth = "The safe range is 2,320 to 2,900 kPa. Km 3 sets the least, flowing, and km 12 sets the greatest, stopped."
 
 // What the verdict on the first range says after the truth and the learner's own figures.
-fn faults(least: Kpa, greatest: Kpa) -> Text {
+fn fault_sentences(least: Kpa, greatest: Kpa) -> Text {
   opening = "{first_truth} You said {least.with_commas()} to {greatest.with_commas()} kPa."
   said = verdict(attempt(first_range, :range(least, greatest)))
   (said.strip_prefix(opening) else panic("it begins otherwise: {said}")).trim()
@@ -40,27 +40,27 @@ fn faults(least: Kpa, greatest: Kpa) -> Text {
 
 test "a right range is given the truth, and nothing is held against it" {
   expect verdict(attempt(first_range, :range(2320, 2900))) == first_truth
-  expect faults(2520, 2700) == ""
+  expect fault_sentences(2520, 2700) == ""
 }
 
 test "each unsafe figure of a range is given its worst kilometer" {
-  expect faults(2000, 3100)
+  expect fault_sentences(2000, 3100)
     == "At 2,000 kPa, flowing, km 3 would have −20 kPa, which is 320 under the minimum. At 3,100 kPa, stopped, km 12 would have 3,600 kPa, which is 200 over the rating."
-  expect faults(2319, 2900)
+  expect fault_sentences(2319, 2900)
     == "At 2,319 kPa, flowing, km 3 would have 299 kPa, which is 1 under the minimum."
 }
 
 test "a figure that's too cautious is told what it gives away" {
-  expect faults(2600, 2900) == "2,600 is safe, but gives away 280 kPa."
-  expect faults(2400, 2699) == "2,699 is safe, but gives away 201 kPa."
-  expect faults(2900, 2320)
+  expect fault_sentences(2600, 2900) == "2,600 is safe, but gives away 280 kPa."
+  expect fault_sentences(2400, 2699) == "2,699 is safe, but gives away 201 kPa."
+  expect fault_sentences(2900, 2320)
     == "Your least is above your greatest. 2,900 is safe, but gives away 580 kPa. 2,320 is safe, but gives away 580 kPa."
 }
 
 test "a figure that's past the other end is unsafe, and not cautious" {
-  expect faults(3000, 2000)
+  expect fault_sentences(3000, 2000)
     == "Your least is above your greatest. At 3,000 kPa, stopped, km 12 would have 3,500 kPa, which is 100 over the rating. At 2,000 kPa, flowing, km 3 would have −20 kPa, which is 320 under the minimum."
-  expect faults(0, 0)
+  expect fault_sentences(0, 0)
     == "At 0 kPa, flowing, km 3 would have −2,020 kPa, which is 2,320 under the minimum."
 }
 
@@ -83,7 +83,7 @@ test "in psi, a range's faults agree with the limits and the ends that are shown
 }
 
 test "two faults that differ in kPa are said once if they read the same in psi" {
-  expect faults(3000, 3001)
+  expect fault_sentences(3000, 3001)
     == "At 3,000 kPa, stopped, km 12 would have 3,500 kPa, which is 100 over the rating. At 3,001 kPa, stopped, km 12 would have 3,501 kPa, which is 101 over the rating."
   expect verdict(attempt(first_range, :range(3000, 3001)), unit: :psi).ends_with(
     "You said 435 to 435 psi. At 435 psi, stopped, km 12 would have 508 psi, which is 15 over the rating."
@@ -188,42 +188,42 @@ test "any verdict and lesson in psi has a figure within 1 of each that it has in
 }
 
 // Whether every kilometer keeps both limits, flowing and stopped, with this much at the inlet.
-fn is_safe(question: Question, pascals: Int) -> Bool {
+fn is_safe_at_pascals(question: Question, pascals: Int) -> Bool {
   safe = walked_range(question, [true, false])
   1000 * safe.least <= pascals <= 1000 * safe.greatest
 }
 
 // Figures on both sides of each end, and one that's too cautious for either.
-fn figures_around(safe: Range, step: Int) -> List<Kpa> {
-  [safe.least - step, safe.least + step, safe.least + 200 + step]
+fn figures_around(safe: Range, nudge: Int) -> List<Kpa> {
+  [safe.least - nudge, safe.least + nudge, safe.least + 200 + nudge]
     .flat_map(it => [it, safe.least + safe.greatest - it])
     .filter_map(it => Kpa.of(it))
 }
 
-type Step = Int where 1 <= it <= 8
+type Nudge = Int where 1 <= it <= 8
 
 test "in either unit, a verdict and a lesson show a pressure as safe just when it is" (
   unit: Unit,
   effect: Effect,
   seed: Int,
-  step: Step,
+  nudge: Nudge,
 ) {
   question = dealt(:range, effect, seed)
   pascals = if unit == :psi { 6895 } else { 1000 }
-  figures = figures_around(safe_range(question.line, rating_of(question)), step)
+  figures = figures_around(safe_range(question.line, rating_of(question)), nudge)
   for least in figures {
     for greatest in figures {
       answered = attempt(question, :range(least, greatest))
       said = verdict(answered, unit: unit)
       [low, high, ..] = pressures_after(said, "The safe range is ") else panic("it has two ends")
-      expect [low - 1, low, high, high + 1].map(it => is_safe(question, it * pascals))
+      expect [low - 1, low, high, high + 1].map(it => is_safe_at_pascals(question, it * pascals))
         == [false, true, true, false]
       expect pressures_in(lesson(answered, unit: unit)).last() is some(inlet)
         and [low, high].has(inlet)
 
       shown = pressures_after(said, "You said ")
       for i, kpa in [least, greatest] {
-        expect (low <= shown[i] <= high) == is_safe(question, 1000 * kpa)
+        expect (low <= shown[i] <= high) == is_safe_at_pascals(question, 1000 * kpa)
       }
 
       if least <= greatest { expect shown[0] <= shown[1] }
